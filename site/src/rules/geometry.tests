@@ -1,6 +1,4 @@
-fn line(x1: Coordinate, y1: Coordinate, x2: Coordinate, y2: Coordinate) -> Segment {
-  Segment { from: Point { x: x1, y: y1 }, to: Point { x: x2, y: y2 } }
-}
+import ./samples { line }
 
 test "segments that cross don't clear each other, though all their ends are far apart" {
   expect not line(0, 0, 100, 100).clears(line(0, 100, 100, 0), 0)
