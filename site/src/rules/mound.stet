@@ -31,8 +31,6 @@ pub data Mound {
 
 // Everything that's in the way of light and of people.
 pub fn Mound.stones_with(self, walls: [Segment]) -> List<Stone> {
-  claim result == @boulders + walls.map(wall => Stone { spine: wall, radius: wall_radius })
-
   @boulders + walls.map(wall => Stone { spine: wall, radius: wall_radius })
 }
 

@@ -1,0 +1,56 @@
+// The way in. A search proposes a route, and an exact check decides whether a person fits along it.
+import ./geometry { Point, Segment, are_apart }
+import ./mound { Mound, Stone, wall_radius }
+import ./pathfinder
+
+// A person is 60 cm wide.
+pub const person_radius = 30
+
+// Visitors arrive here, outside the ground that can be built on.
+pub const gate = Point { x: 40, y: 700 }
+
+// The rule of the corridor: the route leads from the gate to the middle of the chamber, and someone
+// who walks along it touches no boulder and no wall.
+pub spec fn is_corridor(route: [Point], mound: Mound, walls: [Segment]) -> Bool {
+  route.size >= 2
+    and route[0] == gate
+    and route[route.size - 1] == mound.chamber.center
+    and every i in 1..route.size {
+      has_room(Segment { from: route[i - 1], to: route[i] }, mound, walls)
+    }
+}
+
+spec fn has_room(leg: Segment, mound: Mound, walls: [Segment]) -> Bool {
+  (every boulder in mound.boulders {
+    are_apart(leg, boulder.spine, boulder.radius + person_radius)
+  }) and every wall in walls { are_apart(leg, wall, wall_radius + person_radius) }
+}
+
+// A gap that's only just wide enough may be missed, but one of 75 cm is found.
+pub fn find_corridor(mound: Mound, walls: [Segment]) -> List<Point>? {
+  claim if result is some(route) { is_corridor(route, mound, walls) }
+
+  route = try pathfinder.search(gate, mound.chamber.center, mound.stones_with(walls), person_radius)
+  if is_walkable(route, mound, walls) { route } else { none }
+}
+
+fn is_walkable(route: [Point], mound: Mound, walls: [Segment]) -> Bool {
+  claim result == is_corridor(route, mound, walls)
+
+  if route.size < 2 or route[0] != gate or route[route.size - 1] != mound.chamber.center {
+    return false
+  }
+
+  for i in 1..route.size {
+    if not fits_along(Segment { from: route[i - 1], to: route[i] }, mound, walls) { return false }
+  }
+
+  true
+}
+
+fn fits_along(leg: Segment, mound: Mound, walls: [Segment]) -> Bool {
+  claim result == has_room(leg, mound, walls)
+
+  mound.boulders.all(boulder => leg.clears(boulder.spine, boulder.radius + person_radius))
+    and walls.all(wall => leg.clears(wall, wall_radius + person_radius))
+}

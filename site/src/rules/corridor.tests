@@ -1,0 +1,69 @@
+import math { tau }
+import ./mound { Disc }
+import ./samples { bare_mound, boulder, line }
+
+// A box round the chamber, with a doorway in its top whose jambs are `width` apart.
+fn boxed_in(door_x: Int, width: Int) -> List<Segment> {
+  [
+    line(door_x - 15, 1000, 600, 1000),
+    line(600, 1000, 600, 1400),
+    line(600, 1400, 1100, 1400),
+    line(1100, 1400, 1100, 1000),
+    line(1100, 1000, door_x + width + 15, 1000),
+  ]
+}
+
+test "on open ground the route is one straight line" {
+  expect find_corridor(bare_mound(), []) == some([gate, Point { x: 860, y: 1250 }])
+}
+
+test "nobody gets through a doorway of 60 cm, wherever it is" {
+  expect find_corridor(bare_mound(), boxed_in(each(800..810), 60)) is none
+}
+
+test "a boulder can plug a doorway" {
+  mound = Mound { ..bare_mound(), boulders: [boulder(850, 1000, 20)] }
+  expect find_corridor(bare_mound(), boxed_in(800, 100)) is not none
+  expect find_corridor(mound, boxed_in(800, 100)) is none
+}
+
+test "a corridor of 75 cm is found at any angle" {
+  angle = tau * F64(each(0..48)) / 48.0 + 0.03
+  shift = F64(each(0, 3, 7))
+
+  // The corridor's spines are 105 cm apart, and it opens into a closed room.
+  corners = [
+    turned(380.0, shift - 52.5, angle),
+    turned(150.0, shift - 52.5, angle),
+    turned(-100.0, -200.0, angle),
+    turned(-100.0, 200.0, angle),
+    turned(150.0, shift + 52.5, angle),
+    turned(380.0, shift + 52.5, angle),
+  ]
+  walls = List.filled_by(5, i => Segment { from: corners[i], to: corners[i + 1] })
+  mound = Mound { ..bare_mound(), chamber: Disc { center: Point { x: 860, y: 950 }, radius: 50 } }
+  expect find_corridor(mound, walls) is not none
+}
+
+fn turned(along: F64, across: F64, angle: F64) -> Point {
+  x = 860.0 + along * angle.cos() - across * angle.sin()
+  y = 950.0 + along * angle.sin() + across * angle.cos()
+  Point { x: x.round().to_int_clamped(0, 1800), y: y.round().to_int_clamped(0, 1500) }
+}
+
+test "the check refuses a route that cuts through a wall, or stops short" {
+  center = bare_mound().chamber.center
+  expect not is_walkable([gate, center], bare_mound(), [line(400, 700, 400, 1200)])
+  expect not is_walkable([gate, Point { x: 860, y: 1200 }], bare_mound(), [])
+}
+
+type Spot = Int where 440 <= it <= 1400
+
+test "whatever the search proposes passes the check" (ends: [(Spot, Spot, Spot, Spot); 5]) {
+  walls = ends.map(((x1, y1, x2, y2)) => line(x1, y1, x2, y2))
+  mound = bare_mound()
+  if pathfinder.search(gate, mound.chamber.center, mound.stones_with(walls), person_radius)
+      is some(route) {
+    expect is_walkable(route, mound, walls)
+  }
+}
