@@ -1,6 +1,6 @@
 // The hills along the top of the plan, and where the sun comes over them. East is up, so the winter
 // sun rises on the right.
-import math { pi, tau }
+import math { tau }
 import ./geometry { Point }
 import ./year { Day, days_from_midwinter, year_length }
 
@@ -33,12 +33,16 @@ pub fn Horizon.new(heights: [Height; 13]) -> Horizon {
 
 pub fn Horizon.sunrise(self, day: Day) -> Point { @sunrises[day] }
 
+// A Catmull-Rom curve, which goes smoothly through each of the heights.
 pub fn Horizon.height_at(self, x: F64) -> F64 {
   last = @heights.size - 1
   place = (x / F64(plan_width)).clamp(0.0, 1.0) * F64(last)
   left = place.floor().to_int_clamped(0, last - 1)
-  eased = (1.0 - (pi * (place - F64(left))).cos()) / 2.0
-  F64(@heights[left]) + F64(@heights[left + 1] - @heights[left]) * eased
+  t = place - F64(left)
+  (a, b) = (F64(@heights[max(left - 1, 0)]), F64(@heights[left]))
+  (c, d) = (F64(@heights[left + 1]), F64(@heights[min(left + 2, last)]))
+  bend = 2.0 * a - 5.0 * b + 4.0 * c - d + t * (3.0 * (b - c) + d - a)
+  max(b + 0.5 * t * (c - a + t * bend), 0.0)
 }
 
 // Follows the sun up from behind the hills until it's level with the skyline. So a hill moves the

@@ -1,0 +1,46 @@
+// Paints the whole plan, from the back to the front.
+import browser
+import ../rules/geometry { Segment }
+import ../rules/horizon { plan_width }
+import ../rules/light { Calendar }
+import ../rules/mound { Mound }
+import ../rules/year { day_after }
+import ./brush { Pen }
+import ./glyphs { paint_carving }
+import ./ground { paint_ground }
+import ./season { season_at }
+import ./sky { paint_hills, paint_sky, sun_at }
+import ./stones { paint_boulder, paint_wall, sandstone }
+import ./sunlight { paint_beam, paint_shadows }
+
+pub data Scene {
+  mound: Mound,
+  walls: List<Segment>,
+  calendar: Calendar,
+  // In days since Midwinter. It's between two days while the sun is on the move.
+  time: F64,
+}
+
+pub fn paint(pen: Pen, scene: Scene) {
+  scale = F64(pen.canvas.width) / F64(plan_width)
+  pen.set_transform(scale, 0, 0, scale, 0, 0)
+  pen.line_cap = :round
+  pen.line_join = :round
+
+  mound = scene.mound
+  season = season_at(scene.time)
+  sun = sun_at(mound.horizon, scene.time)
+  stones = mound.stones_with(scene.walls)
+  paint_sky(pen, sun, season)
+  paint_ground(pen, mound, season)
+  paint_hills(pen, mound.horizon, sun, season)
+  paint_shadows(pen, sun, stones)
+  paint_beam(pen, sun, mound.chamber, stones)
+  for wall in scene.walls { paint_wall(pen, wall, sandstone) }
+  for boulder in mound.boulders { paint_boulder(pen, boulder, sun) }
+
+  day = day_after(0, count: scene.time.round().to_int_clamped())
+  for track in scene.calendar.tracks {
+    paint_carving(pen, track.carving, track.mornings[day].is_lit)
+  }
+}
