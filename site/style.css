@@ -1,5 +1,49 @@
 @import "stet/look";
 
-/* The build works out the page's colors from this one. `stet doc PAGE-PARTS.look` has the other settings, and the classes. */
-@palette { color: #2a5bd7 }
-#plan { width: 840px }
+@palette { color: #ffcd69; gray: cool }
+
+/* It's always just before dawn here, whatever the device prefers. */
+:root {
+  --font-heading: "Iowan Old Style", Palatino, Georgia, serif;
+  --gold: #ffcd69;
+  --ember: #d9534a;
+  --unlit: #232642;
+  --night: #0d1024;
+  --panel-width: 400px;
+  --ring-size: clamp(260px, 100dvh - 470px, 400px);
+
+  /* The plan is as large as it can be with its toolbar still in the window. */
+  --plan-width: max(560px, (100dvh - 140px) * 1.2);
+}
+
+html, body { background: var(--night) }
+h1, h2 { font-weight: 400; letter-spacing: 0 }
+
+.page {
+  max-width: calc(var(--plan-width) + var(--panel-width) + 68px);
+  margin-inline: auto;
+  padding: 0 20px 12px;
+  background: none;
+}
+
+.page > header { display: flex; flex-wrap: wrap; align-items: center; gap: 6px 16px; min-height: 60px }
+h1 { margin: 0 auto 0 0; color: var(--gold); font-size: 1.5rem }
+
+main {
+  display: grid;
+  grid-template: "site story" auto "site almanac" 1fr / minmax(0, 1fr) var(--panel-width);
+  gap: 8px 28px;
+}
+
+.site { grid-area: site; position: relative }
+.story { grid-area: story }
+.story h2 { margin: 0 0 4px; font-size: 1.35rem }
+.story p { margin: 0; color: #b9bbd0; font-size: 0.9rem; line-height: 1.45 }
+
+#plan { display: block; width: 100%; aspect-ratio: 6 / 5; border-radius: 12px }
+
+@media (max-width: 900px) {
+  :root { --ring-size: 340px }
+  .page { padding-inline: 10px }
+  main { grid-template: "story" "site" "almanac" / minmax(0, 1fr); gap: 12px }
+}

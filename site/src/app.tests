@@ -1,7 +1,61 @@
-import test_tabs { css, open_tab }
+import test_tabs { css, open_tab, wait }
+import ./helpers { color_at, ring_days, tallies, today }
 
-test "the page opens on a midwinter sunrise that lights the carving" with test_tabs {
+with test_tabs
+
+test "the ring shows which mornings light the carving" {
   tab = open_tab("/")
-  scale = tab.bounding_box(css("#plan")).width / 1800.0
-  expect tab.color_at(css("#plan"), 640.0 * scale, 1348.0 * scale).r > 240
+  expect ring_days(tab, "kept") == [0, 1, 2, 3, 45, 46, 47]
+
+  // Seen from the carving, the edge of the chamber's mouth hides the skyline left of x = 905, which
+  // is between the sunrises of days 12 and 13.
+  expect ring_days(tab, "stray")
+    == [4, 5, 6, 7, 8, 9, 10, 11, 12, 36, 37, 38, 39, 40, 41, 42, 43, 44]
+  expect tallies(tab) == ["7 of 7 mornings lit, 18 stray"]
+}
+
+test "dragging round the ring turns the year, and stops when it's let go" {
+  tab = open_tab("/")
+  tab.point_at(css("#ring"), 140.0, 0.0)
+  tab.pointer_down()
+  expect today(tab) == "Spring Equinox"
+  tab.point_at(css("#ring"), -100.0, -100.0)
+  expect today(tab) == "Samhain"
+  tab.pointer_up()
+  tab.point_at(css("#ring"), 0.0, 140.0)
+  expect today(tab) == "Samhain"
+}
+
+test "the buttons and the keys step through the year, and round its end" {
+  tab = open_tab("/")
+  tab.click("Previous day")
+  expect today(tab) == "1 day before Midwinter" and tab.is_visible("Day 48 of 48")
+  tab.click("Next day")
+  tab.press_in(css("#ring"), "right")
+  expect today(tab) == "1 day after Midwinter"
+}
+
+test "the year plays until a day is chosen" {
+  tab = open_tab("/")
+  tab.set_frame_rate(5)
+  tab.click("Play the year")
+  wait(1200ms)
+  expect today(tab) == "Imbolc"
+  tab.click("Next day")
+  wait(1s)
+  expect today(tab) == "1 day after Imbolc" and tab.is_visible("Play the year")
+}
+
+test "the beam and the carving follow the day" {
+  tab = open_tab("/")
+  wait(100ms)
+  expect color_at(tab, 1300, 600).r > 180 and color_at(tab, 640, 1348).r > 240
+  expect tab.name_of(css(".carvings li > svg")) == "Lit today"
+
+  tab.point_at(css("#ring"), 0.0, 140.0)
+  tab.pointer_down()
+  tab.pointer_up()
+  wait(1s)
+  expect color_at(tab, 1300, 600).r < 120 and color_at(tab, 640, 1348).r < 60
+  expect tab.name_of(css(".carvings li > svg")) == "Dark today"
 }

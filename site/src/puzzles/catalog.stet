@@ -16,10 +16,10 @@ fn fallen_passage() -> Puzzle {
       horizon: Horizon([70, 110, 150, 120, 75, 90, 130, 95, 50, 30, 25, 70, 120]),
       chamber,
       carvings: [Carving { glyph: :spiral, at: at(640, 1320), days: mornings(0, 3) }],
-      boulders: horseshoe(chamber, 62, 350) + [
-        slab(888, 1131, 960, 1050),
-        slab(960, 1050, 1040, 963),
-        slab(1040, 963, 1120, 876),
+      boulders: horseshoe(chamber, 78, 350) + [
+        slab(906, 1180, 981, 1100),
+        slab(981, 1100, 1056, 1020),
+        slab(1056, 1020, 1131, 940),
         boulder(380, 720, 62),
         boulder(470, 655, 34),
         boulder(1440, 1130, 74),

@@ -1,0 +1,73 @@
+// The panel beside the plan: the story, the calendar, and how each carving is doing.
+import icons { Icon }
+import ../paint/glyphs { outline }
+import ../rules/light { Track }
+import ../rules/wording { glyph_name, tally }
+import ../rules/year { day_name, year_length }
+import ../state/clock
+import ../state/game
+import ./ring { Ring }
+
+pub view Almanac() {
+  <section class="almanac" aria-label="Calendar">
+    <Ring calendar={game.calendar}/>
+    <DayControls/>
+    <ul class="legend" aria-label="Key to the ring">
+      <li><span class="swatch kept"></span>"Asked for, and lit"</li>
+      <li><span class="swatch missed"></span>"Asked for, but dark"</li>
+      <li><span class="swatch stray"></span>"Stray light"</li>
+    </ul>
+    <ul class="carvings" aria-label="Carvings">
+      for i, track in game.calendar.tracks key i {
+        <CarvingRow track={track} ring={ring_name(i, game.calendar.tracks.size)}/>
+      }
+    </ul>
+  </section>
+}
+
+view DayControls() {
+  <div class="days">
+    <button class="ghost icon" aria-label="Previous day" on.click={clock.step(-1)}>
+      <Icon name={icons.chevron_left}/>
+    </button>
+    <p>
+      <strong id="day">{day_name(clock.day)}</strong>
+      <small>"Day {clock.day + 1} of {year_length}"</small>
+    </p>
+    <button class="ghost icon" aria-label="Next day" on.click={clock.step(1)}>
+      <Icon name={icons.chevron_right}/>
+    </button>
+    <button class="play" on.click={clock.toggle_playing()}>
+      if clock.is_playing {
+        <Icon name={icons.pause}/>"Pause"
+      } else {
+        <Icon name={icons.play}/>"Play the year"
+      }
+    </button>
+  </div>
+}
+
+view CarvingRow(track: Track, ring: Str) {
+  is_lit = track.mornings[clock.day].is_lit
+
+  <li class.lit={is_lit} class.right={track.is_right()}>
+    <svg
+      viewBox="-21 -21 42 42"
+      role="img"
+      aria-label={if is_lit { "Lit today" } else { "Dark today" }}
+    >
+      <path d={outline(track.carving.glyph)}/>
+    </svg>
+    <span>
+      <strong>{glyph_name(track.carving.glyph)}</strong>if ring != "" { <small>" {ring}"</small> }
+    </span>
+    <span class="tally">
+      {tally(track)}if track.is_right() { <Icon name={icons.check}/> }
+    </span>
+  </li>
+}
+
+fn ring_name(place: Int, count: Int) -> Str {
+  if count == 1 { return "" }
+  if place == 0 { "outer ring" } else if place == count - 1 { "inner ring" } else { "middle ring" }
+}
