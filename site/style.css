@@ -17,7 +17,7 @@
 }
 
 html, body { background: var(--night) }
-h1, h2 { font-weight: 400; letter-spacing: 0 }
+h1, h2 { font-family: var(--font-heading); font-weight: 400; letter-spacing: 0 }
 
 .page {
   max-width: calc(var(--plan-width) + var(--panel-width) + 68px);
@@ -35,12 +35,10 @@ main {
   gap: 8px 28px;
 }
 
-.site { grid-area: site; position: relative }
+.site { grid-area: site }
 .story { grid-area: story }
 .story h2 { margin: 0 0 4px; font-size: 1.35rem }
 .story p { margin: 0; color: #b9bbd0; font-size: 0.9rem; line-height: 1.45 }
-
-#plan { display: block; width: 100%; aspect-ratio: 6 / 5; border-radius: 12px }
 
 @media (max-width: 900px) {
   :root { --ring-size: 340px }

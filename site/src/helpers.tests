@@ -19,3 +19,29 @@ pub fn ring_days(tab: BrowserTab, kind: Str, glyph: Str = "spiral") -> List<Int>
 
 pub fn today(tab: BrowserTab) -> Text { tab.texts(css("#day"))[0] }
 pub fn tallies(tab: BrowserTab) -> List<Text> { tab.texts(css(".tally")) }
+pub fn stone_left(tab: BrowserTab) -> Text { tab.texts(css("#stone strong"))[0] }
+pub fn refusals(tab: BrowserTab) -> List<Text> { tab.texts(css(".refusal")) }
+
+pub fn point_at(tab: BrowserTab, x: Int, y: Int) {
+  tab.point_at(css("#plan"), F64(x) * scale(tab), F64(y) * scale(tab))
+}
+
+// Presses at one place and moves to another, without letting go.
+pub fn begin_drag(tab: BrowserTab, x1: Int, y1: Int, x2: Int, y2: Int) {
+  point_at(tab, x1, y1)
+  tab.pointer_down()
+  point_at(tab, x2, y2)
+}
+
+pub fn drag(tab: BrowserTab, x1: Int, y1: Int, x2: Int, y2: Int) {
+  begin_drag(tab, x1, y1, x2, y2)
+  tab.pointer_up()
+}
+
+pub fn touch(tab: BrowserTab, x: Int, y: Int, finger: Int = 1) {
+  tab.finger_down(css("#plan"), F64(x) * scale(tab), F64(y) * scale(tab), finger: finger)
+}
+
+pub fn slide(tab: BrowserTab, x: Int, y: Int, finger: Int = 1) {
+  tab.finger_move(css("#plan"), F64(x) * scale(tab), F64(y) * scale(tab), finger: finger)
+}

@@ -8,6 +8,7 @@ import ../rules/year { day_after }
 import ./brush { Pen }
 import ./glyphs { paint_carving }
 import ./ground { paint_ground }
+import ./marks { Held, paint_held }
 import ./season { season_at }
 import ./sky { paint_hills, paint_sky, sun_at }
 import ./stones { paint_boulder, paint_wall, sandstone }
@@ -19,6 +20,7 @@ pub data Scene {
   calendar: Calendar,
   // In days since Midwinter. It's between two days while the sun is on the move.
   time: F64,
+  held: Held?,
 }
 
 pub fn paint(pen: Pen, scene: Scene) {
@@ -43,4 +45,6 @@ pub fn paint(pen: Pen, scene: Scene) {
   for track in scene.calendar.tracks {
     paint_carving(pen, track.carving, track.mornings[day].is_lit)
   }
+
+  if scene.held is some(held) { paint_held(pen, held) }
 }

@@ -5,12 +5,12 @@ import ../rules/light { Track }
 import ../rules/wording { glyph_name, tally }
 import ../rules/year { day_name, year_length }
 import ../state/clock
-import ../state/game
+import ../state/hand
 import ./ring { Ring }
 
 pub view Almanac() {
   <section class="almanac" aria-label="Calendar">
-    <Ring calendar={game.calendar}/>
+    <Ring calendar={hand.calendar}/>
     <DayControls/>
     <ul class="legend" aria-label="Key to the ring">
       <li><span class="swatch kept"></span>"Asked for, and lit"</li>
@@ -18,8 +18,8 @@ pub view Almanac() {
       <li><span class="swatch stray"></span>"Stray light"</li>
     </ul>
     <ul class="carvings" aria-label="Carvings">
-      for i, track in game.calendar.tracks key i {
-        <CarvingRow track={track} ring={ring_name(i, game.calendar.tracks.size)}/>
+      for i, track in hand.calendar.tracks key i {
+        <CarvingRow track={track} ring={ring_name(i, hand.calendar.tracks.size)}/>
       }
     </ul>
   </section>

@@ -1,29 +1,122 @@
-// The canvas.
+// The canvas, and the pointer on it.
 import browser
+import ../paint/marks { Held }
 import ../paint/scene { Scene, paint }
+import ../paint/sky { foothills_y }
+import ../rules/geometry { Distance, Point }
 import ../rules/horizon { plan_height, plan_width }
+import ../rules/sketch { grip_at }
+import ../state/clock
+import ../state/game
+import ../state/hand
 
-pub view Plan(scene: Scene) {
-  // The canvas has as many pixels as the screen gives it, so that its lines are sharp.
-  var pixels_across = 900
+// Only the pointer that began a gesture can go on with it.
+data Gesture { pointer: Int, is_in_sky: Bool }
+type Cursor = draw | grab | sun
 
-  fn measure(canvas: HTMLCanvasElement) {
-    @pixels_across = (F64(canvas.client_width) * window.device_pixel_ratio).to_int_clamped(1, 2400)
-  }
+var gesture: Gesture? = none
+var cursor = Cursor.draw
 
+// The canvas has as many pixels as the screen gives it, so that its lines are sharp.
+var pixels_across = 900
+
+live scene = Scene {
+  mound: hand.shown.mound,
+  walls: hand.shown.walls,
+  calendar: hand.calendar,
+  time: clock.time,
+  held: held_wall(),
+}
+
+pub view Plan() {
   task repaint {
-    restart on scene, @pixels_across
+    restart on @scene, @pixels_across
 
     await next_draw()
-    if document.element("canvas#plan").get_context("2d") is some(pen) { paint(pen, scene) }
+    if document.element("canvas#plan").get_context("2d") is some(pen) { paint(pen, @scene) }
   }
 
-  <canvas
-    id="plan"
-    width={@pixels_across}
-    height={@pixels_across * plan_height / plan_width}
-    role="img"
-    aria-label="Plan of the mound"
-    on.mount={ResizeObserver(_ => measure(element)).observe(element)}
-  ></canvas>
+  <div class="plan">
+    <canvas
+      id="plan"
+      class="cursor-{@cursor.name}"
+      width={@pixels_across}
+      height={@pixels_across * plan_height / plan_width}
+      role="img"
+      aria-label="Plan of the mound, with {game.layout.walls.size.with_noun("wall", "walls")}"
+      on.mount={ResizeObserver(_ => measure(element)).observe(element)}
+      on.pointerdown={press(event)}
+      on.pointermove={follow(event)}
+      on.pointerup={if end_gesture(event) { hand.release() }}
+      on.pointercancel={if end_gesture(event) { hand.cancel_drag() }}
+    ></canvas>
+    <div class="caption" role="status">
+      if hand.refusal is some(why) { <p class="refusal">{why.message}</p> }
+    </div>
+  </div>
+}
+
+fn measure(canvas: HTMLCanvasElement) {
+  @pixels_across = (F64(canvas.client_width) * window.device_pixel_ratio).to_int_clamped(1, 2400)
+}
+
+fn held_wall() -> Held? {
+  if hand.draft is some(draft) {
+    return Held {
+      wall: draft.wall,
+      part: hand.selection?.part else :finish,
+      is_refused: draft.outcome is :refused(_),
+    }
+  }
+
+  grip = try hand.selection
+  Held { wall: try game.layout.walls.get(grip.wall), part: grip.part, is_refused: false }
+}
+
+fn press(event: PointerEvent) {
+  is_second_pointer = @gesture is some(begun) and begun.pointer != event.id
+  if event.button != 0 or is_second_pointer { return }
+  is_in_sky = cursor_at(event) == :sun
+  @gesture = Gesture { pointer: event.id, is_in_sky }
+  if is_in_sky { move_sun(event) } else { hand.press(place_of(event), reach_of(event)) }
+}
+
+fn follow(event: PointerEvent) {
+  match @gesture {
+    none => @cursor = cursor_at(event)
+    some(begun) if begun.pointer != event.id => return
+    some(begun) if begun.is_in_sky => move_sun(event)
+    some(_) => hand.move_to(place_of(event))
+  }
+}
+
+// Returns false if this isn't the pointer that began it.
+fn end_gesture(event: PointerEvent) -> Bool {
+  if @gesture?.pointer != event.id { return false }
+  @gesture = none
+  true
+}
+
+fn move_sun(event: PointerEvent) {
+  clock.go_to(game.layout.mound.horizon.day_nearest(place_of(event).x, clock.day))
+}
+
+fn cursor_at(event: PointerEvent) -> Cursor {
+  place = place_of(event)
+  if grip_at(game.layout.walls, place, reach_of(event)) is not none { return :grab }
+  if F64(place.y) < foothills_y { :sun } else { :draw }
+}
+
+fn place_of(event: PointerEvent) -> Point {
+  scale = F64(plan_width) / event.width
+  Point {
+    x: (event.x * scale).round().to_int_clamped(0, plan_width),
+    y: (event.y * scale).round().to_int_clamped(0, plan_height),
+  }
+}
+
+// How near a press has to be to take hold of a wall. A finger is given more room than a mouse.
+fn reach_of(event: PointerEvent) -> Distance {
+  pixels = if event.touch { 18.0 } else { 12.0 }
+  (pixels * F64(plan_width) / event.width).to_int_clamped(20, 120)
 }

@@ -1,0 +1,41 @@
+import ./layout { is_in_field }
+import ./mound { Mound }
+import ./samples { bare_mound, line }
+
+const walls = [line(500, 600, 900, 600), line(700, 610, 700, 900)]
+
+fn grip(x: Int, y: Int) -> Grip? { grip_at(walls, Point { x, y }, 30) }
+
+test "a press takes hold of an end, a side or nothing" {
+  expect grip(490, 590) == Grip { wall: 0, part: :start }
+  expect grip(900, 630) == Grip { wall: 0, part: :finish }
+  expect grip(600, 625) == Grip { wall: 0, part: :whole }
+  expect grip(700, 600) == Grip { wall: 1, part: :start }
+  expect grip(600, 631) is none
+}
+
+test "even a very short wall can be held by its middle" {
+  expect grip_at([line(500, 600, 530, 600)], Point { x: 515, y: 600 }, 30)
+    == Grip { wall: 0, part: :whole }
+}
+
+test "a wall keeps its shape when it's pushed against the edge of the field" {
+  layout = Layout(bare_mound(), walls)
+  expect pulled(layout, Grip { wall: 0, part: :whole }, walls[0], -900, -900)
+    == line(100, 440, 500, 440)
+}
+
+test "an end stops where the stone runs out, and the wall's own stone counts as free" {
+  // The second wall costs 320, which leaves 680 for the first.
+  layout = Layout(Mound { ..bare_mound(), stone: 1000 }, walls)
+  expect pulled(layout, Grip { wall: 0, part: :finish }, walls[0], 700, 0)
+    == line(500, 600, 1150, 600)
+  expect pulled(layout, Grip { wall: 0, part: :start }, walls[0], -400, 0)
+    == line(250, 600, 900, 600)
+}
+
+test "no pull overspends or leaves the field" (part: Part, dx: i16, dy: i16) {
+  layout = Layout(Mound { ..bare_mound(), stone: 1000 }, walls)
+  wall = pulled(layout, Grip { wall: 0, part }, walls[0], dx, dy)
+  expect cost(wall) <= 680 and is_in_field(wall.from) and is_in_field(wall.to)
+}

@@ -1,0 +1,109 @@
+import test_tabs { css, open_tab, wait }
+import ../helpers {
+  begin_drag, color_at, drag, point_at, refusals, ring_days, slide, stone_left, tallies, today,
+  touch,
+}
+
+with test_tabs
+
+test "a wall is drawn by dragging, and is paid for in stone" {
+  tab = open_tab("/")
+  expect stone_left(tab) == "6.0 m" and color_at(tab, 320, 1007).r < 110
+  drag(tab, 200, 1000, 500, 1000)
+  expect stone_left(tab) == "2.7 m" and color_at(tab, 320, 1007).r > 150
+  expect tab.name_of(css("#plan")) == "Plan of the mound, with 1 wall"
+}
+
+test "the ring answers while the wall is still in hand" {
+  tab = open_tab("/")
+  begin_drag(tab, 1100, 800, 1250, 800)
+  expect ring_days(tab, "missed") == [0, 1, 2, 3, 45, 46, 47]
+  expect stone_left(tab) == "4.2 m" and tab.is_disabled("Undo")
+}
+
+test "a click builds nothing" {
+  tab = open_tab("/")
+  drag(tab, 300, 1000, 303, 1002)
+  expect stone_left(tab) == "6.0 m" and tab.is_disabled("Undo")
+}
+
+test "a wall stops where the stone runs out, and the next is refused" {
+  tab = open_tab("/")
+  drag(tab, 200, 500, 1500, 500)
+  expect stone_left(tab) == "0.0 m" and refusals(tab) == []
+  drag(tab, 200, 900, 300, 900)
+  expect refusals(tab) == ["There isn't enough stone for that."]
+}
+
+test "a wall that seals the chamber is refused, in the hand and when it's let go" {
+  tab = open_tab("/")
+  begin_drag(tab, 690, 1020, 1060, 1020)
+  expect refusals(tab) == ["That would leave no way in that's wide enough for a person."]
+  tab.pointer_up()
+  expect refusals(tab).size == 1 and stone_left(tab) == "6.0 m"
+  expect tallies(tab) == ["7 of 7 mornings lit, 18 stray"]
+  drag(tab, 200, 1000, 300, 1000)
+  expect refusals(tab) == []
+}
+
+test "an end can be moved, and so can a whole wall" {
+  tab = open_tab("/")
+  drag(tab, 200, 800, 300, 800)
+  drag(tab, 300, 800, 350, 800)
+  expect stone_left(tab) == "4.2 m"
+  drag(tab, 275, 800, 1175, 800)
+  expect stone_left(tab) == "4.2 m" and ring_days(tab, "kept") == []
+}
+
+test "a wall that's dropped on the floor goes back to where it was" {
+  tab = open_tab("/")
+  drag(tab, 1100, 800, 1250, 800)
+  drag(tab, 1175, 800, 720, 1220)
+  expect refusals(tab) == ["The chamber's floor has to be left clear."]
+  expect ring_days(tab, "kept") == []
+}
+
+test "removing and clearing can be undone and redone" {
+  tab = open_tab("/")
+  drag(tab, 200, 900, 300, 900)
+  drag(tab, 200, 1100, 400, 1100)
+  drag(tab, 250, 900, 250, 900)
+  tab.click("Remove the wall")
+  expect stone_left(tab) == "3.7 m" and tab.is_disabled("Remove the wall")
+  tab.click("Clear all walls")
+  expect stone_left(tab) == "6.0 m"
+  tab.click("Undo")
+  tab.click("Undo")
+  expect stone_left(tab) == "2.4 m"
+  tab.click("Redo")
+  expect stone_left(tab) == "3.7 m"
+}
+
+test "a touch that's interrupted builds nothing, and the next one works" {
+  tab = open_tab("/")
+  touch(tab, 200, 1000)
+  slide(tab, 400, 1000)
+  expect stone_left(tab) == "3.7 m"
+  tab.cancel_touch()
+  expect stone_left(tab) == "6.0 m"
+  drag(tab, 200, 1000, 300, 1000)
+  expect stone_left(tab) == "4.7 m"
+}
+
+test "a second finger doesn't disturb the first" {
+  tab = open_tab("/")
+  touch(tab, 200, 1000)
+  slide(tab, 300, 1000)
+  touch(tab, 1400, 600, finger: 2)
+  slide(tab, 1500, 800, finger: 2)
+  tab.finger_up(finger: 2)
+  slide(tab, 400, 1000)
+  tab.finger_up()
+  expect stone_left(tab) == "3.7 m"
+}
+
+test "dragging in the sky moves the sun, and builds nothing" {
+  tab = open_tab("/")
+  drag(tab, 1600, 200, 925, 800)
+  expect today(tab) == "Spring Equinox" and stone_left(tab) == "6.0 m"
+}

@@ -1,0 +1,12 @@
+.toolbar { display: flex; flex-wrap: wrap; align-items: center; gap: 4px 12px; padding-top: 10px }
+[role="group"] { display: flex; align-items: center }
+
+.gauge { flex: 1 1 190px; display: grid; gap: 5px }
+.gauge p { margin: 0; color: var(--muted-foreground); font-size: 0.85rem; white-space: nowrap }
+.gauge strong { color: var(--foreground); font-variant-numeric: tabular-nums }
+.heap { height: 9px; border-radius: 3px; background: var(--unlit); overflow: hidden }
+
+.heap div {
+  height: 100%;
+  background: repeating-linear-gradient(90deg, #d6c4a4 0 14px, #6b6254 14px 16px);
+}
