@@ -28,7 +28,7 @@ li { margin: 0 }
   display: flex;
   align-items: center;
   gap: 10px;
-  padding-block: 6px;
+  padding-block: 3px;
   border-top: 1px solid var(--border);
   font-size: 0.875rem;
 }
@@ -46,3 +46,4 @@ li { margin: 0 }
 .carvings .lit > svg { stroke: var(--gold) }
 .tally { display: flex; align-items: center; gap: 4px; margin-left: auto; text-align: right }
 .right .tally { color: var(--gold) }
+.carvings button[aria-pressed] { background: none }

@@ -6,6 +6,7 @@ import ../rules/wording { glyph_name, tally }
 import ../rules/year { day_name, year_length }
 import ../state/clock
 import ../state/hand
+import ../state/overlay
 import ./ring { Ring }
 
 pub view Almanac() {
@@ -49,6 +50,8 @@ view DayControls() {
 
 view CarvingRow(track: Track, ring: Str) {
   is_lit = track.mornings[clock.day].is_lit
+  is_sighted = not overlay.muted.has(track.carving.glyph)
+  name = glyph_name(track.carving.glyph)
 
   <li class.lit={is_lit} class.right={track.is_right()}>
     <svg
@@ -59,11 +62,20 @@ view CarvingRow(track: Track, ring: Str) {
       <path d={outline(track.carving.glyph)}/>
     </svg>
     <span>
-      <strong>{glyph_name(track.carving.glyph)}</strong>if ring != "" { <small>" {ring}"</small> }
+      <strong>{name}</strong>if ring != "" { <small>" {ring}"</small> }
     </span>
     <span class="tally">
       {tally(track)}if track.is_right() { <Icon name={icons.check}/> }
     </span>
+    <button
+      class="ghost icon small"
+      aria-label="Sightlines of the {name}"
+      aria-pressed={is_sighted}
+      data-tip="Show or hide its sightlines"
+      on.click={overlay.toggle_sightlines(track.carving.glyph)}
+    >
+      <Icon name={if is_sighted { icons.eye } else { icons.eye_off }}/>
+    </button>
   </li>
 }
 

@@ -9,6 +9,7 @@ import ../rules/sketch { grip_at }
 import ../state/clock
 import ../state/game
 import ../state/hand
+import ../state/overlay
 
 // Only the pointer that began a gesture can go on with it.
 data Gesture { pointer: Int, is_in_sky: Bool }
@@ -21,11 +22,12 @@ var cursor = Cursor.draw
 var pixels_across = 900
 
 live scene = Scene {
-  mound: hand.shown.mound,
-  walls: hand.shown.walls,
+  layout: hand.shown,
   calendar: hand.calendar,
   time: clock.time,
   held: held_wall(),
+  muted: overlay.muted,
+  walked: overlay.walked,
 }
 
 pub view Plan() {

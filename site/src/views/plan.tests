@@ -1,4 +1,4 @@
-import test_tabs { css, open_tab, wait }
+import test_tabs { BrowserTab, css, open_tab, wait }
 import ../helpers {
   begin_drag, color_at, drag, point_at, refusals, ring_days, slide, stone_left, tallies, today,
   touch,
@@ -106,4 +106,32 @@ test "dragging in the sky moves the sun, and builds nothing" {
   tab = open_tab("/")
   drag(tab, 1600, 200, 925, 800)
   expect today(tab) == "Spring Equinox" and stone_left(tab) == "6.0 m"
+}
+
+// Day 12's sunrise is at about (922, 216), so its line from the carving passes (781, 768).
+test "a stray morning has a red sightline, until it's hidden or blocked" {
+  tab = open_tab("/")
+  expect is_red_near(tab, 781, 768)
+  tab.click("Sightlines of the Spiral")
+  expect not is_red_near(tab, 781, 768)
+  tab.click("Sightlines of the Spiral")
+  expect is_red_near(tab, 781, 768)
+  drag(tab, 700, 950, 780, 950)
+  expect not is_red_near(tab, 781, 768)
+}
+
+fn is_red_near(tab: BrowserTab, x: Int, y: Int) -> Bool {
+  [-6, -4, -2, 0, 2, 4, 6].map(dx => color_at(tab, x + dx, y)).any(color => color.r > color.g + 30)
+}
+
+test "the visitor walks into the chamber once the passage is right" {
+  tab = open_tab("/")
+  tab.set_frame_rate(2)
+  expect color_at(tab, 40, 700).r == 74 and color_at(tab, 720, 1220).r > 150
+
+  // At y = 865, day 4's line is at x = 1027 and day 3's is at 1045. The wall's tip reaches 1035.
+  drag(tab, 690, 1020, 1015, 865)
+  expect tallies(tab) == ["7 of 7 mornings lit, no others"]
+  wait(5s)
+  expect color_at(tab, 720, 1220).r == 74
 }

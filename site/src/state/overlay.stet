@@ -1,0 +1,31 @@
+// What's shown on the plan besides the stones and the light.
+import ../rules/mound { Glyph }
+import ./hand
+
+const walk_milliseconds = 3200.0
+
+// The carvings whose sightlines have been turned off.
+pub var muted: List<Glyph> = []
+
+// How far the visitor has walked toward the chamber, from 0 to 1.
+pub var walked = 0.0
+
+pub live is_won = hand.calendar.is_solved and not hand.is_dragging
+
+pub fn toggle_sightlines(glyph: Glyph) {
+  if @muted.has(glyph) { @muted.retain(other => other != glyph) } else { @muted.push(glyph) }
+}
+
+// The visitor waits at the gate until the passage is right.
+task walk_in {
+  restart on @is_won, hand.shown.mound
+
+  @walked = 0.0
+  if not @is_won { return }
+  if Window.matches_media("(prefers-reduced-motion: reduce)") { @walked = 1.0 }
+  start = await Window.next_frame()
+  while @walked < 1.0 {
+    now = await Window.next_frame()
+    @walked = min((now - start) / walk_milliseconds, 1.0)
+  }
+}
