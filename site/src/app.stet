@@ -1,17 +1,39 @@
+import icons { Icon }
+import widgets/shortcuts
 import widgets/tooltips
+import ./state/commands
 import ./state/game
 import ./views/almanac { Almanac }
+import ./views/help { Help }
 import ./views/plan { Plan }
 import ./views/toolbar { Toolbar }
 
 view Page() {
-  <div class="page dark">
-    <header><h1>"A Passage for Midwinter"</h1></header>
+  var listener = shortcuts.Listener()
+
+  <div
+    class="page dark"
+    on.keydown={
+      if @listener.press(event, commands.possible) is some(command) { commands.run(command) }
+    }
+  >
+    <header>
+      <h1>"A Passage for Midwinter"</h1>
+      <button
+        class="ghost icon"
+        aria-label="How to play"
+        data-tip="How to play"
+        on.click={commands.run(:help)}
+      >
+        <Icon name={icons.circle_question_mark}/>
+      </button>
+    </header>
     <main>
       <hgroup class="story"><h2>{game.puzzle.title}</h2><p>{game.puzzle.story}</p></hgroup>
       <div class="site"><Plan/><Toolbar/></div>
       <Almanac/>
     </main>
+    if commands.shows_help { <Help on.close={commands.close_help()}/> }
     <tooltips.Tooltips/>
   </div>
 }

@@ -30,6 +30,33 @@ pub fn grip_at(walls: [Segment], point: Point, reach: geometry.Distance) -> Grip
     .map(i => Grip { wall: i, part: :whole })
 }
 
+// Steps through each wall's middle and then its two ends, and starts again after the last wall.
+pub fn next_grip(current: Grip?, wall_count: Size) -> Grip? {
+  if wall_count == 0 { return none }
+  grip = current else return Grip { wall: 0, part: :whole }
+  match grip.part {
+    :whole => Grip { ..grip, part: :start }
+    :start => Grip { ..grip, part: :finish }
+    :finish => Grip { wall: (grip.wall + 1) % wall_count, part: :whole }
+  }
+}
+
+// Short walls, for someone who can't drag one out. Those nearest to the chamber come first.
+pub fn starter_walls(layout: Layout) -> List<Segment> {
+  var found = List<Segment>()
+  for y in field_top + 60..field_bottom - 300 by 100 {
+    for x in field_left..field_right by 100 {
+      found.push(Segment { from: Point { x, y }, to: Point { x: x + 50, y } })
+    }
+  }
+
+  stones = layout.mound.stones_with(layout.walls)
+  found.retain(
+    wall => stones.all(stone => wall.clears(stone.spine, stone.radius + 2 * wall_radius))
+  )
+  found.sorted_by(wall => middle(wall).squared_distance(layout.mound.chamber.center))
+}
+
 pub fn middle(wall: Segment) -> Point {
   Point { x: (wall.from.x + wall.to.x) / 2, y: (wall.from.y + wall.to.y) / 2 }
 }

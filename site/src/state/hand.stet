@@ -3,7 +3,9 @@
 import ../rules/geometry { Distance, Point, Segment }
 import ../rules/layout { Layout, Refusal }
 import ../rules/light { survey }
-import ../rules/sketch { Grip, grip_at, pulled, seed_at, snapped, with_wall }
+import ../rules/sketch {
+  Grip, grip_at, next_grip, pulled, seed_at, snapped, starter_walls, with_wall,
+}
 import ./game
 
 // `moved_to` is none until the pointer has gone far enough that the press isn't a click.
@@ -15,6 +17,10 @@ pub type Outcome = allowed(Layout) | refused(Refusal)
 
 var drag: Drag? = none
 var last_refusal: Refusal? = none
+
+// A run of nudges to one part is one step for Undo.
+var is_nudging = false
+
 pub var selection: Grip? = none
 
 pub live draft = draft_of(@drag, game.layout)
@@ -66,6 +72,33 @@ pub fn let_go_of_everything() {
   @drag = none
   @selection = none
   @last_refusal = none
+  @is_nudging = false
+}
+
+pub fn select_next() {
+  grip = next_grip(@selection, game.layout.walls.size)
+  let_go_of_everything()
+  @selection = grip
+}
+
+pub fn nudge(dx: Int, dy: Int) {
+  grip = @selection else return
+  if @is_dragging { return }
+  before = copy game.layout.walls
+  wall = pulled(game.layout, grip, before[grip.wall], dx, dy)
+  _ = settle(attempt(game.layout, with_wall(before, grip.wall, wall)), is_same_step: @is_nudging)
+  if game.layout.walls != before { @is_nudging = true }
+}
+
+pub fn add_wall() {
+  let_go_of_everything()
+  place = game.layout.walls.size
+  for wall in starter_walls(game.layout) {
+    if settle(attempt(game.layout, with_wall(game.layout.walls, place, wall))) {
+      @selection = Grip { wall: place, part: :whole }
+      return
+    }
+  }
 }
 
 pub fn remove_selected() {
@@ -92,9 +125,10 @@ pub fn redo_step() {
 }
 
 // Builds what's allowed, or else remembers why it wasn't. Returns whether it was built.
-fn settle(outcome: Outcome) -> Bool {
+fn settle(outcome: Outcome, is_same_step: Bool = false) -> Bool {
+  @last_refusal = none
   match outcome {
-    :allowed(layout) => game.build(layout)
+    :allowed(layout) => game.build(layout, is_same_step: is_same_step)
     :refused(why) => @last_refusal = why
   }
 

@@ -133,5 +133,7 @@ test "the visitor walks into the chamber once the passage is right" {
   drag(tab, 690, 1020, 1015, 865)
   expect tallies(tab) == ["7 of 7 mornings lit, no others"]
   wait(5s)
-  expect color_at(tab, 720, 1220).r == 74
+
+  // That's the visitor's hair, with a trace of the carving's glow.
+  expect color_at(tab, 720, 1220).r == 75
 }

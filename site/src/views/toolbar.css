@@ -10,3 +10,4 @@
   height: 100%;
   background: repeating-linear-gradient(90deg, #d6c4a4 0 14px, #6b6254 14px 16px);
 }
+#grip { width: 7.4rem; padding-inline: 0; font-weight: 400 }

@@ -1,37 +1,36 @@
 // The bar under the plan.
 import icons { Icon }
 import ../rules/layout { meters }
+import ../rules/sketch { Grip }
+import ../state/commands { Command, is_possible, run }
 import ../state/game
 import ../state/hand
 
 pub view Toolbar() {
   <div class="toolbar">
     <StoneGauge/>
-    <div role="group" aria-label="All walls">
-      <Tool
-        label="Remove the wall"
-        icon={icons.trash_2}
-        disabled={hand.selection is none}
-        on.click={hand.remove_selected()}
-      />
-      <Tool
-        label="Undo"
-        icon={icons.undo_2}
-        disabled={not game.history.can_undo()}
-        on.click={hand.undo_step()}
-      />
-      <Tool
-        label="Redo"
-        icon={icons.redo_2}
-        disabled={not game.history.can_redo()}
-        on.click={hand.redo_step()}
-      />
-      <Tool
-        label="Clear all walls"
-        icon={icons.eraser}
+    <div role="group" aria-label="One wall">
+      <Tool command={:add_wall} icon={icons.plus}/>
+      <button
+        id="grip"
+        class="ghost small"
+        data-tip={Command.select_next.label}
+        data-tip-keys="N"
         disabled={game.layout.walls.is_empty()}
-        on.click={hand.clear_walls()}
-      />
+        on.click={run(:select_next)}
+      >
+        {grip_name(hand.selection)}
+      </button>
+      <Tool command={:left} icon={icons.arrow_left}/>
+      <Tool command={:up} icon={icons.arrow_up}/>
+      <Tool command={:down} icon={icons.arrow_down}/>
+      <Tool command={:right} icon={icons.arrow_right}/>
+      <Tool command={:remove} icon={icons.trash_2}/>
+    </div>
+    <div role="group" aria-label="All walls">
+      <Tool command={:undo} icon={icons.undo_2}/>
+      <Tool command={:redo} icon={icons.redo_2}/>
+      <Tool command={:clear} icon={icons.eraser}/>
     </div>
   </div>
 }
@@ -48,6 +47,23 @@ view StoneGauge() {
   </div>
 }
 
-view Tool(label: Str, icon: icons.Drawing, ...button) {
-  <button class="ghost icon" aria-label={label} data-tip={label} ...><Icon name={icon}/></button>
+view Tool(command: Command, icon: icons.Drawing) {
+  <button
+    class="ghost icon"
+    aria-label={command.label}
+    data-tip={command.label}
+    disabled={not is_possible(command)}
+    on.click={run(command)}
+  >
+    <Icon name={icon}/>
+  </button>
+}
+
+fn grip_name(selection: Grip?) -> Text {
+  grip = selection else return "Select a wall"
+  match grip.part {
+    :whole => "Wall {grip.wall + 1}"
+    :start => "Wall {grip.wall + 1}, end A"
+    :finish => "Wall {grip.wall + 1}, end B"
+  }
 }

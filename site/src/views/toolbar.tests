@@ -1,0 +1,93 @@
+import test_tabs { BrowserTab, css, open_tab, role }
+import ../helpers { begin_drag, drag, refusals, stone_left, today }
+
+with test_tabs
+
+fn grip(tab: BrowserTab) -> Text { tab.texts(css("#grip"))[0] }
+
+test "a wall can be added, shaped and removed with the keys alone" {
+  tab = open_tab("/")
+  tab.press("w")
+  expect stone_left(tab) == "5.2 m" and grip(tab) == "Wall 1"
+  tab.press("shift+up")
+  tab.press("n")
+  expect grip(tab) == "Wall 1, end A"
+  tab.press("shift+left")
+  expect stone_left(tab) == "4.7 m"
+  tab.press(each("delete", "backspace"))
+  expect stone_left(tab) == "6.0 m" and grip(tab) == "Select a wall"
+}
+
+test "selecting goes through every wall and end, and round again" {
+  tab = open_tab("/")
+  tab.click("Add a wall")
+  tab.click("Add a wall")
+  var seen = List<Text>()
+  for _ in 0..4 {
+    tab.click(css("#grip"))
+    seen.push(grip(tab))
+  }
+
+  expect seen == ["Wall 2, end A", "Wall 2, end B", "Wall 1", "Wall 1, end A"]
+}
+
+test "each arrow goes the way that it points" {
+  tab = open_tab("/")
+  (label, left) = each(
+    ("Nudge left", "4.8 m"),
+    ("Nudge right", "4.5 m"),
+    ("Nudge up", "4.8 m"),
+    ("Nudge down", "4.5 m"),
+  )
+
+  // The wall is a meter long, and points right and down.
+  drag(tab, 200, 900, 270, 970)
+  for _ in 0..3 { tab.click(label) }
+  expect stone_left(tab) == left
+}
+
+test "a run of nudges is undone at once, and the wall stays" {
+  tab = open_tab("/")
+  drag(tab, 200, 900, 300, 900)
+  for _ in 0..4 { tab.press("right") }
+  expect stone_left(tab) == "4.5 m"
+  tab.press("ctrl+z")
+  expect stone_left(tab) == "4.7 m"
+  tab.press("ctrl+shift+z")
+  expect stone_left(tab) == "4.5 m"
+}
+
+test "a nudge can't close the way in" {
+  tab = open_tab("/")
+  drag(tab, 690, 1020, 910, 1020)
+  tab.press("shift+right")
+  tab.press("shift+right")
+  expect refusals(tab) == ["That would leave no way in that's wide enough for a person."]
+}
+
+test "a wall isn't added when there's no stone for it" {
+  tab = open_tab("/")
+  drag(tab, 200, 500, 1500, 500)
+  tab.click("Add a wall")
+  expect refusals(tab) == ["There isn't enough stone for that."]
+}
+
+test "a key in the middle of a drag drops the wall that's in hand" {
+  tab = open_tab("/")
+  (key, left) = each(("escape", "4.7 m"), ("ctrl+z", "6.0 m"), ("delete", "6.0 m"))
+  drag(tab, 200, 900, 300, 900)
+  begin_drag(tab, 300, 900, 500, 900)
+  tab.press(key)
+  tab.pointer_up()
+  expect stone_left(tab) == left
+}
+
+test "the help opens and closes, and keys do nothing behind it" {
+  tab = open_tab("/")
+  tab.press(".")
+  tab.click("How to play")
+  expect tab.has_text(role(:dialog), "Drag on the ground")
+  tab.press(".")
+  tab.click("Back to the mound")
+  expect not tab.is_visible(role(:dialog)) and today(tab) == "1 day after Midwinter"
+}
