@@ -13,6 +13,9 @@ pub const field_bottom = 1400
 // Stone is counted in steps of 10 cm.
 const stone_step = 10
 
+// Without this, a scattering of posts would always be cheaper than a wall.
+const least_cost = 100
+
 pub type Layout {
   pub readonly mound: Mound,
   pub readonly walls: List<Segment>,
@@ -54,18 +57,17 @@ pub fn Layout.new(mound: Mound, walls: [Segment]) -> Layout fails Refusal {
 
 pub fn Layout.stone_used(self) -> Int { @walls.sum(cost) }
 
-// A wall costs its length from tip to tip, rounded up. Its round ends count, or a row of posts
-// would be free.
+// A wall costs its length from tip to tip, rounded up, and never less than a meter.
 pub fn cost(wall: Segment) -> Int {
   spec spine = result - 2 * wall_radius
   spec squared_length = wall.from.squared_distance(wall.to)
-  claim spine >= 0 and spine * spine >= squared_length
-  claim spine == 0 or (spine - stone_step) * (spine - stone_step) < squared_length
+  claim result >= least_cost and spine * spine >= squared_length
+  claim result == least_cost or (spine - stone_step) * (spine - stone_step) < squared_length
 
   squared = wall.from.squared_distance(wall.to)
   root = squared.isqrt()
   length = if root * root == squared { root } else { root + 1 }
-  length.round_up(stone_step) + 2 * wall_radius
+  max(length.round_up(stone_step) + 2 * wall_radius, least_cost)
 }
 
 spec fn can_stand(wall: Segment, mound: Mound) -> Bool {

@@ -3,8 +3,12 @@ import ./samples { bare_mound, line }
 test "a wall costs its length and its two ends, rounded up to 10 cm" {
   expect cost(line(0, 0, 300, 400)) == 530
   expect cost(line(0, 0, 300, 401)) == 540
-  expect cost(line(7, 7, 7, 7)) == 30
   expect meters(540) == "5.4 m"
+}
+
+test "no wall costs less than a meter" {
+  expect cost(line(7, 7, 7, 7)) == 100
+  expect cost(line(0, 0, 70, 0)) == 100 and cost(line(0, 0, 71, 0)) == 110
 }
 
 test "the last of the stone can be used, and no more" {

@@ -46,7 +46,7 @@ pub fn starter_walls(layout: Layout) -> List<Segment> {
   var found = List<Segment>()
   for y in field_top + 60..field_bottom - 300 by 100 {
     for x in field_left..field_right by 100 {
-      found.push(Segment { from: Point { x, y }, to: Point { x: x + 50, y } })
+      found.push(Segment { from: Point { x, y }, to: Point { x: x + 70, y } })
     }
   }
 

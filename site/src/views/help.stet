@@ -12,7 +12,7 @@ pub view Help(on.close) {
         </p>
         <h3>"Building"</h3>
         <p>
-          "Drag on the ground to draw a wall. Drag a wall, or one of its ends, to move it. Stone is limited, and nothing can stand on the chamber's floor or in a marsh."
+          "Drag on the ground to draw a wall. Drag a wall, or one of its ends, to move it. Stone is limited, and even the shortest wall takes a meter of it. Nothing can stand on the chamber's floor or in a marsh."
         </p>
         <h3>"Light"</h3>
         <p>

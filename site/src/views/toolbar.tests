@@ -8,12 +8,12 @@ fn grip(tab: BrowserTab) -> Text { tab.texts(css("#grip"))[0] }
 test "a wall can be added, shaped and removed with the keys alone" {
   tab = open_tab("/")
   tab.press("w")
-  expect stone_left(tab) == "5.2 m" and grip(tab) == "Wall 1"
+  expect stone_left(tab) == "5.0 m" and grip(tab) == "Wall 1"
   tab.press("shift+up")
   tab.press("n")
   expect grip(tab) == "Wall 1, end A"
   tab.press("shift+left")
-  expect stone_left(tab) == "4.7 m"
+  expect stone_left(tab) == "4.5 m"
   tab.press(each("delete", "backspace"))
   expect stone_left(tab) == "6.0 m" and grip(tab) == "Select a wall"
 }
