@@ -5,13 +5,12 @@ with test_tabs
 
 test "the ring shows which mornings light the carving" {
   tab = open_tab("/")
-  expect ring_days(tab, "kept") == [0, 1, 2, 3, 45, 46, 47]
+  expect ring_days(tab, "kept") == [0, 1, 2, 3, 4, 44, 45, 46, 47]
 
   // Seen from the carving, the edge of the chamber's mouth hides the skyline left of x = 905, which
   // is between the sunrises of days 12 and 13.
-  expect ring_days(tab, "stray")
-    == [4, 5, 6, 7, 8, 9, 10, 11, 12, 36, 37, 38, 39, 40, 41, 42, 43, 44]
-  expect tallies(tab) == ["7 of 7 mornings lit, 18 stray"]
+  expect ring_days(tab, "stray") == [5, 6, 7, 8, 9, 10, 11, 12, 36, 37, 38, 39, 40, 41, 42, 43]
+  expect tallies(tab) == ["9 of 9 mornings lit, 16 stray"]
 }
 
 test "dragging round the ring turns the year, and stops when it's let go" {

@@ -8,6 +8,10 @@ pub data Puzzle {
   title: Text,
   story: Text,
   mound: Mound,
+  // Solving it with no more stone than this earns a star.
+  thrifty: Int,
+  // One way to solve it, though not the thriftiest.
+  solution: List<Segment>,
 }
 
 const slab_radius = 22

@@ -16,8 +16,8 @@ test "a wall is drawn by dragging, and is paid for in stone" {
 
 test "the ring answers while the wall is still in hand" {
   tab = open_tab("/")
-  begin_drag(tab, 1100, 800, 1250, 800)
-  expect ring_days(tab, "missed") == [0, 1, 2, 3, 45, 46, 47]
+  begin_drag(tab, 1070, 800, 1220, 800)
+  expect ring_days(tab, "missed") == [0, 1, 2, 3, 4, 44, 45, 46, 47]
   expect stone_left(tab) == "4.2 m" and tab.is_disabled("Undo")
 }
 
@@ -41,7 +41,7 @@ test "a wall that seals the chamber is refused, in the hand and when it's let go
   expect refusals(tab) == ["That would leave no way in that's wide enough for a person."]
   tab.pointer_up()
   expect refusals(tab).size == 1 and stone_left(tab) == "6.0 m"
-  expect tallies(tab) == ["7 of 7 mornings lit, 18 stray"]
+  expect tallies(tab) == ["9 of 9 mornings lit, 16 stray"]
   drag(tab, 200, 1000, 300, 1000)
   expect refusals(tab) == []
 }
@@ -51,14 +51,14 @@ test "an end can be moved, and so can a whole wall" {
   drag(tab, 200, 800, 300, 800)
   drag(tab, 300, 800, 350, 800)
   expect stone_left(tab) == "4.2 m"
-  drag(tab, 275, 800, 1175, 800)
+  drag(tab, 275, 800, 1145, 800)
   expect stone_left(tab) == "4.2 m" and ring_days(tab, "kept") == []
 }
 
 test "a wall that's dropped on the floor goes back to where it was" {
   tab = open_tab("/")
-  drag(tab, 1100, 800, 1250, 800)
-  drag(tab, 1175, 800, 720, 1220)
+  drag(tab, 1070, 800, 1220, 800)
+  drag(tab, 1145, 800, 720, 1220)
   expect refusals(tab) == ["The chamber's floor has to be left clear."]
   expect ring_days(tab, "kept") == []
 }
@@ -108,7 +108,7 @@ test "dragging in the sky moves the sun, and builds nothing" {
   expect today(tab) == "Spring Equinox" and stone_left(tab) == "6.0 m"
 }
 
-// Day 12's sunrise is at about (922, 216), so its line from the carving passes (781, 768).
+// Day 12's sunrise is at about (925, 211), so its line from the carving passes (781, 768).
 test "a stray morning has a red sightline, until it's hidden or blocked" {
   tab = open_tab("/")
   expect is_red_near(tab, 781, 768)
@@ -129,9 +129,9 @@ test "the visitor walks into the chamber once the passage is right" {
   tab.set_frame_rate(2)
   expect color_at(tab, 40, 700).r == 74 and color_at(tab, 720, 1220).r > 150
 
-  // At y = 865, day 4's line is at x = 1027 and day 3's is at 1045. The wall's tip reaches 1035.
-  drag(tab, 690, 1020, 1015, 865)
-  expect tallies(tab) == ["7 of 7 mornings lit, no others"]
+  // At y = 880, day 5's line is at x = 986 and day 4's is at 1010. The wall's tip reaches 1000.
+  drag(tab, 690, 1020, 980, 880)
+  expect tallies(tab) == ["9 of 9 mornings lit, no others"]
   wait(5s)
 
   // That's the visitor's hair, with a trace of the carving's glow.
