@@ -29,8 +29,10 @@ h1, h2 { font-family: var(--font-heading); font-weight: 400; letter-spacing: 0 }
 .page > header { display: flex; flex-wrap: wrap; align-items: center; gap: 6px 16px; min-height: 60px }
 h1 { margin: 0 auto 0 0; color: var(--gold); font-size: 1.5rem }
 
-main {
+.mound {
   display: grid;
+  margin: 0;
+  padding: 0;
   grid-template: "site story" auto "site almanac" 1fr / minmax(0, 1fr) var(--panel-width);
   gap: 8px 28px;
 }
@@ -43,5 +45,5 @@ main {
 @media (max-width: 900px) {
   :root { --ring-size: 340px }
   .page { padding-inline: 10px }
-  main { grid-template: "story" "site" "almanac" / minmax(0, 1fr); gap: 12px }
+  .mound { grid-template: "story" "site" "almanac" / minmax(0, 1fr); gap: 12px }
 }

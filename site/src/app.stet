@@ -1,10 +1,12 @@
 import icons { Icon }
 import widgets/shortcuts
+import widgets/tabs
 import widgets/tooltips
 import ./state/commands
 import ./state/game
 import ./views/almanac { Almanac }
 import ./views/help { Help }
+import ./views/mounds { MoundTabs }
 import ./views/plan { Plan }
 import ./views/toolbar { Toolbar }
 
@@ -19,6 +21,7 @@ view Page() {
   >
     <header>
       <h1>"A Passage for Midwinter"</h1>
+      <MoundTabs/>
       <button
         class="ghost icon"
         aria-label="How to play"
@@ -29,9 +32,11 @@ view Page() {
       </button>
     </header>
     <main>
-      <hgroup class="story"><h2>{game.puzzle.title}</h2><p>{game.puzzle.story}</p></hgroup>
-      <div class="site"><Plan/><Toolbar/></div>
-      <Almanac/>
+      <tabs.Panel id="mounds" class="mound">
+        <hgroup class="story"><h2>{game.puzzle.title}</h2><p>{game.puzzle.story}</p></hgroup>
+        <div class="site"><Plan/><Toolbar/></div>
+        <Almanac/>
+      </tabs.Panel>
     </main>
     if commands.shows_help { <Help on.close={commands.close_help()}/> }
     <tooltips.Tooltips/>

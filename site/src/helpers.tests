@@ -45,3 +45,7 @@ pub fn touch(tab: BrowserTab, x: Int, y: Int, finger: Int = 1) {
 pub fn slide(tab: BrowserTab, x: Int, y: Int, finger: Int = 1) {
   tab.finger_move(css("#plan"), F64(x) * scale(tab), F64(y) * scale(tab), finger: finger)
 }
+
+pub fn open_mound(tab: BrowserTab, number: Int) { tab.click(css("[role=tab]", text: "{number}")) }
+pub fn title(tab: BrowserTab) -> Text { tab.texts(css(".story h2"))[0] }
+pub fn verdict(tab: BrowserTab) -> List<Text> { tab.texts(css(".verdict p > *")) }

@@ -1,4 +1,4 @@
-// Marks on the wall that's in hand.
+// Marks that guide the builder: hints in chalk, and handles on the wall that's in hand.
 import browser
 import ../rules/geometry { Segment }
 import ../rules/layout { cost, meters }
@@ -8,6 +8,13 @@ import ./brush { Pen, Vector, chalk, ember, fill_circle, night, stroke, stroke_c
 import ./stones { begin_outline, paint_wall }
 
 pub data Held { wall: Segment, part: Part, is_refused: Bool }
+
+pub fn paint_hint(pen: Pen, wall: Segment) {
+  begin_outline(pen, Stone { spine: wall, radius: wall_radius })
+  pen.fill_style = chalk.css(opacity: 0.25)
+  pen.fill()
+  stroke(pen, chalk.css(), 3.0, [8.0, 9.0])
+}
 
 pub fn paint_held(pen: Pen, held: Held) {
   if held.is_refused {

@@ -1,5 +1,6 @@
 // Paints the whole plan, from the back to the front.
 import browser
+import ../rules/geometry { Segment }
 import ../rules/horizon { plan_width }
 import ../rules/layout { Layout }
 import ../rules/light { Calendar }
@@ -8,7 +9,7 @@ import ../rules/year { day_after }
 import ./brush { Pen }
 import ./glyphs { paint_carving }
 import ./ground { paint_ground }
-import ./marks { Held, paint_held }
+import ./marks { Held, paint_held, paint_hint }
 import ./season { season_at }
 import ./sightlines { paint_sightlines, paint_sunrise_marks }
 import ./sky { paint_hills, paint_sky, sun_at }
@@ -24,6 +25,7 @@ pub data Scene {
   held: Held?,
   // The carvings whose sightlines are left out.
   muted: List<Glyph>,
+  hints: List<Segment>,
   walked: F64,
 }
 
@@ -57,5 +59,6 @@ pub fn paint(pen: Pen, scene: Scene) {
     paint_carving(pen, track.carving, track.mornings[day].is_lit)
   }
 
+  for hint in scene.hints { paint_hint(pen, hint) }
   if scene.held is some(held) { paint_held(pen, held) }
 }

@@ -1,6 +1,7 @@
 // A puzzle is a mound with a story, and the pieces from which the mounds are put together.
 import ../rules/geometry { Coordinate, Point, Segment }
 import ../rules/mound { Disc, Mound, Radius, Stone }
+import ../rules/year { Day, festival_spacing }
 
 pub data Puzzle {
   // Saved walls are filed under this, so it mustn't change.
@@ -12,6 +13,24 @@ pub data Puzzle {
   thrifty: Int,
   // One way to solve it, though not the thriftiest.
   solution: List<Segment>,
+}
+
+pub table Standing | suffix: Str {
+  unsolved         | ""
+  solved           | ", solved"
+  starred          | ", solved with a star"
+}
+
+// `best` is the least stone with which it has been solved.
+pub fn Puzzle.standing(self, best: Int?) -> Standing {
+  stone = best else return :unsolved
+  if stone <= @thrifty { :starred } else { :solved }
+}
+
+// A morning to open on, when there's something to see.
+pub fn Puzzle.first_morning(self) -> Day {
+  wanted = @mound.carvings.flat_map(carving => carving.days)
+  wanted.first_where(day => day % festival_spacing == 0) else wanted.first() else 0
 }
 
 const slab_radius = 22

@@ -1,5 +1,7 @@
 // Points and straight lines on the plan, in whole centimeters. Light and people both get past a
 // stone by the one test here, which is exact: it rounds nothing and samples nothing.
+import json { Json }
+
 part proofs/geometry
 
 // The plan is smaller than this. The limit keeps every product here inside an Int.
@@ -8,6 +10,8 @@ pub type Distance = Int where 0 <= it <= 4000
 
 pub data Point { x: Coordinate, y: Coordinate }
 pub data Segment { from: Point, to: Point }
+pub Point is Json
+pub Segment is Json
 
 // A point on each of two segments: `s / whole` of the way along one, and `t / whole` along the
 // other.

@@ -1,6 +1,7 @@
 // Puts a carving's wishes, and how it's doing, into words.
-import ./light { Track }
+import ./light { Calendar, Track }
 import ./mound { Glyph }
+import ./year { year_length }
 
 pub table glyph_name(glyph: Glyph) -> Str {
   :spiral => "Spiral"
@@ -14,4 +15,15 @@ pub fn tally(track: Track) -> Text {
   wanted = kept + track.count(:missed)
   lit = "{kept} of {wanted.with_noun("morning", "mornings")} lit"
   if stray == 0 { "{lit}, no others" } else { "{lit}, {stray} stray" }
+}
+
+// A morning is counted once, however many carvings it's wrong for.
+pub fn faults(calendar: Calendar) -> Text {
+  wrong = year.mornings(0, year_length)
+    .count(day => calendar.tracks.any(track => track.mornings[day] is :missed | :stray))
+  if wrong == 0 {
+    "Every morning is right."
+  } else {
+    "{wrong.with_noun("morning is", "mornings are")} still wrong."
+  }
 }

@@ -53,6 +53,9 @@ pub fn is_possible(command: Command) -> Bool {
 }
 
 pub fn run(command: Command) {
+  // The ring and the row of mounds use the arrow keys too, so the focus has to leave them.
+  if command is :add_wall | :select_next { Window.focus("grip") }
+
   match command {
     :add_wall => hand.add_wall()
     :select_next => hand.select_next()

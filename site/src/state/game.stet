@@ -3,21 +3,66 @@ import extra/undo
 import ../puzzles/catalog { puzzles }
 import ../puzzles/puzzle { Puzzle }
 import ../rules/layout { Layout }
+import ../rules/light { survey }
+import ./clock
+import ./progress
 
-pub var puzzle = puzzles[0]
-pub var layout = bare_layout(puzzles[0])
+// The open puzzle's place in the list.
+pub var number = puzzles.find_where(it => it.id == progress.last_open) else 0
+pub live puzzle = puzzles[@number]
+
+pub var layout = saved_layout(@puzzle)
 pub var history = undo.History<Layout>.new(max_steps: 200)
+
+// The browser's storage has other walls for this puzzle than it had when this tab last looked.
+pub live is_outdated = progress.work_on(@puzzle.id).walls != @last_saved
+var last_saved = progress.work_on(@puzzle.id).walls
+
+pub fn open(chosen: Int) {
+  @number = chosen
+  progress.remember_open(@puzzle.id)
+  load()
+}
+
+pub fn load() {
+  @layout = saved_layout(@puzzle)
+  @last_saved = progress.work_on(@puzzle.id).walls
+  @history.clear()
+}
 
 // With `is_same_step`, one Undo takes back both this change and the one before it.
 pub fn build(next: Layout, is_same_step: Bool = false) {
   if next.walls == @layout.walls { return }
   if not is_same_step { @history.record(@layout) }
   @layout = next
+  save()
 }
 
-pub fn undo_step() { @history.undo(edit @layout) }
-pub fn redo_step() { @history.redo(edit @layout) }
+pub fn undo_step() {
+  if @history.undo(edit @layout) { save() }
+}
 
-fn bare_layout(chosen: Puzzle) -> Layout {
-  Layout(chosen.mound, []) catch _ { panic("every mound begins with a way in") }
+pub fn redo_step() {
+  if @history.redo(edit @layout) { save() }
+}
+
+fn save() {
+  is_solved = survey(@layout.mound, @layout.walls).is_solved
+  if is_solved and progress.work_on(@puzzle.id).best is none {
+    clock.tour_to(@puzzle.first_morning())
+  }
+
+  progress.remember_walls(
+    @puzzle.id,
+    @layout.walls,
+    if is_solved { @layout.stone_used() } else { none },
+  )
+  @last_saved = progress.work_on(@puzzle.id).walls
+}
+
+// Saved walls that break a rule are left out.
+fn saved_layout(chosen: Puzzle) -> Layout {
+  Layout(chosen.mound, progress.work_on(chosen.id).walls) catch _ {
+    Layout(chosen.mound, []) catch _ { panic("every mound begins with a way in") }
+  }
 }

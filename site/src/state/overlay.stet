@@ -1,5 +1,8 @@
 // What's shown on the plan besides the stones and the light.
+import ../rules/geometry { Segment }
 import ../rules/mound { Glyph }
+import ./clock
+import ./game
 import ./hand
 
 const walk_milliseconds = 3200.0
@@ -7,10 +10,22 @@ const walk_milliseconds = 3200.0
 // The carvings whose sightlines have been turned off.
 pub var muted: List<Glyph> = []
 
+// The walls of the puzzle's solution that have been chalked on the ground.
+pub var hints: List<Segment> = []
+
 // How far the visitor has walked toward the chamber, from 0 to 1.
 pub var walked = 0.0
 
 pub live is_won = hand.calendar.is_solved and not hand.is_dragging
+
+pub fn reset() {
+  @muted = []
+  @hints = []
+}
+
+pub fn show_hint() {
+  if game.puzzle.solution.get(@hints.size) is some(wall) { @hints.push(wall) }
+}
 
 pub fn toggle_sightlines(glyph: Glyph) {
   if @muted.has(glyph) { @muted.retain(other => other != glyph) } else { @muted.push(glyph) }
@@ -18,11 +33,11 @@ pub fn toggle_sightlines(glyph: Glyph) {
 
 // The visitor waits at the gate until the passage is right.
 task walk_in {
-  restart on @is_won, hand.shown.mound
+  restart on @is_won, game.number
 
   @walked = 0.0
   if not @is_won { return }
-  if Window.matches_media("(prefers-reduced-motion: reduce)") { @walked = 1.0 }
+  if clock.prefers_stillness() { @walked = 1.0 }
   start = await Window.next_frame()
   while @walked < 1.0 {
     now = await Window.next_frame()

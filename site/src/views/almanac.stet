@@ -1,4 +1,4 @@
-// The panel beside the plan: the story, the calendar, and how each carving is doing.
+// The panel beside the plan: the calendar, and how each carving is doing.
 import icons { Icon }
 import ../paint/glyphs { outline }
 import ../rules/light { Track }
@@ -8,6 +8,7 @@ import ../state/clock
 import ../state/hand
 import ../state/overlay
 import ./ring { Ring }
+import ./verdict { Verdict }
 
 pub view Almanac() {
   <section class="almanac" aria-label="Calendar">
@@ -23,6 +24,7 @@ pub view Almanac() {
         <CarvingRow track={track} ring={ring_name(i, hand.calendar.tracks.size)}/>
       }
     </ul>
+    <Verdict/>
   </section>
 }
 

@@ -31,8 +31,9 @@
 }
 
 .caption .refusal { background: #9d2f2a; color: #fff }
+.caption .triumph { color: var(--gold); font: italic 1.05rem var(--font-heading) }
 
 @media (max-width: 560px) {
   .caption { inset: 4px 4px auto }
-  .caption p { padding: 2px 10px; font-size: 0.75rem }
+  .caption p, .caption .triumph { padding: 2px 10px; font-size: 0.75rem }
 }

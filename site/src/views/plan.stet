@@ -27,6 +27,7 @@ live scene = Scene {
   time: clock.time,
   held: held_wall(),
   muted: overlay.muted,
+  hints: if overlay.is_won { [] } else { overlay.hints },
   walked: overlay.walked,
 }
 
@@ -53,7 +54,13 @@ pub view Plan() {
       on.pointercancel={if end_gesture(event) { hand.cancel_drag() }}
     ></canvas>
     <div class="caption" role="status">
-      if hand.refusal is some(why) { <p class="refusal">{why.message}</p> }
+      if hand.refusal is some(why) {
+        <p class="refusal">{why.message}</p>
+      } else if overlay.is_won {
+        <p class="triumph">"Light on the chosen mornings, and on no others."</p>
+      } else if game.number == 0 and hand.shown.walls.is_empty() {
+        <p>"Drag on the ground to draw a wall. Block the red lines, and spare the gold."</p>
+      }
     </div>
   </div>
 }

@@ -134,6 +134,6 @@ test "the visitor walks into the chamber once the passage is right" {
   expect tallies(tab) == ["9 of 9 mornings lit, no others"]
   wait(5s)
 
-  // That's the visitor's hair, with a trace of the carving's glow.
-  expect color_at(tab, 720, 1220).r == 75
+  // That's the visitor's hair. The year is playing, so the carving is dark by now.
+  expect color_at(tab, 720, 1220).r == 74
 }

@@ -1,0 +1,23 @@
+// Going from one mound to another.
+import ./clock
+import ./game
+import ./hand
+import ./overlay
+
+pub fn visit(number: Int) {
+  if number == game.number { return }
+  hand.let_go_of_everything()
+  overlay.reset()
+  game.open(number)
+  clock.go_to(game.puzzle.first_morning())
+}
+
+task begin_on_a_wanted_morning { clock.go_to(game.puzzle.first_morning()) }
+
+// Two tabs on one mound show the same walls, so that neither overwrites the other's work unseen.
+task follow_other_tabs {
+  run while game.is_outdated
+
+  hand.let_go_of_everything()
+  game.load()
+}

@@ -1,0 +1,74 @@
+import test_tabs { css, open_blank_tab, open_tab, wait }
+import ../helpers { begin_drag, drag, stone_left, title, today, verdict, open_mound }
+
+with test_tabs
+
+test "each mound keeps its own walls, through a reload too" {
+  tab = open_tab("/")
+  drag(tab, 690, 1020, 980, 880)
+  open_mound(tab, 3)
+  drag(tab, 200, 600, 300, 600)
+  tab.reload()
+  expect title(tab) == "The Long Day" and stone_left(tab) == "2.9 m" and today(tab) == "Midsummer"
+  open_mound(tab, 1)
+  expect stone_left(tab) == "2.4 m" and verdict(tab)[0] == "The passage is true."
+}
+
+test "an undo is saved" {
+  tab = open_tab("/")
+  drag(tab, 200, 600, 300, 600)
+  tab.click("Undo")
+  tab.reload()
+  expect stone_left(tab) == "6.0 m"
+}
+
+test "a wall in hand isn't carried to another mound" {
+  tab = open_tab("/")
+  begin_drag(tab, 200, 600, 300, 600)
+  tab.press_in(css("[role=tab][aria-selected=true]"), "right")
+  tab.pointer_up()
+  expect title(tab) == "Equal Night" and stone_left(tab) == "9.0 m"
+}
+
+test "after a wall is added by key, the arrows move it and not the row of mounds" {
+  tab = open_tab("/")
+  open_mound(tab, 2)
+  tab.press("w")
+  tab.press("right")
+  expect title(tab) == "Equal Night" and stone_left(tab) == "8.0 m"
+}
+
+test "saved walls that break a rule are left out" {
+  (wall, left) = each(
+    (`{"from":{"x":200,"y":600},"to":{"x":300,"y":600}}`, "4.7 m"),
+    (`{"from":{"x":690,"y":1020},"to":{"x":1060,"y":1020}}`, "6.0 m"),
+    (`{"from":{"x":200,"y":600},"to":{"x":1300,"y":600}}`, "6.0 m"),
+    (`{"from":{"x":99999}}`, "6.0 m"),
+  )
+  tab = open_blank_tab()
+  tab.store(
+    :local,
+    "midwinter",
+    `{"last_open":"gone","mounds":{"fallen-passage":{"walls":[` + wall + "]}}}",
+  )
+  tab.visit("/")
+  expect stone_left(tab) == left
+}
+
+test "two tabs on one mound follow each other, and can't undo each other's work" {
+  (first, second) = (open_tab("/"), open_tab("/"))
+  drag(first, 200, 600, 300, 600)
+  wait(100ms)
+  drag(second, 200, 900, 400, 900)
+  wait(100ms)
+  expect stone_left(first) == "2.4 m" and stone_left(second) == "2.4 m"
+  expect first.is_disabled("Undo") and first.is_disabled("Remove the wall")
+}
+
+test "the game goes on when the browser's storage is full" {
+  tab = open_tab("/")
+  tab.set_storage_full(true)
+  drag(tab, 200, 600, 300, 600)
+  wait(100ms)
+  expect stone_left(tab) == "4.7 m"
+}

@@ -1,0 +1,46 @@
+// How things stand, and what to do next.
+import icons { Icon }
+import ../puzzles/catalog { puzzles }
+import ../rules/layout { meters }
+import ../rules/wording { faults }
+import ../state/game
+import ../state/hand
+import ../state/journey
+import ../state/overlay
+import ../state/progress
+
+pub view Verdict() {
+  <div class="verdict" class.won={overlay.is_won}>
+    <p role="status">
+      if overlay.is_won {
+        <strong>"The passage is true."</strong>
+      } else {
+        <strong>{faults(hand.calendar)}</strong>
+      }
+      <small>{about_the_star()}</small>
+    </p>
+    if not overlay.is_won {
+      <button
+        disabled={overlay.hints.size == game.puzzle.solution.size}
+        on.click={overlay.show_hint()}
+      >
+        <Icon name={icons.lightbulb}/>"Hint"
+      </button>
+    } else if game.number + 1 < puzzles.size {
+      <button class="primary" on.click={journey.visit(game.number + 1)}>
+        "Next mound"<Icon name={icons.arrow_right}/>
+      </button>
+    }
+  </div>
+}
+
+fn about_the_star() -> Text {
+  goal = meters(game.puzzle.thrifty)
+  best =
+    progress.work_on(game.puzzle.id).best else return "Use {goal} of stone or less to earn a star."
+  if game.puzzle.standing(best) == :starred {
+    return "You earned the star, with {meters(best)} of stone."
+  }
+
+  "Your best is {meters(best)}. A star takes {goal} or less."
+}

@@ -1,0 +1,66 @@
+import test_tabs { css, open_tab, wait }
+import ../helpers {
+  begin_drag, color_at, drag, ring_days, stone_left, tallies, title, today, verdict, open_mound,
+}
+
+with test_tabs
+
+test "a mound is solved when the wall is let go, and then leads to the next" {
+  tab = open_tab("/")
+  expect verdict(tab)
+    == ["16 mornings are still wrong.", "Use 1.6 m of stone or less to earn a star."]
+  begin_drag(tab, 690, 1020, 980, 880)
+  expect verdict(tab)[0] == "Every morning is right." and not tab.is_visible("Next mound")
+  tab.pointer_up()
+  expect verdict(tab) == ["The passage is true.", "Your best is 3.6 m. A star takes 1.6 m or less."]
+  tab.click("Next mound")
+  expect title(tab) == "Equal Night" and today(tab) == "Spring Equinox"
+  expect stone_left(tab) == "9.0 m" and tab.is_disabled("Undo")
+  expect tab.name_of(css(".is-solved")) == "The Fallen Passage, solved"
+}
+
+test "a star is earned at the mark exactly, and a worse answer doesn't lose it" {
+  tab = open_tab("/")
+  drag(tab, 720, 1020, 840, 1055)
+  expect verdict(tab)[1] == "You earned the star, with 1.6 m of stone."
+  drag(tab, 200, 1000, 300, 1000)
+  expect verdict(tab)[1] == "You earned the star, with 1.6 m of stone."
+  expect tab.name_of(css(".is-starred")) == "The Fallen Passage, solved with a star"
+}
+
+test "the first win plays the year once round" {
+  tab = open_tab("/")
+  tab.set_frame_rate(1)
+  drag(tab, 690, 1020, 980, 880)
+  wait(5s)
+  expect tab.is_visible("Pause")
+  wait(7s)
+  expect today(tab) == "Midwinter" and tab.is_visible("Play the year")
+}
+
+test "hints are chalked one at a time, and following them solves the mound" {
+  tab = open_tab("/")
+  open_mound(tab, 2)
+  (left, right) = (color_at(tab, 745, 1015).b, color_at(tab, 1060, 1015).b)
+  tab.click("Hint")
+  expect color_at(tab, 745, 1015).b > left + 15 and color_at(tab, 1060, 1015).b < right + 15
+  tab.click("Hint")
+  expect color_at(tab, 1060, 1015).b > right + 15 and tab.is_disabled("Hint")
+  drag(tab, 725, 1085, 820, 750)
+  drag(tab, 1075, 1085, 1000, 750)
+  expect ring_days(tab, "kept", glyph: "sun") == [11, 12, 13, 35, 36, 37]
+  expect verdict(tab)[0] == "The passage is true."
+  tab.click("Next mound")
+  expect tab.is_enabled("Hint")
+}
+
+test "with two carvings, each has its own track, and a morning is only counted once" {
+  tab = open_tab("/")
+  open_mound(tab, 7)
+
+  // The spiral's strays are days 6 to 10 and 13 to 17, the wheel's are 7 to 12 and 14 to 18, and
+  // each has a twin.
+  expect tallies(tab) == ["11 of 11 mornings lit, 20 stray", "11 of 11 mornings lit, 22 stray"]
+  expect verdict(tab)[0] == "26 mornings are still wrong."
+  expect ring_days(tab, "kept", glyph: "sun") == [19, 20, 21, 22, 23, 24, 25, 26, 27, 28, 29]
+}
