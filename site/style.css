@@ -42,6 +42,26 @@ h1 { margin: 0 auto 0 0; color: var(--gold); font-size: 1.5rem }
 .story h2 { margin: 0 0 4px; font-size: 1.35rem }
 .story p { margin: 0; color: #b9bbd0; font-size: 0.9rem; line-height: 1.45 }
 
+.verdict {
+  display: flex;
+  align-items: center;
+  gap: 12px;
+  min-height: 64px;
+  padding: 8px 12px 8px 14px;
+  border: 1px solid transparent;
+  border-radius: 10px;
+  background: #171a33;
+  transition: background 0.5s, border-color 0.5s, box-shadow 0.5s;
+}
+
+.verdict p { flex: 1; display: grid; gap: 2px; margin: 0; line-height: 1.3 }
+.verdict strong { font: 1.05rem var(--font-heading) }
+.verdict small { color: #b9bbd0; font-size: 0.78rem }
+.verdict button { flex: none }
+
+.verdict.won { border-color: var(--gold); background: #33270f; box-shadow: 0 0 28px rgb(255 180 70 / 0.25) }
+.verdict.won strong { color: var(--gold); font-size: 1.2rem }
+
 @media (max-width: 900px) {
   :root { --ring-size: 340px }
   .page { padding-inline: 10px }

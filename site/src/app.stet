@@ -1,6 +1,7 @@
 import icons { Icon }
 import widgets/shortcuts
 import widgets/tabs
+import widgets/toasts
 import widgets/tooltips
 import ./state/commands
 import ./state/game
@@ -39,6 +40,7 @@ view Page() {
       </tabs.Panel>
     </main>
     if commands.shows_help { <Help on.close={commands.close_help()}/> }
+    <toasts.ToastList/>
     <tooltips.Tooltips/>
   </div>
 }

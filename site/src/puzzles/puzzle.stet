@@ -3,9 +3,13 @@ import ../rules/geometry { Coordinate, Point, Segment }
 import ../rules/mound { Disc, Mound, Radius, Stone }
 import ../rules/year { Day, festival_spacing }
 
+// On free ground there's nothing to solve. A gift is a puzzle that came in a link.
+pub type Kind = numbered | free | gift
+
 pub data Puzzle {
   // Saved walls are filed under this, so it mustn't change.
   id: Text,
+  kind: Kind = :numbered,
   title: Text,
   story: Text,
   mound: Mound,

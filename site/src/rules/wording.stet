@@ -13,8 +13,21 @@ pub table glyph_name(glyph: Glyph) -> Str {
 pub fn tally(track: Track) -> Text {
   (kept, stray) = (track.count(:kept), track.count(:stray))
   wanted = kept + track.count(:missed)
-  lit = "{kept} of {wanted.with_noun("morning", "mornings")} lit"
-  if stray == 0 { "{lit}, no others" } else { "{lit}, {stray} stray" }
+  lit = if wanted == 0 {
+    "Asks for no light"
+  } else {
+    "{kept} of {wanted.with_noun("morning", "mornings")} lit"
+  }
+
+  if stray == 0 {
+    "{lit}, {if wanted == 0 { "and gets none" } else { "no others" }}"
+  } else {
+    "{lit}, {stray} stray"
+  }
+}
+
+pub fn lit_count(track: Track) -> Text {
+  "Lit on {track.mornings.count(it => it.is_lit).with_noun("morning", "mornings")}"
 }
 
 // A morning is counted once, however many carvings it's wrong for.

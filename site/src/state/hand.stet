@@ -1,5 +1,6 @@
 // What the player is doing to the walls: what's selected, what's being dragged, and what was
 // refused.
+import ../puzzles/gift { asking_for_light }
 import ../rules/geometry { Distance, Point, Segment }
 import ../rules/layout { Layout, Refusal }
 import ../rules/light { survey }
@@ -27,7 +28,15 @@ pub live draft = draft_of(@drag, game.layout)
 
 // A draft that's allowed is shown as if it were built, so that the ring answers as the hand moves.
 pub live shown = if @draft?.outcome is some(:allowed(layout)) { layout } else { game.layout }
-pub live calendar = survey(@shown.mound, @shown.walls)
+
+// On free ground the carvings are content with whatever they get.
+live asking = if game.puzzle.kind == :free {
+  asking_for_light(@shown.mound, @shown.walls)
+} else {
+  @shown.mound
+}
+
+pub live calendar = survey(@asking, @shown.walls)
 
 pub live refusal: Refusal? = if @draft?.outcome is some(:refused(why)) {
   why

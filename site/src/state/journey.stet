@@ -1,4 +1,6 @@
 // Going from one mound to another.
+import router
+import widgets/toasts
 import ./clock
 import ./game
 import ./hand
@@ -13,6 +15,16 @@ pub fn visit(number: Int) {
 }
 
 task begin_on_a_wanted_morning { clock.go_to(game.puzzle.first_morning()) }
+
+task report_bad_link {
+  if router.query("walls") is not none and game.puzzle.kind != :gift {
+    toasts.show(
+      "That link doesn't hold a puzzle. It may have been cut short.",
+      kind: :warning,
+      duration: 10s,
+    )
+  }
+}
 
 // Two tabs on one mound show the same walls, so that neither overwrites the other's work unseen.
 task follow_other_tabs {

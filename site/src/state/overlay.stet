@@ -16,7 +16,7 @@ pub var hints: List<Segment> = []
 // How far the visitor has walked toward the chamber, from 0 to 1.
 pub var walked = 0.0
 
-pub live is_won = hand.calendar.is_solved and not hand.is_dragging
+pub live is_won = game.puzzle.kind != :free and hand.calendar.is_solved and not hand.is_dragging
 
 pub fn reset() {
   @muted = []

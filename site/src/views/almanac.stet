@@ -2,30 +2,38 @@
 import icons { Icon }
 import ../paint/glyphs { outline }
 import ../rules/light { Track }
-import ../rules/wording { glyph_name, tally }
+import ../rules/wording { glyph_name, lit_count, tally }
 import ../rules/year { day_name, year_length }
 import ../state/clock
+import ../state/game
 import ../state/hand
 import ../state/overlay
 import ./ring { Ring }
+import ./sharing { Sharing }
 import ./verdict { Verdict }
 
 pub view Almanac() {
+  is_free = game.puzzle.kind == :free
+
   <section class="almanac" aria-label="Calendar">
     <Ring calendar={hand.calendar}/>
     <DayControls/>
-    <ul class="legend" aria-label="Key to the ring">
-      <li><span class="swatch kept"></span>"Asked for, and lit"</li>
-      <li><span class="swatch missed"></span>"Asked for, but dark"</li>
-      <li><span class="swatch stray"></span>"Stray light"</li>
-    </ul>
+    if not is_free { <Legend/> }
     <ul class="carvings" aria-label="Carvings">
       for i, track in hand.calendar.tracks key i {
         <CarvingRow track={track} ring={ring_name(i, hand.calendar.tracks.size)}/>
       }
     </ul>
-    <Verdict/>
+    if is_free { <Sharing/> } else { <Verdict/> }
   </section>
+}
+
+view Legend() {
+  <ul class="legend" aria-label="Key to the ring">
+    <li><span class="swatch kept"></span>"Asked for, and lit"</li>
+    <li><span class="swatch missed"></span>"Asked for, but dark"</li>
+    <li><span class="swatch stray"></span>"Stray light"</li>
+  </ul>
 }
 
 view DayControls() {
@@ -67,7 +75,12 @@ view CarvingRow(track: Track, ring: Str) {
       <strong>{name}</strong>if ring != "" { <small>" {ring}"</small> }
     </span>
     <span class="tally">
-      {tally(track)}if track.is_right() { <Icon name={icons.check}/> }
+      if game.puzzle.kind == :free {
+        {lit_count(track)}
+      } else {
+        {tally(track)}
+        if track.is_right() { <Icon name={icons.check}/> }
+      }
     </span>
     <button
       class="ghost icon small"

@@ -20,7 +20,7 @@ pub view Help(on.close) {
         </p>
         <h3>"The way in"</h3>
         <p>
-          "Someone 60 cm wide must always be able to walk into the chamber. A gap of 75 cm is always enough. The footprints show the way, which needn't be the way that the light comes."
+          "Someone 60 cm wide must always be able to walk into the chamber. A gap of 75 cm is always enough. People can wade through a marsh. The footprints show the way, which needn't be the way that the light comes."
         </p>
         <h3>"The year"</h3>
         <p>

@@ -1,7 +1,6 @@
 // The row of mounds to choose from.
 import icons { Icon }
 import widgets/tabs
-import ../puzzles/catalog { puzzles }
 import ../state/game
 import ../state/journey
 import ../state/progress
@@ -11,7 +10,7 @@ pub view MoundTabs() {
     id="mounds"
     class="mounds"
     aria-label="Mounds"
-    items={List.filled_by(puzzles.size, i => i)}
+    items={List.filled_by(game.puzzles.size, i => i)}
     selected={game.number}
     on.select={journey.visit(value)}
   >
@@ -20,7 +19,7 @@ pub view MoundTabs() {
 }
 
 view Seal(number: Int) {
-  puzzle = puzzles[number]
+  puzzle = game.puzzles[number]
   standing = puzzle.standing(progress.work_on(puzzle.id).best)
 
   <span
@@ -29,7 +28,11 @@ view Seal(number: Int) {
     aria-label="{puzzle.title}{standing.suffix}"
     data-tip={puzzle.title}
   >
-    "{number + 1}"
+    match puzzle.kind {
+      :numbered => "{number + 1}"
+      :free => <Icon name={icons.pencil}/>
+      :gift => <Icon name={icons.gift}/>
+    }
     if standing == :starred { <Icon class="star" name={icons.star}/> }
   </span>
 }

@@ -1,6 +1,6 @@
 // How things stand, and what to do next.
 import icons { Icon }
-import ../puzzles/catalog { puzzles }
+import ../puzzles/catalog
 import ../rules/layout { meters }
 import ../rules/wording { faults }
 import ../state/game
@@ -26,7 +26,11 @@ pub view Verdict() {
       >
         <Icon name={icons.lightbulb}/>"Hint"
       </button>
-    } else if game.number + 1 < puzzles.size {
+    } else if game.puzzle.kind == :gift {
+      <button class="primary" on.click={journey.visit(catalog.puzzles.size)}>
+        "Make your own"
+      </button>
+    } else {
       <button class="primary" on.click={journey.visit(game.number + 1)}>
         "Next mound"<Icon name={icons.arrow_right}/>
       </button>

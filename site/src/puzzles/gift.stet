@@ -1,0 +1,80 @@
+// Open ground, and the puzzles that people make there for each other. A link holds only the maker's
+// walls. The carvings ask for whatever those light, so every such puzzle has an answer.
+import ../rules/geometry { Coordinate, Distance, Segment }
+import ../rules/horizon { Horizon }
+import ../rules/layout { Layout }
+import ../rules/light { is_lit, survey }
+import ../rules/mound { Carving, Mound }
+import ../rules/year { Day, year_length }
+import ./puzzle { Puzzle, at, boulder, disc, horseshoe, wall }
+
+pub const open_ground = open_ground_puzzle()
+
+fn open_ground_puzzle() -> Puzzle {
+  chamber = disc(900, 1190, 215)
+  Puzzle {
+    id: "open-ground",
+    kind: :free,
+    title: "Open Ground",
+    story: "These carvings ask for nothing yet. Build what you like, and then send it to a friend. They'll get the mornings that you lit, and have to find the walls.",
+    mound: Mound {
+      horizon: Horizon([120, 70, 40, 85, 150, 175, 110, 70, 115, 140, 80, 35, 85]),
+      chamber,
+      carvings: [
+        Carving { glyph: :spiral, at: at(780, 1310), days: [] },
+        Carving { glyph: :waves, at: at(900, 1360), days: [] },
+        Carving { glyph: :sun, at: at(1020, 1310), days: [] },
+      ],
+      boulders: horseshoe(chamber, 56, 304)
+        + [boulder(310, 1150, 64), boulder(1500, 1090, 52), boulder(1420, 1190, 32)],
+      stone: 2400,
+    },
+    thrifty: 0,
+    solution: [],
+  }
+}
+
+// The same mound, with each carving asking for just the mornings that these walls give it.
+pub fn asking_for_light(mound: Mound, walls: [Segment]) -> Mound {
+  Mound {
+    ..mound,
+    carvings: mound.carvings.map(carving => Carving {
+      ..carving,
+      days: year.mornings(0, year_length).filter(day => is_lit(mound, walls, carving, day)),
+    }),
+  }
+}
+
+// This is none if the walls shade no morning, since there would be nothing to solve.
+pub fn gift_of(layout: Layout) -> Puzzle? {
+  mound = asking_for_light(layout.mound, layout.walls)
+  if survey(mound, []).is_solved { return none }
+  used = layout.stone_used()
+  Puzzle {
+    id: "gift-{code_of(layout.walls)}",
+    kind: :gift,
+    title: "A Friend's Passage",
+    story: "Someone built a passage here, and left only its calendar. Find walls that light the same mornings. They needn't be the same walls.",
+    mound: Mound { ..mound, stone: (used + used / 4).round_up(10) },
+    thrifty: used,
+    solution: layout.walls,
+  }
+}
+
+pub fn code_of(walls: [Segment]) -> Text {
+  walls.map(it => "{it.from.x}-{it.from.y}-{it.to.x}-{it.to.y}").join("_")
+}
+
+// This is none if the code is damaged, or its walls break a rule.
+pub fn read_gift(code: Str) -> Puzzle? {
+  var walls = List<Segment>()
+  for piece in code.split('_') { walls.push(try read_wall(piece)) }
+  gift_of(Layout(open_ground.mound, walls) catch _ { return none })
+}
+
+fn read_wall(text: Str) -> Segment? {
+  var numbers = List<Coordinate>()
+  for digits in text.split('-') { numbers.push(try Coordinate.of(try digits.to_int())) }
+  [x1, y1, x2, y2] = numbers else return none
+  wall(x1, y1, x2, y2)
+}

@@ -1,0 +1,34 @@
+test "a gift gives a quarter more stone than its maker used, and a star for matching them" {
+  gift = read_gift("700-900-870-900_1000-800-1000-900") else panic("it's a good code")
+  expect gift.solution == [wall(700, 900, 870, 900), wall(1000, 800, 1000, 900)]
+  expect gift.thrifty == 330 and gift.mound.stone == 420
+}
+
+test "a damaged code gives no puzzle" {
+  expect read_gift(
+    each("", "_", "700-900-870", "700-900-870-900-5", "700-900-870-x", "700-900-870-99999")
+  ) is none
+}
+
+test "walls that break a rule, or shade nothing, give no puzzle" {
+  (on_floor, sealing, idle) = (
+    "800-1190-1000-1190",
+    "690-1050-700-940_700-940-1100-940_1100-940-1110-1050",
+    "200-1350-300-1350",
+  )
+  expect read_gift(each(on_floor, sealing, idle)) is none
+}
+
+test "no text makes reading a code panic" (code: Text) { _ = read_gift(code) }
+
+type Across = Int where 500 <= it <= 1300
+type Down = Int where 440 <= it <= 940
+
+test "whatever is built survives the link, and its own walls solve it" (
+  ends: [(Across, Down, Across, Down); 2],
+) {
+  walls = ends.map(((x1, y1, x2, y2)) => wall(x1, y1, x2, y2))
+  gift = gift_of(Layout(open_ground.mound, walls)) else return
+  expect read_gift(code_of(walls)) == gift
+  expect survey(gift.mound, Layout(gift.mound, gift.solution).walls).is_solved
+}

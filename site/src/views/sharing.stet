@@ -1,0 +1,60 @@
+// On open ground, this takes the verdict's place.
+import browser
+import icons { Icon }
+import widgets/dialog
+import ../puzzles/gift { code_of, gift_of }
+import ../state/game
+
+pub view Sharing() {
+  var link: Text? = none
+  live can_share = gift_of(game.layout) is not none
+
+  <div class="verdict">
+    <p>
+      <strong>"Make it a puzzle."</strong>
+      <small>
+        if @can_share {
+          "A link will carry this calendar to a friend."
+        } else {
+          "First, build a wall that shades a morning."
+        }
+      </small>
+    </p>
+    <button class="primary" disabled={not @can_share} on.click={@link = link_to_walls()}>
+      <Icon name={icons.send}/>"Share"
+    </button>
+  </div>
+  if @link is some(link) { <LinkDialog link={link} on.close={@link = none}/> }
+}
+
+view LinkDialog(link: Str, on.close) {
+  var notice = ""
+
+  action copy_link() {
+    skip if running
+
+    @notice = if await Clipboard.write(link) {
+      "Copied."
+    } else {
+      "This browser wouldn't copy it, so select it and copy it yourself."
+    }
+  }
+
+  <dialog.Dialog aria-label="Share your passage" on.close={on.close()}>
+    <h2>"Share your passage"</h2>
+    <p>
+      "Whoever opens this link gets your calendar and an empty field. They earn a star by using no more stone than you did."
+    </p>
+    <label>"Link" <input readonly value={link}/></label>
+    <p role="status">{@notice}</p>
+    <footer>
+      <button on.click={on.close()}>"Close"</button>
+      <button class="primary" autofocus on.click={copy_link()}>"Copy the link"</button>
+    </footer>
+  </dialog.Dialog>
+}
+
+fn link_to_walls() -> Text {
+  page = window.location
+  "{page.origin}{page.pathname}?walls={code_of(game.layout.walls)}"
+}

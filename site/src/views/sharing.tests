@@ -1,0 +1,40 @@
+import test_tabs { css, open_tab }
+import ../helpers { drag, ring_days, stone_left, tallies, title, verdict }
+
+with test_tabs
+
+test "walls on open ground become a puzzle that a friend can solve" {
+  maker = open_tab("/")
+  maker.click("Open Ground")
+  expect maker.is_disabled("Share")
+  drag(maker, 700, 900, 870, 900)
+  lit = ring_days(maker, "kept", glyph: "waves")
+  expect tallies(maker)[1] == "Lit on {lit.size} mornings" and lit.has(12) and not lit.has(16)
+  maker.click("Share")
+  maker.click("Copy the link")
+  expect maker.is_visible("Copied.") and maker.copied() == maker.value("Link")
+  (_, query) = maker.value("Link").cut('?')
+  expect query == "walls=700-900-870-900"
+
+  friend = open_tab("/?{query else ""}", browser: "friend")
+  expect title(friend) == "A Friend's Passage" and stone_left(friend) == "2.5 m"
+  expect ring_days(friend, "kept", glyph: "waves") == lit
+  expect ring_days(friend, "stray", glyph: "waves").has(16)
+  drag(friend, 700, 900, 870, 900)
+  expect verdict(friend) == ["The passage is true.", "You earned the star, with 2.0 m of stone."]
+  friend.click("Make your own")
+  expect title(friend) == "Open Ground" and stone_left(friend) == "24.0 m"
+}
+
+test "a damaged link says so, and opens the first mound" {
+  tab = open_tab("/?walls=700-900-8")
+  expect tab.has_text(css(".toast"), "That link doesn't hold a puzzle.")
+  expect title(tab) == "The Fallen Passage"
+}
+
+test "a carving that the maker left in the dark asks for no light" {
+  tab = open_tab("/?walls=300-440-1650-440")
+  expect tallies(tab)[1].starts_with("Asks for no light, ")
+  drag(tab, 300, 445, 1650, 445)
+  expect tallies(tab)[1] == "Asks for no light, and gets none"
+}
