@@ -16,6 +16,15 @@
   --plan-width: max(560px, (100dvh - 140px) * 1.2);
 }
 
+.page {
+  --card: #171a33;
+  --popover: #171a33;
+  --secondary: #282c4d;
+  --accent: #282c4d;
+  --border: #2b2f50;
+  --muted-foreground: #a4a7c0;
+}
+
 html, body { background: var(--night) }
 h1, h2 { font-family: var(--font-heading); font-weight: 400; letter-spacing: 0 }
 
@@ -64,6 +73,11 @@ h1 { margin: 0 auto 0 0; color: var(--gold); font-size: 1.5rem }
 
 @media (max-width: 900px) {
   :root { --ring-size: 340px }
-  .page { padding-inline: 10px }
+  .page { padding: 6px 10px 16px }
+  .page > header { gap: 2px 8px; margin-bottom: 10px }
+  h1 { font-size: 1.3rem }
+
+  /* On a phone the verdict and its hint go just under the plan, where they can be seen with it. */
+  .verdict { order: -1 }
   .mound { grid-template: "story" "site" "almanac" / minmax(0, 1fr); gap: 12px }
 }

@@ -1,5 +1,5 @@
 import test_tabs { css, open_tab, wait }
-import ./helpers { color_at, ring_days, tallies, today }
+import ./helpers { color_at, open_mound, ring_days, tallies, today }
 
 with test_tabs
 
@@ -47,7 +47,7 @@ test "the year plays until a day is chosen" {
 
 test "the beam and the carving follow the day" {
   tab = open_tab("/")
-  wait(100ms)
+  tab.click("Sightlines of the Spiral")
   expect color_at(tab, 1300, 600).r > 180 and color_at(tab, 640, 1348).r > 240
   expect tab.name_of(css(".carvings li > svg")) == "Lit today"
 
@@ -57,4 +57,24 @@ test "the beam and the carving follow the day" {
   wait(1s)
   expect color_at(tab, 1300, 600).r < 120 and color_at(tab, 640, 1348).r < 60
   expect tab.name_of(css(".carvings li > svg")) == "Dark today"
+}
+
+test "the page fits a phone, even with three carvings" {
+  tab = open_tab("/")
+  tab.resize(360, 740)
+  open_mound(tab, 8)
+  expect not tab.overflows_horizontally(css("html"))
+}
+
+test "on a laptop, the plan, its tools and the verdict all fit in the window" {
+  tab = open_tab("/")
+  open_mound(tab, 8)
+  for box in tab.bounding_boxes(css(".toolbar, .verdict")) { expect box.y + box.height <= 800.0 }
+}
+
+test "no run of clicks and keys makes the page panic" {
+  set_time_limit(120s)
+  tab = open_tab("/")
+  tab.set_frame_rate(2)
+  tab.run_random_steps(60)
 }

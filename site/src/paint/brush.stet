@@ -96,6 +96,11 @@ pub fn glow(pen: Pen, center: Vector, radius: F64, color: Color, opacity: F64) {
   pen.fill()
 }
 
+// How much to enlarge words and fine lines, so that they can still be made out on a phone.
+pub fn legibility(pen: Pen) -> F64 {
+  (620.0 / F64(max(pen.canvas.client_width, 1))).clamp(1.0, 1.8)
+}
+
 pub fn write(pen: Pen, text: Str, place: Vector, size: F64, color: Str) {
   pen.font = "italic {size}px 'Iowan Old Style', Palatino, Georgia, serif"
   pen.text_align = :center

@@ -4,19 +4,21 @@ import ../rules/horizon { Horizon }
 import ../rules/light { Morning, Track }
 import ../rules/year { Festival, year_length }
 import ./brush {
-  Pen, Vector, chalk, ember, fill_circle, gold, night, stroke_circle, stroke_through, write,
+  Pen, Vector, chalk, ember, fill_circle, gold, legibility, night, stroke_circle, stroke_through,
+  write,
 }
 
 // The second half of the year retraces the first, so only the first is painted.
 const midsummer = year_length / 2
 
 pub fn paint_sightlines(pen: Pen, horizon: Horizon, track: Track) {
+  width = 2.4 * legibility(pen)
   for day in 0..=midsummer {
     line = [Vector.at(track.carving.at), Vector.at(horizon.sunrise(day))]
     match track.mornings[day] {
-      :kept => stroke_through(pen, line, "rgb(255 236 170 / 0.8)", 2.2)
-      :missed => stroke_through(pen, line, gold.css(opacity: 0.9), 2.6, dashes: [12.0, 14.0])
-      :stray => stroke_through(pen, line, ember.css(opacity: 0.75), 2.4)
+      :kept => stroke_through(pen, line, "rgb(255 236 170 / 0.8)", width)
+      :missed => stroke_through(pen, line, gold.css(opacity: 0.9), width, dashes: [12.0, 14.0])
+      :stray => stroke_through(pen, line, ember.css(opacity: 0.75), width)
       :dark => continue
     }
   }
@@ -36,20 +38,19 @@ pub fn paint_sunrise_marks(pen: Pen, horizon: Horizon, tracks: [Track]) {
     }
   }
 
-  for (festival, name) in [
-    (Festival.midwinter, "Midwinter"),
-    (Festival.spring, "Equinoxes"),
-    (Festival.midsummer, "Midsummer"),
-  ] {
-    place = Vector.at(horizon.sunrise(festival.day()))
-    (top, bottom) = (place - Vector { x: 0.0, y: 58.0 }, place - Vector { x: 0.0, y: 36.0 })
-    stroke_through(pen, [top, bottom], chalk.css(opacity: 0.6), 2.0)
-    pen.save()
-    pen.shadow_color = night.css(opacity: 0.8)
-    pen.shadow_blur = 5
-    write(pen, name, top - Vector { x: 0.0, y: 12.0 }, 32.0, chalk.css())
-    pen.restore()
-  }
+  paint_signpost(pen, "Midwinter", Vector.at(horizon.sunrise(Festival.midwinter.day())))
+  paint_signpost(pen, "Equinoxes", Vector.at(horizon.sunrise(Festival.spring.day())))
+  paint_signpost(pen, "Midsummer", Vector.at(horizon.sunrise(Festival.midsummer.day())))
+}
+
+fn paint_signpost(pen: Pen, name: Str, place: Vector) {
+  up = Vector { x: 0.0, y: -1.0 }
+  stroke_through(pen, [place + up * 36.0, place + up * 58.0], chalk.css(opacity: 0.6), 2.0)
+  pen.save()
+  pen.shadow_color = night.css()
+  pen.shadow_blur = 5
+  write(pen, name, place + up * 70.0, 32.0 * legibility(pen), "white")
+  pen.restore()
 }
 
 // One mark stands for all the carvings, so it shows whatever still needs work.

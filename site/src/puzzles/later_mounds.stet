@@ -32,15 +32,15 @@ pub fn needles_eye() -> Puzzle {
   Puzzle {
     id: "needles-eye",
     title: "The Needle's Eye",
-    story: "Only the two equinoxes may reach the sun wheel, and the lake leaves little room to build. A slit that fine is too narrow for a person, unless its two edges stand apart.",
+    story: "Only the two equinoxes may reach the sun wheel, and the marsh leaves little room to build. A slit that fine is too narrow for a person, unless one of its edges stands further out.",
     mound: Mound {
       horizon: Horizon([90, 130, 170, 120, 80, 110, 60, 115, 150, 90, 50, 85, 120]),
       chamber,
       carvings: [Carving { glyph: :sun, at: at(900, 1345), days: mornings(12, 12) }],
       boulders: horseshoe(chamber, 48, 312) + [boulder(1330, 1190, 58), boulder(450, 1240, 50)],
       marshes: [
-        disc(900, 660, 240), disc(620, 640, 200), disc(1190, 650, 210), disc(420, 560, 120),
-        disc(1400, 560, 110),
+        disc(900, 660, 240), disc(660, 720, 170), disc(470, 800, 120), disc(350, 880, 70),
+        disc(700, 560, 130), disc(1130, 650, 200), disc(1320, 590, 150), disc(1470, 550, 90),
       ],
       stone: 340,
     },

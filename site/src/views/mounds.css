@@ -25,3 +25,7 @@
   fill: #fff;
   stroke: var(--night);
 }
+
+@media (max-width: 700px) {
+  .mounds { order: 1; width: 100%; justify-content: space-between }
+}

@@ -33,7 +33,8 @@
 .caption .refusal { background: #9d2f2a; color: #fff }
 .caption .triumph { color: var(--gold); font: italic 1.05rem var(--font-heading) }
 
-@media (max-width: 560px) {
-  .caption { inset: 4px 4px auto }
-  .caption p, .caption .triumph { padding: 2px 10px; font-size: 0.75rem }
+/* A small sky has no room for words, so they go under the plan. */
+@media (max-width: 620px) {
+  .caption { position: static; align-items: center; height: 44px }
+  .caption p, .caption .triumph { padding: 3px 10px; font-size: 0.8rem; line-height: 1.2 }
 }

@@ -11,3 +11,8 @@
   background: repeating-linear-gradient(90deg, #d6c4a4 0 14px, #6b6254 14px 16px);
 }
 #grip { width: 7.4rem; padding-inline: 0; font-weight: 400 }
+
+@media (max-width: 620px) {
+  .toolbar { padding-top: 0 }
+  [aria-label="One wall"] { order: 1; width: 100%; justify-content: space-between }
+}
