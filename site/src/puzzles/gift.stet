@@ -2,8 +2,8 @@
 // walls. The carvings ask for whatever those light, so every such puzzle has an answer.
 import ../rules/geometry { Coordinate, Distance, Segment }
 import ../rules/horizon { Horizon }
-import ../rules/layout { Layout }
-import ../rules/light { is_lit, survey }
+import ../rules/layout { Layout, cost }
+import ../rules/light { is_lit, sees_sunrise, survey }
 import ../rules/mound { Carving, Mound }
 import ../rules/year { Day, year_length }
 import ./puzzle { Puzzle, at, boulder, disc, horseshoe, wall }
@@ -36,17 +36,42 @@ fn open_ground_puzzle() -> Puzzle {
 
 // The same mound, with each carving asking for just the mornings that these walls give it.
 pub fn asking_for_light(mound: Mound, walls: [Segment]) -> Mound {
-  Mound {
-    ..mound,
-    carvings: mound.carvings.map(carving => Carving {
-      ..carving,
-      days: year.mornings(0, year_length).filter(day => is_lit(mound, walls, carving, day)),
-    }),
+  claim every carving in result.carvings { is_content(result, walls, carving) }
+
+  var carvings = List<Carving>()
+  for carving in mound.carvings {
+    carvings.push(Carving { ..carving, days: lit_days(mound, walls, carving) })
   }
+
+  Mound { ..mound, carvings }
+}
+
+spec fn is_content(mound: Mound, walls: [Segment], carving: Carving) -> Bool {
+  every day in 0..year_length {
+    sees_sunrise(mound, walls, carving, day) == carving.days.has(day)
+  }
+}
+
+fn lit_days(mound: Mound, walls: [Segment], carving: Carving) -> List<Day> {
+  claim every day in 0..year_length { result.has(day) == sees_sunrise(mound, walls, carving, day) }
+
+  var days = List<Day>()
+  for day in 0..year_length {
+    if is_lit(mound, walls, carving, day) { days.push(day) }
+  }
+
+  days
 }
 
 // This is none if the walls shade no morning, since there would be nothing to solve.
 pub fn gift_of(layout: Layout) -> Puzzle? {
+  // The maker's walls give every carving its mornings, and there's stone enough for them.
+  claim if result is some(gift) {
+    gift.solution == layout.walls
+      and gift.solution.sum(cost) <= gift.mound.stone
+      and every carving in gift.mound.carvings { is_content(gift.mound, gift.solution, carving) }
+  }
+
   mound = asking_for_light(layout.mound, layout.walls)
   if survey(mound, []).is_solved { return none }
   used = layout.stone_used()

@@ -60,7 +60,9 @@ pub fn Layout.stone_used(self) -> Int { @walls.sum(cost) }
 // A wall costs its length from tip to tip, rounded up, and never less than a meter.
 pub fn cost(wall: Segment) -> Int {
   spec spine = result - 2 * wall_radius
-  spec squared_length = wall.from.squared_distance(wall.to)
+  spec dx = wall.to.x - wall.from.x
+  spec dy = wall.to.y - wall.from.y
+  spec squared_length = dx * dx + dy * dy
   claim result >= least_cost and spine * spine >= squared_length
   claim result == least_cost or (spine - stone_step) * (spine - stone_step) < squared_length
 
