@@ -58,6 +58,8 @@ pub view Plan() {
         <p class="refusal">{why.message}</p>
       } else if overlay.is_won {
         <p class="triumph">"Light on the chosen mornings, and on no others."</p>
+      } else if not overlay.hints.is_empty() {
+        <p>"The chalk shows where a wall could stand."</p>
       } else if game.number == 0 and hand.shown.walls.is_empty() {
         <p>"Drag on the ground to draw a wall. Block the red lines, and spare the gold."</p>
       }

@@ -137,3 +137,22 @@ test "the visitor walks into the chamber once the passage is right" {
   // That's the visitor's hair. The year is playing, so the carving is dark by now.
   expect color_at(tab, 720, 1220).r == 74
 }
+
+test "opening the help in the middle of a drag ends it" {
+  tab = open_tab("/")
+  begin_drag(tab, 1600, each(200, 600), 1600, 700)
+  tab.press("?")
+  tab.pointer_up()
+  tab.click("Back to the mound")
+  point_at(tab, 300, 900)
+  expect today(tab) == "Midwinter" and stone_left(tab) == "6.0 m"
+}
+
+// The sun is up and to the right, so a shadow falls down and to the left.
+test "a wall's shadow falls away from the sun" {
+  tab = open_tab("/")
+  (behind, before) = (color_at(tab, 250, 1060).b, color_at(tab, 430, 940).b)
+  drag(tab, 250, 1000, 400, 1000)
+  tab.press("escape")
+  expect color_at(tab, 250, 1060).b < behind - 25 and color_at(tab, 430, 940).b == before
+}
