@@ -83,7 +83,6 @@ proof fn foot_is_close(wx: Int, wy: Int, vx: Int, vy: Int, gap: Int) {
   claim squared(whole * wx - along * vx, whole * wy - along * vy) <= gap * gap * whole * whole
 
   prove squared(whole * wx - along * vx, whole * wy - along * vy) == across * across * whole
-  mul_monotonic(across * across, gap * gap * whole, whole)
 }
 
 proof fn close_is_within(point: Point, line: Segment, gap: Distance, t: Int, whole: Int) {
@@ -115,7 +114,6 @@ proof fn foot_is_nearest(wx: Int, wy: Int, vx: Int, vy: Int, gap: Int, t: Int, w
 
   cross_is_bounded(dx, dy, vx, vy)
   mul_monotonic(squared(dx, dy), gap * gap * whole * whole, squared(vx, vy))
-  cancel_square(across * across, gap * gap * squared(vx, vy), whole)
 }
 
 proof fn cross_is_bounded(ax: Int, ay: Int, cx: Int, cy: Int) {
@@ -125,11 +123,6 @@ proof fn cross_is_bounded(ax: Int, ay: Int, cx: Int, cy: Int) {
 }
 
 proof fn square_is_nonnegative(n: Int) { claim n * n >= 0 }
-
-proof fn cancel_square(a: Int, b: Int, n: Int) {
-  require n > 0, a * n * n <= b * n * n
-  claim a <= b
-}
 
 // Two segments.
 
@@ -226,12 +219,7 @@ proof fn stopping_keeps_room(mix: Mix, from: Int, to: Int, other_from: Int, othe
     mixed(other_from, other_to, mix) >= 0
   claim mixed(other_from, other_to, stopped(mix, from, to)) >= 0
 
-  if mixed(from, to, mix) < 0 {
-    prove mix.move > 0
-    mul_nonnegative(-mixed(from, to, mix), other_from)
-    mul_nonnegative(mixed(other_from, other_to, mix), from)
-    prove mix.move * (from * other_to - to * other_from) >= 0
-  }
+  if mixed(from, to, mix) < 0 { mul_nonnegative(-mixed(from, to, mix), other_from) }
 }
 
 proof fn stopping_is_at_edge(mix: Mix, from: Int, to: Int) {
@@ -257,6 +245,8 @@ proof fn slide_reaches_edge(from: Pair, to: Pair) {
   claim mix.keep > 0 and mix.move >= 0
   claim is_in_square(slid(from, to, mix)) and is_on_edge(slid(from, to, mix))
 
+  // Take the four edges in turn. Each stop lands on its own edge, and stays inside the earlier
+  // ones.
   (from_right, to_right) = (from.whole - from.s, to.whole - to.s)
   (from_top, to_top) = (from.whole - from.t, to.whole - to.t)
   start = Mix { keep: 0, move: 1 }
@@ -282,8 +272,6 @@ proof fn sliding_stays_close(a: Segment, b: Segment, gap: Int, from: Pair, to: P
   claim is_close_pair(a, b, gap, slid(from, to, mix))
 
   after = slid(from, to, mix)
-  prove apart_x(a, b, after) == mixed(apart_x(a, b, from), apart_x(a, b, to), mix)
-  prove apart_y(a, b, after) == mixed(apart_y(a, b, from), apart_y(a, b, to), mix)
   shrinking_stays_close(
     apart_x(a, b, from),
     apart_y(a, b, from),
@@ -312,13 +300,14 @@ proof fn shrinking_stays_close(
 
   mul_monotonic(squared(x, y), gap * gap * whole * whole, scale * scale)
   prove (scale * whole) * (scale * whole) <= new_whole * new_whole
-  mul_monotonic((scale * whole) * (scale * whole), new_whole * new_whole, gap * gap)
 }
 
 proof fn close_pair_gives_end(a: Segment, b: Segment, gap: Distance, pair: Pair) {
   require is_close_pair(a, b, gap, pair), not crosses(a, b)
   claim has_close_end(a, b, gap)
 
+  // The segments don't cross, so their meeting is outside the square, and the slide stops at an
+  // edge.
   meeting_is_a_point(a, b)
   slide_reaches_edge(pair, meeting(a, b))
   mix = first_edge(pair, meeting(a, b))
@@ -330,6 +319,7 @@ proof fn edge_pair_gives_end(a: Segment, b: Segment, gap: Distance, pair: Pair) 
   require is_close_pair(a, b, gap, pair), is_on_edge(pair)
   claim has_close_end(a, b, gap)
 
+  // Each edge of the square stands for one of the four ends.
   edge_pair(a, b, gap, pair)
   if pair.s == 0 { close_is_within(a.from, b, gap, pair.t, pair.whole) }
   if pair.s == pair.whole { close_is_within(a.to, b, gap, pair.t, pair.whole) }
