@@ -59,6 +59,30 @@ test "the beam and the carving follow the day" {
   expect tab.name_of(css(".carvings li > svg")) == "Dark today"
 }
 
+test "the ring runs clockwise from Midwinter, and its hand is on today's cell" {
+  tab = open_tab("/")
+  tab.set_frame_rate(5)
+  tab.press_in(css("#ring"), "pageup")
+  wait(2s)
+  (ring, imbolc) = (tab.bounding_box(css("#ring")), tab.bounding_box(css("[data-day='6']")))
+  expect imbolc.x > ring.x + ring.width * 0.65 and imbolc.y < ring.y + ring.height * 0.3
+  expect tab.bounding_box(css(".hand path")).overlaps(imbolc)
+}
+
+test "stray light shows on the carving too, from a sun that's on that day's sunrise" {
+  tab = open_tab("/")
+  tab.set_frame_rate(5)
+  expect color_at(tab, 915, 195).b < 200
+  tab.press_in(css("#ring"), "pageup")
+  tab.press("pageup")
+  wait(2s)
+  expect today(tab) == "Spring Equinox" and color_at(tab, 915, 195).b > 230
+  expect color_at(tab, 640, 1348).r > 240 and tab.count(css(".emblem.lit")) == 1
+  tab.press("right")
+  wait(1s)
+  expect color_at(tab, 640, 1348).r < 60 and tab.count(css(".emblem.lit")) == 0
+}
+
 test "the page fits a phone, even with three carvings" {
   tab = open_tab("/")
   tab.resize(360, 740)

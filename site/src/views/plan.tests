@@ -12,6 +12,8 @@ test "a wall is drawn by dragging, and is paid for in stone" {
   drag(tab, 200, 1000, 500, 1000)
   expect stone_left(tab) == "2.7 m" and color_at(tab, 320, 1007).r > 150
   expect tab.name_of(css("#plan")) == "Plan of the mound, with 1 wall"
+  (heap, left) = (tab.bounding_box(css(".heap")), tab.bounding_box(css(".heap div")))
+  expect (left.width / heap.width).is_near(2.7 / 6.0, 0.01)
 }
 
 test "the ring answers while the wall is still in hand" {
