@@ -46,7 +46,7 @@ h1 { margin: 0 auto 0 0; color: var(--gold); font-size: 1.5rem }
   gap: 8px 28px;
 }
 
-.site { grid-area: site }
+.site { grid-area: site; container-type: inline-size }
 .story { grid-area: story }
 .story h2 { margin: 0 0 4px; font-size: 1.35rem }
 .story p { margin: 0; color: #b9bbd0; font-size: 0.9rem; line-height: 1.45 }
