@@ -1,5 +1,6 @@
 // The way in. A search proposes a route, and an exact check decides whether a person fits along it.
-import ./geometry { Point, Segment, are_apart }
+import ./geometry { Distance, Point, Segment, are_apart }
+import ./horizon { level_y, plan_height, plan_width }
 import ./mound { Mound, Stone, wall_radius }
 import ./pathfinder
 
@@ -10,14 +11,21 @@ pub const person_radius = 30
 pub const gate = Point { x: 40, y: 700 }
 
 // The rule of the corridor: the route leads from the gate to the middle of the chamber, and someone
-// who walks along it touches no boulder and no wall.
+// who walks along it stays on the ground, and touches no boulder and no wall.
 pub spec fn is_corridor(route: [Point], mound: Mound, walls: [Segment]) -> Bool {
   route.size >= 2
     and route[0] == gate
     and route[route.size - 1] == mound.chamber.center
+    and (every corner in route { is_on_ground(corner, person_radius) })
     and every i in 1..route.size {
       has_room(Segment { from: route[i - 1], to: route[i] }, mound, walls)
     }
+}
+
+// All of someone who stands here is on the plan, and below the lowest that the skyline can be.
+// That's a rectangle, so it holds a straight leg if it holds both of its ends.
+fn is_on_ground(point: Point, radius: Distance) -> Bool {
+  radius <= point.x <= plan_width - radius and level_y + radius <= point.y <= plan_height - radius
 }
 
 spec fn has_room(leg: Segment, mound: Mound, walls: [Segment]) -> Bool {
@@ -41,6 +49,7 @@ fn is_walkable(route: [Point], mound: Mound, walls: [Segment]) -> Bool {
     return false
   }
 
+  if not route.all(corner => is_on_ground(corner, person_radius)) { return false }
   for i in 1..route.size {
     if not fits_along(Segment { from: route[i - 1], to: route[i] }, mound, walls) { return false }
   }

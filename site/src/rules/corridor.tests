@@ -57,6 +57,26 @@ test "the check refuses a route that cuts through a wall, or stops short" {
   expect not is_walkable([gate, Point { x: 860, y: 1200 }], bare_mound(), [])
 }
 
+test "the check refuses a route that takes a shoulder off the plan, or over the hills" {
+  center = bare_mound().chamber.center
+  (inside, outside) = each(
+    (Point { x: 30, y: 900 }, Point { x: 29, y: 900 }),
+    (Point { x: 1770, y: 900 }, Point { x: 1771, y: 900 }),
+    (Point { x: 500, y: 370 }, Point { x: 500, y: 369 }),
+    (Point { x: 500, y: 1470 }, Point { x: 500, y: 1471 }),
+  )
+  expect is_walkable([gate, inside, center], bare_mound(), [])
+  expect not is_walkable([gate, outside, center], bare_mound(), [])
+}
+
+// Behind the boulder there's only 35 cm of plan, though that's by far the shorter way.
+test "the route goes the long way round, and not off the edge of the plan" {
+  mound = Mound { ..bare_mound(), boulders: [boulder(600, 1420, 45)] }
+  walls = [line(600, 1400, 600, 900), line(600, 900, 1700, 900)]
+  route = find_corridor(mound, walls) else panic("there's a way round the right")
+  expect route.all(corner => corner.y <= 1470) and route.any(corner => corner.x > 1745)
+}
+
 type Spot = Int where 440 <= it <= 1400
 
 test "whatever the search proposes passes the check" (ends: [(Spot, Spot, Spot, Spot); 5]) {

@@ -1,12 +1,16 @@
 // Looks for a way between the stones, on a grid. Nothing here is trusted: corridor.stet checks it.
 import ./geometry { Point, Segment }
-import ./horizon { plan_height, plan_width }
+import ./horizon { level_y, plan_height, plan_width }
 import ./mound { Radius, Stone }
 
 const spacing = 10
-const top = 380  // Above this are the hills.
-const columns = plan_width / spacing + 1
-const rows = (plan_height - top) / spacing + 1
+
+// The grid stops this far short of the plan's edges and of the hills, to leave room for shoulders.
+const margin = 30
+const left = margin
+const top = level_y + margin
+const columns = (plan_width - margin - left) / spacing + 1
+const rows = (plan_height - margin - top) / spacing + 1
 
 // The straight steps come first, so that they're preferred.
 const steps = [(1, 0), (-1, 0), (0, 1), (0, -1), (1, 1), (1, -1), (-1, 1), (-1, -1)]
@@ -17,10 +21,12 @@ pub fn search(start: Point, goal: Point, stones: [Stone], radius: Radius) -> Lis
   straighten(trail, stones, radius)
 }
 
-fn cell_at(point: Point) -> Int { (point.y - top) / spacing * columns + point.x / spacing }
+fn cell_at(point: Point) -> Int {
+  (point.y - top) / spacing * columns + (point.x - left) / spacing
+}
 
 fn point_of(cell: Int) -> Point {
-  Point { x: cell % columns * spacing, y: top + cell / columns * spacing }
+  Point { x: left + cell % columns * spacing, y: top + cell / columns * spacing }
 }
 
 fn blocked_cells(stones: [Stone], radius: Radius) -> List<Bool> {
@@ -30,10 +36,10 @@ fn blocked_cells(stones: [Stone], radius: Radius) -> List<Bool> {
     // here.
     reach = stone.radius + radius + 1
     Segment { from, to } = stone.spine
-    (left, right) = span(from.x, to.x, reach, columns)
+    (first, last) = span(from.x - left, to.x - left, reach, columns)
     (upper, lower) = span(from.y - top, to.y - top, reach, rows)
     for row in upper..lower {
-      for column in left..right {
+      for column in first..last {
         cell = row * columns + column
         if point_of(cell).is_within(reach, stone.spine) { is_blocked[cell] = true }
       }
