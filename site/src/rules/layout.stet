@@ -36,15 +36,21 @@ pub table Refusal | message: Str {
   no_way_in       | "That would leave no way in that's wide enough for a person."
 }
 
+pub spec fn is_true_of(refusal: Refusal, mound: Mound, walls: [Segment]) -> Bool {
+  match refusal {
+    :outside_field => any wall in walls { not is_inside_field(wall) }
+    :on_floor => any wall in walls { not is_off(wall, mound.chamber) }
+    :in_marsh => any wall in walls { not is_off_marshes(wall, mound) }
+    :out_of_stone => walls.sum(cost) > mound.stone
+    :no_way_in => find_corridor(mound, walls) is none
+  }
+}
+
 pub fn Layout.new(mound: Mound, walls: [Segment]) -> Layout fails Refusal {
   claim if succeeds { result.mound == mound and result.walls == walls }
 
-  // Walls are only refused for a reason.
-  claim if fails {
-    walls.sum(cost) > mound.stone
-      or (any wall in walls { not can_stand(wall, mound) })
-      or find_corridor(mound, walls) is none
-  }
+  // Walls are only refused for a reason, and it's the one that the player is given.
+  claim if fails why { is_true_of(why, mound, walls) }
 
   for wall in walls {
     if bad_ground(wall, mound) is some(refusal) { fail refusal }
@@ -63,7 +69,7 @@ pub fn cost(wall: Segment) -> Int {
   spec dx = wall.to.x - wall.from.x
   spec dy = wall.to.y - wall.from.y
   spec squared_length = dx * dx + dy * dy
-  claim result >= least_cost and spine * spine >= squared_length
+  claim result >= least_cost and result % stone_step == 0 and spine * spine >= squared_length
   claim result == least_cost or (spine - stone_step) * (spine - stone_step) < squared_length
 
   squared = wall.from.squared_distance(wall.to)
@@ -73,11 +79,17 @@ pub fn cost(wall: Segment) -> Int {
 }
 
 spec fn can_stand(wall: Segment, mound: Mound) -> Bool {
-  (every end in [wall.from, wall.to] {
+  is_inside_field(wall) and is_off(wall, mound.chamber) and is_off_marshes(wall, mound)
+}
+
+pub spec fn is_inside_field(wall: Segment) -> Bool {
+  every end in [wall.from, wall.to] {
     field_left <= end.x <= field_right and field_top <= end.y <= field_bottom
-  })
-    and is_off(wall, mound.chamber)
-    and every marsh in mound.marshes { is_off(wall, marsh) }
+  }
+}
+
+spec fn is_off_marshes(wall: Segment, mound: Mound) -> Bool {
+  every marsh in mound.marshes { is_off(wall, marsh) }
 }
 
 spec fn is_off(wall: Segment, disc: Disc) -> Bool {

@@ -40,3 +40,15 @@ test "a wall right across the field can be walked round" {
   expect Layout(bare_mound(), [line(100, 900, 1700, 900)]).route.size > 2
   expect Layout(bare_mound(), [line(400, 440, 400, 1400)]).route.size > 2
 }
+
+test "each refusal's message names its own limit" {
+  words = ["field", "floor", "marsh", "stone", "way in"]
+  (refusal, word) = each(
+    (Refusal.outside_field, "field"),
+    (Refusal.on_floor, "floor"),
+    (Refusal.in_marsh, "marsh"),
+    (Refusal.out_of_stone, "stone"),
+    (Refusal.no_way_in, "way in"),
+  )
+  expect words.filter(it => refusal.message.contains(it)) == [word]
+}

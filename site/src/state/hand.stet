@@ -107,6 +107,9 @@ pub fn add_wall() {
       @selection = Grip { wall: place, part: :whole }
       return
     }
+
+    // They all cost the same, and one that's further on could be refused for its ground instead.
+    if @last_refusal is some(:out_of_stone) { return }
   }
 }
 

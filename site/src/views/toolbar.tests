@@ -1,5 +1,5 @@
 import test_tabs { BrowserTab, css, open_tab, role }
-import ../helpers { begin_drag, drag, refusals, stone_left, today }
+import ../helpers { begin_drag, drag, open_mound, refusals, stone_left, today }
 
 with test_tabs
 
@@ -68,6 +68,17 @@ test "a nudge can't close the way in" {
 test "a wall isn't added when there's no stone for it" {
   tab = open_tab("/")
   drag(tab, 200, 500, 1500, 500)
+  tab.click("Add a wall")
+  expect refusals(tab) == ["There isn't enough stone for that."]
+}
+
+// These walls cover the far corners, so the last place that's tried for a new one is in a marsh.
+test "when there's no stone for a new wall, the marsh doesn't get the blame" {
+  tab = open_tab("/")
+  open_mound(tab, 6)
+  drag(tab, 170, 500, 170, 600)
+  drag(tab, 1630, 500, 1630, 600)
+  expect stone_left(tab) == "0.8 m"
   tab.click("Add a wall")
   expect refusals(tab) == ["There isn't enough stone for that."]
 }
