@@ -11,7 +11,7 @@ pub const field_top = 440
 pub const field_bottom = 1400
 
 // Stone is counted in steps of 10 cm.
-const stone_step = 10
+pub const stone_step = 10
 
 // Without this, a scattering of posts would always be cheaper than a wall.
 const least_cost = 100

@@ -1,16 +1,121 @@
 // How a hand changes a wall. These only propose walls, and `Layout` decides whether they may stand.
 import ./geometry { Point, Segment }
-import ./layout { Layout, cost, field_bottom, field_left, field_right, field_top }
+import ./layout {
+  Layout, cost, field_bottom, field_left, field_right, field_top, is_inside_field, stone_step,
+}
 import ./mound { wall_radius }
+
+part proofs/sketch
 
 // Walls are drawn, and moved, in steps of this many centimeters.
 pub const grid = 5
 
 pub type Part = whole | start | finish
 
-// A hold on one part of a wall. `wall` is its place in the list, or one past the end for a new
-// wall.
+// A hold on one part of a wall. `wall` is its place in the list.
 pub data Grip { wall: Size, part: Part }
+
+// All that a hand can do. A drag or a nudge is a pull, unless it draws a new wall.
+pub type Change =
+  | draw(start: Point, dx: Int, dy: Int)
+  | pull(grip: Grip, dx: Int, dy: Int)
+  | add(wall: Segment)
+  | remove(place: Size)
+  | clear
+
+// The rule of the hand: a change touches only the wall that it names.
+pub spec fn does_as_asked(change: Change, before: Layout, after: [Segment]) -> Bool {
+  walls = before.walls
+  spare = before.mound.stone - walls.sum(cost)
+  match change {
+    :draw(start, dx, dy) => after.size == walls.size + 1
+      and after[..walls.size] == walls
+      and is_pull(seed_at(start), :finish, dx, dy, spare, after[walls.size])
+    :pull(Grip { wall: held, part }, dx, dy) => held < walls.size
+      and after.size == walls.size
+      and (every i, wall in walls { i == held or after[i] == wall })
+      and is_pull(walls[held], part, dx, dy, spare + cost(walls[held]), after[held])
+    :add(wall) => after == walls + [wall]
+    :remove(place) => place < walls.size and after == walls.without(place)
+    :clear => after.size == 0
+  }
+}
+
+// A whole wall keeps its shape, and an end moves alone. What's held goes just where it's asked to,
+// unless that's outside the field or would cost more than `allowance`.
+spec fn is_pull(
+  before: Segment,
+  part: Part,
+  dx: Int,
+  dy: Int,
+  allowance: Int,
+  after: Segment,
+) -> Bool {
+  is_inside_field(after) and match part {
+    :whole => is_slide(before, dx, dy, after)
+    :start =>
+      after.to == before.to and is_stretch(before.to, before.from, dx, dy, allowance, after.from)
+    :finish =>
+      after.from == before.from and is_stretch(before.from, before.to, dx, dy, allowance, after.to)
+  }
+}
+
+spec fn is_slide(before: Segment, dx: Int, dy: Int, after: Segment) -> Bool {
+  (across, down) = (after.from.x - before.from.x, after.from.y - before.from.y)
+  after.to.x == before.to.x + across
+    and after.to.y == before.to.y + down
+    and is_between(0, across, dx)
+    and is_between(0, down, dy)
+    and if lands_in_field(before.from, dx, dy) and lands_in_field(before.to, dx, dy) {
+      across == dx and down == dy
+    }
+}
+
+spec fn is_stretch(
+  anchor: Point,
+  before: Point,
+  dx: Int,
+  dy: Int,
+  allowance: Int,
+  after: Point,
+) -> Bool {
+  is_between(anchor.x, after.x, before.x + dx)
+    and is_between(anchor.y, after.y, before.y + dy)
+    and every asked: Point {
+      if asked.x == before.x + dx
+          and asked.y == before.y + dy
+          and lands_in_field(before, dx, dy)
+          and cost(Segment { from: anchor, to: asked }) <= allowance {
+        after == asked
+      }
+    }
+}
+
+spec fn lands_in_field(point: Point, dx: Int, dy: Int) -> Bool {
+  field_left <= point.x + dx <= field_right and field_top <= point.y + dy <= field_bottom
+}
+
+spec fn is_between(a: Int, value: Int, b: Int) -> Bool { a <= value <= b or b <= value <= a }
+
+// The walls that a change asks for.
+pub fn proposed(layout: Layout, change: Change) -> List<Segment> {
+  claim does_as_asked(change, layout, result)
+
+  spare = layout.mound.stone - layout.stone_used()
+  var walls = copy layout.walls
+  match change {
+    :draw(start, dx, dy) => walls.push(pulled(seed_at(start), :finish, dx, dy, spare))
+    :pull(grip, dx, dy) => {
+      wall = layout.walls[grip.wall]
+      walls[grip.wall] = pulled(wall, grip.part, dx, dy, spare + cost(wall))
+    }
+    :add(wall) => walls.push(wall)
+    :remove(place) => _ = walls.remove(place)
+    :clear => walls.clear()
+  }
+
+  walls
+}
 
 // What's under a pointer that can reach this far. An end is preferred to the side of another wall.
 pub fn grip_at(walls: [Segment], point: Point, reach: geometry.Distance) -> Grip? {
@@ -62,18 +167,36 @@ pub fn middle(wall: Segment) -> Point {
 }
 
 // The wall of no length from which a new one is drawn out.
-pub fn seed_at(point: Point) -> Segment {
+fn seed_at(point: Point) -> Segment {
+  claim result.from == result.to and is_inside_field(result)
+  claim if lands_in_field(point, 0, 0) {
+    (result.from.x - point.x).abs() <= 2 and (result.from.y - point.y).abs() <= 2
+  }
+
   start = in_field(snapped(point.x), snapped(point.y))
   Segment { from: start, to: start }
 }
 
-pub fn snapped(centimeters: Int) -> Int { (centimeters + grid / 2).floor_div(grid) * grid }
+pub fn snapped(centimeters: Int) -> Int {
+  claim result % grid == 0 and 2 * (result - centimeters).abs() <= grid
+
+  (centimeters + grid / 2).floor_div(grid) * grid
+}
 
 // Moves the part that's held. It stops at the edge of the field, and where the stone runs out.
-pub fn pulled(layout: Layout, grip: Grip, wall: Segment, dx: Int, dy: Int) -> Segment {
-  others = layout.stone_used() - (layout.walls.get(grip.wall).map(it => cost(it)) else 0)
-  longest = max(layout.mound.stone - others - 2 * wall_radius, 0)
-  match grip.part {
+fn pulled(wall: Segment, part: Part, dx: Int, dy: Int, allowance: Int) -> Segment {
+  proved require is_inside_field(wall)
+  claim is_pull(wall, part, dx, dy, allowance, result)
+
+  // A wall that could be paid for still can, so a long pull stops short and isn't refused.
+  claim if cost(wall) <= allowance and allowance % stone_step == 0 {
+    cost(result) <= allowance
+  } by {
+    stays_affordable(wall, result, allowance)
+  }
+
+  longest = max(allowance - 2 * wall_radius, 0)
+  match part {
     :whole => slid(wall, dx, dy)
     :start => Segment {
       ..wall,
@@ -84,11 +207,6 @@ pub fn pulled(layout: Layout, grip: Grip, wall: Segment, dx: Int, dy: Int) -> Se
       to: tethered(in_field(wall.to.x + dx, wall.to.y + dy), wall.from, longest),
     }
   }
-}
-
-pub fn with_wall(take walls: List<Segment>, place: Size, wall: Segment) -> List<Segment> {
-  if place < walls.size { walls[place] = wall } else { walls.push(wall) }
-  walls
 }
 
 fn in_field(x: Int, y: Int) -> Point {
@@ -108,9 +226,15 @@ fn slid(wall: Segment, dx: Int, dy: Int) -> Segment {
 // Draws `end` back toward `anchor` until it's no further than `longest`. All the rounding is
 // inward.
 fn tethered(end: Point, anchor: Point, longest: Int) -> Point {
+  proved require longest >= 0
+  claim is_between(anchor.x, result.x, end.x) and is_between(anchor.y, result.y, end.y)
+  claim anchor.squared_distance(result) <= longest * longest
+  claim if anchor.squared_distance(end) <= longest * longest { result == end }
+
   squared = anchor.squared_distance(end)
   if squared <= longest * longest { return end }
   length = (squared - 1).isqrt() + 1
+  proof shrinking_fits(end.x - anchor.x, end.y - anchor.y, longest, length)
   Point {
     x: anchor.x + (end.x - anchor.x) * longest / length,
     y: anchor.y + (end.y - anchor.y) * longest / length,

@@ -4,6 +4,10 @@ import ./samples { bare_mound, line }
 
 const walls = [line(500, 600, 900, 600), line(700, 610, 700, 900)]
 
+fn first_wall_after(layout: Layout, part: Part, dx: Int, dy: Int) -> Segment {
+  proposed(layout, :pull(Grip { wall: 0, part }, dx, dy))[0]
+}
+
 fn grip(x: Int, y: Int) -> Grip? { grip_at(walls, Point { x, y }, 30) }
 
 test "a press takes hold of an end, a side or nothing" {
@@ -21,21 +25,25 @@ test "even a very short wall can be held by its middle" {
 
 test "a wall keeps its shape when it's pushed against the edge of the field" {
   layout = Layout(bare_mound(), walls)
-  expect pulled(layout, Grip { wall: 0, part: :whole }, walls[0], -900, -900)
-    == line(100, 440, 500, 440)
+  expect first_wall_after(layout, :whole, -900, -900) == line(100, 440, 500, 440)
 }
 
 test "an end stops where the stone runs out, and the wall's own stone counts as free" {
   // The second wall costs 320, which leaves 680 for the first.
   layout = Layout(Mound { ..bare_mound(), stone: 1000 }, walls)
-  expect pulled(layout, Grip { wall: 0, part: :finish }, walls[0], 700, 0)
-    == line(500, 600, 1150, 600)
-  expect pulled(layout, Grip { wall: 0, part: :start }, walls[0], -400, 0)
-    == line(250, 600, 900, 600)
+  expect first_wall_after(layout, :finish, 700, 0) == line(500, 600, 1150, 600)
+  expect first_wall_after(layout, :start, -400, 0) == line(250, 600, 900, 600)
 }
 
 test "no pull overspends or leaves the field" (part: Part, dx: i16, dy: i16) {
   layout = Layout(Mound { ..bare_mound(), stone: 1000 }, walls)
-  wall = pulled(layout, Grip { wall: 0, part }, walls[0], dx, dy)
+  wall = first_wall_after(layout, part, dx, dy)
   expect cost(wall) <= 680 and is_in_field(wall.from) and is_in_field(wall.to)
+}
+
+test "a new wall starts on the grid, and may use all the stone that's left" {
+  // The two walls cost 750.
+  layout = Layout(Mound { ..bare_mound(), stone: 1000 }, walls)
+  expect proposed(layout, :draw(Point { x: 203, y: 1002 }, 900, 0))
+    == walls[..] + [line(205, 1000, 425, 1000)]
 }

@@ -4,13 +4,12 @@ import ../puzzles/gift { asking_for_light }
 import ../rules/geometry { Distance, Point, Segment }
 import ../rules/layout { Layout, Refusal }
 import ../rules/light { survey }
-import ../rules/sketch {
-  Grip, grip_at, next_grip, pulled, seed_at, snapped, starter_walls, with_wall,
-}
+import ../rules/sketch { Change, Grip, grip_at, next_grip, proposed, snapped, starter_walls }
 import ./game
 
-// `moved_to` is none until the pointer has gone far enough that the press isn't a click.
-data Drag { grip: Grip, wall: Segment, pressed_at: Point, slack: Distance, moved_to: Point? = none }
+// `grip` is none for a new wall. `moved_to` is none until the pointer has gone far enough that the
+// press isn't a click.
+data Drag { grip: Grip?, pressed_at: Point, slack: Distance, moved_to: Point? = none }
 
 // The wall under the pointer, and the layout that letting go would make.
 pub data Draft { wall: Segment, outcome: Outcome }
@@ -48,15 +47,8 @@ pub live is_dragging = @drag is not none
 
 pub fn press(point: Point, reach: Distance) {
   let_go_of_everything()
-  walls = game.layout.walls
-  @selection = grip_at(walls, point, reach)
-  grip = @selection else Grip { wall: walls.size, part: :finish }
-  @drag = Drag {
-    grip,
-    wall: walls.get(grip.wall) else seed_at(point),
-    pressed_at: point,
-    slack: reach / 3,
-  }
+  @selection = grip_at(game.layout.walls, point, reach)
+  @drag = Drag { grip: @selection, pressed_at: point, slack: reach / 3 }
 }
 
 pub fn move_to(point: Point) {
@@ -69,9 +61,10 @@ pub fn move_to(point: Point) {
 
 pub fn release() {
   held = @drag else return
-  outcome = draft_of(held, game.layout)?.outcome
   @drag = none
-  if outcome is some(decided) and settle(decided) { @selection = held.grip }
+  change = change_of(held) else return
+  new_end = Grip { wall: game.layout.walls.size, part: :finish }
+  if settle(change) { @selection = held.grip else new_end }
 }
 
 pub fn cancel_drag() { @drag = none }
@@ -94,8 +87,7 @@ pub fn nudge(dx: Int, dy: Int) {
   grip = @selection else return
   if @is_dragging { return }
   before = copy game.layout.walls
-  wall = pulled(game.layout, grip, before[grip.wall], dx, dy)
-  _ = settle(attempt(game.layout, with_wall(before, grip.wall, wall)), is_same_step: @is_nudging)
+  _ = settle(:pull(grip, dx, dy), is_same_step: @is_nudging)
   if game.layout.walls != before { @is_nudging = true }
 }
 
@@ -103,7 +95,7 @@ pub fn add_wall() {
   let_go_of_everything()
   place = game.layout.walls.size
   for wall in starter_walls(game.layout) {
-    if settle(attempt(game.layout, with_wall(game.layout.walls, place, wall))) {
+    if settle(:add(wall)) {
       @selection = Grip { wall: place, part: :whole }
       return
     }
@@ -116,14 +108,12 @@ pub fn add_wall() {
 pub fn remove_selected() {
   grip = @selection else return
   let_go_of_everything()
-  var walls = copy game.layout.walls
-  _ = walls.remove(grip.wall)
-  _ = settle(attempt(game.layout, walls))
+  _ = settle(:remove(grip.wall))
 }
 
 pub fn clear_walls() {
   let_go_of_everything()
-  _ = settle(attempt(game.layout, []))
+  _ = settle(:clear)
 }
 
 pub fn undo_step() {
@@ -137,7 +127,8 @@ pub fn redo_step() {
 }
 
 // Builds what's allowed, or else remembers why it wasn't. Returns whether it was built.
-fn settle(outcome: Outcome, is_same_step: Bool = false) -> Bool {
+fn settle(change: Change, is_same_step: Bool = false) -> Bool {
+  outcome = attempt(game.layout, proposed(game.layout, change))
   @last_refusal = none
   match outcome {
     :allowed(layout) => game.build(layout, is_same_step: is_same_step)
@@ -147,12 +138,16 @@ fn settle(outcome: Outcome, is_same_step: Bool = false) -> Bool {
   outcome is :allowed(_)
 }
 
-fn draft_of(maybe_held: Drag?, layout: Layout) -> Draft? {
-  held = try maybe_held
+fn change_of(held: Drag) -> Change? {
   point = try held.moved_to
   (dx, dy) = (snapped(point.x - held.pressed_at.x), snapped(point.y - held.pressed_at.y))
-  wall = pulled(layout, held.grip, held.wall, dx, dy)
-  Draft { wall, outcome: attempt(layout, with_wall(layout.walls, held.grip.wall, wall)) }
+  if held.grip is some(grip) { :pull(grip, dx, dy) } else { :draw(held.pressed_at, dx, dy) }
+}
+
+fn draft_of(maybe_held: Drag?, layout: Layout) -> Draft? {
+  held = try maybe_held
+  walls = proposed(layout, try change_of(held))
+  Draft { wall: walls[held.grip?.wall else layout.walls.size], outcome: attempt(layout, walls) }
 }
 
 fn attempt(layout: Layout, walls: [Segment]) -> Outcome {
