@@ -1,62 +1,59 @@
 // The puzzle that's open, and the walls that stand in it.
 import router
-import extra/undo
 import ../puzzles/catalog
 import ../puzzles/gift { open_ground, read_gift }
 import ../puzzles/puzzle { Puzzle }
-import ../rules/layout { Layout }
+import ../puzzles/session { Session }
+import ../rules/layout { Refusal }
 import ../rules/light { survey }
+import ../rules/sketch { Change }
 import ./clock
 import ./progress
 
-// The numbered mounds, then open ground, and then a friend's puzzle if the address has one.
-pub var puzzles = all_puzzles()
+var session = first_session()
 
-// The open puzzle's place in the list.
-pub var number =
-  @puzzles.find_last_where(it => it.kind == :gift or it.id == progress.last_open) else 0
-
-pub live puzzle = @puzzles[@number]
-
-pub var layout = saved_layout(@puzzle)
-pub var history = undo.History<Layout>.new(max_steps: 200)
+pub live puzzles = @session.puzzles
+pub live number = @session.number
+pub live puzzle = @session.puzzle()
+pub live layout = @session.layout
+pub live history = @session.history
 
 // The browser's storage has other walls for this puzzle than it had when this tab last looked.
 pub live is_outdated = progress.work_on(@puzzle.id).walls != @last_saved
 var last_saved = progress.work_on(@puzzle.id).walls
 
-fn all_puzzles() -> List<Puzzle> {
+// It has the numbered mounds, then open ground, and then a friend's puzzle if the address has one.
+fn first_session() -> Session {
   var found = catalog.puzzles + [open_ground]
   if read_gift(router.query("walls") else "") is some(received) { found.push(received) }
-  found
+  first = found.find_last_where(it => it.kind == :gift or it.id == progress.last_open) else 0
+  saved_session(found, first)
 }
 
-pub fn open(chosen: Int) {
-  @number = chosen
-  progress.remember_open(@puzzle.id)
-  load()
+fn saved_session(choices: [Puzzle], chosen: Size) -> Session {
+  Session(choices, chosen, progress.work_on(choices[chosen].id).walls)
 }
 
-pub fn load() {
-  @layout = saved_layout(@puzzle)
+pub fn open(chosen: Size) {
+  progress.remember_open(@puzzles[chosen].id)
+  load(chosen)
+}
+
+pub fn load(chosen: Size) {
+  @session = saved_session(@puzzles, chosen)
   @last_saved = progress.work_on(@puzzle.id).walls
-  @history.clear()
 }
 
-// With `is_same_step`, one Undo takes back both this change and the one before it.
-pub fn build(next: Layout, is_same_step: Bool = false) {
-  if next.walls == @layout.walls { return }
-  if not is_same_step { @history.record(@layout) }
-  @layout = next
-  save()
+pub fn make(change: Change, is_same_step: Bool = false) fails Refusal {
+  if @session.make(change, is_same_step: is_same_step) { save() }
 }
 
 pub fn undo_step() {
-  if @history.undo(edit @layout) { save() }
+  if @session.undo_step() { save() }
 }
 
 pub fn redo_step() {
-  if @history.redo(edit @layout) { save() }
+  if @session.redo_step() { save() }
 }
 
 fn save() {
@@ -71,11 +68,4 @@ fn save() {
     if is_solved { @layout.stone_used() } else { none },
   )
   @last_saved = progress.work_on(@puzzle.id).walls
-}
-
-// Saved walls that break a rule are left out.
-fn saved_layout(chosen: Puzzle) -> Layout {
-  Layout(chosen.mound, progress.work_on(chosen.id).walls) catch _ {
-    Layout(chosen.mound, []) catch _ { panic("every mound begins with a way in") }
-  }
 }

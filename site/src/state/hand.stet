@@ -128,14 +128,9 @@ pub fn redo_step() {
 
 // Builds what's allowed, or else remembers why it wasn't. Returns whether it was built.
 fn settle(change: Change, is_same_step: Bool = false) -> Bool {
-  outcome = attempt(game.layout, proposed(game.layout, change))
   @last_refusal = none
-  match outcome {
-    :allowed(layout) => game.build(layout, is_same_step: is_same_step)
-    :refused(why) => @last_refusal = why
-  }
-
-  outcome is :allowed(_)
+  game.make(change, is_same_step: is_same_step) catch why { @last_refusal = why }
+  @last_refusal is none
 }
 
 fn change_of(held: Drag) -> Change? {

@@ -6,7 +6,7 @@ import ./game
 import ./hand
 import ./overlay
 
-pub fn visit(number: Int) {
+pub fn visit(number: Size) {
   if number == game.number { return }
   hand.let_go_of_everything()
   overlay.reset()
@@ -31,5 +31,5 @@ task follow_other_tabs {
   run while game.is_outdated
 
   hand.let_go_of_everything()
-  game.load()
+  game.load(game.number)
 }
