@@ -5,11 +5,15 @@ import widgets/toasts
 import widgets/tooltips
 import ./state/commands
 import ./state/game
+import ./state/progress
 import ./views/almanac { Almanac }
 import ./views/help { Help }
 import ./views/mounds { MoundTabs }
 import ./views/plan { Plan }
 import ./views/toolbar { Toolbar }
+
+// Nothing can save a score without going through the rules in puzzles/scores.stet.
+claim never uses Storage.set except [progress.remember, progress.remember_open]
 
 view Page() {
   var listener = shortcuts.Listener()

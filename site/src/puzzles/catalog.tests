@@ -2,6 +2,7 @@ import ../rules/geometry { Segment }
 import ../rules/layout { Layout }
 import ../rules/light { survey }
 import ../rules/year { twin }
+import ./gift
 import ./puzzle { wall }
 
 fn any_puzzle() -> Puzzle { puzzles[each(0..puzzles.size)] }
@@ -56,4 +57,12 @@ test "every carving is on the floor, and asks for both mornings of each pair" {
 
 test "no two mounds share an id" {
   expect Set.of(puzzles.map(puzzle => puzzle.id)).size == puzzles.size
+}
+
+// People's walls and stars are filed under these. A friend's puzzle has one that begins "gift-".
+test "the ids never change" {
+  expect (puzzles + [gift.open_ground]).map(puzzle => puzzle.id) == [
+    "fallen-passage", "equal-night", "long-day", "the-mire", "twice-told", "needles-eye",
+    "two-solstices", "three-sisters", "open-ground",
+  ]
 }

@@ -27,6 +27,9 @@ pub table Standing | suffix: Str {
 
 // `best` is the least stone with which it has been solved.
 pub fn Puzzle.standing(self, best: Int?) -> Standing {
+  claim (result == :unsolved) == (best is none)
+  claim (result == :starred) == (best is some(least) and least <= @thrifty)
+
   stone = best else return :unsolved
   if stone <= @thrifty { :starred } else { :solved }
 }

@@ -11,6 +11,15 @@ pub spec fn sees_sunrise(mound: Mound, walls: [Segment], carving: Carving, day: 
     and every wall in walls { are_apart(line, wall, wall_radius) }
 }
 
+// The rule of winning: every carving is lit on the mornings that it asks for, and on no others.
+pub spec fn solves(mound: Mound, walls: [Segment]) -> Bool {
+  every carving in mound.carvings {
+    every day in 0..year_length {
+      sees_sunrise(mound, walls, carving, day) == carving.days.has(day)
+    }
+  }
+}
+
 pub fn is_lit(mound: Mound, walls: [Segment], carving: Carving, day: Day) -> Bool {
   claim result == sees_sunrise(mound, walls, carving, day)
 
@@ -73,11 +82,7 @@ pub fn survey(mound: Mound, walls: [Segment]) -> Calendar {
   }
 
   // Nobody wins with a morning wrong, and nobody who has them all right is denied.
-  claim result.is_solved == every carving in mound.carvings {
-    every day in 0..year_length {
-      sees_sunrise(mound, walls, carving, day) == carving.days.has(day)
-    }
-  }
+  claim result.is_solved == solves(mound, walls)
 
   var tracks = List<Track>()
   for carving in mound.carvings { tracks.push(track_of(mound, walls, carving)) }

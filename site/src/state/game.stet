@@ -5,7 +5,6 @@ import ../puzzles/gift { open_ground, read_gift }
 import ../puzzles/puzzle { Puzzle }
 import ../puzzles/session { Session }
 import ../rules/layout { Refusal }
-import ../rules/light { survey }
 import ../rules/sketch { Change }
 import ./clock
 import ./progress
@@ -57,15 +56,9 @@ pub fn redo_step() {
 }
 
 fn save() {
-  is_solved = @puzzle.kind != :free and survey(@layout.mound, @layout.walls).is_solved
-  if is_solved and progress.work_on(@puzzle.id).best is none {
-    clock.tour_to(@puzzle.first_morning())
-  }
-
-  progress.remember_walls(
-    @puzzle.id,
-    @layout.walls,
-    if is_solved { @layout.stone_used() } else { none },
-  )
-  @last_saved = progress.work_on(@puzzle.id).walls
+  was_unsolved = progress.work_on(@puzzle.id).best is none
+  progress.remember(@session)
+  work = progress.work_on(@puzzle.id)
+  @last_saved = work.walls
+  if was_unsolved and work.best is not none { clock.tour_to(@puzzle.first_morning()) }
 }

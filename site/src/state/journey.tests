@@ -55,6 +55,20 @@ test "saved walls that break a rule are left out" {
   expect stone_left(tab) == left
 }
 
+test "walls and bests that the first release saved are still read" {
+  tab = open_blank_tab()
+  tab.store(
+    :local,
+    "midwinter",
+    `{"last_open":"equal-night","mounds":{"fallen-passage":{"walls":[],"best":160},`
+      + `"equal-night":{"walls":[{"from":{"x":200,"y":600},"to":{"x":300,"y":600}}],"best":350}}}`,
+  )
+  tab.visit("/")
+  expect title(tab) == "Equal Night" and stone_left(tab) == "7.7 m"
+  expect verdict(tab)[1] == "Your best is 3.5 m. A star takes 3.4 m or less."
+  expect tab.name_of(css(".is-starred")) == "The Fallen Passage, solved with a star"
+}
+
 test "two tabs on one mound follow each other, and can't undo each other's work" {
   (first, second) = (open_tab("/"), open_tab("/"))
   drag(first, 200, 600, 300, 600)

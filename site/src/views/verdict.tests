@@ -28,6 +28,41 @@ test "a star is earned at the mark exactly, and a worse answer doesn't lose it" 
   expect tab.name_of(css(".is-starred")) == "The Fallen Passage, solved with a star"
 }
 
+test "a best outlasts a worse answer, even from another tab, after a reload or with storage full" {
+  first = open_tab("/")
+  second = open_tab("/")
+  is_full = each(false, true)
+  first.set_storage_full(is_full)
+  drag(first, 720, 1020, 840, 1055)
+  wait(100ms)
+  tab = if is_full { first } else { second }
+  if not is_full { tab.reload() }
+  tab.click("Clear all walls")
+  drag(tab, 690, 1020, 980, 880)
+  expect stone_left(tab) == "2.4 m"
+  expect verdict(tab) == ["The passage is true.", "You earned the star, with 1.6 m of stone."]
+}
+
+test "no best is kept for walls that are only in hand, for another mound or for open ground" {
+  tab = open_tab("/")
+  begin_drag(tab, 720, 1020, 840, 1055)
+  expect verdict(tab)[0] == "Every morning is right."
+  tab.press("escape")
+  tab.pointer_up()
+  expect tab.count(css(".is-unsolved")) == 9
+  drag(tab, 720, 1020, 840, 1055)
+  open_mound(tab, 2)
+  drag(tab, 200, 600, 300, 600)
+  expect verdict(tab)[1] == "Use 3.4 m of stone or less to earn a star."
+
+  // This wall leaves all three carvings in the dark, which is what they ask for in the mound
+  // itself.
+  tab.click("Open Ground")
+  drag(tab, 250, 700, 1550, 700)
+  expect tallies(tab).all(tally => tally == "Lit on 0 mornings")
+  expect tab.count(css(".is-unsolved")) == 8 and tab.count(css(".is-starred")) == 1
+}
+
 test "the first win plays the year once round" {
   tab = open_tab("/")
   tab.set_frame_rate(1)

@@ -1,0 +1,62 @@
+// The walls that were left on each mound, and the best that it has been solved.
+import json { Json }
+import ../rules/geometry { Segment }
+import ../rules/layout { cost }
+import ../rules/light { solves, survey }
+import ./session { Session }
+
+// `best` is the least stone with which the mound has been solved.
+pub data Work { walls: List<Segment> = [], best: Int? = none }
+Work is Json
+
+pub type Saved { pub readonly last_open: Text = "", mounds: Map<Text, Work> = Map() }
+  // No best is ever lost, or replaced by a worse one.
+  claim every method {
+    every id, work in old @mounds { is_as_good(@best_on(id), work.best) }
+  }
+
+pub Saved is Json
+
+spec fn is_as_good(now: Int?, before: Int?) -> Bool {
+  if before is some(stone) { now is some(latest) and latest <= stone }
+}
+
+pub fn Saved.new() -> Saved { Saved {} }
+
+pub fn Saved.work_on(self, id: Str) -> Work { @mounds.get(id) else Work {} }
+
+spec fn Saved.best_on(self, id: Str) -> Int? { @work_on(id).best }
+
+pub fn Saved.remember_open(edit self, id: Str) {
+  claim identical(@mounds, old @mounds)
+
+  @last_open = copy id
+}
+
+pub fn Saved.remember(edit self, session: Session) {
+  spec puzzle = session.puzzle()
+  spec walls = session.layout.walls
+  spec is_answer = puzzle.kind != :free and solves(puzzle.mound, walls)
+  spec before = old @best_on(puzzle.id)
+
+  // The walls are filed under their own mound, and every other mound is left alone.
+  claim @work_on(puzzle.id).walls == walls
+  claim every id: Text { id == puzzle.id or @mounds.get(id) == (old @mounds).get(id) }
+
+  // A new best is the stone in walls that solve this very mound, and no such walls go uncounted.
+  claim @best_on(puzzle.id) == before
+    or (is_answer and @best_on(puzzle.id) == some(walls.sum(cost)))
+  claim if is_answer { is_as_good(@best_on(puzzle.id), walls.sum(cost)) }
+
+  // Nobody gets a star that they haven't earned, or goes without one that they have.
+  claim (puzzle.standing(@best_on(puzzle.id)) == :starred)
+    == (puzzle.standing(before) == :starred or (is_answer and walls.sum(cost) <= puzzle.thrifty))
+
+  layout = session.layout
+  edit work = @mounds.get_or_insert(session.puzzle().id, Work {})
+  work.walls = copy layout.walls
+  if session.puzzle().kind != :free and survey(layout.mound, layout.walls).is_solved {
+    stone = layout.stone_used()
+    work.best = min(stone, work.best else stone)
+  }
+}
