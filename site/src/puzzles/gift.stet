@@ -1,9 +1,10 @@
 // Open ground, and the puzzles that people make there for each other. A link holds only the maker's
 // walls. The carvings ask for whatever those light, so every such puzzle has an answer.
+import ../rules/corridor { only_stones_matter }
 import ../rules/geometry { Coordinate, Distance, Segment }
 import ../rules/horizon { Horizon }
-import ../rules/layout { Layout, cost }
-import ../rules/light { is_lit, sees_sunrise, survey }
+import ../rules/layout { Layout, Refusal, cost, is_true_of }
+import ../rules/light { is_lit, sees_sunrise, solves, survey }
 import ../rules/mound { Carving, Mound }
 import ../rules/year { Day, year_length }
 import ./puzzle { Puzzle, at, boulder, disc, horseshoe, wall }
@@ -36,7 +37,8 @@ fn open_ground_puzzle() -> Puzzle {
 
 // The same mound, with each carving asking for just the mornings that these walls give it.
 pub fn asking_for_light(mound: Mound, walls: [Segment]) -> Mound {
-  claim every carving in result.carvings { is_content(result, walls, carving) }
+  claim is_same_place(result, mound) and result.stone == mound.stone
+  claim solves(result, walls)
 
   var carvings = List<Carving>()
   for carving in mound.carvings {
@@ -46,9 +48,23 @@ pub fn asking_for_light(mound: Mound, walls: [Segment]) -> Mound {
   Mound { ..mound, carvings }
 }
 
-spec fn is_content(mound: Mound, walls: [Segment], carving: Carving) -> Bool {
-  every day in 0..year_length {
-    sees_sunrise(mound, walls, carving, day) == carving.days.has(day)
+// The same hills, floor, boulders and marshes, with every carving where it was.
+spec fn is_same_place(a: Mound, b: Mound) -> Bool {
+  a.horizon == b.horizon
+    and a.chamber == b.chamber
+    and a.boulders == b.boulders
+    and a.marshes == b.marshes
+    and a.carvings.size == b.carvings.size
+    and every i, carving in a.carvings {
+      carving.glyph == b.carvings[i].glyph and carving.at == b.carvings[i].at
+    }
+}
+
+spec fn shades_a_morning(mound: Mound, walls: [Segment]) -> Bool {
+  any carving in mound.carvings {
+    any day in 0..year_length {
+      sees_sunrise(mound, [], carving, day) and not sees_sunrise(mound, walls, carving, day)
+    }
   }
 }
 
@@ -63,13 +79,33 @@ fn lit_days(mound: Mound, walls: [Segment], carving: Carving) -> List<Day> {
   days
 }
 
-// This is none if the walls shade no morning, since there would be nothing to solve.
 pub fn gift_of(layout: Layout) -> Puzzle? {
-  // The maker's walls give every carving its mornings, and there's stone enough for them.
+  spec walls = layout.walls
+
+  // There's a puzzle whenever there's something to solve.
+  claim (result is not none) == shades_a_morning(layout.mound, walls)
+
+  // It's set where the maker built. Their walls solve it, and an empty field doesn't.
   claim if result is some(gift) {
-    gift.solution == layout.walls
-      and gift.solution.sum(cost) <= gift.mound.stone
-      and every carving in gift.mound.carvings { is_content(gift.mound, gift.solution, carving) }
+    is_same_place(gift.mound, layout.mound)
+      and gift.solution == walls
+      and solves(gift.mound, walls)
+      and not solves(gift.mound, [])
+  }
+
+  // There's stone enough for their walls, which may stand on the puzzle's own mound.
+  claim if result is some(gift) { walls.sum(cost) <= gift.mound.stone }
+  claim if result is some(gift) {
+    every why: Refusal { not is_true_of(why, gift.mound, walls) }
+  } by {
+    if result is some(gift) { only_stones_matter(gift.mound, layout.mound, walls) }
+  }
+
+  // It keeps a score, and its star is for using no more stone than they did.
+  claim if result is some(gift) {
+    gift.kind == :gift and every stone: Int {
+      (gift.standing(stone) == :starred) == (stone <= walls.sum(cost))
+    }
   }
 
   mound = asking_for_light(layout.mound, layout.walls)
@@ -86,15 +122,19 @@ pub fn gift_of(layout: Layout) -> Puzzle? {
   }
 }
 
-pub fn code_of(walls: [Segment]) -> Text {
-  walls.map(it => "{it.from.x}-{it.from.y}-{it.to.x}-{it.to.y}").join("_")
-}
+pub fn code_of(walls: [Segment]) -> Text { walls.map(wall_code).join("_") }
+
+fn wall_code(it: Segment) -> Text { "{it.from.x}-{it.from.y}-{it.to.x}-{it.to.y}" }
 
 // This is none if the code is damaged, or its walls break a rule.
 pub fn read_gift(code: Str) -> Puzzle? {
+  gift_of(Layout(open_ground.mound, try read_walls(code)) catch _ { return none })
+}
+
+fn read_walls(code: Str) -> List<Segment>? {
   var walls = List<Segment>()
   for piece in code.split('_') { walls.push(try read_wall(piece)) }
-  gift_of(Layout(open_ground.mound, walls) catch _ { return none })
+  walls
 }
 
 fn read_wall(text: Str) -> Segment? {

@@ -4,6 +4,11 @@ test "a gift gives a quarter more stone than its maker used, and a star for matc
   expect gift.thrifty == 330 and gift.mound.stone == 420
 }
 
+test "a gift can be made with all of the stone" {
+  gift = read_gift("300-440-1470-440_300-600-1470-600") else panic("it's a good code")
+  expect gift.thrifty == open_ground.mound.stone and gift.mound.stone == 3000
+}
+
 test "a damaged code gives no puzzle" {
   expect read_gift(
     each("", "_", "700-900-870", "700-900-870-900-5", "700-900-870-x", "700-900-870-99999")

@@ -42,6 +42,11 @@ pub fn find_corridor(mound: Mound, walls: [Segment]) -> List<Point>? {
   if is_walkable(route, mound, walls) { route } else { none }
 }
 
+pub proof fn only_stones_matter(a: Mound, b: Mound, walls: [Segment]) {
+  require a.boulders == b.boulders, a.chamber == b.chamber
+  claim find_corridor(a, walls) == find_corridor(b, walls)
+}
+
 fn is_walkable(route: [Point], mound: Mound, walls: [Segment]) -> Bool {
   claim result == is_corridor(route, mound, walls)
 

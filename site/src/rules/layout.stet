@@ -27,6 +27,8 @@ pub type Layout {
   claim every wall in @walls { can_stand(wall, @mound) }
   // A person can always walk into the chamber.
   claim is_corridor(@route, @mound, @walls)
+  // The search finds that way in, so walls that stand now can be built again.
+  claim find_corridor(@mound, @walls) is not none
 
 pub table Refusal | message: Str {
   outside_field   | "Walls have to stay inside the field."
