@@ -3,11 +3,13 @@
 import ../rules/corridor { only_stones_matter }
 import ../rules/geometry { Coordinate, Distance, Segment }
 import ../rules/horizon { Horizon }
-import ../rules/layout { Layout, Refusal, cost, is_true_of }
+import ../rules/layout { Layout, Refusal, cost, is_inside_field, is_true_of }
 import ../rules/light { is_lit, sees_sunrise, solves, survey }
 import ../rules/mound { Carving, Mound }
 import ../rules/year { Day, year_length }
 import ./puzzle { Puzzle, at, boulder, disc, horseshoe, wall }
+
+part proofs/gift
 
 pub const open_ground = open_ground_puzzle()
 
@@ -128,18 +130,48 @@ fn wall_code(it: Segment) -> Text { "{it.from.x}-{it.from.y}-{it.to.x}-{it.to.y}
 
 // This is none if the code is damaged, or its walls break a rule.
 pub fn read_gift(code: Str) -> Puzzle? {
+  // Whatever a link holds, its puzzle is on open ground, and the link's own walls solve it.
+  claim if result is some(gift) {
+    read_walls(code) == some(gift.solution)
+      and is_same_place(gift.mound, open_ground.mound)
+      and solves(gift.mound, gift.solution)
+  }
+
   gift_of(Layout(open_ground.mound, try read_walls(code)) catch _ { return none })
 }
 
+// A link carries its walls unchanged. So no two puzzles share a code, or the id that's made from
+// it.
+pub proof fn link_carries_walls(walls: [Segment]) {
+  require walls.size > 0, every it in walls { is_inside_field(it) }
+  claim read_walls(code_of(walls)) == some(walls)
+
+  prove every it in walls {
+    read_wall(wall_code(it)) == some(it) and not wall_code(it).has('_')
+  } by {
+    wall_reads_back(it)
+  }
+
+  joining_splits_back(walls.map(wall_code), '_')
+}
+
 fn read_walls(code: Str) -> List<Segment>? {
+  spec pieces = code.parts('_')
+  claim (result is not none) == every piece in pieces { read_wall(piece) is not none }
+  claim if result is some(found) {
+    found.size == pieces.size and every i, piece in pieces { read_wall(piece) == some(found[i]) }
+  }
+
   var walls = List<Segment>()
   for piece in code.split('_') { walls.push(try read_wall(piece)) }
   walls
 }
 
 fn read_wall(text: Str) -> Segment? {
-  var numbers = List<Coordinate>()
-  for digits in text.split('-') { numbers.push(try Coordinate.of(try digits.to_int())) }
-  [x1, y1, x2, y2] = numbers else return none
-  wall(x1, y1, x2, y2)
+  (x1, some(after_x1)) = text.cut('-') else return none
+  (y1, some(after_y1)) = after_x1.cut('-') else return none
+  (x2, some(y2)) = after_y1.cut('-') else return none
+  wall(try read_number(x1), try read_number(y1), try read_number(x2), try read_number(y2))
 }
+
+fn read_number(digits: Str) -> Coordinate? { Coordinate.of(try digits.to_int()) }

@@ -11,7 +11,15 @@ test "a gift can be made with all of the stone" {
 
 test "a damaged code gives no puzzle" {
   expect read_gift(
-    each("", "_", "700-900-870", "700-900-870-900-5", "700-900-870-x", "700-900-870-99999")
+    each(
+      "",
+      "_",
+      "700-900-870",
+      "700-900-870-900-5",
+      "700-900-870-x",
+      "700-900-870--900",
+      "700-900-870-99999",
+    )
   ) is none
 }
 
