@@ -1,5 +1,5 @@
 import math { tau }
-import ./mound { Disc }
+import ./mound { Disc, Stone }
 import ./samples { bare_mound, boulder, line }
 
 // A box round the chamber, with a doorway in its top whose jambs are `width` apart.
@@ -43,6 +43,55 @@ test "a corridor of 75 cm is found at any angle" {
   walls = List.filled_by(5, i => Segment { from: corners[i], to: corners[i + 1] })
   mound = Mound { ..bare_mound(), chamber: Disc { center: Point { x: 860, y: 950 }, radius: 50 } }
   expect find_corridor(mound, walls) is not none
+}
+
+// What stands across a doorway from the tip of a wall.
+type Jamb = tip | wall_side | slab_side | slab_end | round_boulder
+
+// A closed room with one doorway, which is `width` wide to within the rounding of its corners.
+fn finds_doorway(jamb: Jamb, width: F64, angle: F64, shift: F64) -> Bool {
+  radius = match jamb {
+    :tip | :wall_side => 15
+    :slab_side | :slab_end => 22
+    :round_boulder => 60
+  }
+
+  near = turned(200.0, shift - 15.0, angle)
+  far = turned(200.0, shift + width + F64(radius), angle)
+  corners = [
+    near,
+    turned(200.0, -250.0, angle),
+    turned(-200.0, -250.0, angle),
+    turned(-200.0, 250.0, angle),
+    turned(200.0, 250.0, angle),
+    far,
+  ]
+  var walls = List.filled_by(5, i => Segment { from: corners[i], to: corners[i + 1] })
+  side = Segment {
+    from: turned(120.0, shift + width + F64(radius), angle),
+    to: turned(290.0, shift + width + F64(radius), angle),
+  }
+
+  if jamb == :wall_side { walls.push(side) }
+  boulders: List<Stone> = match jamb {
+    :tip | :wall_side => []
+    :slab_side => [Stone { spine: side, radius }]
+    :slab_end => [Stone { spine: walls[4], radius }]
+    :round_boulder => [boulder(far.x, far.y, radius)]
+  }
+
+  chamber = Disc { center: Point { x: 860, y: 950 }, radius: 50 }
+  find_corridor(Mound { ..bare_mound(), chamber, boulders }, walls) is not none
+}
+
+// The narrow doorway shows that the room has no other way in.
+test "beside a wall's tip, a gap of 75 cm is found at any angle, and one of 58 cm isn't" {
+  jamb = Jamb.all[each(0..5)]
+  angle = tau * F64(each(0..16)) / 16.0 + 0.03
+  for (turn, shift) in [(0.0, 0.0), (0.13, 3.0), (0.26, 7.0)] {
+    expect finds_doorway(jamb, 75.0, angle + turn, shift)
+    expect not finds_doorway(jamb, 58.0, angle + turn, shift)
+  }
 }
 
 fn turned(along: F64, across: F64, angle: F64) -> Point {
