@@ -3,6 +3,7 @@
 import json { Json }
 
 part proofs/geometry
+part proofs/nearness
 
 // The plan is smaller than this. The limit keeps every product here inside an Int.
 pub type Coordinate = Int where -4000 <= it <= 4000
