@@ -1,3 +1,4 @@
+import ../rules/corridor { can_be_searched }
 import ../rules/geometry { Segment }
 import ../rules/layout { Layout }
 import ../rules/light { survey }
@@ -53,6 +54,11 @@ test "every carving is on the floor, and asks for both mornings of each pair" {
     expect carving.at.is_within(mound.chamber.radius, mound.chamber.spine())
     expect carving.days.all(day => carving.days.has(twin(day)))
   }
+}
+
+// The proof that a roomy way in is always found only covers such mounds.
+test "the middle of every chamber is on the search's grid" {
+  for puzzle in puzzles + [gift.open_ground] { expect can_be_searched(puzzle.mound) }
 }
 
 test "no two mounds share an id" {

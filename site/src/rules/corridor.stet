@@ -4,6 +4,8 @@ import ./horizon { level_y, plan_height, plan_width }
 import ./mound { Mound, Stone, wall_radius }
 import ./pathfinder
 
+part proofs/corridor
+
 // A person is 60 cm wide.
 pub const person_radius = 30
 
@@ -13,12 +15,21 @@ pub const gate = Point { x: 40, y: 700 }
 // The rule of the corridor: the route leads from the gate to the middle of the chamber, and someone
 // who walks along it stays on the ground, and touches no boulder and no wall.
 pub spec fn is_corridor(route: [Point], mound: Mound, walls: [Segment]) -> Bool {
+  is_way_in(route, mound, walls, person_radius)
+}
+
+// Someone 74 cm wide would find no way in either.
+pub spec fn has_no_roomy_way_in(mound: Mound, walls: [Segment]) -> Bool {
+  every route: List<Point> { not is_way_in(route, mound, walls, 37) }
+}
+
+spec fn is_way_in(route: [Point], mound: Mound, walls: [Segment], radius: Distance) -> Bool {
   route.size >= 2
     and route[0] == gate
     and route[route.size - 1] == mound.chamber.center
-    and (every corner in route { is_on_ground(corner, person_radius) })
+    and (every corner in route { is_on_ground(corner, radius) })
     and every i in 1..route.size {
-      has_room(Segment { from: route[i - 1], to: route[i] }, mound, walls)
+      has_room(Segment { from: route[i - 1], to: route[i] }, mound, walls, radius)
     }
 }
 
@@ -28,16 +39,27 @@ fn is_on_ground(point: Point, radius: Distance) -> Bool {
   radius <= point.x <= plan_width - radius and level_y + radius <= point.y <= plan_height - radius
 }
 
-spec fn has_room(leg: Segment, mound: Mound, walls: [Segment]) -> Bool {
-  (every boulder in mound.boulders {
-    are_apart(leg, boulder.spine, boulder.radius + person_radius)
-  }) and every wall in walls { are_apart(leg, wall, wall_radius + person_radius) }
+spec fn has_room(leg: Segment, mound: Mound, walls: [Segment], radius: Distance) -> Bool {
+  (every boulder in mound.boulders { are_apart(leg, boulder.spine, boulder.radius + radius) })
+    and every wall in walls { are_apart(leg, wall, wall_radius + radius) }
 }
 
-// A gap that's only just wide enough may be missed, but one of 75 cm is found.
+// The middle of the chamber is on the ground, on a 10 cm grid, and isn't at the gate.
+pub fn can_be_searched(mound: Mound) -> Bool {
+  center = mound.chamber.center
+  is_on_ground(center, person_radius)
+    and center.x % 10 == 0
+    and center.y % 10 == 0
+    and center != gate
+}
+
 pub fn find_corridor(mound: Mound, walls: [Segment]) -> List<Point>? {
   claim if result is some(route) { is_corridor(route, mound, walls) }
 
+  // Only a way that's a tight squeeze can be missed.
+  claim if result is none and can_be_searched(mound) { has_no_roomy_way_in(mound, walls) }
+
+  proof routes_are_ways_in(mound, walls)
   route = try pathfinder.search(gate, mound.chamber.center, mound.stones_with(walls), person_radius)
   if is_walkable(route, mound, walls) { route } else { none }
 }
@@ -63,7 +85,7 @@ fn is_walkable(route: [Point], mound: Mound, walls: [Segment]) -> Bool {
 }
 
 fn fits_along(leg: Segment, mound: Mound, walls: [Segment]) -> Bool {
-  claim result == has_room(leg, mound, walls)
+  claim result == has_room(leg, mound, walls, person_radius)
 
   mound.boulders.all(boulder => leg.clears(boulder.spine, boulder.radius + person_radius))
     and walls.all(wall => leg.clears(wall, wall_radius + person_radius))

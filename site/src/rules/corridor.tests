@@ -17,6 +17,12 @@ test "on open ground the route is one straight line" {
   expect find_corridor(bare_mound(), []) == some([gate, Point { x: 860, y: 1250 }])
 }
 
+test "a chamber that's off the grid, or off the plan, has no route" {
+  center = each(Point { x: 865, y: 1250 }, Point { x: 860, y: 1480 }, Point { x: 0, y: 0 })
+  mound = Mound { ..bare_mound(), chamber: Disc { center, radius: 100 } }
+  expect not can_be_searched(mound) and find_corridor(mound, []) is none
+}
+
 test "nobody gets through a doorway of 60 cm, wherever it is" {
   expect find_corridor(bare_mound(), boxed_in(each(800..810), 60)) is none
 }

@@ -1,6 +1,6 @@
 // The player's walls. A Layout can only be made here, so no handler can build one that breaks a
 // rule.
-import ./corridor { find_corridor, is_corridor }
+import ./corridor { can_be_searched, find_corridor, has_no_roomy_way_in, is_corridor }
 import ./geometry { Point, Segment, are_apart }
 import ./mound { Disc, Mound, wall_radius }
 
@@ -45,6 +45,7 @@ pub spec fn is_true_of(refusal: Refusal, mound: Mound, walls: [Segment]) -> Bool
     :in_marsh => any wall in walls { not is_off_marshes(wall, mound) }
     :out_of_stone => walls.sum(cost) > mound.stone
     :no_way_in => find_corridor(mound, walls) is none
+      and if can_be_searched(mound) { has_no_roomy_way_in(mound, walls) }
   }
 }
 

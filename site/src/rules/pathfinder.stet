@@ -1,5 +1,8 @@
 // Looks for a way between the stones, on a grid.
-import ./geometry { Distance, Point, Segment, are_apart, short_step_clears, within_is_near }
+import ./geometry {
+  Distance, Point, Segment, are_apart, beside_is_clear, is_close_at, short_step_clears,
+  within_is_near,
+}
 import ./horizon { level_y, plan_height, plan_width }
 import ./mound { Radius, Stone }
 
@@ -16,6 +19,9 @@ const bottom = plan_height - margin
 const columns = (right - left) / spacing + 1
 const rows = (bottom - top) / spacing + 1
 const cell_count = columns * rows
+
+// The grid can miss a way that has less room than this to spare on each side.
+pub const elbow_room = 7
 
 type Cell = Int where 0 <= it < cell_count
 
@@ -57,11 +63,20 @@ pub fn search(start: Point, goal: Point, stones: [Stone], radius: Radius) -> Lis
   // Anyone thinner could be nicked by a stone between two cells.
   proved require radius >= 25
   claim if result is some(route) { is_route(route, start, goal, stones, radius) }
+  claim if result is none and can_search(start, goal) {
+    every route: List<Point> {
+      not is_route(route, start, goal, stones, radius + elbow_room)
+    }
+  }
 
   if not can_search(start, goal) { return none }
   is_blocked = blocked_cells(stones, radius)
   toward_goal = flood(cell_at(start), cell_at(goal), is_blocked)
-  if toward_goal[cell_at(start)] is none { return none }
+  if toward_goal[cell_at(start)] is none {
+    proof no_route_gets_in(start, goal, stones, radius, is_blocked, toward_goal)
+    return none
+  }
+
   trail = trail_from(cell_at(start), cell_at(goal), toward_goal)
   prove every i in 1..trail.size {
     is_clear(Segment { from: point_of(trail[i - 1]), to: point_of(trail[i]) }, stones, radius)
@@ -155,6 +170,10 @@ fn flood(start: Cell, goal: Cell, is_blocked: [Bool]) -> List<Cell?> {
   proved require is_blocked.size == cell_count
   claim is_flood(result, is_blocked)
 
+  // It only gives up once it has reached all that it can.
+  claim is_blocked[goal] or result[goal] is not none
+  claim result[start] is not none or is_spent(result, is_blocked, [])
+
   var toward_goal = List<Cell?>.filled(cell_count, none)
   if is_blocked[goal] { return toward_goal }
   toward_goal[goal] = goal
@@ -162,6 +181,8 @@ fn flood(start: Cell, goal: Cell, is_blocked: [Bool]) -> List<Cell?> {
   while next < queue.size and toward_goal[start] is none {
     invariant 0 <= next and is_flood(toward_goal, is_blocked)
     invariant every cell in queue { toward_goal[cell] is not none }
+    invariant next <= queue.size and toward_goal[goal] is not none
+    invariant is_spent(toward_goal, is_blocked, queue[next..])
 
     cell = queue[next]
     spread(cell, is_blocked, edit toward_goal, edit queue)
@@ -176,10 +197,18 @@ fn spread(cell: Cell, is_blocked: [Bool], edit toward_goal: List<Cell?>, edit qu
   proved require every queued in queue { toward_goal[queued] is not none }
   claim is_flood(toward_goal, is_blocked)
   claim every queued in queue { toward_goal[queued] is not none }
+  claim has_spread(cell, toward_goal, is_blocked)
+  claim queues_what_is_new(old toward_goal, old queue, toward_goal, queue)
 
-  for (across, down) in steps {
+  for done, (across, down) in steps {
     invariant is_flood(toward_goal, is_blocked) and toward_goal[cell] is not none
     invariant every queued in queue { toward_goal[queued] is not none }
+    invariant queues_what_is_new(old toward_goal, old queue, toward_goal, queue)
+    invariant every other in 0..cell_count {
+      if steps[..done].has((other % columns - cell % columns, other / columns - cell / columns)) {
+        is_blocked[other] or toward_goal[other] is not none
+      }
+    }
 
     (column, row) = (cell % columns + across, cell / columns + down)
     if not (0 <= column < columns and 0 <= row < rows) { continue }

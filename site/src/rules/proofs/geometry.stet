@@ -33,7 +33,7 @@ spec fn squared(x: Int, y: Int) -> Int { x * x + y * y }
 // One point and a segment.
 
 // The point is at most `gap` from the place that's `t / whole` of the way along the segment.
-spec fn is_close_at(point: Point, line: Segment, gap: Int, t: Int, whole: Int) -> Bool {
+pub spec fn is_close_at(point: Point, line: Segment, gap: Int, t: Int, whole: Int) -> Bool {
   dx = whole * (point.x - line.from.x) - t * (line.to.x - line.from.x)
   dy = whole * (point.y - line.from.y) - t * (line.to.y - line.from.y)
   whole > 0 and 0 <= t <= whole and squared(dx, dy) <= gap * gap * whole * whole

@@ -92,3 +92,95 @@ proof fn mean_has_one_below(x: Int, y: Int, x_weight: Int, y_weight: Int, mean: 
   require x_weight * x + y_weight * y == (x_weight + y_weight) * mean
   claim x <= mean or y <= mean
 }
+
+// A point that's beside a leg has all of the leg's room, less its own distance from the leg.
+pub proof fn beside_is_clear(
+  point: Point,
+  leg: Segment,
+  aside: Distance,
+  s: Int,
+  paces: Int,
+  line: Segment,
+  gap: Distance,
+) {
+  require is_close_at(point, leg, aside, s, paces), are_apart(leg, line, gap + aside)
+  claim not point.is_within(gap, line)
+
+  if point.is_within(gap, line) {
+    nearest_is_close(point, line, gap)
+    (t, whole) = nearest(point, line)
+    close_to_both(point, leg, aside, s, paces, line, gap, t, whole)
+  }
+}
+
+proof fn close_to_both(
+  point: Point,
+  a: Segment,
+  a_gap: Distance,
+  s: Int,
+  a_whole: Int,
+  b: Segment,
+  b_gap: Distance,
+  t: Int,
+  b_whole: Int,
+) {
+  spec pair = Pair { s: s * b_whole, t: t * a_whole, whole: a_whole * b_whole }
+
+  require is_close_at(point, a, a_gap, s, a_whole), is_close_at(point, b, b_gap, t, b_whole)
+
+  claim is_close_pair(a, b, b_gap + a_gap, pair)
+
+  ax = a_whole * (point.x - a.from.x) - s * (a.to.x - a.from.x)
+  ay = a_whole * (point.y - a.from.y) - s * (a.to.y - a.from.y)
+  bx = b_whole * (point.x - b.from.x) - t * (b.to.x - b.from.x)
+  by_ = b_whole * (point.y - b.from.y) - t * (b.to.y - b.from.y)
+  mul_monotonic(s, a_whole, b_whole)
+  mul_monotonic(t, b_whole, a_whole)
+  scaled_triangle(
+    ax,
+    ay,
+    a_gap,
+    a_whole,
+    bx,
+    by_,
+    b_gap,
+    b_whole,
+    apart_x(a, b, pair),
+    apart_y(a, b, pair),
+    pair.whole,
+  )
+}
+
+proof fn scaled_triangle(
+  ax: Int,
+  ay: Int,
+  a_gap: Int,
+  a_whole: Int,
+  cx: Int,
+  cy: Int,
+  c_gap: Int,
+  c_whole: Int,
+  x: Int,
+  y: Int,
+  whole: Int,
+) {
+  require a_gap >= 0, c_gap >= 0, a_whole > 0, c_whole > 0, whole == a_whole * c_whole
+  require squared(ax, ay) <= a_gap * a_gap * a_whole * a_whole
+  require squared(cx, cy) <= c_gap * c_gap * c_whole * c_whole
+  require x == a_whole * cx - c_whole * ax, y == a_whole * cy - c_whole * ay
+  claim whole > 0 and squared(x, y) <= (c_gap + a_gap) * (c_gap + a_gap) * whole * whole
+
+  mul_monotonic(squared(ax, ay), a_gap * a_gap * a_whole * a_whole, c_whole * c_whole)
+  mul_monotonic(squared(cx, cy), c_gap * c_gap * c_whole * c_whole, a_whole * a_whole)
+  triangle(-c_whole * ax, -c_whole * ay, a_gap * whole, a_whole * cx, a_whole * cy, c_gap * whole)
+}
+
+proof fn triangle(ax: Int, ay: Int, a_length: Int, cx: Int, cy: Int, c_length: Int) {
+  require a_length >= 0, squared(ax, ay) <= a_length * a_length
+  require c_length >= 0, squared(cx, cy) <= c_length * c_length
+  claim squared(ax + cx, ay + cy) <= (a_length + c_length) * (a_length + c_length)
+
+  mul_monotonic(squared(ax, ay), a_length * a_length, squared(cx, cy))
+  mul_monotonic(squared(cx, cy), c_length * c_length, a_length * a_length)
+  side_is_shorter(ax * cx + ay * cy, ax * cy - ay * cx, a_length * c_length)
+}
