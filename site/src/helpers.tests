@@ -1,5 +1,8 @@
 // What the page's tests have in common. Places on the plan are in its own centimeters.
+import json
 import test_tabs { BrowserTab, TestColor, css }
+import ./puzzles/scores { Saved }
+import ./rules/geometry { Segment }
 
 fn scale(tab: BrowserTab) -> F64 { tab.bounding_box(css("#plan")).width / 1800.0 }
 
@@ -49,3 +52,9 @@ pub fn slide(tab: BrowserTab, x: Int, y: Int, finger: Int = 1) {
 pub fn open_mound(tab: BrowserTab, number: Int) { tab.click(css("[role=tab]", text: "{number}")) }
 pub fn title(tab: BrowserTab) -> Text { tab.texts(css(".story h2"))[0] }
 pub fn verdict(tab: BrowserTab) -> List<Text> { tab.texts(css(".verdict p > *")) }
+
+// The first mound's walls, as they're saved.
+pub fn saved_walls(tab: BrowserTab) -> List<Segment> {
+  text = tab.stored(:local, "midwinter") else panic("nothing has been saved")
+  json.decode<Saved>(text).work_on("fallen-passage").walls
+}

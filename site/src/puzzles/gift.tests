@@ -4,6 +4,15 @@ test "a gift gives a quarter more stone than its maker used, and a star for matc
   expect gift.thrifty == 330 and gift.mound.stone == 420
 }
 
+// A link holds only walls, so a change to open ground would change every puzzle that's been sent.
+test "a link still asks for the mornings that it did when it was sent" {
+  gift = read_gift("700-900-870-900_1000-800-1000-900") else panic("it's a good code")
+  expect gift.mound.carvings.map(carving => carving.days.filter(day => day <= 24))
+    == [[0, 1, 2, 3, 4, 5, 6, 9, 10], [4, 5, 6, 7, 8, 9, 11, 12, 18, 19], [9, 10, 12, 13, 14, 15]]
+  expect [0, 4, 8, 12, 16, 20, 24].map(day => gift.mound.horizon.sunrise(day).x)
+    == [1602, 1520, 1289, 913, 570, 258, 172]
+}
+
 test "a gift can be made with all of the stone" {
   gift = read_gift("300-440-1470-440_300-600-1470-600") else panic("it's a good code")
   expect gift.thrifty == open_ground.mound.stone and gift.mound.stone == 3000

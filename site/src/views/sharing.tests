@@ -38,3 +38,13 @@ test "a carving that the maker left in the dark asks for no light" {
   drag(tab, 300, 445, 1650, 445)
   expect tallies(tab)[1] == "Asks for no light, and gets none"
 }
+
+test "each friend's puzzle keeps its own walls and its own star" {
+  tab = open_tab("/?walls=700-900-870-900")
+  drag(tab, 700, 900, 870, 900)
+  tab.visit("/?walls=930-900-1150-900")
+  expect stone_left(tab) == "3.2 m"
+    and verdict(tab)[1] == "Use 2.5 m of stone or less to earn a star."
+  tab.visit("/?walls=700-900-870-900")
+  expect verdict(tab) == ["The passage is true.", "You earned the star, with 2.0 m of stone."]
+}

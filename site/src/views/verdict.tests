@@ -51,6 +51,7 @@ test "no best is kept for walls that are only in hand, for another mound or for 
   tab.pointer_up()
   expect tab.count(css(".is-unsolved")) == 9
   drag(tab, 720, 1020, 840, 1055)
+  expect tab.count(css(".triumph")) == 1
   open_mound(tab, 2)
   drag(tab, 200, 600, 300, 600)
   expect verdict(tab)[1] == "Use 3.4 m of stone or less to earn a star."
@@ -60,10 +61,11 @@ test "no best is kept for walls that are only in hand, for another mound or for 
   tab.click("Open Ground")
   drag(tab, 250, 700, 1550, 700)
   expect tallies(tab).all(tally => tally == "Lit on 0 mornings")
+  expect tab.count(css(".triumph")) == 0
   expect tab.count(css(".is-unsolved")) == 8 and tab.count(css(".is-starred")) == 1
 }
 
-test "the first win plays the year once round" {
+test "the first win plays the year once round, and the next doesn't" {
   tab = open_tab("/")
   tab.set_frame_rate(1)
   drag(tab, 690, 1020, 980, 880)
@@ -71,6 +73,8 @@ test "the first win plays the year once round" {
   expect tab.is_visible("Pause")
   wait(7s)
   expect today(tab) == "Midwinter" and tab.is_visible("Play the year")
+  drag(tab, 200, 1000, 300, 1000)
+  expect verdict(tab)[0] == "The passage is true." and tab.is_visible("Play the year")
 }
 
 test "hints are chalked one at a time, and following them solves the mound" {

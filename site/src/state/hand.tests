@@ -1,0 +1,74 @@
+// The claims say what each Change does. These check that the page asks for the right one.
+import test_tabs { BrowserTab, open_tab }
+import ../helpers { begin_drag, color_at, drag, saved_walls }
+import ../puzzles/puzzle { wall }
+
+with test_tabs
+
+const first = wall(200, 600, 300, 600)
+const middle = wall(200, 900, 300, 900)
+const last = wall(200, 1200, 300, 1200)
+
+fn with_three_walls() -> BrowserTab {
+  tab = open_tab("/")
+  for it in [first, middle, last] { drag(tab, it.from.x, it.from.y, it.to.x, it.to.y) }
+  tab
+}
+
+fn click_at(tab: BrowserTab, x: Int, y: Int) { drag(tab, x, y, x, y) }
+
+test "a drag moves the part that's held, and nothing else" {
+  tab = with_three_walls()
+  expect saved_walls(tab) == [first, middle, last]
+  drag(tab, 250, 900, 290, 930)
+  expect saved_walls(tab) == [first, wall(240, 930, 340, 930), last]
+  drag(tab, 240, 930, 220, 990)
+  expect saved_walls(tab) == [first, wall(220, 990, 340, 930), last]
+  drag(tab, 340, 930, 350, 880)
+  expect saved_walls(tab) == [first, wall(220, 990, 350, 880), last]
+}
+
+test "each key moves the selected wall its own way, and Delete removes only that one" {
+  tab = with_three_walls()
+  click_at(tab, 250, 900)
+  moves = [
+    ("left", 195, 900), ("up", 195, 895), ("shift+right", 245, 895), ("shift+down", 245, 945),
+    ("right", 250, 945), ("down", 250, 950), ("shift+left", 200, 950), ("shift+up", 200, 900),
+  ]
+  for (key, x, y) in moves {
+    tab.press(key)
+    expect saved_walls(tab) == [first, wall(x, y, x + 100, y), last]
+  }
+
+  tab.press("delete")
+  expect saved_walls(tab) == [first, last]
+}
+
+test "a key doesn't nudge a wall that's being dragged" {
+  tab = with_three_walls()
+  begin_drag(tab, 250, 900, 250, 950)
+  tab.press("shift+right")
+  tab.pointer_up()
+  expect saved_walls(tab) == [first, wall(200, 950, 300, 950), last]
+}
+
+test "nudges to two walls are undone one wall at a time, and a redo is saved" {
+  tab = with_three_walls()
+  for y in [900, 1200] {
+    click_at(tab, 250, y)
+    tab.press("right")
+    tab.press("right")
+  }
+
+  tab.click("Undo")
+  expect saved_walls(tab) == [first, wall(210, 900, 310, 900), last]
+  tab.click("Redo")
+  expect saved_walls(tab) == [first, wall(210, 900, 310, 900), wall(210, 1200, 310, 1200)]
+}
+
+test "a wall that's refused turns red in the hand, and the others don't" {
+  tab = with_three_walls()
+  begin_drag(tab, 250, 900, 720, 1180)
+  (held, other) = (color_at(tab, 720, 1180), color_at(tab, 250, 600))
+  expect held.r > held.g + 40 and other.r < other.g + 40
+}
