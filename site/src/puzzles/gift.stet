@@ -1,6 +1,5 @@
 // Open ground, and the puzzles that people make there for each other. A link holds only the maker's
 // walls. The carvings ask for whatever those light, so every such puzzle has an answer.
-import ../rules/corridor { only_stones_matter }
 import ../rules/geometry { Coordinate, Distance, Segment }
 import ../rules/horizon { Horizon }
 import ../rules/layout { Layout, Refusal, cost, is_inside_field, is_true_of }
@@ -99,8 +98,6 @@ pub fn gift_of(layout: Layout) -> Puzzle? {
   claim if result is some(gift) { walls.sum(cost) <= gift.mound.stone }
   claim if result is some(gift) {
     every why: Refusal { not is_true_of(why, gift.mound, walls) }
-  } by {
-    if result is some(gift) { only_stones_matter(gift.mound, layout.mound, walls) }
   }
 
   // It keeps a score, and its star is for using no more stone than they did.
@@ -151,8 +148,6 @@ pub proof fn link_carries_walls(walls: [Segment]) {
   } by {
     wall_reads_back(it)
   }
-
-  joining_splits_back(walls.map(wall_code), '_')
 }
 
 fn read_walls(code: Str) -> List<Segment>? {

@@ -4,10 +4,11 @@ import ./horizon { level_y, plan_height, plan_width }
 import ./mound { Mound, Stone, wall_radius }
 import ./pathfinder
 
-part proofs/corridor
-
 // A person is 60 cm wide.
 pub const person_radius = 30
+
+// The search is sure to find a way that would do for someone 74 cm wide.
+const roomy_radius = 37
 
 // Visitors arrive here, outside the ground that can be built on.
 pub const gate = Point { x: 40, y: 700 }
@@ -18,9 +19,8 @@ pub spec fn is_corridor(route: [Point], mound: Mound, walls: [Segment]) -> Bool 
   is_way_in(route, mound, walls, person_radius)
 }
 
-// Someone 74 cm wide would find no way in either.
 pub spec fn has_no_roomy_way_in(mound: Mound, walls: [Segment]) -> Bool {
-  every route: List<Point> { not is_way_in(route, mound, walls, 37) }
+  every route: List<Point> { not is_way_in(route, mound, walls, roomy_radius) }
 }
 
 spec fn is_way_in(route: [Point], mound: Mound, walls: [Segment], radius: Distance) -> Bool {
@@ -59,14 +59,8 @@ pub fn find_corridor(mound: Mound, walls: [Segment]) -> List<Point>? {
   // Only a way that's a tight squeeze can be missed.
   claim if result is none and can_be_searched(mound) { has_no_roomy_way_in(mound, walls) }
 
-  proof routes_are_ways_in(mound, walls)
   route = try pathfinder.search(gate, mound.chamber.center, mound.stones_with(walls), person_radius)
   if is_walkable(route, mound, walls) { route } else { none }
-}
-
-pub proof fn only_stones_matter(a: Mound, b: Mound, walls: [Segment]) {
-  require a.boulders == b.boulders, a.chamber == b.chamber
-  claim find_corridor(a, walls) == find_corridor(b, walls)
 }
 
 fn is_walkable(route: [Point], mound: Mound, walls: [Segment]) -> Bool {

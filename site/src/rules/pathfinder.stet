@@ -21,7 +21,7 @@ const rows = (bottom - top) / spacing + 1
 const cell_count = columns * rows
 
 // The grid can miss a way that has less room than this to spare on each side.
-pub const elbow_room = 7
+const elbow_room = 7
 
 type Cell = Int where 0 <= it < cell_count
 
@@ -44,7 +44,7 @@ pub spec fn is_route(
     }
 }
 
-pub spec fn is_clear(leg: Segment, stones: [Stone], radius: Int) -> Bool {
+spec fn is_clear(leg: Segment, stones: [Stone], radius: Int) -> Bool {
   every stone in stones { are_apart(leg, stone.spine, stone.radius + radius) }
 }
 
@@ -106,14 +106,7 @@ fn blocked_cells(stones: [Stone], radius: Radius) -> List<Bool> {
   claim every cell in 0..cell_count { result[cell] == not is_free(cell, stones, radius) }
 
   var is_blocked = List.filled(cell_count, false)
-  for done, stone in stones {
-    invariant is_blocked.size == cell_count
-    invariant every cell in 0..cell_count {
-      is_blocked[cell] == not is_free(cell, stones[..done], radius)
-    }
-
-    block(edit is_blocked, stone.spine, reach_of(stone, radius))
-  }
+  for stone in stones { block(edit is_blocked, stone.spine, reach_of(stone, radius)) }
 
   is_blocked
 }
@@ -137,7 +130,6 @@ fn block(edit is_blocked: List<Bool>, spine: Segment, reach: Distance) {
   }
 
   for row in upper..lower {
-    invariant is_blocked.size == cell_count
     invariant every cell in 0..cell_count {
       is_blocked[cell]
         == ((old is_blocked)[cell]
@@ -145,14 +137,6 @@ fn block(edit is_blocked: List<Bool>, spine: Segment, reach: Distance) {
     }
 
     for column in first..last {
-      invariant is_blocked.size == cell_count
-      invariant every cell in 0..cell_count {
-        is_blocked[cell]
-          == ((old is_blocked)[cell]
-            or ((cell / columns < row or (cell / columns == row and cell % columns < column))
-              and point_of(cell).is_within(reach, spine)))
-      }
-
       here = row * columns + column
       if point_of(here).is_within(reach, spine) { is_blocked[here] = true }
     }
@@ -179,9 +163,6 @@ fn flood(start: Cell, goal: Cell, is_blocked: [Bool]) -> List<Cell?> {
   toward_goal[goal] = goal
   var queue: List<Cell> = [goal], next = 0
   while next < queue.size and toward_goal[start] is none {
-    invariant 0 <= next and is_flood(toward_goal, is_blocked)
-    invariant every cell in queue { toward_goal[cell] is not none }
-    invariant next <= queue.size and toward_goal[goal] is not none
     invariant is_spent(toward_goal, is_blocked, queue[next..])
 
     cell = queue[next]
@@ -202,8 +183,6 @@ fn spread(cell: Cell, is_blocked: [Bool], edit toward_goal: List<Cell?>, edit qu
 
   for done, (across, down) in steps {
     invariant is_flood(toward_goal, is_blocked) and toward_goal[cell] is not none
-    invariant every queued in queue { toward_goal[queued] is not none }
-    invariant queues_what_is_new(old toward_goal, old queue, toward_goal, queue)
     invariant every other in 0..cell_count {
       if steps[..done].has((other % columns - cell % columns, other / columns - cell / columns)) {
         is_blocked[other] or toward_goal[other] is not none
@@ -228,8 +207,6 @@ fn trail_from(start: Cell, goal: Cell, toward_goal: [Cell?]) -> List<Cell> {
   var trail: List<Cell> = [start], cell = start
   while cell != goal {
     invariant trail.size >= 1 and trail[0] == start and trail[trail.size - 1] == cell
-    invariant every passed in trail { toward_goal[passed] is not none }
-    invariant every i in 1..trail.size { are_neighbors(trail[i - 1], trail[i]) }
 
     cell = toward_goal[cell] else panic("a cell that was reached leads to another")
     trail.push(cell)

@@ -13,18 +13,11 @@ pub proof fn within_is_near(point: Point, line: Segment, gap: Distance) {
   dy = whole * (point.y - line.from.y) - t * (line.to.y - line.from.y)
   side_is_shorter(dx, dy, gap * whole)
   side_is_shorter(dy, dx, gap * whole)
-  near_one_axis(point.x - line.from.x, line.to.x - line.from.x, gap, t, whole)
-  near_one_axis(point.y - line.from.y, line.to.y - line.from.y, gap, t, whole)
 }
 
 proof fn side_is_shorter(x: Int, y: Int, length: Int) {
   require length >= 0, squared(x, y) <= length * length
   claim -length <= x <= length
-}
-
-proof fn near_one_axis(at: Int, end: Int, gap: Int, t: Int, whole: Int) {
-  require whole > 0, 0 <= t <= whole, -(gap * whole) <= whole * at - t * end <= gap * whole
-  claim min(0, end) - gap <= at <= max(0, end) + gap
 }
 
 // If both ends of a short step have a centimeter to spare, then all of it is clear.
@@ -59,8 +52,7 @@ proof fn an_end_is_close(step: Segment, line: Segment, gap: Distance, pair: Pair
   }
 }
 
-// Going toward the end that's on the stone's side, the squared distance only grows by the square of
-// the way gone. If that's the further end, the nearer one will do.
+// If a point that's `s / whole` of the way along a step is close, then one end is nearly as close.
 proof fn one_end_is_nearer(x: Int, y: Int, ux: Int, uy: Int, gap: Int, s: Int, whole: Int) {
   spec limit = (gap + 1) * (gap + 1) * whole * whole
   spec rest = whole - s
@@ -72,19 +64,16 @@ proof fn one_end_is_nearer(x: Int, y: Int, ux: Int, uy: Int, gap: Int, s: Int, w
   claim first <= limit or last <= limit
 
   bulge = s * rest * squared(ux, uy)
+
+  // A weighted mean of the ends' squared distances is the point's own, plus a small bulge.
   prove rest * first + s * last == whole * (squared(x, y) + bulge)
   bulge_is_small(s, rest, ux, uy)
-  mul_monotonic(50, 2 * gap + 1, whole * whole)
-  prove squared(x, y) + bulge <= limit
   mean_has_one_below(first, last, rest, s, squared(x, y) + bulge)
 }
 
 proof fn bulge_is_small(a: Int, b: Int, ux: Int, uy: Int) {
   require a >= 0, b >= 0, -10 <= ux <= 10, -10 <= uy <= 10
   claim a * b * squared(ux, uy) <= 50 * (a + b) * (a + b)
-
-  square_is_nonnegative(a - b)
-  mul_monotonic(squared(ux, uy), 200, a * b)
 }
 
 proof fn mean_has_one_below(x: Int, y: Int, x_weight: Int, y_weight: Int, mean: Int) {
@@ -132,17 +121,15 @@ proof fn close_to_both(
 
   ax = a_whole * (point.x - a.from.x) - s * (a.to.x - a.from.x)
   ay = a_whole * (point.y - a.from.y) - s * (a.to.y - a.from.y)
-  bx = b_whole * (point.x - b.from.x) - t * (b.to.x - b.from.x)
-  by_ = b_whole * (point.y - b.from.y) - t * (b.to.y - b.from.y)
-  mul_monotonic(s, a_whole, b_whole)
-  mul_monotonic(t, b_whole, a_whole)
+  cx = b_whole * (point.x - b.from.x) - t * (b.to.x - b.from.x)
+  cy = b_whole * (point.y - b.from.y) - t * (b.to.y - b.from.y)
   scaled_triangle(
     ax,
     ay,
     a_gap,
     a_whole,
-    bx,
-    by_,
+    cx,
+    cy,
     b_gap,
     b_whole,
     apart_x(a, b, pair),
@@ -170,6 +157,7 @@ proof fn scaled_triangle(
   require x == a_whole * cx - c_whole * ax, y == a_whole * cy - c_whole * ay
   claim whole > 0 and squared(x, y) <= (c_gap + a_gap) * (c_gap + a_gap) * whole * whole
 
+  // Put both distances over one denominator.
   mul_monotonic(squared(ax, ay), a_gap * a_gap * a_whole * a_whole, c_whole * c_whole)
   mul_monotonic(squared(cx, cy), c_gap * c_gap * c_whole * c_whole, a_whole * a_whole)
   triangle(-c_whole * ax, -c_whole * ay, a_gap * whole, a_whole * cx, a_whole * cy, c_gap * whole)
@@ -181,6 +169,5 @@ proof fn triangle(ax: Int, ay: Int, a_length: Int, cx: Int, cy: Int, c_length: I
   claim squared(ax + cx, ay + cy) <= (a_length + c_length) * (a_length + c_length)
 
   mul_monotonic(squared(ax, ay), a_length * a_length, squared(cx, cy))
-  mul_monotonic(squared(cx, cy), c_length * c_length, a_length * a_length)
   side_is_shorter(ax * cx + ay * cy, ax * cy - ay * cx, a_length * c_length)
 }

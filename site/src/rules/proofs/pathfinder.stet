@@ -123,7 +123,6 @@ proof fn no_route_gets_in(
     not is_route(route, start, goal, stones, radius + elbow_room)
   }
 
-  prove is_full_flood(toward_goal, stones, radius)
   prove every route: List<Point> {
     not is_route(route, start, goal, stones, radius + elbow_room)
   } by {
@@ -160,7 +159,6 @@ proof fn walk_back(
 
   if corner == 0 {
     cell_beside_is_free(start, Segment { from: route[0], to: route[1] }, 0, stones, radius)
-    prove are_neighbors(hand, start)
   } else {
     leg = Segment { from: route[corner - 1], to: route[corner] }
     hand_stays_in_flood(leg, paces, hand, stones, radius, toward_goal)
@@ -217,21 +215,12 @@ proof fn hand_stays_in_flood(
     place = place_on(leg, pace - 1)
     next = moved_hand(hand, place)
     if not is_in_reach(hand, place, spacing) {
-      pace_is_short(leg, pace, hand)
       nearest_cell_is_beside(hand, place)
       cell_beside_is_free(next, leg, pace - 1, stones, radius)
     }
 
-    prove toward_goal[next] is not none
     hand_stays_in_flood(leg, pace - 1, next, stones, radius, toward_goal)
   }
-}
-
-proof fn pace_is_short(leg: Segment, pace: Int, hand: Cell) {
-  require is_in_bounds(leg.from), is_in_bounds(leg.to), 0 < pace <= paces
-  require is_in_reach(hand, place_on(leg, pace), spacing)
-  claim is_over_grid(place_on(leg, pace - 1))
-  claim is_in_reach(hand, place_on(leg, pace - 1), spacing + 1)
 }
 
 spec fn is_beside(cell: Cell, place: Place) -> Bool {
@@ -251,7 +240,6 @@ proof fn nearest_cell_is_beside(hand: Cell, place: Place) {
     and is_beside(next, place)
 
   (dx, dy) = (paces * point_of(next).x - place.x, paces * point_of(next).y - place.y)
-  prove is_in_reach(next, place, spacing / 2)
   one_by_five_is_short(dx, dy)
 }
 

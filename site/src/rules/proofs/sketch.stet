@@ -10,8 +10,6 @@ proof fn shrinking_fits(x: Int, y: Int, longest: Int, length: Int) {
 
   rounding_is_inward(x * longest, length)
   rounding_is_inward(y * longest, length)
-  mul_monotonic(x * x + y * y, length * length, longest * longest)
-  prove (new_x * new_x + new_y * new_y) * (length * length) <= longest * longest * (length * length)
 }
 
 proof fn rounding_is_inward(n: Int, divisor: Int) {
