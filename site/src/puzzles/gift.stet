@@ -134,6 +134,11 @@ pub fn read_gift(code: Str) -> Puzzle? {
       and solves(gift.mound, gift.solution)
   }
 
+  // A good link is never turned away.
+  claim if read_walls(code) is some(walls) {
+    if Layout(open_ground.mound, walls) returns layout { result == gift_of(layout) }
+  }
+
   gift_of(Layout(open_ground.mound, try read_walls(code)) catch _ { return none })
 }
 

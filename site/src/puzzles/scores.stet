@@ -28,7 +28,7 @@ pub fn Saved.work_on(self, id: Str) -> Work { @mounds.get(id) else Work {} }
 spec fn Saved.best_on(self, id: Str) -> Int? { @work_on(id).best }
 
 pub fn Saved.remember_open(edit self, id: Str) {
-  claim identical(@mounds, old @mounds)
+  claim @last_open == id and identical(@mounds, old @mounds)
 
   @last_open = copy id
 }
