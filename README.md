@@ -30,36 +30,51 @@ A wall is 30 cm thick, and costs its length from tip to tip, rounded up to 10 cm
 
 ## Its rules
 
-These are proved, for any walls on any mound.
+These are proved, for any walls on any mound. A proof covers the calls that return, and doesn't rule out a panic or a hang.
 
 | Rule | Where, in site/src |
 |-|-|
 | A carving is lit exactly when the straight line to that day's sunrise clears every wall and boulder. | rules/light.stet |
 | "Clears" is exact. It's about every point of the line and of the stone, with no rounding or sampling. | rules/geometry.stet |
 | The calendar that's worked out is right about each carving on all 48 days. A mound counts as solved exactly when every one of those mornings is as the carving asks. | rules/light.stet |
-| The walls that stand always leave a route from the gate to the middle of the chamber, along which a person touches no stone. A search proposes the route, and a proved check passes it on every change. | rules/corridor.stet, rules/layout.stet |
-| They never cost more stone than there is, and each is charged as described above, to within the 10 cm. They stay in the field, and off the chamber's floor and the marshes. | rules/layout.stet |
-| Walls are only refused if they break one of those limits, or if the search finds no route. | rules/layout.stet |
-| In a puzzle that's made for a friend, the maker's walls light just the right mornings, and there's stone enough for them. | puzzles/gift.stet |
+| The walls that stand always leave a route from the gate to the middle of the chamber. A person on it touches no stone, and stays wholly on the plan and below the skyline. | rules/corridor.stet, rules/layout.stet |
+| If someone 74 cm wide could walk in, a route is always found, whatever the shape of the gap. That's for a chamber whose middle is on the search's 10 cm grid. | rules/corridor.stet, rules/pathfinder.stet |
+| The walls never cost more stone than there is, and each is charged just as described above. Their ends stay in the field, and they keep off the chamber's floor and the marshes. | rules/layout.stet |
+| Walls are only refused if they break one of those limits, or if the search finds no route. The reason that's given is one that's true of them. | rules/layout.stet |
+| A drag or a nudge leaves every other wall as it was, and so does adding or removing one. A wall that's moved keeps its shape, and an end moves alone. It goes just where it's asked to, unless that's outside the field or takes too much stone. | rules/sketch.stet |
+| The walls that stand were checked against the mound that's open. A change that's refused alters nothing, and a mound opens with nothing to undo. | puzzles/session.stet |
+| A best is recorded for walls that solve that very mound, and for no others. It's the stone that they used, and it never gets worse. A star is earned exactly when such walls meet its mark. No other mound's record is touched. | puzzles/scores.stet |
+| A puzzle can be made for a friend exactly when the walls shade a morning. It has the maker's hills, floor, boulders, marshes and carvings. Their walls may stand on it, solve it and earn its star, and an empty field doesn't solve it. | puzzles/gift.stet |
+| A link's code reads back as the same walls, and gives the puzzle that those make on open ground. | puzzles/gift.stet |
 
-Walls that come from storage or from a link go through the same checks as walls that you draw.
+Walls that come from storage or from a link go through the same checks as walls that you draw. The compiler also checks that only the two functions that save progress write to storage.
+
+Where the proofs stop:
+
+- A gap of between 60 and 74 cm may be refused. One that's narrower is never allowed.
+- The route may cross the low foothills that are painted below the skyline. They're scenery, and the path round the field runs over them.
+- A best that's read from storage is believed. If what's stored can't be read, all progress starts afresh.
+- A maker's wall that ended where the stone ran out can be off the 5 cm steps in which walls are drawn, and so can one in a link that's written by hand. A friend may not be able to copy such a wall exactly.
+
+These are checked as the page runs, and it would panic if they failed: that a mound with no walls has a way in, and that walls which Undo or Redo brings back may still stand.
 
 These are only tested:
 
-- That the search finds a way in when there is one. It works on a 10 cm grid, so it may refuse a gap of between 60 and 75 cm. It's tested on corridors of 75 cm at 48 angles.
 - Where the sun rises on each day.
-- That each of the eight mounds can be solved, by its hints, and that each star can be earned.
-- That a link carries its walls unchanged.
-- Everything that's shown: the ring, the figures, the shadows and the beam. The beam is painted from rays a few centimeters apart, and is compared with the rule on every day of each mound's solution, apart from lines that pass within 3 cm of a stone's edge.
-- Dragging, touch, the keys, undo and saving, including interrupted gestures and two tabs at once.
+- That each of the eight mounds can be solved, by its hints, and that each star can be earned. That every chamber is on the search's grid, that each mound has its own id, and that the ids and an old link's mornings haven't changed.
+- That a gesture or a key asks for the right change to the right wall, and just where a wall stops at the field's edge or the end of the stone.
+- That Undo and Redo bring back the right walls. They're compared with a plain list.
+- That each change is saved, and that a link gets into the address and out again.
+- Everything that's shown: the ring, the figures, the stars, the words of each refusal, the shadows and the beam. The beam is painted from rays a few centimeters apart, and is compared with the rule on every day of each mound's solution, apart from lines that pass within 3 cm of a stone's edge.
+- Touch, interrupted gestures, full storage and two tabs at once. A browser has no lock on its storage, so if two tabs save within a few milliseconds, one's change may be lost.
 
 ## The code
 
 | In site/src | |
 |-|-|
-| rules/ | The geometry, the year, the light and the way in. It has no vars or views. |
-| puzzles/ | The mounds, and puzzles that come in a link. |
-| state/ | What's open, what's in hand, which day it is and what's saved. |
+| rules/ | The geometry, the year, the light, the way in and what a hand can do. It has no vars or views. |
+| puzzles/ | The mounds, the one that's open, the scores, and puzzles that come in a link. It has none either. |
+| state/ | The vars: what's open, what's in hand, which day it is and what's saved. |
 | paint/ | The canvas, a layer to a file. |
 | views/ | The markup and its handlers. |
 
