@@ -1,5 +1,8 @@
+import json
 import test_tabs { css, open_blank_tab, open_tab, wait }
 import ../helpers { begin_drag, drag, stone_left, title, today, verdict, open_mound }
+import ../puzzles/puzzle { wall }
+import ../puzzles/scores { Saved, Work }
 
 with test_tabs
 
@@ -12,6 +15,14 @@ test "each mound keeps its own walls, through a reload too" {
   expect title(tab) == "The Long Day" and stone_left(tab) == "2.9 m" and today(tab) == "Midsummer"
   open_mound(tab, 1)
   expect stone_left(tab) == "2.4 m" and verdict(tab)[0] == "The passage is true."
+}
+
+// A test can't kill the browser. `:unsent` is the one area whose latest texts outlast that.
+test "walls and stars are kept where a browser that's killed won't lose them" {
+  tab = open_tab("/")
+  drag(tab, 720, 1020, 840, 1055)
+  kept = json.decode<Saved>(tab.stored(:unsent, "midwinter") else "\{}")
+  expect kept.work_on("fallen-passage") == Work { walls: [wall(720, 1020, 840, 1055)], best: 160 }
 }
 
 test "an undo is saved" {
@@ -39,7 +50,7 @@ test "after a wall is added by key, the arrows move it and not the row of mounds
 }
 
 test "saved walls that break a rule are left out" {
-  (wall, left) = each(
+  (text, left) = each(
     (`{"from":{"x":200,"y":600},"to":{"x":300,"y":600}}`, "4.7 m"),
     (`{"from":{"x":690,"y":1020},"to":{"x":1060,"y":1020}}`, "6.0 m"),
     (`{"from":{"x":200,"y":600},"to":{"x":1300,"y":600}}`, "6.0 m"),
@@ -49,7 +60,7 @@ test "saved walls that break a rule are left out" {
   tab.store(
     :local,
     "midwinter",
-    `{"last_open":"gone","mounds":{"fallen-passage":{"walls":[` + wall + "]}}}",
+    `{"last_open":"gone","mounds":{"fallen-passage":{"walls":[` + text + "]}}}",
   )
   tab.visit("/")
   expect stone_left(tab) == left
