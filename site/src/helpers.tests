@@ -55,6 +55,6 @@ pub fn verdict(tab: BrowserTab) -> List<Text> { tab.texts(css(".verdict p > *"))
 
 // The first mound's walls, as they're saved.
 pub fn saved_walls(tab: BrowserTab) -> List<Segment> {
-  text = tab.stored(:local, "midwinter") else panic("nothing has been saved")
+  text = tab.stored(:unsent, "midwinter") else panic("nothing has been saved")
   json.decode<Saved>(text).work_on("fallen-passage").walls
 }

@@ -56,17 +56,17 @@ test "saved walls that break a rule are left out" {
     (`{"from":{"x":200,"y":600},"to":{"x":1300,"y":600}}`, "6.0 m"),
     (`{"from":{"x":99999}}`, "6.0 m"),
   )
-  tab = open_blank_tab()
+  tab = open_tab("/")
   tab.store(
-    :local,
+    each(:unsent, :local),
     "midwinter",
     `{"last_open":"gone","mounds":{"fallen-passage":{"walls":[` + text + "]}}}",
   )
-  tab.visit("/")
+  tab.reload()
   expect stone_left(tab) == left
 }
 
-test "walls and bests that the first release saved are still read" {
+test "walls and bests that the first release saved are still read, and outlast the next save" {
   tab = open_blank_tab()
   tab.store(
     :local,
@@ -77,6 +77,11 @@ test "walls and bests that the first release saved are still read" {
   tab.visit("/")
   expect title(tab) == "Equal Night" and stone_left(tab) == "7.7 m"
   expect verdict(tab)[1] == "Your best is 3.5 m. A star takes 3.4 m or less."
+  expect tab.name_of(css(".is-starred")) == "The Fallen Passage, solved with a star"
+
+  drag(tab, 200, 900, 300, 900)
+  tab.reload()
+  expect title(tab) == "Equal Night" and stone_left(tab) == "6.4 m"
   expect tab.name_of(css(".is-starred")) == "The Fallen Passage, solved with a star"
 }
 

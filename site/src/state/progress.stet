@@ -4,7 +4,11 @@ import storage
 import ../puzzles/scores { Saved, Work }
 import ../puzzles/session { Session }
 
-live saved = storage.slot("midwinter", Saved())
+// Early releases saved here. It stands in until the first save, and is never written.
+live earlier = storage.slot("midwinter", Saved())
+
+// In any other area, a browser that's killed can lose a minute of saves.
+live saved = storage.slot("midwinter", @earlier.value, area: :unsent)
 
 pub live last_open = @saved.value.last_open
 
