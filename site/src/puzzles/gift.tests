@@ -1,3 +1,5 @@
+import ../rules/sketch { proposed, snapped }
+
 test "a gift gives a quarter more stone than its maker used, and a star for matching them" {
   gift = read_gift("700-900-870-900_1000-800-1000-900") else panic("it's a good code")
   expect gift.solution == [wall(700, 900, 870, 900), wall(1000, 800, 1000, 900)]
@@ -16,6 +18,17 @@ test "a link still asks for the mornings that it did when it was sent" {
 test "a gift can be made with all of the stone" {
   gift = read_gift("300-440-1470-440_300-600-1470-600") else panic("it's a good code")
   expect gift.thrifty == open_ground.mound.stone and gift.mound.stone == 3000
+}
+
+test "a friend can copy a wall that ended where the maker's stone ran out, and earn the star" {
+  // These leave 2.1 m, and the maker takes them away afterward.
+  others = [wall(100, 1400, 100, 440), wall(1700, 440, 1700, 1400), wall(200, 1300, 380, 1300)]
+  made = proposed(Layout(open_ground.mound, others), :draw(at(915, 700), 400, -25))[3]
+  gift = gift_of(Layout(open_ground.mound, [made])) else panic("it shades a morning")
+
+  (dx, dy) = (snapped(made.to.x - made.from.x), snapped(made.to.y - made.from.y))
+  copied = Layout(gift.mound, proposed(Layout(gift.mound, []), :draw(made.from, dx, dy)))
+  expect survey(gift.mound, copied.walls).is_solved and copied.stone_used() <= gift.thrifty
 }
 
 test "a damaged code gives no puzzle" {
