@@ -97,9 +97,29 @@ spec fn lands_in_field(point: Point, dx: Int, dy: Int) -> Bool {
 
 spec fn is_between(a: Int, value: Int, b: Int) -> Bool { a <= value <= b or b <= value <= a }
 
+// A wall that's off the grid is one that nobody else could draw.
+spec fn is_on_grid(wall: Segment) -> Bool {
+  is_whole_steps(wall.from.x, wall.from.y) and is_whole_steps(wall.to.x, wall.to.y)
+}
+
+spec fn is_whole_steps(x: Int, y: Int) -> Bool { x % grid == 0 and y % grid == 0 }
+
+spec fn asks_in_steps(change: Change) -> Bool {
+  match change {
+    :draw(_, dx, dy) | :pull(_, dx, dy) => is_whole_steps(dx, dy)
+    :add(wall) => is_on_grid(wall)
+    :remove(_) | :clear => true
+  }
+}
+
 // The walls that a change asks for.
 pub fn proposed(layout: Layout, change: Change) -> List<Segment> {
   claim does_as_asked(change, layout, result)
+
+  // Whatever one player builds, another can copy, even if it was stopped by a limit.
+  claim if asks_in_steps(change) and (every wall in layout.walls { is_on_grid(wall) }) {
+    every wall in result { is_on_grid(wall) }
+  }
 
   spare = layout.mound.stone - layout.stone_used()
   var walls = copy layout.walls
@@ -148,6 +168,8 @@ pub fn next_grip(current: Grip?, wall_count: Size) -> Grip? {
 
 // Short walls, for someone who can't drag one out. Those nearest to the chamber come first.
 pub fn starter_walls(layout: Layout) -> List<Segment> {
+  claim every wall in result { is_on_grid(wall) }
+
   var found = List<Segment>()
   for y in field_top + 60..field_bottom - 300 by 100 {
     for x in field_left..field_right by 100 {
@@ -168,7 +190,7 @@ pub fn middle(wall: Segment) -> Point {
 
 // The wall of no length from which a new one is drawn out.
 fn seed_at(point: Point) -> Segment {
-  claim result.from == result.to and is_inside_field(result)
+  claim result.from == result.to and is_inside_field(result) and is_on_grid(result)
   claim if lands_in_field(point, 0, 0) {
     (result.from.x - point.x).abs() <= 2 and (result.from.y - point.y).abs() <= 2
   }
@@ -187,6 +209,7 @@ pub fn snapped(centimeters: Int) -> Int {
 fn pulled(wall: Segment, part: Part, dx: Int, dy: Int, allowance: Int) -> Segment {
   proved require is_inside_field(wall)
   claim is_pull(wall, part, dx, dy, allowance, result)
+  claim if is_on_grid(wall) and is_whole_steps(dx, dy) { is_on_grid(result) }
 
   // A wall that could be paid for still can, so a long pull stops short and isn't refused.
   claim if cost(wall) <= allowance and allowance % stone_step == 0 {
