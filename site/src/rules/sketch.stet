@@ -172,7 +172,11 @@ pub fn starter_walls(layout: Layout) -> List<Segment> {
 
   var found = List<Segment>()
   for y in field_top + 60..field_bottom - 300 by 100 {
+    invariant every wall in found { is_on_grid(wall) }
+
     for x in field_left..field_right by 100 {
+      invariant every wall in found { is_on_grid(wall) }
+
       found.push(Segment { from: Point { x, y }, to: Point { x: x + 70, y } })
     }
   }
@@ -246,20 +250,29 @@ fn slid(wall: Segment, dx: Int, dy: Int) -> Segment {
   }
 }
 
-// Draws `end` back toward `anchor` until it's no further than `longest`. All the rounding is
-// inward.
+// Draws `end` back toward `anchor` until it's no further than `longest`. It goes a step of the grid
+// at a time, across or down, whichever keeps it nearer to the line between them.
 fn tethered(end: Point, anchor: Point, longest: Int) -> Point {
   proved require longest >= 0
   claim is_between(anchor.x, result.x, end.x) and is_between(anchor.y, result.y, end.y)
   claim anchor.squared_distance(result) <= longest * longest
   claim if anchor.squared_distance(end) <= longest * longest { result == end }
+  claim if is_on_grid(Segment { from: anchor, to: end }) { is_whole_steps(result.x, result.y) }
 
-  squared = anchor.squared_distance(end)
-  if squared <= longest * longest { return end }
-  length = (squared - 1).isqrt() + 1
-  proof shrinking_fits(end.x - anchor.x, end.y - anchor.y, longest, length)
-  Point {
-    x: anchor.x + (end.x - anchor.x) * longest / length,
-    y: anchor.y + (end.y - anchor.y) * longest / length,
+  line = Segment { from: anchor, to: end }
+  var point = end
+  while anchor.squared_distance(point) > longest * longest {
+    across = Point { ..point, x: anchor.x.clamp(point.x - grid, point.x + grid) }
+    down = Point { ..point, y: anchor.y.clamp(point.y - grid, point.y + grid) }
+    goes_across = down == point or (across != point and drift(across, line) <= drift(down, line))
+    point = if goes_across { across } else { down }
   }
+
+  point
+}
+
+// How far a point is to one side of a line, times the line's length.
+fn drift(point: Point, line: Segment) -> Int {
+  Segment { from, to } = line
+  ((point.x - from.x) * (to.y - from.y) - (point.y - from.y) * (to.x - from.x)).abs()
 }
