@@ -42,7 +42,7 @@ pub spec fn does_as_asked(change: Change, before: Layout, after: [Segment]) -> B
 }
 
 // A whole wall keeps its shape, and an end moves alone. What's held goes just where it's asked to,
-// unless that's outside the field or would cost more than `allowance`.
+// or else as far as the field's edge or the last of `allowance` lets it.
 spec fn is_pull(
   before: Segment,
   part: Part,
@@ -69,6 +69,19 @@ spec fn is_slide(before: Segment, dx: Int, dy: Int, after: Segment) -> Bool {
     and if lands_in_field(before.from, dx, dy) and lands_in_field(before.to, dx, dy) {
       across == dx and down == dy
     }
+    and (across == dx or touches(after.from.x, after.to.x, edge_across(dx)))
+    and (down == dy or touches(after.from.y, after.to.y, edge_down(dy)))
+}
+
+spec fn touches(a: Int, b: Int, edge: Int) -> Bool { a == edge or b == edge }
+
+// The edges of the field that stop a move in this direction.
+spec fn edge_across(dx: Int) -> Int {
+  if dx < 0 { field_left } else { field_right }
+}
+
+spec fn edge_down(dy: Int) -> Int {
+  if dy < 0 { field_top } else { field_bottom }
 }
 
 spec fn is_stretch(
@@ -81,6 +94,8 @@ spec fn is_stretch(
 ) -> Bool {
   is_between(anchor.x, after.x, before.x + dx)
     and is_between(anchor.y, after.y, before.y + dy)
+    and (is_nearest_in_field(after, before.x + dx, before.y + dy)
+      or cost(Segment { from: anchor, to: after }) + stone_step > allowance)
     and every asked: Point {
       if asked.x == before.x + dx
           and asked.y == before.y + dy
@@ -89,6 +104,10 @@ spec fn is_stretch(
         after == asked
       }
     }
+}
+
+spec fn is_nearest_in_field(point: Point, x: Int, y: Int) -> Bool {
+  point.x == x.clamp(field_left, field_right) and point.y == y.clamp(field_top, field_bottom)
 }
 
 spec fn lands_in_field(point: Point, dx: Int, dy: Int) -> Bool {
@@ -222,18 +241,20 @@ fn pulled(wall: Segment, part: Part, dx: Int, dy: Int, allowance: Int) -> Segmen
     stays_affordable(wall, result, allowance)
   }
 
-  longest = max(allowance - 2 * wall_radius, 0)
   match part {
     :whole => slid(wall, dx, dy)
-    :start => Segment {
-      ..wall,
-      from: tethered(in_field(wall.from.x + dx, wall.from.y + dy), wall.to, longest),
-    }
-    :finish => Segment {
-      ..wall,
-      to: tethered(in_field(wall.to.x + dx, wall.to.y + dy), wall.from, longest),
-    }
+    :start => Segment { ..wall, from: stretched(wall.to, wall.from, dx, dy, allowance) }
+    :finish => Segment { ..wall, to: stretched(wall.from, wall.to, dx, dy, allowance) }
   }
+}
+
+fn stretched(anchor: Point, end: Point, dx: Int, dy: Int, allowance: Int) -> Point {
+  proved require lands_in_field(anchor, 0, 0)
+  claim is_stretch(anchor, end, dx, dy, allowance, result) by {
+    nearly_takes_all(anchor, result, allowance)
+  }
+
+  tethered(in_field(end.x + dx, end.y + dy), anchor, max(allowance - 2 * wall_radius, 0))
 }
 
 fn in_field(x: Int, y: Int) -> Point {
@@ -257,15 +278,20 @@ fn tethered(end: Point, anchor: Point, longest: Int) -> Point {
   claim is_between(anchor.x, result.x, end.x) and is_between(anchor.y, result.y, end.y)
   claim anchor.squared_distance(result) <= longest * longest
   claim if anchor.squared_distance(end) <= longest * longest { result == end }
+  claim result == end or is_nearly(anchor.squared_distance(result), longest)
   claim if is_on_grid(Segment { from: anchor, to: end }) { is_whole_steps(result.x, result.y) }
 
   line = Segment { from: anchor, to: end }
   var point = end
   while anchor.squared_distance(point) > longest * longest {
+    invariant point == end or is_nearly(anchor.squared_distance(point), longest)
+
     across = Point { ..point, x: anchor.x.clamp(point.x - grid, point.x + grid) }
     down = Point { ..point, y: anchor.y.clamp(point.y - grid, point.y + grid) }
     goes_across = down == point or (across != point and drift(across, line) <= drift(down, line))
-    point = if goes_across { across } else { down }
+    next = if goes_across { across } else { down }
+    proof step_leaves_nearly(anchor, point, next, longest)
+    point = next
   }
 
   point
