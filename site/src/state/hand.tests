@@ -28,6 +28,13 @@ test "a drag moves the part that's held, and nothing else" {
   expect saved_walls(tab) == [first, wall(220, 990, 350, 880), last]
 }
 
+test "a wall that's begun on the path round the field ends where it's let go" {
+  tab = open_tab("/")
+  drag(tab, 300, 1490, 300, 1200)
+  drag(tab, 20, 900, 200, 900)
+  expect saved_walls(tab) == [wall(300, 1400, 300, 1200), wall(100, 900, 200, 900)]
+}
+
 test "each key moves the selected wall its own way, and Delete removes only that one" {
   tab = with_three_walls()
   click_at(tab, 250, 900)
