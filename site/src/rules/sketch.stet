@@ -131,9 +131,20 @@ spec fn asks_in_steps(change: Change) -> Bool {
   }
 }
 
+// As near as the grid allows.
+spec fn is_beside(point: Point, x: Int, y: Int) -> Bool {
+  2 * (point.x - x).abs() <= grid and 2 * (point.y - y).abs() <= grid
+}
+
 // The walls that a change asks for.
 pub fn proposed(layout: Layout, change: Change) -> List<Segment> {
   claim does_as_asked(change, layout, result)
+
+  // Wherever a new wall is begun, it ends under the pointer, unless it took the last of the stone.
+  claim if change is :draw(start, dx, dy) and lands_in_field(start, dx, dy) {
+    is_beside(result[layout.walls.size].to, start.x + dx, start.y + dy)
+      or result.sum(cost) + stone_step > layout.mound.stone
+  }
 
   // Whatever one player builds, another can copy, even if it was stopped by a limit.
   claim if asks_in_steps(change) and (every wall in layout.walls { is_on_grid(wall) }) {
