@@ -1,4 +1,4 @@
-import ../rules/sketch { proposed, snapped }
+import ../rules/sketch { proposed }
 
 test "a gift gives a quarter more stone than its maker used, and a star for matching them" {
   gift = read_gift("700-900-870-900_1000-800-1000-900") else panic("it's a good code")
@@ -23,11 +23,10 @@ test "a gift can be made with all of the stone" {
 test "a friend can copy a wall that ended where the maker's stone ran out, and earn the star" {
   // These leave 2.1 m, and the maker takes them away afterward.
   others = [wall(100, 1400, 100, 440), wall(1700, 440, 1700, 1400), wall(200, 1300, 380, 1300)]
-  made = proposed(Layout(open_ground.mound, others), :draw(at(915, 700), 400, -25))[3]
+  made = proposed(Layout(open_ground.mound, others), :draw(at(915, 700), at(1315, 675)))[3]
   gift = gift_of(Layout(open_ground.mound, [made])) else panic("it shades a morning")
 
-  (dx, dy) = (snapped(made.to.x - made.from.x), snapped(made.to.y - made.from.y))
-  copied = Layout(gift.mound, proposed(Layout(gift.mound, []), :draw(made.from, dx, dy)))
+  copied = Layout(gift.mound, proposed(Layout(gift.mound, []), :draw(made.from, made.to)))
   expect survey(gift.mound, copied.walls).is_solved and copied.stone_used() <= gift.thrifty
 }
 

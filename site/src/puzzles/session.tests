@@ -49,7 +49,7 @@ test "Undo and Redo agree with a plain list of the walls that have stood" (steps
 
 fn change_for(step: Step, wall_count: Size) -> Change? {
   match step {
-    :draw(x, y, dx, dy) => :draw(at(x, y), dx, dy)
+    :draw(x, y, dx, dy) => :draw(at(x, y), at(x + dx, y + dy))
     :pull(n, part, dx, dy, _) if wall_count > 0 =>
       :pull(Grip { wall: n % wall_count, part }, dx, dy)
     :remove(n) if wall_count > 0 => :remove(n % wall_count)

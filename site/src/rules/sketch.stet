@@ -17,7 +17,7 @@ pub data Grip { wall: Size, part: Part }
 
 // All that a hand can do. A drag or a nudge is a pull, unless it draws a new wall.
 pub type Change =
-  | draw(start: Point, dx: Int, dy: Int)
+  | draw(start: Point, end: Point)
   | pull(grip: Grip, dx: Int, dy: Int)
   | add(wall: Segment)
   | remove(place: Size)
@@ -28,9 +28,9 @@ pub spec fn does_as_asked(change: Change, before: Layout, after: [Segment]) -> B
   walls = before.walls
   spare = before.mound.stone - walls.sum(cost)
   match change {
-    :draw(start, dx, dy) => after.size == walls.size + 1
+    :draw(start, end) => after.size == walls.size + 1
       and after[..walls.size] == walls
-      and is_pull(seed_at(start), :finish, dx, dy, spare, after[walls.size])
+      and is_drawn(start, end, spare, after[walls.size])
     :pull(Grip { wall: held, part }, dx, dy) => held < walls.size
       and after.size == walls.size
       and (every i, wall in walls { i == held or after[i] == wall })
@@ -39,6 +39,11 @@ pub spec fn does_as_asked(change: Change, before: Layout, after: [Segment]) -> B
     :remove(place) => place < walls.size and after == walls.without(place)
     :clear => after.size == 0
   }
+}
+
+spec fn is_drawn(start: Point, end: Point, allowance: Int, wall: Segment) -> Bool {
+  seed = seed_at(start)
+  is_pull(seed, :finish, snapped(end.x) - seed.to.x, snapped(end.y) - seed.to.y, allowance, wall)
 }
 
 // A whole wall keeps its shape, and an end moves alone. What's held goes just where it's asked to,
@@ -125,15 +130,15 @@ spec fn is_whole_steps(x: Int, y: Int) -> Bool { x % grid == 0 and y % grid == 0
 
 spec fn asks_in_steps(change: Change) -> Bool {
   match change {
-    :draw(_, dx, dy) | :pull(_, dx, dy) => is_whole_steps(dx, dy)
+    :pull(_, dx, dy) => is_whole_steps(dx, dy)
     :add(wall) => is_on_grid(wall)
-    :remove(_) | :clear => true
+    :draw(_, _) | :remove(_) | :clear => true
   }
 }
 
 // As near as the grid allows.
-spec fn is_beside(point: Point, x: Int, y: Int) -> Bool {
-  2 * (point.x - x).abs() <= grid and 2 * (point.y - y).abs() <= grid
+spec fn is_beside(a: Point, b: Point) -> Bool {
+  2 * (a.x - b.x).abs() <= grid and 2 * (a.y - b.y).abs() <= grid
 }
 
 // The walls that a change asks for.
@@ -141,8 +146,8 @@ pub fn proposed(layout: Layout, change: Change) -> List<Segment> {
   claim does_as_asked(change, layout, result)
 
   // Wherever a new wall is begun, it ends under the pointer, unless it took the last of the stone.
-  claim if change is :draw(start, dx, dy) and lands_in_field(start, dx, dy) {
-    is_beside(result[layout.walls.size].to, start.x + dx, start.y + dy)
+  claim if change is :draw(_, end) and lands_in_field(end, 0, 0) {
+    is_beside(result[layout.walls.size].to, end)
       or result.sum(cost) + stone_step > layout.mound.stone
   }
 
@@ -154,7 +159,11 @@ pub fn proposed(layout: Layout, change: Change) -> List<Segment> {
   spare = layout.mound.stone - layout.stone_used()
   var walls = copy layout.walls
   match change {
-    :draw(start, dx, dy) => walls.push(pulled(seed_at(start), :finish, dx, dy, spare))
+    :draw(start, end) => {
+      seed = seed_at(start)
+      (dx, dy) = (snapped(end.x) - seed.to.x, snapped(end.y) - seed.to.y)
+      walls.push(pulled(seed, :finish, dx, dy, spare))
+    }
     :pull(grip, dx, dy) => {
       wall = layout.walls[grip.wall]
       walls[grip.wall] = pulled(wall, grip.part, dx, dy, spare + cost(wall))
@@ -225,9 +234,7 @@ pub fn middle(wall: Segment) -> Point {
 // The wall of no length from which a new one is drawn out.
 fn seed_at(point: Point) -> Segment {
   claim result.from == result.to and is_inside_field(result) and is_on_grid(result)
-  claim if lands_in_field(point, 0, 0) {
-    (result.from.x - point.x).abs() <= 2 and (result.from.y - point.y).abs() <= 2
-  }
+  claim if lands_in_field(point, 0, 0) { is_beside(result.from, point) }
 
   start = in_field(snapped(point.x), snapped(point.y))
   Segment { from: start, to: start }

@@ -62,6 +62,6 @@ test "no pull overspends or leaves the field" (part: Part, dx: i16, dy: i16) {
 test "a new wall starts on the grid, and may use all the stone that's left" {
   // The two walls cost 750.
   layout = Layout(Mound { ..bare_mound(), stone: 1000 }, walls)
-  expect proposed(layout, :draw(Point { x: 203, y: 1002 }, 900, 0))
+  expect proposed(layout, :draw(Point { x: 203, y: 1002 }, Point { x: 1103, y: 1002 }))
     == walls[..] + [line(205, 1000, 425, 1000)]
 }

@@ -135,8 +135,8 @@ fn settle(change: Change, is_same_step: Bool = false) -> Bool {
 
 fn change_of(held: Drag) -> Change? {
   point = try held.moved_to
-  (dx, dy) = (snapped(point.x - held.pressed_at.x), snapped(point.y - held.pressed_at.y))
-  if held.grip is some(grip) { :pull(grip, dx, dy) } else { :draw(held.pressed_at, dx, dy) }
+  grip = held.grip else return :draw(held.pressed_at, point)
+  :pull(grip, snapped(point.x - held.pressed_at.x), snapped(point.y - held.pressed_at.y))
 }
 
 fn draft_of(maybe_held: Drag?, layout: Layout) -> Draft? {
