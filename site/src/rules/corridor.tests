@@ -36,6 +36,21 @@ test "a doorway that a person fits through isn't called too narrow for one" {
   expect not Refusal.no_way_in.message.contains("wide enough for a person")
 }
 
+// The width that a refusal says is enough. If it gives no figure, that's anything wider than a
+// person.
+fn width_promised(message: Str) -> Int {
+  message.words().list().filter_map(word => word.to_int()).first() else (2 * person_radius + 1)
+}
+
+test "no doorway is refused that's as wide as its refusal asks for" {
+  width = each(58..=77)
+  for door_x in 800..810 {
+    _ = Layout(bare_mound(), boxed_in(door_x, width)) catch why {
+      expect width < width_promised(why.message)
+    }
+  }
+}
+
 test "a boulder can plug a doorway" {
   mound = Mound { ..bare_mound(), boulders: [boulder(850, 1000, 20)] }
   expect find_corridor(bare_mound(), boxed_in(800, 100)) is not none
