@@ -1,5 +1,5 @@
 import math { tau }
-import ./layout { Layout, Refusal }
+import ./layout { Layout }
 import ./mound { Disc, Stone }
 import ./samples { bare_mound, boulder, line }
 
@@ -26,14 +26,6 @@ test "a chamber that's off the grid, or off the plan, has no route" {
 
 test "nobody gets through a doorway of 60 cm, wherever it is" {
   expect find_corridor(bare_mound(), boxed_in(each(800..810), 60)) is none
-}
-
-test "a doorway that a person fits through isn't called too narrow for one" {
-  walls = boxed_in(800, 70)
-  route = [gate, Point { x: 835, y: 900 }, Point { x: 835, y: 1100 }, bare_mound().chamber.center]
-  expect is_walkable(route, bare_mound(), walls)
-  expect Layout(bare_mound(), walls) fails :no_way_in
-  expect not Refusal.no_way_in.message.contains("wide enough for a person")
 }
 
 // The width that a refusal says is enough. If it gives no figure, that's anything wider than a

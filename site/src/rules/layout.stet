@@ -35,7 +35,7 @@ pub table Refusal | message: Str {
   on_floor        | "The chamber's floor has to be left clear."
   in_marsh        | "The marsh won't bear a wall."
   out_of_stone    | "There isn't enough stone for that."
-  no_way_in       | "That would leave no way in that's wide enough for a person."
+  no_way_in       | "The way in would be too tight. A gap of 75 cm is always enough."
 }
 
 pub spec fn is_true_of(refusal: Refusal, mound: Mound, walls: [Segment]) -> Bool {

@@ -40,7 +40,7 @@ test "a wall stops where the stone runs out, and the next is refused" {
 test "a wall that seals the chamber is refused, in the hand and when it's let go" {
   tab = open_tab("/")
   begin_drag(tab, 690, 1020, 1060, 1020)
-  expect refusals(tab) == ["That would leave no way in that's wide enough for a person."]
+  expect refusals(tab) == ["The way in would be too tight. A gap of 75 cm is always enough."]
   tab.pointer_up()
   expect refusals(tab).size == 1 and stone_left(tab) == "6.0 m"
   expect tallies(tab) == ["9 of 9 mornings lit, 16 stray"]

@@ -62,7 +62,7 @@ test "a nudge can't close the way in" {
   drag(tab, 690, 1020, 910, 1020)
   tab.press("shift+right")
   tab.press("shift+right")
-  expect refusals(tab) == ["That would leave no way in that's wide enough for a person."]
+  expect refusals(tab) == ["The way in would be too tight. A gap of 75 cm is always enough."]
 }
 
 test "a wall isn't added when there's no stone for it" {
