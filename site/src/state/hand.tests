@@ -1,6 +1,6 @@
 // The claims say what each Change does. These check that the page asks for the right one.
 import test_tabs { BrowserTab, open_tab }
-import ../helpers { begin_drag, color_at, drag, saved_walls }
+import ../helpers { begin_drag, color_at, drag, open_mound, saved_walls, slide, title, touch }
 import ../puzzles/puzzle { wall }
 
 with test_tabs
@@ -49,6 +49,16 @@ test "each key moves the selected wall its own way, and Delete removes only that
 
   tab.press("delete")
   expect saved_walls(tab) == [first, last]
+}
+
+test "after a wall is drawn with a finger, an arrow moves it and doesn't open another mound" {
+  tab = open_tab("/")
+  open_mound(tab, 1)
+  touch(tab, 200, 600)
+  slide(tab, 300, 600)
+  tab.finger_up()
+  tab.press("right")
+  expect title(tab) == "The Fallen Passage" and saved_walls(tab) == [wall(200, 600, 305, 600)]
 }
 
 test "a key doesn't nudge a wall that's being dragged" {
