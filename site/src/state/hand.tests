@@ -1,6 +1,8 @@
 // The claims say what each Change does. These check that the page asks for the right one.
-import test_tabs { BrowserTab, open_tab }
-import ../helpers { begin_drag, color_at, drag, open_mound, saved_walls, slide, title, touch }
+import test_tabs { BrowserTab, css, open_tab }
+import ../helpers {
+  begin_drag, color_at, drag, open_mound, saved_walls, slide, title, today, touch,
+}
 import ../puzzles/puzzle { wall }
 
 with test_tabs
@@ -16,6 +18,12 @@ fn with_three_walls() -> BrowserTab {
 }
 
 fn click_at(tab: BrowserTab, x: Int, y: Int) { drag(tab, x, y, x, y) }
+
+fn swipe(tab: BrowserTab, x1: Int, y1: Int, x2: Int, y2: Int) {
+  touch(tab, x1, y1)
+  slide(tab, x2, y2)
+  tab.finger_up()
+}
 
 test "a drag moves the part that's held, and nothing else" {
   tab = with_three_walls()
@@ -54,11 +62,36 @@ test "each key moves the selected wall its own way, and Delete removes only that
 test "after a wall is drawn with a finger, an arrow moves it and doesn't open another mound" {
   tab = open_tab("/")
   open_mound(tab, 1)
-  touch(tab, 200, 600)
-  slide(tab, 300, 600)
-  tab.finger_up()
+  swipe(tab, 200, 600, 300, 600)
   tab.press("right")
   expect title(tab) == "The Fallen Passage" and saved_walls(tab) == [wall(200, 600, 305, 600)]
+}
+
+type Way = add_key | add_button | select_key | mouse_draw | finger_draw | finger_move
+
+fn take_wall(tab: BrowserTab, way: Way) {
+  match way {
+    :add_key => tab.press("w")
+    :add_button => tab.tap("Add a wall")
+    :select_key => tab.press("n")
+    :mouse_draw => drag(tab, 200, 600, 270, 600)
+    :finger_draw => swipe(tab, 200, 900, 270, 900)
+    :finger_move => swipe(tab, 235, 900, 235, 1000)
+  }
+}
+
+test "however a wall is taken in hand, the arrows are its own, whatever had them before" {
+  set_time_limit(120s)
+  tab = open_tab("/")
+  rival = each("#ring", "[role=tab][aria-selected=true]")
+  for way in Way.all {
+    tab.focus(css(rival))
+    take_wall(tab, way)
+    before = saved_walls(tab)
+    tab.press("left")
+    expect title(tab) == "The Fallen Passage" and today(tab) == "Midwinter"
+    expect saved_walls(tab) != before
+  }
 }
 
 test "a key doesn't nudge a wall that's being dragged" {
