@@ -89,7 +89,11 @@ fn press(event: PointerEvent) {
   if event.button != 0 or is_second_pointer { return }
   is_in_sky = cursor_at(event) == :sun
   @gesture = Gesture { pointer: event.id, is_in_sky }
-  if is_in_sky { move_sun(event) } else { hand.press(place_of(event), reach_of(event)) }
+  if is_in_sky { return move_sun(event) }
+
+  // The ring and the row of mounds use the arrow keys too, and a finger leaves the focus on them.
+  if document.active_element is some(focused) { focused.blur() }
+  hand.press(place_of(event), reach_of(event))
 }
 
 fn follow(event: PointerEvent) {
