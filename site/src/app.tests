@@ -25,6 +25,15 @@ test "dragging round the ring turns the year, and stops when it's let go" {
   expect today(tab) == "Samhain"
 }
 
+test "a second finger on the ring doesn't stop the first from turning it" {
+  tab = open_tab("/")
+  tab.finger_down(css("#ring"), 140.0, 0.0)
+  tab.finger_down(css("#ring"), -140.0, 0.0, finger: 2)
+  tab.finger_up(finger: 2)
+  tab.finger_move(css("#ring"), 0.0, 140.0)
+  expect today(tab) == "Midsummer"
+}
+
 test "the buttons and the keys step through the year, and round its end" {
   tab = open_tab("/")
   tab.click("Previous day")
