@@ -34,6 +34,29 @@ test "a second finger on the ring doesn't stop the first from turning it" {
   expect today(tab) == "Midsummer"
 }
 
+// Each is an element, and the places on it of the Spring Equinox, Midsummer and Midwinter.
+const dials = [
+  ("#ring", (140.0, 0.0), (0.0, 140.0), (0.0, -140.0)),
+  ("#plan", (407.0, 80.0), (10.0, 80.0), (780.0, 80.0)),
+]
+
+test "wherever the year is dragged, it follows the first finger alone, until that one lifts" {
+  (dial, spring, summer, winter) = dials[each(0..dials.size)]
+  (tab, target) = (open_tab("/"), css(dial))
+  tab.finger_down(target, spring.0, spring.1)
+  tab.finger_down(target, summer.0, summer.1, finger: 2)
+  expect today(tab) == "Spring Equinox"
+  tab.finger_move(target, winter.0, winter.1, finger: 2)
+  expect today(tab) == "Spring Equinox"
+  tab.finger_up(finger: 2)
+  tab.finger_move(target, summer.0, summer.1)
+  expect today(tab) == "Midsummer"
+
+  if each(true, false) { tab.finger_up() } else { tab.cancel_touch() }
+  tab.finger_down(target, winter.0, winter.1, finger: 3)
+  expect today(tab) == "Midwinter"
+}
+
 test "the buttons and the keys step through the year, and round its end" {
   tab = open_tab("/")
   tab.click("Previous day")
