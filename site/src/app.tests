@@ -25,15 +25,6 @@ test "dragging round the ring turns the year, and stops when it's let go" {
   expect today(tab) == "Samhain"
 }
 
-test "a second finger on the ring doesn't stop the first from turning it" {
-  tab = open_tab("/")
-  tab.finger_down(css("#ring"), 140.0, 0.0)
-  tab.finger_down(css("#ring"), -140.0, 0.0, finger: 2)
-  tab.finger_up(finger: 2)
-  tab.finger_move(css("#ring"), 0.0, 140.0)
-  expect today(tab) == "Midsummer"
-}
-
 // Each is an element, and the places on it of the Spring Equinox, Midsummer and Midwinter.
 const dials = [
   ("#ring", (140.0, 0.0), (0.0, 140.0), (0.0, -140.0)),
@@ -55,6 +46,16 @@ test "wherever the year is dragged, it follows the first finger alone, until tha
   if each(true, false) { tab.finger_up() } else { tab.cancel_touch() }
   tab.finger_down(target, winter.0, winter.1, finger: 3)
   expect today(tab) == "Midwinter"
+}
+
+test "the ring can be turned again after the help has opened under a finger" {
+  tab = open_tab("/")
+  tab.finger_down(css("#ring"), 140.0, 0.0)
+  tab.press("?")
+  tab.finger_up()
+  tab.click("Back to the mound")
+  tab.finger_down(css("#ring"), 0.0, 140.0, finger: 2)
+  expect today(tab) == "Midsummer"
 }
 
 test "the buttons and the keys step through the year, and round its end" {

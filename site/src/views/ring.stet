@@ -10,7 +10,19 @@ const outer_radius = 162.0
 const degrees_a_day = 360.0 / F64(year_length)
 
 pub view Ring(calendar: Calendar) {
-  var is_turning = false
+  // Only the pointer that began to turn the ring can go on with it.
+  var turner: Int? = none
+
+  fn press(event: PointerEvent) {
+    is_second_pointer = @turner is some(first) and first != event.id
+    if event.button != 0 or is_second_pointer { return }
+    @turner = event.id
+    turn_to(event)
+  }
+
+  fn lift(event: PointerEvent) {
+    if @turner == event.id { @turner = none }
+  }
 
   track_width = if calendar.tracks.size == 1 { 46.0 } else { 84.0 / F64(calendar.tracks.size) }
   inner_radius = outer_radius - track_width * F64(calendar.tracks.size)
@@ -25,13 +37,10 @@ pub view Ring(calendar: Calendar) {
     aria-valuemax={year_length}
     aria-valuenow={clock.day + 1}
     aria-valuetext={day_name(clock.day)}
-    on.pointerdown={
-      @is_turning = event.button == 0
-      if @is_turning { turn_to(event) }
-    }
-    on.pointermove={if @is_turning { turn_to(event) }}
-    on.pointerup={@is_turning = false}
-    on.pointercancel={@is_turning = false}
+    on.pointerdown={press(event)}
+    on.pointermove={if @turner == event.id { turn_to(event) }}
+    on.pointerup={lift(event)}
+    on.pointercancel={lift(event)}
     on.keydown={turn_by_key(event)}
   >
     for festival in Festival.all { <FestivalLabel festival={festival}/> }
