@@ -214,8 +214,6 @@ pub fn starter_walls(layout: Layout) -> List<Segment> {
     invariant every wall in found { is_on_grid(wall) }
 
     for x in field_left..field_right by 100 {
-      invariant every wall in found { is_on_grid(wall) }
-
       found.push(Segment { from: Point { x, y }, to: Point { x: x + 70, y } })
     }
   }
@@ -268,9 +266,7 @@ fn pulled(wall: Segment, part: Part, dx: Int, dy: Int, allowance: Int) -> Segmen
 
 fn stretched(anchor: Point, end: Point, dx: Int, dy: Int, allowance: Int) -> Point {
   proved require lands_in_field(anchor, 0, 0)
-  claim is_stretch(anchor, end, dx, dy, allowance, result) by {
-    nearly_takes_all(anchor, result, allowance)
-  }
+  claim is_stretch(anchor, end, dx, dy, allowance, result)
 
   tethered(in_field(end.x + dx, end.y + dy), anchor, max(allowance - 2 * wall_radius, 0))
 }
@@ -302,6 +298,7 @@ fn tethered(end: Point, anchor: Point, longest: Int) -> Point {
   line = Segment { from: anchor, to: end }
   var point = end
   while anchor.squared_distance(point) > longest * longest {
+    // A step is only taken from too far out, so it can't leave the end more than a step short.
     invariant point == end or is_nearly(anchor.squared_distance(point), longest)
 
     across = Point { ..point, x: anchor.x.clamp(point.x - grid, point.x + grid) }

@@ -22,12 +22,6 @@ proof fn step_adds_little(along: Int, aside: Int, step: Int, longest: Int) {
     or (along + step) * (along + step) + aside * aside <= longest * longest
 }
 
-proof fn nearly_takes_all(from: Point, to: Point, allowance: Int) {
-  claim if is_nearly(from.squared_distance(to), max(allowance - 2 * wall_radius, 0)) {
-    cost(Segment { from, to }) + stone_step > allowance
-  }
-}
-
 proof fn stays_affordable(before: Segment, after: Segment, allowance: Int) {
   spec longest = allowance - 2 * wall_radius
 
