@@ -6,6 +6,18 @@ There are eight mounds, each with hints and a star for thrift. After them comes 
 
 It's a web page written in Stet, whose pages are experimental. It has only been tried in Chromium.
 
+## Questions for the owner
+
+The spec doesn't settle these. Each says what the page does today, and what it could do.
+
+1. **May a doorway that a person fits through be refused?** One of 61 to 73 cm can be, depending on where it lies on the search's grid, so sliding a doorway by 5 cm can change the answer. The refusal says that 75 cm is always enough. A finer search would narrow that band, and slow every drag.
+2. **Should damaged progress be salvaged?** If any of the saved text can't be read, all of it is set aside, and if one saved wall breaks a rule, its mound opens empty. The player isn't told. The page could keep what's sound, and say so. It isn't known to write such data itself, but a later change to a mound could strand its walls.
+3. **Should a best be checked?** One that's edited in storage is believed, even if it's negative. The walls that earned a best aren't kept. Keeping them would let it be checked, and let the player go back to them.
+4. **Should Undo outlast a visit to another mound, or a reload?** It doesn't, so walls that were cleared before that are gone for good.
+5. **Should a link be checked more strictly?** One that's cut short just after a wall opens as a different puzzle, with no warning. One whose walls are off the 5 cm steps is accepted, though a friend may not be able to copy them. A count in the link would catch the first. Refusing the second would break some that have been sent.
+6. **Should a friend's puzzle be remembered?** It's only listed while its link is in the address, and a reload then returns to it from any mound. Its walls and star are kept for when the link is next opened.
+7. **May the visitor cross the painted foothills?** The path round the top of the field runs over them, below the skyline. Forbidding that would refuse walls that are allowed today.
+
 ## How to play
 
 - **Drag on the ground** to draw a wall. Drag a wall or one of its ends to move it, or nudge it with the arrows.
@@ -40,8 +52,9 @@ These are proved, for any walls on any mound. A proof covers the calls that retu
 | The walls that stand always leave a route from the gate to the middle of the chamber. A person on it touches no stone, and stays wholly on the plan and below the skyline. | rules/corridor.stet, rules/layout.stet |
 | If someone 74 cm wide could walk in, a route is always found, whatever the shape of the gap. That's for a chamber whose middle is on the search's 10 cm grid. | rules/corridor.stet, rules/pathfinder.stet |
 | The walls never cost more stone than there is, and each is charged just as described above. Their ends stay in the field, and they keep off the chamber's floor and the marshes. | rules/layout.stet |
-| Walls are only refused if they break one of those limits, or if the search finds no route. The reason that's given is one that's true of them. | rules/layout.stet |
-| A drag or a nudge leaves every other wall as it was, and so does adding or removing one. A wall that's moved keeps its shape, and an end moves alone. It goes just where it's asked to, unless that's outside the field or takes too much stone. | rules/sketch.stet |
+| Walls are only refused if they break one of those limits, or if the search finds no route. The reason that's given is one that's true of them. For the way in, that's that nobody 74 cm wide could walk in. | rules/layout.stet |
+| A drag or a nudge leaves every other wall as it was, and so does adding or removing one. A wall that's moved keeps its shape, and an end moves alone. It goes just where it's asked to, or else stops at the field's edge or the last of the stone. A new wall that ends in the field ends under the pointer, unless its stone runs out. | rules/sketch.stet |
+| Walls that are on the 5 cm steps stay on them when they're moved by whole steps, even if a limit stops them, and a new wall is always on them. | rules/sketch.stet |
 | The walls that stand were checked against the mound that's open. A change that's refused alters nothing, and a mound opens with nothing to undo. | puzzles/session.stet |
 | A best is recorded for walls that solve that very mound, and for no others. It's the stone that they used, and it never gets worse. A star is earned exactly when such walls meet its mark. No other mound's record is touched. | puzzles/scores.stet |
 | A puzzle can be made for a friend exactly when the walls shade a morning. It has the maker's hills, floor, boulders, marshes and carvings. Their walls may stand on it, solve it and earn its star, and an empty field doesn't solve it. | puzzles/gift.stet |
@@ -52,9 +65,8 @@ Walls that come from storage or from a link go through the same checks as walls 
 Where the proofs stop:
 
 - A gap of between 60 and 74 cm may be refused. One that's narrower is never allowed.
-- The route may cross the low foothills that are painted below the skyline. They're scenery, and the path round the field runs over them.
-- A best that's read from storage is believed. If what's stored can't be read, all progress starts afresh.
-- A maker's wall that ended where the stone ran out can be off the 5 cm steps in which walls are drawn, and so can one in a link that's written by hand. A friend may not be able to copy such a wall exactly.
+- A best that's read from storage is believed.
+- Walls from storage or a link can be off the 5 cm steps, if an early release made them or they were written by hand. Moving them may leave them so.
 
 These are checked as the page runs, and it would panic if they failed: that a mound with no walls has a way in, and that walls which Undo or Redo brings back may still stand.
 
@@ -62,11 +74,11 @@ These are only tested:
 
 - Where the sun rises on each day.
 - That each of the eight mounds can be solved, by its hints, and that each star can be earned. That every chamber is on the search's grid, that each mound has its own id, and that the ids and an old link's mornings haven't changed.
-- That a gesture or a key asks for the right change to the right wall, and just where a wall stops at the field's edge or the end of the stone.
+- That a gesture or a key asks for the right change to the right wall, in whole steps, and that a wall which runs out of stone keeps its heading.
 - That Undo and Redo bring back the right walls. They're compared with a plain list.
-- That each change is saved, and that a link gets into the address and out again.
+- That each change is saved, that what early releases saved is carried over, and that a link gets into the address and out again. That progress outlasts a killed browser was tried by hand, and a test only checks where it's kept.
 - Everything that's shown: the ring, the figures, the stars, the words of each refusal, the shadows and the beam. The beam is painted from rays a few centimeters apart, and is compared with the rule on every day of each mound's solution, apart from lines that pass within 3 cm of a stone's edge.
-- Touch, interrupted gestures, full storage and two tabs at once. A browser has no lock on its storage, so if two tabs save within a few milliseconds, one's change may be lost.
+- Touch, interrupted gestures, which control gets the arrow keys, full storage and two tabs at once. A browser has no lock on its storage, so if two tabs save within a few milliseconds, one's change may be lost.
 
 ## The code
 
