@@ -10,7 +10,7 @@ It's a web page written in Stet, whose pages are experimental. It has only been 
 
 The spec doesn't settle these. Each says what the page does today, and what it could do.
 
-1. **May a doorway that a person fits through be refused?** One of 61 to 73 cm can be, depending on where it lies on the search's grid, so sliding a doorway by 5 cm can change the answer. The refusal says that 75 cm is always enough. A finer search would narrow that band, and slow every drag.
+1. **May a doorway that a person fits through be refused?** One of between 60 and 74 cm may be, depending on where it lies on the search's grid, so sliding a doorway by 5 cm can change the answer. The refusal says that 75 cm is always enough. A finer search would narrow that band, and slow every drag.
 2. **Should damaged progress be salvaged?** If any of the saved text can't be read, all of it is set aside, and if one saved wall breaks a rule, its mound opens empty. The player isn't told. The page could keep what's sound, and say so. It isn't known to write such data itself, but a later change to a mound could strand its walls.
 3. **Should a best be checked?** One that's edited in storage is believed, even if it's negative. The walls that earned a best aren't kept. Keeping them would let it be checked, and let the player go back to them.
 4. **Should Undo outlast a visit to another mound, or a reload?** It doesn't, so walls that were cleared before that are gone for good.
@@ -54,7 +54,7 @@ These are proved, for any walls on any mound. A proof covers the calls that retu
 | The walls never cost more stone than there is, and each is charged just as described above. Their ends stay in the field, and they keep off the chamber's floor and the marshes. | rules/layout.stet |
 | Walls are only refused if they break one of those limits, or if the search finds no route. The reason that's given is one that's true of them. For the way in, that's that nobody 74 cm wide could walk in. | rules/layout.stet |
 | A drag or a nudge leaves every other wall as it was, and so does adding or removing one. A wall that's moved keeps its shape, and an end moves alone. It goes just where it's asked to, or else stops at the field's edge or the last of the stone. A new wall that ends in the field ends under the pointer, unless its stone runs out. | rules/sketch.stet |
-| Walls that are on the 5 cm steps stay on them when they're moved by whole steps, even if a limit stops them, and a new wall is always on them. | rules/sketch.stet |
+| If all the walls are on the 5 cm steps, they still are after one is drawn, added or moved by whole steps, even if a limit stops it. | rules/sketch.stet |
 | The walls that stand were checked against the mound that's open. A change that's refused alters nothing, and a mound opens with nothing to undo. | puzzles/session.stet |
 | A best is recorded for walls that solve that very mound, and for no others. It's the stone that they used, and it never gets worse. A star is earned exactly when such walls meet its mark. No other mound's record is touched. | puzzles/scores.stet |
 | A puzzle can be made for a friend exactly when the walls shade a morning. It has the maker's hills, floor, boulders, marshes and carvings. Their walls may stand on it, solve it and earn its star, and an empty field doesn't solve it. | puzzles/gift.stet |
