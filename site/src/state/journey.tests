@@ -102,3 +102,26 @@ test "the game goes on when the browser's storage is full" {
   wait(100ms)
   expect stone_left(tab) == "4.7 m"
 }
+
+test "Clear can be undone after a look at another mound, which has steps of its own" {
+  tab = open_tab("/")
+  tab.set_reduced_motion(true)
+  drag(tab, 720, 1020, 840, 1055)
+  tab.click("Clear all walls")
+  open_mound(tab, 2)
+  drag(tab, 200, 600, 300, 600)
+  open_mound(tab, 1)
+  expect tab.is_enabled("Undo")
+  tab.click("Undo")
+  expect stone_left(tab) == "4.4 m" and verdict(tab)[0] == "The passage is true."
+  open_mound(tab, 2)
+  tab.click("Undo")
+  expect stone_left(tab) == "9.0 m"
+  open_mound(tab, 1)
+  open_mound(tab, 2)
+  tab.click("Redo")
+  expect stone_left(tab) == "7.7 m"
+
+  tab.reload()
+  expect stone_left(tab) == "7.7 m" and tab.is_disabled("Undo")
+}
