@@ -13,7 +13,6 @@ The spec doesn't settle these. Each says what the page does today, and what it c
 1. **May a doorway that a person fits through be refused?** One of between 60 and 74 cm may be, depending on where it lies on the search's grid, so sliding a doorway by 5 cm can change the answer. The refusal says that 75 cm is always enough. A finer search would narrow that band, and slow every drag.
 2. **Should damaged progress be salvaged?** If any of the saved text can't be read, all of it is set aside, and if one saved wall breaks a rule, its mound opens empty. The player isn't told. The page could keep what's sound, and say so. It isn't known to write such data itself, but a later change to a mound could strand its walls.
 3. **Should a best be checked?** One that's edited in storage is believed, even if it's negative. The walls that earned a best aren't kept. Keeping them would let it be checked, and let the player go back to them.
-4. **Should Undo outlast a visit to another mound, or a reload?** It doesn't, so walls that were cleared before that are gone for good.
 5. **Should a link be checked more strictly?** One that's cut short just after a wall opens as a different puzzle, with no warning. One whose walls are off the 5 cm steps is accepted, though a friend may not be able to copy them. A count in the link would catch the first. Refusing the second would break some that have been sent.
 6. **Should a friend's puzzle be remembered?** It's only listed while its link is in the address, and a reload then returns to it from any mound. Its walls and star are kept for when the link is next opened.
 7. **May the visitor cross the painted foothills?** The path round the top of the field runs over them, below the skyline. Forbidding that would refuse walls that are allowed today.
@@ -40,6 +39,10 @@ The hills are drawn close, and a sunrise is a point on them. So the line that yo
 
 A wall is 30 cm thick, and costs its length from tip to tip, rounded up to 10 cm. None costs less than a meter, or scattered posts would always beat a passage. A person is 60 cm wide, and can wade through a marsh.
 
+## What's kept
+
+- **Undo and Redo.** Each mound, open ground and the friend's puzzle has its own, of up to 200 steps, for as long as the page stays open. A reload forgets them. If another tab changes a mound's walls, this tab forgets that mound's steps, even while it's showing another.
+
 ## Its rules
 
 These are proved, for any walls on any mound. A proof covers the calls that return, and doesn't rule out a panic or a hang.
@@ -55,7 +58,8 @@ These are proved, for any walls on any mound. A proof covers the calls that retu
 | Walls are only refused if they break one of those limits, or if the search finds no route. The reason that's given is one that's true of them. For the way in, that's that nobody 74 cm wide could walk in. | rules/layout.stet |
 | A drag or a nudge leaves every other wall as it was, and so does adding or removing one. A wall that's moved keeps its shape, and an end moves alone. It goes just where it's asked to, or else stops at the field's edge or the last of the stone. A new wall that ends in the field ends under the pointer, unless its stone runs out. | rules/sketch.stet |
 | If all the walls are on the 5 cm steps, they still are after one is drawn, added or moved by whole steps, even if a limit stops it. | rules/sketch.stet |
-| The walls that stand were checked against the mound that's open. A change that's refused alters nothing, and a mound opens with nothing to undo. | puzzles/session.stet |
+| The walls that stand were checked against the mound that's open. A change that's refused alters nothing, and a mound that's opened afresh has nothing to undo. | puzzles/session.stet |
+| A mound that was set aside comes back with just the steps that it had, if its saved walls are still those that it was left with. If they aren't, the steps are forgotten. It never gets another mound's. | puzzles/shelf.stet |
 | A best is recorded for walls that solve that very mound, and for no others. It's the stone that they used, and it never gets worse. A star is earned exactly when such walls meet its mark. No other mound's record is touched. | puzzles/scores.stet |
 | A puzzle can be made for a friend exactly when the walls shade a morning. It has the maker's hills, floor, boulders, marshes and carvings. Their walls may stand on it, solve it and earn its star, and an empty field doesn't solve it. | puzzles/gift.stet |
 | A link's code reads back as the same walls, and gives the puzzle that those make on open ground. | puzzles/gift.stet |
@@ -75,7 +79,7 @@ These are only tested:
 - Where the sun rises on each day.
 - That each of the eight mounds can be solved, by its hints, and that each star can be earned. That every chamber is on the search's grid, that each mound has its own id, and that the ids and an old link's mornings haven't changed.
 - That a gesture or a key asks for the right change to the right wall, in whole steps, and that a wall which runs out of stone keeps its heading.
-- That Undo and Redo bring back the right walls. They're compared with a plain list.
+- That Undo and Redo bring back the right walls, that a mound is set aside when you leave it, and that another tab's changes are noticed. They're compared with a plain list. If another tab changes the walls and puts them back exactly, all while this one is frozen, this one keeps its steps.
 - That each change is saved, that what early releases saved is carried over, and that a link gets into the address and out again. That progress outlasts a killed browser was tried by hand, and a test only checks where it's kept.
 - Everything that's shown: the ring, the figures, the stars, the words of each refusal, the shadows and the beam. The beam is painted from rays a few centimeters apart, and is compared with the rule on every day of each mound's solution, apart from lines that pass within 3 cm of a stone's edge.
 - Touch, interrupted gestures, which control gets the arrow keys, full storage and two tabs at once. A browser has no lock on its storage, so if two tabs save within a few milliseconds, one's change may be lost.

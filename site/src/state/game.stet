@@ -4,12 +4,14 @@ import ../puzzles/catalog
 import ../puzzles/gift { open_ground, read_gift }
 import ../puzzles/puzzle { Puzzle }
 import ../puzzles/session { Session }
+import ../puzzles/shelf { Shelf }
 import ../rules/layout { Refusal }
 import ../rules/sketch { Change }
 import ./clock
 import ./progress
 
 var session = first_session()
+var shelf = Shelf()
 
 pub live puzzles = @session.puzzles
 pub live number = @session.number
@@ -35,12 +37,23 @@ fn saved_session(choices: [Puzzle], chosen: Size) -> Session {
 
 pub fn open(chosen: Size) {
   progress.remember_open(@puzzles[chosen].id)
-  load(chosen)
+  @shelf.put(@session)
+  take_up(@shelf.resume(@puzzles[chosen].id, progress.latest) else saved_session(@puzzles, chosen))
 }
 
-pub fn load(chosen: Size) {
-  @session = saved_session(@puzzles, chosen)
+pub fn load_again() { take_up(saved_session(@puzzles, @number)) }
+
+fn take_up(take next: Session) {
+  @session = next
   @last_saved = progress.work_on(@puzzle.id).walls
+}
+
+// This can't wait for the player's return, since another tab may have built the same walls again by
+// then.
+task forget_changed_mounds {
+  restart on progress.latest
+
+  @shelf.forget_changed(progress.latest)
 }
 
 pub fn make(change: Change, is_same_step: Bool = false) fails Refusal {
@@ -48,11 +61,17 @@ pub fn make(change: Change, is_same_step: Bool = false) fails Refusal {
 }
 
 pub fn undo_step() {
-  if @session.undo_step() { save() }
+  if is_up_to_date() and @session.undo_step() { save() }
 }
 
 pub fn redo_step() {
-  if @session.redo_step() { save() }
+  if is_up_to_date() and @session.redo_step() { save() }
+}
+
+// A tab that was frozen may not have heard of another's save, so this asks the storage.
+fn is_up_to_date() -> Bool {
+  progress.read_again()
+  not @is_outdated
 }
 
 fn save() {

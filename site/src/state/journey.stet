@@ -31,5 +31,5 @@ task follow_other_tabs {
   run while game.is_outdated
 
   hand.let_go_of_everything()
-  game.load(game.number)
+  game.load_again()
 }

@@ -10,9 +10,12 @@ live earlier = storage.slot("midwinter", Saved())
 // In any other area, a browser that's killed can lose a minute of saves.
 live saved = storage.slot("midwinter", @earlier.value, area: :unsent)
 
+pub live latest = @saved.value
 pub live last_open = @saved.value.last_open
 
 pub fn work_on(id: Str) -> Work { @saved.value.work_on(id) }
+
+pub fn read_again() { @saved.read_again() }
 
 pub fn remember_open(id: Str) { @saved.change(it => it.remember_open(id)) }
 
