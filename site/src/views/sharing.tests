@@ -48,3 +48,21 @@ test "each friend's puzzle keeps its own walls and its own star" {
   tab.visit("/?walls=700-900-870-900")
   expect verdict(tab) == ["The passage is true.", "You earned the star, with 2.0 m of stone."]
 }
+
+// The address that Share gives for two walls, in a browser of its own.
+fn shared_link() -> Text {
+  maker = open_tab("/", browser: "maker")
+  maker.click("Open Ground")
+  drag(maker, 600, 900, 800, 900)
+  drag(maker, 1000, 800, 1200, 900)
+  maker.click("Share")
+  link = maker.value("Link")
+  maker.close()
+  "/?{link.cut('?').1 else ""}"
+}
+
+test "a link that's cut just after a wall gives the warning, and not another puzzle" {
+  tab = open_tab(shared_link().cut('_').0)
+  expect title(tab) == "The Fallen Passage" and tab.count(css("[role=tab]")) == 9
+  expect tab.has_text(css(".toast"), "It may have been cut short.")
+}
