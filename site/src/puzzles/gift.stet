@@ -155,6 +155,12 @@ pub proof fn link_carries_walls(walls: [Segment]) {
   }
 }
 
+// A link that's cut short opens no puzzle, wherever the cut falls.
+pub proof fn cut_link_is_refused(walls: [Segment], cut: Str) {
+  require cut.bytes.is_prefix_of(code_of(walls).bytes), cut != code_of(walls)
+  claim read_gift(cut) is none
+}
+
 fn read_walls(code: Str) -> List<Segment>? {
   spec pieces = code.parts('_')
   claim (result is not none) == every piece in pieces { read_wall(piece) is not none }
