@@ -13,7 +13,7 @@ The spec doesn't settle these. Each says what the page does today, and what it c
 1. **May a doorway that a person fits through be refused?** One of between 60 and 74 cm may be, depending on where it lies on the search's grid, so sliding a doorway by 5 cm can change the answer. The refusal says that 75 cm is always enough. A finer search would narrow that band, and slow every drag.
 2. **Should damaged progress be salvaged?** If any of the saved text can't be read, all of it is set aside, and if one saved wall breaks a rule, its mound opens empty. The player isn't told. The page could keep what's sound, and say so. It isn't known to write such data itself, but a later change to a mound could strand its walls.
 3. **Should a best be checked?** One that's edited in storage is believed, even if it's negative. The walls that earned a best aren't kept. Keeping them would let it be checked, and let the player go back to them.
-5. **Should a link be checked more strictly?** One that's cut short just after a wall opens as a different puzzle, with no warning. One whose walls are off the 5 cm steps is accepted, though a friend may not be able to copy them. A count in the link would catch the first. Refusing the second would break some that have been sent.
+5. **Should a link be checked more strictly?** One whose walls are off the 5 cm steps is accepted, though a friend may not be able to copy them. Refusing it would break some that have been sent.
 6. **Should a friend's puzzle be remembered?** It's only listed while its link is in the address, and a reload then returns to it from any mound. Its walls and star are kept for when the link is next opened.
 7. **May the visitor cross the painted foothills?** The path round the top of the field runs over them, below the skyline. Forbidding that would refuse walls that are allowed today.
 
@@ -42,6 +42,7 @@ A wall is 30 cm thick, and costs its length from tip to tip, rounded up to 10 cm
 ## What's kept
 
 - **Undo and Redo.** Each mound, open ground and the friend's puzzle has its own, of up to 200 steps, for as long as the page stays open. A reload forgets them. If another tab changes a mound's walls, this tab forgets that mound's steps, even while it's showing another.
+- **Links.** One that's cut anywhere in its code gives a warning, and opens no puzzle. Early links, whose code begins with a digit, still open, and share their saved walls and star with a new link for the same walls. A cut in one of those can't always be noticed: if it falls just after a wall, the link opens as a different puzzle.
 
 ## Its rules
 
@@ -62,7 +63,7 @@ These are proved, for any walls on any mound. A proof covers the calls that retu
 | A mound that was set aside comes back with just the steps that it had, if its saved walls are still those that it was left with. If they aren't, the steps are forgotten. It never gets another mound's. | puzzles/shelf.stet |
 | A best is recorded for walls that solve that very mound, and for no others. It's the stone that they used, and it never gets worse. A star is earned exactly when such walls meet its mark. No other mound's record is touched. | puzzles/scores.stet |
 | A puzzle can be made for a friend exactly when the walls shade a morning. It has the maker's hills, floor, boulders, marshes and carvings. Their walls may stand on it, solve it and earn its star, and an empty field doesn't solve it. | puzzles/gift.stet |
-| A link's code reads back as the same walls, and gives the puzzle that those make on open ground. | puzzles/gift.stet |
+| A link's code, new or early, reads back as the same walls, and gives the puzzle that those make on open ground. A new code that's cut short anywhere gives none. | puzzles/gift.stet |
 
 Walls that come from storage or from a link go through the same checks as walls that you draw. The compiler also checks that only the two functions that save progress write to storage.
 

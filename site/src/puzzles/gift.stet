@@ -111,7 +111,7 @@ pub fn gift_of(layout: Layout) -> Puzzle? {
   if survey(mound, []).is_solved { return none }
   used = layout.stone_used()
   Puzzle {
-    id: "gift-{code_of(layout.walls)}",
+    id: "gift-{list_of(layout.walls)}",
     kind: :gift,
     title: "A Friend's Passage",
     story: "Someone built a passage here, and left only its calendar. Find walls that light the same mornings. They needn't be the same walls.",
@@ -121,7 +121,11 @@ pub fn gift_of(layout: Layout) -> Puzzle? {
   }
 }
 
-pub fn code_of(walls: [Segment]) -> Text { walls.map(wall_code).join("_") }
+// A link's code runs from "a" to "z", so one that's cut short has a beginning and no end. Early
+// links hold the bare list.
+pub fn code_of(walls: [Segment]) -> Text { "a{list_of(walls)}z" }
+
+fn list_of(walls: [Segment]) -> Text { walls.map(wall_code).join("_") }
 
 fn wall_code(it: Segment) -> Text { "{it.from.x}-{it.from.y}-{it.to.x}-{it.to.y}" }
 
@@ -129,36 +133,50 @@ fn wall_code(it: Segment) -> Text { "{it.from.x}-{it.from.y}-{it.to.x}-{it.to.y}
 pub fn read_gift(code: Str) -> Puzzle? {
   // Whatever a link holds, its puzzle is on open ground, and the link's own walls solve it.
   claim if result is some(gift) {
-    read_walls(code) == some(gift.solution)
+    read_code(code) == some(gift.solution)
       and is_same_place(gift.mound, open_ground.mound)
       and solves(gift.mound, gift.solution)
   }
 
   // A good link is never turned away.
-  claim if read_walls(code) is some(walls) {
+  claim if read_code(code) is some(walls) {
     if Layout(open_ground.mound, walls) returns layout { result == gift_of(layout) }
   }
 
-  gift_of(Layout(open_ground.mound, try read_walls(code)) catch _ { return none })
+  gift_of(Layout(open_ground.mound, try read_code(code)) catch _ { return none })
 }
 
-// A link carries its walls unchanged. So no two puzzles share a code, or the id that's made from
-// it.
+// A link carries its walls unchanged, and so does an early one. So no two puzzles share a code, or
+// an id.
 pub proof fn link_carries_walls(walls: [Segment]) {
   require walls.size > 0, every it in walls { is_inside_field(it) }
-  claim read_walls(code_of(walls)) == some(walls)
+  claim read_code(code_of(walls)) == some(walls)
+  claim read_code(list_of(walls)) == some(walls)
 
   prove every it in walls {
     read_wall(wall_code(it)) == some(it) and not wall_code(it).has('_')
   } by {
     wall_reads_back(it)
   }
+
+  prove read_walls(list_of(walls)) == some(walls)
+
+  list_lacks(walls, 'a')
+  marks_come_off(list_of(walls), code_of(walls))
 }
 
 // A link that's cut short opens no puzzle, wherever the cut falls.
 pub proof fn cut_link_is_refused(walls: [Segment], cut: Str) {
   require cut.bytes.is_prefix_of(code_of(walls).bytes), cut != code_of(walls)
   claim read_gift(cut) is none
+
+  list_lacks(walls, 'z')
+  cut_has_no_end(list_of(walls), cut)
+}
+
+fn read_code(code: Str) -> List<Segment>? {
+  begun = code.strip_prefix("a") else return read_walls(code)
+  read_walls(try begun.strip_suffix("z"))
 }
 
 fn read_walls(code: Str) -> List<Segment>? {

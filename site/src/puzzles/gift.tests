@@ -30,6 +30,12 @@ test "a friend can copy a wall that ended where the maker's stone ran out, and e
   expect survey(gift.mound, copied.walls).is_solved and copied.stone_used() <= gift.thrifty
 }
 
+test "a link keeps the id that its walls had in an early link, and no part of it is a puzzle" {
+  code = "a600-900-800-900_1000-800-1200-900z"
+  expect read_gift(code)?.id == "gift-600-900-800-900_1000-800-1200-900"
+  expect read_gift(code.first_bytes(each(0..code.size))) is none
+}
+
 test "a damaged code gives no puzzle" {
   expect read_gift(
     each(
@@ -63,6 +69,6 @@ test "whatever is built survives the link, and its own walls solve it" (
 ) {
   walls = ends.map(((x1, y1, x2, y2)) => wall(x1, y1, x2, y2))
   gift = gift_of(Layout(open_ground.mound, walls)) else return
-  expect read_gift(code_of(walls)) == gift
+  expect read_gift(code_of(walls)) == gift and read_gift(list_of(walls)) == gift
   expect survey(gift.mound, Layout(gift.mound, gift.solution).walls).is_solved
 }

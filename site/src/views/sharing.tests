@@ -14,7 +14,7 @@ test "walls on open ground become a puzzle that a friend can solve" {
   maker.click("Copy the link")
   expect maker.is_visible("Copied.") and maker.copied() == maker.value("Link")
   (_, query) = maker.value("Link").cut('?')
-  expect query == "walls=700-900-870-900"
+  expect query == "walls=a700-900-870-900z"
 
   friend = open_tab("/?{query else ""}", browser: "friend")
   expect title(friend) == "A Friend's Passage" and stone_left(friend) == "2.5 m"
@@ -65,4 +65,23 @@ test "a link that's cut just after a wall gives the warning, and not another puz
   tab = open_tab(shared_link().cut('_').0)
   expect title(tab) == "The Fallen Passage" and tab.count(css("[role=tab]")) == 9
   expect tab.has_text(css(".toast"), "It may have been cut short.")
+}
+
+test "an early link and a new one for the same walls are one puzzle, with one star" {
+  link = shared_link()
+  tab = open_tab("/")
+  tab.set_reduced_motion(true)
+  for address in [link, "/?walls=600-900-800-900_1000-800-1200-900"] {
+    tab.visit(address)
+    expect stone_left(tab) == "6.2 m"
+    expect verdict(tab)[1] == "Use 4.9 m of stone or less to earn a star."
+    expect tallies(tab).map(tally => tally.cut(',').0)
+      == ["8 of 8 mornings lit", "8 of 8 mornings lit", "10 of 10 mornings lit"]
+  }
+
+  drag(tab, 600, 900, 800, 900)
+  drag(tab, 1000, 800, 1200, 900)
+  tab.visit(link)
+  expect stone_left(tab) == "1.3 m"
+  expect verdict(tab) == ["The passage is true.", "You earned the star, with 4.9 m of stone."]
 }

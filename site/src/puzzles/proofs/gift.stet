@@ -1,4 +1,5 @@
-// Why the text of a link reads back as the walls that it was written from.
+// Why the text of a link reads back as the walls that it was written from, and a cut one as
+// none.
 part of gift
 
 proof fn wall_reads_back(it: Segment) {
@@ -20,4 +21,21 @@ proof fn number_is_plain(number: Coordinate) {
   require number >= 0
   claim parsed_int(signed_decimal(number)) == some(number)
   claim not signed_decimal(number).has('-') and not signed_decimal(number).has('_')
+}
+
+proof fn list_lacks(walls: [Segment], letter: u8) {
+  require letter >= 'a'
+  claim not list_of(walls).bytes.has(letter)
+
+  prove every it in walls { not wall_code(it).bytes.has(letter) }
+}
+
+proof fn marks_come_off(list: Str, code: Str) {
+  require not list.bytes.has('a'), code == "a{list}z"
+  claim read_code(code) == read_walls(list) and read_code(list) == read_walls(list)
+}
+
+proof fn cut_has_no_end(list: Str, cut: Str) {
+  require not list.bytes.has('z'), cut.bytes.is_prefix_of("a{list}z".bytes), cut != "a{list}z"
+  claim read_code(cut) is none
 }
