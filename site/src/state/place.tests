@@ -1,4 +1,5 @@
-import test_tabs { BrowserTab, css, open_tab }
+import random
+import test_tabs { BrowserTab, css, open_tab, wait }
 import ../helpers { drag, open_mound, stone_left, title, verdict }
 
 with test_tabs
@@ -31,4 +32,83 @@ test "a newer link takes the older one's place, whose walls wait for its link" {
   expect verdict(tab)[1] == "Use 2.3 m of stone or less to earn a star."
   tab.visit(link)
   expect stone_left(tab) == "4.9 m"
+}
+
+// Each of these puzzles is known by its stone.
+table Known | seal: Int | stone: Str {
+  first     | 1         | "6.0 m"
+  second    | 2         | "9.0 m"
+  free      | 9         | "24.0 m"
+  sent      | 10        | "6.2 m"
+  early     | 10        | "2.9 m"
+}
+
+type Move = follow | follow_cut | choose_mound | choose_friend | reload | visit
+
+test "however two tabs come to the page, it opens the right puzzle, and lists the right friend's" {
+  set_time_limit(240s)
+  var tabs = [open_tab("/"), open_tab("/")], dice = random.new(1)
+  var showing = [Known.first; 2], listed: List<Known?> = [none, none]
+  var last_opened = Known.first, last_followed: Known? = none
+  for _ in 0..50 {
+    (who, move) = (dice.below(2), Move.all[dice.below(Move.all.size)])
+    match move {
+      :follow => {
+        last_opened = if dice.chance(0.5) { :sent } else { :early }
+        tabs[who].visit(if last_opened == :sent { link } else { early_link })
+        last_followed = last_opened
+        listed[who] = last_opened
+        showing[who] = last_opened
+      }
+      :choose_mound | :choose_friend => {
+        chosen = if move == :choose_mound {
+          Known.all[dice.below(3)]
+        } else {
+          listed[who] else continue
+        }
+
+        tabs[who].click(css("[role=tab]:nth-of-type({chosen.seal})"))
+        if chosen != showing[who] { last_opened = chosen }
+        showing[who] = chosen
+      }
+      :reload => {
+        tabs[who].reload()
+        listed[who] = if showing[who].seal == 10 { showing[who] } else { last_followed }
+      }
+      :visit | :follow_cut => {
+        cut = link.first_bytes(dice.between("/?walls=".size, link.size - 1))
+        tabs[who].close()
+        tabs[who] = open_tab(if move == :visit { "/" } else { cut })
+        listed[who] = last_followed
+        is_listed = last_opened.seal < 10 or last_opened == last_followed
+        showing[who] = if is_listed { last_opened } else { :first }
+      }
+    }
+
+    wait(50ms)
+    expect stone_left(tabs[who]) == showing[who].stone
+    expect friends_in_row(tabs[who]) == if listed[who] is none { 0 } else { 1 }
+    if move is not (:choose_mound | :choose_friend) {
+      expect tabs[who].screen().contains("It may have been cut short.") == (move == :follow_cut)
+    }
+  }
+}
+
+test "a reload stays on a friend's puzzle, though another tab has followed a newer link" {
+  first = open_tab(link)
+  _ = open_tab(early_link)
+  wait(100ms)
+  first.reload()
+  expect stone_left(first) == "6.2 m" and friends_in_row(first) == 1
+  expect stone_left(open_tab("/")) == "2.9 m"
+}
+
+test "every cut of a link gives the warning, and leaves the friend's puzzle that was open last" {
+  set_time_limit(180s)
+  tab = open_tab(early_link)
+  for size in "/?walls=".size..link.size {
+    tab.visit(link.first_bytes(size))
+    expect tab.has_text(css(".toast"), "It may have been cut short.")
+    expect friends_in_row(tab) == 1 and stone_left(tab) == "2.9 m"
+  }
 }
