@@ -14,7 +14,6 @@ The spec doesn't settle these. Each says what the page does today, and what it c
 2. **Should damaged progress be salvaged?** If any of the saved text can't be read, all of it is set aside, and if one saved wall breaks a rule, its mound opens empty. The player isn't told. The page could keep what's sound, and say so. It isn't known to write such data itself, but a later change to a mound could strand its walls.
 3. **Should a best be checked?** One that's edited in storage is believed, even if it's negative. The walls that earned a best aren't kept. Keeping them would let it be checked, and let the player go back to them.
 5. **Should a link be checked more strictly?** One whose walls are off the 5 cm steps is accepted, though a friend may not be able to copy them. Refusing it would break some that have been sent.
-6. **Should a friend's puzzle be remembered?** It's only listed while its link is in the address, and a reload then returns to it from any mound. Its walls and star are kept for when the link is next opened.
 7. **May the visitor cross the painted foothills?** The path round the top of the field runs over them, below the skyline. Forbidding that would refuse walls that are allowed today.
 
 ## How to play
@@ -43,6 +42,8 @@ A wall is 30 cm thick, and costs its length from tip to tip, rounded up to 10 cm
 
 - **Undo and Redo.** Each mound, open ground and the friend's puzzle has its own, of up to 200 steps, for as long as the page stays open. A reload forgets them. If another tab changes a mound's walls, this tab forgets that mound's steps, even while it's showing another.
 - **Links.** One that's cut anywhere in its code gives a warning, and opens no puzzle. Early links, whose code begins with a digit, still open, and share their saved walls and star with a new link for the same walls. A cut in one of those can't always be noticed: if it falls just after a wall, the link opens as a different puzzle.
+- **What's open.** Following a link opens its puzzle, and the link then leaves the address. A reload stays on whatever that tab had open. Any other visit opens the puzzle that was opened last, or the first mound if that's no longer in the row.
+- **A friend's puzzle.** The one whose link was followed last stays in the row on later visits, even after a bad link. An older one's walls and star wait for its link.
 
 ## Its rules
 
@@ -65,7 +66,7 @@ These are proved, for any walls on any mound. A proof covers the calls that retu
 | A puzzle can be made for a friend exactly when the walls shade a morning. It has the maker's hills, floor, boulders, marshes and carvings. Their walls may stand on it, solve it and earn its star, and an empty field doesn't solve it. | puzzles/gift.stet |
 | A link's code, new or early, reads back as the same walls, and gives the puzzle that those make on open ground. A new code that's cut short anywhere gives none. | puzzles/gift.stet |
 
-Walls that come from storage or from a link go through the same checks as walls that you draw. The compiler also checks that only the two functions that save progress write to storage.
+Walls that come from storage or from a link go through the same checks as walls that you draw. The compiler also checks that only the three functions that save progress and your place write to storage.
 
 Where the proofs stop:
 
@@ -81,7 +82,7 @@ These are only tested:
 - That each of the eight mounds can be solved, by its hints, and that each star can be earned. That every chamber is on the search's grid, that each mound has its own id, and that the ids and an old link's mornings haven't changed.
 - That a gesture or a key asks for the right change to the right wall, in whole steps, and that a wall which runs out of stone keeps its heading.
 - That Undo and Redo bring back the right walls, that a mound is set aside when you leave it, and that another tab's changes are noticed. They're compared with a plain list. If another tab changes the walls and puts them back exactly, all while this one is frozen, this one keeps its steps.
-- That each change is saved, that what early releases saved is carried over, and that a link gets into the address and out again. That progress outlasts a killed browser was tried by hand, and a test only checks where it's kept.
+- That each change is saved, that what early releases saved is carried over, that a link gets into the address and out again, and which puzzle is opened and listed after a link, a reload or a visit. That progress outlasts a killed browser was tried by hand, and a test only checks where it's kept.
 - Everything that's shown: the ring, the figures, the stars, the words of each refusal, the shadows and the beam. The beam is painted from rays a few centimeters apart, and is compared with the rule on every day of each mound's solution, apart from lines that pass within 3 cm of a stone's edge.
 - Touch, interrupted gestures, which control gets the arrow keys, full storage and two tabs at once. A browser has no lock on its storage, so if two tabs save within a few milliseconds, one's change may be lost.
 

@@ -5,6 +5,7 @@ import widgets/toasts
 import widgets/tooltips
 import ./state/commands
 import ./state/game
+import ./state/place
 import ./state/progress
 import ./views/almanac { Almanac }
 import ./views/help { Help }
@@ -13,7 +14,7 @@ import ./views/plan { Plan }
 import ./views/toolbar { Toolbar }
 
 // Nothing can save a score without going through the rules in puzzles/scores.stet.
-claim never uses Storage.set except [progress.remember, progress.remember_open]
+claim never uses Storage.set except [progress.remember, place.remember_link, place.remember_open]
 
 view Page() {
   var listener = shortcuts.Listener()

@@ -146,6 +146,8 @@ pub fn read_gift(code: Str) -> Puzzle? {
   gift_of(Layout(open_ground.mound, try read_code(code)) catch _ { return none })
 }
 
+pub fn gift_with_id(id: Text?) -> Puzzle? { read_gift(try id?.strip_prefix("gift-")) }
+
 // A link carries its walls unchanged, and so does an early one. So no two puzzles share a code, or
 // an id.
 pub proof fn link_carries_walls(walls: [Segment]) {

@@ -70,5 +70,6 @@ test "whatever is built survives the link, and its own walls solve it" (
   walls = ends.map(((x1, y1, x2, y2)) => wall(x1, y1, x2, y2))
   gift = gift_of(Layout(open_ground.mound, walls)) else return
   expect read_gift(code_of(walls)) == gift and read_gift(list_of(walls)) == gift
+  expect gift_with_id(gift.id) == gift
   expect survey(gift.mound, Layout(gift.mound, gift.solution).walls).is_solved
 }

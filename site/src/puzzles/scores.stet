@@ -9,6 +9,7 @@ import ./session { Session }
 pub data Work { walls: List<Segment> = [], best: Int? = none }
 Work is Json
 
+// Only early releases set `last_open`. It stands in until state/place.stet has saved its own.
 pub type Saved { pub readonly last_open: Text = "", mounds: Map<Text, Work> = Map() }
   // No best is ever lost, or replaced by a worse one.
   claim every method {
@@ -26,12 +27,6 @@ pub fn Saved.new() -> Saved { Saved {} }
 pub fn Saved.work_on(self, id: Str) -> Work { @mounds.get(id) else Work {} }
 
 spec fn Saved.best_on(self, id: Str) -> Int? { @work_on(id).best }
-
-pub fn Saved.remember_open(edit self, id: Str) {
-  claim @last_open == id and identical(@mounds, old @mounds)
-
-  @last_open = copy id
-}
 
 pub fn Saved.remember(edit self, session: Session) {
   spec puzzle = session.puzzle()

@@ -1,13 +1,13 @@
 // The puzzle that's open, and the walls that stand in it.
-import router
 import ../puzzles/catalog
-import ../puzzles/gift { open_ground, read_gift }
+import ../puzzles/gift { gift_with_id, open_ground }
 import ../puzzles/puzzle { Puzzle }
 import ../puzzles/session { Session }
 import ../puzzles/shelf { Shelf }
 import ../rules/layout { Refusal }
 import ../rules/sketch { Change }
 import ./clock
+import ./place
 import ./progress
 
 var session = first_session()
@@ -23,12 +23,13 @@ pub live history = @session.history
 pub live is_outdated = progress.work_on(@puzzle.id).walls != @last_saved
 var last_saved = progress.work_on(@puzzle.id).walls
 
-// It has the numbered mounds, then open ground, and then a friend's puzzle if the address has one.
+// It has the numbered mounds, then open ground, and then a friend's puzzle: the one that's asked for, or else the one whose link was followed last.
 fn first_session() -> Session {
+  asked = place.asked_for()
   var found = catalog.puzzles + [open_ground]
-  if read_gift(router.query("walls") else "") is some(received) { found.push(received) }
-  first = found.find_last_where(it => it.kind == :gift or it.id == progress.last_open) else 0
-  saved_session(found, first)
+  if (gift_with_id(asked) else gift_with_id(place.friend)) is some(received) { found.push(received) }
+  wanted = asked else place.last_open
+  saved_session(found, found.find_where(it => it.id == wanted) else 0)
 }
 
 fn saved_session(choices: [Puzzle], chosen: Size) -> Session {
@@ -36,7 +37,7 @@ fn saved_session(choices: [Puzzle], chosen: Size) -> Session {
 }
 
 pub fn open(chosen: Size) {
-  progress.remember_open(@puzzles[chosen].id)
+  place.remember_open(@puzzles[chosen].id)
   @shelf.put(@session)
   take_up(@shelf.resume(@puzzles[chosen].id, progress.latest) else saved_session(@puzzles, chosen))
 }

@@ -1,10 +1,10 @@
 // Going from one mound to another.
-import router
 import widgets/toasts
 import ./clock
 import ./game
 import ./hand
 import ./overlay
+import ./place
 
 pub fn visit(number: Size) {
   if number == game.number { return }
@@ -16,8 +16,15 @@ pub fn visit(number: Size) {
 
 task begin_on_a_wanted_morning { clock.go_to(game.puzzle.first_morning()) }
 
-task report_bad_link {
-  if router.query("walls") is not none and game.puzzle.kind != :gift {
+task stay_through_a_reload {
+  restart on game.number
+
+  place.mark_tab(game.puzzle.id)
+}
+
+task follow_link {
+  place.remember_link()
+  if place.has_bad_link {
     toasts.show(
       "That link doesn't hold a puzzle. It may have been cut short.",
       kind: :warning,

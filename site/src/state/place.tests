@@ -98,8 +98,11 @@ test "a reload stays on a friend's puzzle, though another tab has followed a new
   first = open_tab(link)
   _ = open_tab(early_link)
   wait(100ms)
-  first.reload()
-  expect stone_left(first) == "6.2 m" and friends_in_row(first) == 1
+  for _ in 0..3 {
+    first.reload()
+    expect stone_left(first) == "6.2 m" and friends_in_row(first) == 1
+  }
+
   expect stone_left(open_tab("/")) == "2.9 m"
 }
 
@@ -111,4 +114,19 @@ test "every cut of a link gives the warning, and leaves the friend's puzzle that
     expect tab.has_text(css(".toast"), "It may have been cut short.")
     expect friends_in_row(tab) == 1 and stone_left(tab) == "2.9 m"
   }
+}
+
+test "a reload stays on a friend's puzzle when the browser's storage is full" {
+  tab = open_tab("/")
+  tab.set_storage_full(true)
+  tab.visit(link)
+  tab.reload()
+  expect stone_left(tab) == "6.2 m"
+}
+
+test "Back returns to the puzzle that was open before a link was followed" {
+  tab = open_tab(link)
+  tab.visit(early_link)
+  tab.back()
+  expect stone_left(tab) == "6.2 m" and tab.address() == "/"
 }

@@ -11,12 +11,9 @@ live earlier = storage.slot("midwinter", Saved())
 live saved = storage.slot("midwinter", @earlier.value, area: :unsent)
 
 pub live latest = @saved.value
-pub live last_open = @saved.value.last_open
 
 pub fn work_on(id: Str) -> Work { @saved.value.work_on(id) }
 
 pub fn read_again() { @saved.read_again() }
-
-pub fn remember_open(id: Str) { @saved.change(it => it.remember_open(id)) }
 
 pub fn remember(session: Session) { @saved.change(it => it.remember(session)) }
