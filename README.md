@@ -42,7 +42,7 @@ A wall is 30 cm thick, and costs its length from tip to tip, rounded up to 10 cm
 
 - **Undo and Redo.** Each mound, open ground and the friend's puzzle has its own, of up to 200 steps, for as long as the page stays open. A reload forgets them. If another tab changes a mound's walls, this tab forgets that mound's steps, even while it's showing another.
 - **Links.** One that's cut anywhere in its code gives a warning, and opens no puzzle. Early links, whose code begins with a digit, still open, and share their saved walls and star with a new link for the same walls. A cut in one of those can't always be noticed: if it falls just after a wall, the link opens as a different puzzle.
-- **What's open.** Following a link opens its puzzle, and the link then leaves the address. A reload stays on whatever that tab had open. Any other visit opens the puzzle that was opened last, or the first mound if that's no longer in the row.
+- **What's open.** Following a link opens its puzzle, and the link leaves the address when you go to another. A reload stays on whatever that tab had open. Any other visit opens the puzzle that was opened last, or the first mound if that's no longer in the row.
 - **A friend's puzzle.** The one whose link was followed last stays in the row on later visits, even after a bad link. An older one's walls and star wait for its link.
 
 ## Its rules
@@ -66,7 +66,7 @@ These are proved, for any walls on any mound. A proof covers the calls that retu
 | A puzzle can be made for a friend exactly when the walls shade a morning. It has the maker's hills, floor, boulders, marshes and carvings. Their walls may stand on it, solve it and earn its star, and an empty field doesn't solve it. | puzzles/gift.stet |
 | A link's code, new or early, reads back as the same walls, and gives the puzzle that those make on open ground. A new code that's cut short anywhere gives none. | puzzles/gift.stet |
 
-Walls that come from storage or from a link go through the same checks as walls that you draw. The compiler also checks that only the three functions that save progress and your place write to storage.
+Walls that come from storage or from a link go through the same checks as walls that you draw. The compiler also checks that only the four functions that save progress and your place write to storage.
 
 Where the proofs stop:
 

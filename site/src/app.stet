@@ -14,7 +14,12 @@ import ./views/plan { Plan }
 import ./views/toolbar { Toolbar }
 
 // Nothing can save a score without going through the rules in puzzles/scores.stet.
-claim never uses Storage.set except [progress.remember, place.remember_link, place.remember_open]
+claim never uses Storage.set except [
+  progress.remember,
+  place.remember_link,
+  place.remember_open,
+  place.mark_tab,
+]
 
 view Page() {
   var listener = shortcuts.Listener()

@@ -10,7 +10,9 @@ pub fn Shelf.new() -> Shelf { Shelf {} }
 
 pub fn Shelf.put(edit self, session: Session) {
   claim @sessions.get(session.puzzle().id) == session
-  claim every id: Text { id == session.puzzle().id or @sessions.get(id) == (old @sessions).get(id) }
+  claim every id: Text {
+    id == session.puzzle().id or @sessions.get(id) == (old @sessions).get(id)
+  }
 
   @sessions[session.puzzle().id] = session
 }

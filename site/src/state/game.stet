@@ -23,11 +23,15 @@ pub live history = @session.history
 pub live is_outdated = progress.work_on(@puzzle.id).walls != @last_saved
 var last_saved = progress.work_on(@puzzle.id).walls
 
-// It has the numbered mounds, then open ground, and then a friend's puzzle: the one that's asked for, or else the one whose link was followed last.
+// It has the numbered mounds, then open ground, and then a friend's puzzle: the one that's asked
+// for, or else the one whose link was followed last.
 fn first_session() -> Session {
   asked = place.asked_for()
   var found = catalog.puzzles + [open_ground]
-  if (gift_with_id(asked) else gift_with_id(place.friend)) is some(received) { found.push(received) }
+  if (gift_with_id(asked) else gift_with_id(place.friend)) is some(received) {
+    found.push(received)
+  }
+
   wanted = asked else place.last_open
   saved_session(found, found.find_where(it => it.id == wanted) else 0)
 }

@@ -1,4 +1,5 @@
 // Going from one mound to another.
+import browser
 import widgets/toasts
 import ./clock
 import ./game
@@ -11,18 +12,13 @@ pub fn visit(number: Size) {
   hand.let_go_of_everything()
   overlay.reset()
   game.open(number)
+  place.mark_tab(game.puzzle.id)
   clock.go_to(game.puzzle.first_morning())
 }
 
 task begin_on_a_wanted_morning { clock.go_to(game.puzzle.first_morning()) }
 
-task stay_through_a_reload {
-  restart on game.number
-
-  place.mark_tab(game.puzzle.id)
-}
-
-task follow_link {
+task arrive {
   place.remember_link()
   if place.has_bad_link {
     toasts.show(
@@ -31,6 +27,11 @@ task follow_link {
       duration: 10s,
     )
   }
+
+  place.mark_tab(game.puzzle.id)
+
+  // Back can bring this page out of the browser's cache, after a later one has marked the tab.
+  window.on_pageshow(_ => place.mark_tab(game.puzzle.id))
 }
 
 // Two tabs on one mound show the same walls, so that neither overwrites the other's work unseen.

@@ -10,37 +10,43 @@ import ./progress
 data Place { last_open: Text? = none, friend: Text? = none }
 Place is Json
 
-// This goes in the state of the tab's history, which outlasts a reload, whatever other tabs open.
-data Mark { puzzle: Text }
-Mark is Json
-
 // It's kept apart from progress, so that looking at a puzzle never writes over anyone's work.
 live saved = storage.slot("midwinter-place", Place {}, area: :unsent)
+
+// Each tab has its own, so a reload doesn't go to what another tab has opened.
+live open_here = storage.slot<Text>("midwinter-tab", "", area: :session, shows_notice: false)
 
 pub live last_open = @saved.value.last_open else progress.latest.last_open
 pub live friend = @saved.value.friend
 
-// The address is read once, since `mark_tab` takes the link out of it.
-var code = router.query("walls")
+live code = router.query("walls")
 live linked = read_gift(@code else "")?.id
-
 pub live has_bad_link = @code is not none and @linked is none
 
-// The id of the puzzle in the link, or of the one that this tab had open before a reload.
-pub fn asked_for() -> Text? { @linked else json.try_decode<Mark>(history_state())?.puzzle }
-
-pub fn mark_tab(id: Str) {
-  // The router has members of its own in the state.
-  state = json.merged(history_state(), json.encode(Mark { puzzle: id }))
-
-  // A link that stayed in the address would be followed again at each reload.
-  window.history.replace_state(JsValue.of_json(state), "", window.location.pathname)
+// The id of the puzzle in the link, or of the one that this tab had open before a reload. Until
+// there has been a link or a choice, a reload opens whatever a visit would.
+pub fn asked_for() -> Text? {
+  if @linked is not none { return @linked }
+  if was_reloaded() and @saved.value.last_open is not none { @open_here.value } else { none }
 }
 
-fn history_state() -> Text { window.history.state?.as_json() else "\{}" }
+fn was_reloaded() -> Bool {
+  loads = window.performance.get_entries_by_type("navigation")
+  loads.any(load => load.as<PerformanceNavigationTiming>()?.type is some(:reload))
+}
 
+// To reload a puzzle that's already open isn't to follow its link again.
 pub fn remember_link() {
-  if @linked is some(id) { @saved.set(Place { last_open: id, friend: id }) }
+  id = @linked else return
+  if was_reloaded() and @open_here.value == id { return }
+  @saved.set(Place { last_open: id, friend: id })
 }
 
 pub fn remember_open(id: Str) { @saved.change(it => it.last_open = copy id) }
+
+pub fn mark_tab(id: Str) {
+  @open_here.set(id)
+
+  // A link to anything else would take over the next reload.
+  if @code is not none and @linked != id { router.replace("/") }
+}

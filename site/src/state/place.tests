@@ -128,5 +128,20 @@ test "Back returns to the puzzle that was open before a link was followed" {
   tab = open_tab(link)
   tab.visit(early_link)
   tab.back()
-  expect stone_left(tab) == "6.2 m" and tab.address() == "/"
+  expect stone_left(tab) == "6.2 m"
+}
+
+test "progress that arrives before any puzzle is chosen opens on its own last mound" {
+  tab = open_tab("/")
+  tab.store(:unsent, "midwinter", `{"last_open":"equal-night","mounds":{}}`)
+  tab.reload()
+  expect title(tab) == "Equal Night"
+}
+
+test "a reload stays on the first mound, though another tab has chosen the third" {
+  (first, second) = (open_tab("/"), open_tab("/"))
+  open_mound(second, 3)
+  wait(100ms)
+  first.reload()
+  expect title(first) == "The Fallen Passage"
 }
