@@ -1,14 +1,15 @@
 // What's kept in the browser between visits. Walls that come from here are checked before they're
 // used.
 import storage
+import ../puzzles/salvage { read_saved }
 import ../puzzles/scores { Saved, Work }
 import ../puzzles/session { Session }
 
 // Early releases saved here. It stands in until the first save, and is never written.
-live earlier = storage.slot("midwinter", Saved())
+live earlier = storage.slot("midwinter", Saved(), from_text: read_saved)
 
 // In any other area, a browser that's killed can lose a minute of saves.
-live saved = storage.slot("midwinter", @earlier.value, area: :unsent)
+live saved = storage.slot("midwinter", @earlier.value, from_text: read_saved, area: :unsent)
 
 pub live latest = @saved.value
 
