@@ -11,6 +11,7 @@ import ./puzzle { Puzzle, at, boulder, disc, horseshoe, wall }
 part proofs/gift
 
 pub const open_ground = open_ground_puzzle()
+pub const id_prefix = "gift-"
 
 fn open_ground_puzzle() -> Puzzle {
   chamber = disc(900, 1190, 215)
@@ -111,7 +112,7 @@ pub fn gift_of(layout: Layout) -> Puzzle? {
   if survey(mound, []).is_solved { return none }
   used = layout.stone_used()
   Puzzle {
-    id: "gift-{list_of(layout.walls)}",
+    id: "{id_prefix}{list_of(layout.walls)}",
     kind: :gift,
     title: "A Friend's Passage",
     story: "Someone built a passage here, and left only its calendar. Find walls that light the same mornings. They needn't be the same walls.",
@@ -146,7 +147,7 @@ pub fn read_gift(code: Str) -> Puzzle? {
   gift_of(Layout(open_ground.mound, try read_code(code)) catch _ { return none })
 }
 
-pub fn gift_with_id(id: Text?) -> Puzzle? { read_gift(try id?.strip_prefix("gift-")) }
+pub fn gift_with_id(id: Text?) -> Puzzle? { read_gift(try id?.strip_prefix(id_prefix)) }
 
 // A link carries its walls unchanged, and so does an early one. So no two puzzles share a code, or
 // an id.

@@ -81,3 +81,50 @@ test "a record that's nested deep, or names another mound, costs the others noth
     ),
   )
 }
+
+const one_wall = `[{"from":{"x":200,"y":600},"to":{"x":300,"y":600}}]`
+
+test "a damaged record keeps whichever of its walls and its best can be read" {
+  (walls, has_walls) = each(
+    (one_wall, true),
+    (one_wall.replace(`,"y":600`, ""), false),
+    (one_wall.replace("600", ""), false),
+    (one_wall.replace("600", "99999"), false),
+    (one_wall.replace("]", ""), false),
+    (one_wall + one_wall, false),
+    ("null", false),
+  )
+  best = each("350", "3.5", `"350"`, "")
+  text = saved_with(0, `{"walls":` + walls + `,"best":` + best + "}")
+  expect read_saved(text)?.work_on("fallen-passage") == Work {
+    walls: if has_walls { [wall(200, 600, 300, 600)] } else { [] },
+    best: if best == "350" { 350 } else { none },
+    is_damaged: not has_walls or best != "350",
+  }
+}
+
+test "wherever the text is cut off, nothing is made up, and the damage is noticed" {
+  text = saved_with(0, json.encode(played[0].1))
+  cut = text.first_bytes(each(0..text.size))
+  saved = read_saved(cut) else Saved(is_damaged: true)
+  expect saved.is_damaged
+  for (id, work) in played {
+    found = saved.work_on(id)
+    if cut.contains(json.encode(work)) { expect found == work }
+    expect found.walls == work.walls or found.walls.is_empty()
+    expect found.best == work.best or found.best is none
+  }
+}
+
+test "a record that loses any character but a digit is known to be damaged" {
+  record = json.encode(played[0].1)
+  lost = each(0..record.size)
+  if record[lost].is_digit() { return }
+  saved = read_saved(saved_with(0, "{record[..lost]}{record[lost + 1..]}")) else Saved()
+  expect saved.is_damaged or saved.work_on("fallen-passage").is_damaged
+}
+
+test "whatever is saved reads back as it was" (last_open: Text, mounds: Map<Text, Work>) {
+  saved = Saved(last_open: last_open, mounds: mounds)
+  expect read_saved(json.encode(saved)) == saved
+}

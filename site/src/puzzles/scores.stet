@@ -5,24 +5,40 @@ import ../rules/layout { cost }
 import ../rules/light { solves, survey }
 import ./session { Session }
 
-// `best` is the least stone with which the mound has been solved.
-pub data Work { walls: List<Segment> = [], best: Int? = none }
+// `best` is the least stone with which the mound has been solved. `is_damaged` says that part of
+// the record couldn't be read. It's saved too, since the player may not open that mound until a
+// later visit.
+pub data Work { walls: List<Segment> = [], best: Int? = none, is_damaged: Bool = false }
 Work is Json
 
-// Only early releases set `last_open`. It stands in until state/place.stet has saved its own.
-pub type Saved { pub readonly last_open: Text = "", mounds: Map<Text, Work> = Map() }
+pub type Saved {
+  // Only early releases set this. It stands in until state/place.stet has saved its own.
+  pub readonly last_open: Text = "",
+  mounds: Map<Text, Work> = Map(),
+  // The text as a whole couldn't be read, so records may be missing altogether.
+  pub readonly is_damaged: Bool = false,
+}
   // No best is ever lost, or replaced by a worse one.
   claim every method {
     every id, work in old @mounds { is_as_good(@best_on(id), work.best) }
   }
 
-pub Saved is Json
+pub Saved is Json {
+  is_saved = true
+  skip is_damaged
+}
 
 spec fn is_as_good(now: Int?, before: Int?) -> Bool {
   if before is some(stone) { now is some(latest) and latest <= stone }
 }
 
-pub fn Saved.new() -> Saved { Saved {} }
+pub fn Saved.new(
+  last_open: Str = "",
+  take mounds: Map<Text, Work> = Map(),
+  is_damaged: Bool = false,
+) -> Saved {
+  Saved { last_open, mounds, is_damaged }
+}
 
 pub fn Saved.work_on(self, id: Str) -> Work { @mounds.get(id) else Work {} }
 
@@ -47,9 +63,14 @@ pub fn Saved.remember(edit self, session: Session) {
   claim (puzzle.standing(@best_on(puzzle.id)) == :starred)
     == (puzzle.standing(before) == :starred or (is_answer and walls.sum(cost) <= puzzle.thrifty))
 
+  // New work takes the place of what was damaged.
+  claim not @is_damaged and not @work_on(puzzle.id).is_damaged
+
+  @is_damaged = false
   layout = session.layout
   edit work = @mounds.get_or_insert(session.puzzle().id, Work {})
   work.walls = copy layout.walls
+  work.is_damaged = false
   if session.puzzle().kind != :free and survey(layout.mound, layout.walls).is_solved {
     stone = layout.stone_used()
     work.best = min(stone, work.best else stone)
