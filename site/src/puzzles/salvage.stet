@@ -81,7 +81,10 @@ fn first_object(text: Str) -> Str {
 }
 
 fn find_walls(record: Str) -> List<Segment>? {
-  (list, some(_)) = (try after_name(record, "walls")).cut_last(']') else return none
+  (list, some(rest)) = (try after_name(record, "walls")).cut(']') else return none
+
+  // If another wall follows, the bracket was a stray one, and the list isn't whole.
+  if rest.contains(`"from"`) { return none }
   json.try_decode<List<Segment>>("{list}]")
 }
 

@@ -94,7 +94,7 @@ test "a damaged record keeps whichever of its walls and its best can be read" {
     (one_wall + one_wall, false),
     ("null", false),
   )
-  best = each("350", "3.5", `"350"`, "")
+  best = each("350", "3.5", `"350"`, "[]", "")
   text = saved_with(0, `{"walls":` + walls + `,"best":` + best + "}")
   expect read_saved(text)?.work_on("fallen-passage") == Work {
     walls: if has_walls { [wall(200, 600, 300, 600)] } else { [] },
