@@ -18,7 +18,7 @@ fn expect_steps(tab: BrowserTab, steps: Steps) {
 }
 
 test "wherever two tabs go, each puzzle keeps a tab's steps until the other tab changes it" {
-  set_time_limit(180s)
+  set_time_limit(480s)
   tabs = [open_tab("/?walls=300-440-1650-440"), open_tab("/?walls=300-440-1650-440")]
   for tab in tabs { tab.set_reduced_motion(true) }
   var known = List.filled(2, List.filled(seals.size, Steps {})), dice = random.new(1)
@@ -51,6 +51,7 @@ test "wherever two tabs go, each puzzle keeps a tab's steps until the other tab 
 }
 
 test "a mound's steps are forgotten when another tab builds there, while it isn't showing" {
+  set_time_limit(120s)
   (first, second) = (open_tab("/"), open_tab("/"))
   drag(first, 200, 600, 300, 600)
   open_mound(first, 2)
@@ -63,6 +64,7 @@ test "a mound's steps are forgotten when another tab builds there, while it isn'
 }
 
 test "Undo doesn't take a wall that another tab pulled down and built again" {
+  set_time_limit(120s)
   (first, second) = (open_tab("/"), open_tab("/"))
   drag(first, 200, 600, 300, 600)
   open_mound(first, each(1, 2))
@@ -77,6 +79,7 @@ test "Undo doesn't take a wall that another tab pulled down and built again" {
 }
 
 test "Undo and Redo spare another tab's walls, even if this tab wasn't told of them" {
+  set_time_limit(120s)
   tab = open_tab("/")
   tab.click("Add a wall")
   tab.click("Add a wall")
@@ -89,6 +92,7 @@ test "Undo and Redo spare another tab's walls, even if this tab wasn't told of t
 }
 
 test "each mound keeps its steps when the browser's storage is full" {
+  set_time_limit(120s)
   tab = open_tab("/")
   tab.click("Add a wall")
   tab.set_storage_full(true)

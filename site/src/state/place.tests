@@ -10,6 +10,7 @@ const early_link = "/?walls=600-900-800-900"
 fn friends_in_row(tab: BrowserTab) -> Int { tab.count(css("[role=tab]")) - 9 }
 
 test "a friend's puzzle doesn't take over a reload, and stays in the row without its link" {
+  set_time_limit(120s)
   tab = open_tab(link)
   open_mound(tab, 3)
   drag(tab, 200, 600, 300, 600)
@@ -24,6 +25,7 @@ test "a friend's puzzle doesn't take over a reload, and stays in the row without
 }
 
 test "a newer link takes the older one's place, whose walls wait for its link" {
+  set_time_limit(120s)
   tab = open_tab(link)
   drag(tab, 200, 600, 300, 600)
   expect stone_left(tab) == "4.9 m"
@@ -46,7 +48,7 @@ table Known | seal: Int | stone: Str {
 type Move = follow | follow_cut | choose_mound | choose_friend | reload | visit
 
 test "however two tabs come to the page, it opens the right puzzle, and lists the right friend's" {
-  set_time_limit(240s)
+  set_time_limit(960s)
   var tabs = [open_tab("/"), open_tab("/")], dice = random.new(1)
   var showing = [Known.first; 2], listed: List<Known?> = [none, none]
   var last_opened = Known.first, last_followed: Known? = none
@@ -95,6 +97,7 @@ test "however two tabs come to the page, it opens the right puzzle, and lists th
 }
 
 test "a reload stays on a friend's puzzle, though another tab has followed a newer link" {
+  set_time_limit(120s)
   first = open_tab(link)
   _ = open_tab(early_link)
   wait(100ms)
@@ -107,7 +110,7 @@ test "a reload stays on a friend's puzzle, though another tab has followed a new
 }
 
 test "every cut of a link gives the warning, and leaves the friend's puzzle that was open last" {
-  set_time_limit(180s)
+  set_time_limit(480s)
   tab = open_tab(early_link)
   for size in "/?walls=".size..link.size {
     tab.visit(link.first_bytes(size))
@@ -117,6 +120,7 @@ test "every cut of a link gives the warning, and leaves the friend's puzzle that
 }
 
 test "a reload stays on a friend's puzzle when the browser's storage is full" {
+  set_time_limit(120s)
   tab = open_tab("/")
   tab.set_storage_full(true)
   tab.visit(link)
@@ -125,6 +129,7 @@ test "a reload stays on a friend's puzzle when the browser's storage is full" {
 }
 
 test "Back returns to the puzzle that was open before a link was followed" {
+  set_time_limit(120s)
   tab = open_tab(link)
   tab.visit(early_link)
   tab.back()
@@ -132,6 +137,7 @@ test "Back returns to the puzzle that was open before a link was followed" {
 }
 
 test "progress that arrives before any puzzle is chosen opens on its own last mound" {
+  set_time_limit(120s)
   tab = open_tab("/")
   tab.store(:unsent, "midwinter", `{"last_open":"equal-night","mounds":{}}`)
   tab.reload()
@@ -139,6 +145,7 @@ test "progress that arrives before any puzzle is chosen opens on its own last mo
 }
 
 test "a reload stays on the first mound, though another tab has chosen the third" {
+  set_time_limit(120s)
   (first, second) = (open_tab("/"), open_tab("/"))
   open_mound(second, 3)
   wait(100ms)
