@@ -11,7 +11,6 @@ It's a web page written in Stet, whose pages are experimental. It has only been 
 The spec doesn't settle these. Each says what the page does today, and what it could do.
 
 1. **May a doorway that a person fits through be refused?** One of between 60 and 74 cm may be, depending on where it lies on the search's grid, so sliding a doorway by 5 cm can change the answer. The refusal says that 75 cm is always enough. A finer search would narrow that band, and slow every drag.
-2. **Should damaged progress be salvaged?** If any of the saved text can't be read, all of it is set aside, and if one saved wall breaks a rule, its mound opens empty. The player isn't told. The page could keep what's sound, and say so. It isn't known to write such data itself, but a later change to a mound could strand its walls.
 3. **Should a best be checked?** One that's edited in storage is believed, even if it's negative. The walls that earned a best aren't kept. Keeping them would let it be checked, and let the player go back to them.
 5. **Should a link be checked more strictly?** One whose walls are off the 5 cm steps is accepted, though a friend may not be able to copy them. Refusing it would break some that have been sent.
 7. **May the visitor cross the painted foothills?** The path round the top of the field runs over them, below the skyline. Forbidding that would refuse walls that are allowed today.
@@ -44,6 +43,7 @@ A wall is 30 cm thick, and costs its length from tip to tip, rounded up to 10 cm
 - **Links.** One that's cut anywhere in its code gives a warning, and opens no puzzle. Early links, whose code begins with a digit, still open, and share their saved walls and star with a new link for the same walls. A cut in one of those can't always be noticed: if it falls just after a wall, the link opens as a different puzzle.
 - **What's open.** Following a link opens its puzzle, and the link leaves the address when you go to another. A reload stays on whatever that tab had open. Any other visit opens the puzzle that was opened last, or the first mound if that's no longer in the row.
 - **A friend's puzzle.** The one whose link was followed last stays in the row on later visits, even after a bad link. An older one's walls and star wait for its link.
+- **Damaged progress.** Damage to one mound's record costs nothing on any other. A mound whose saved walls can't be read, or break a rule, opens empty, and keeps its best if that can be read. One whose best can't be read keeps its walls. A notice on that mound's plan says that saved work was left out, until new work is saved there. If the saved text as a whole is broken, whatever records can be found in it are kept, and every mound has a notice until the next save. Damage that leaves a sound record, such as a changed digit or id, isn't noticed.
 
 ## Its rules
 
@@ -83,6 +83,7 @@ These are only tested:
 - That a gesture or a key asks for the right change to the right wall, in whole steps, and that a wall which runs out of stone keeps its heading.
 - That Undo and Redo bring back the right walls, that a mound is set aside when you leave it, and that another tab's changes are noticed. They're compared with a plain list. If another tab changes the walls and puts them back exactly, all while this one is frozen, this one keeps its steps.
 - That each change is saved, that what early releases saved is carried over, that a link gets into the address and out again, and which puzzle is opened and listed after a link, a reload or a visit. That progress outlasts a killed browser was tried by hand, and a test only checks where it's kept.
+- That damage to one record leaves the others alone, which is tried on generated damage, and that the player is told.
 - Everything that's shown: the ring, the figures, the stars, the words of each refusal, the shadows and the beam. The beam is painted from rays a few centimeters apart, and is compared with the rule on every day of each mound's solution, apart from lines that pass within 3 cm of a stone's edge.
 - Touch, interrupted gestures, which control gets the arrow keys, full storage and two tabs at once. A browser has no lock on its storage, so if two tabs save within a few milliseconds, one's change may be lost.
 

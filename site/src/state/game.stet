@@ -23,6 +23,9 @@ pub live history = @session.history
 pub live is_outdated = progress.work_on(@puzzle.id).walls != @last_saved
 var last_saved = progress.work_on(@puzzle.id).walls
 
+// Part of this puzzle's record couldn't be read, or its saved walls broke a rule.
+pub live has_lost_work = progress.work_on(@puzzle.id).is_damaged or @layout.walls != @last_saved
+
 // It has the numbered mounds, then open ground, and then a friend's puzzle: the one that's asked
 // for, or else the one whose link was followed last.
 fn first_session() -> Session {

@@ -13,6 +13,10 @@ live saved = storage.slot("midwinter", @earlier.value, from_text: read_saved, ar
 
 pub live latest = @saved.value
 
+// Work may be missing from any mound.
+pub live is_damaged =
+  @latest.is_damaged or @saved.is_unreadable or (@saved.found is none and @earlier.is_unreadable)
+
 pub fn work_on(id: Str) -> Work { @saved.value.work_on(id) }
 
 pub fn read_again() { @saved.read_again() }

@@ -1,5 +1,5 @@
 import test_tabs { BrowserTab, TabStorageArea, css, open_tab }
-import ../helpers { drag, stone_left, title, verdict }
+import ../helpers { drag, open_mound, stone_left, title, verdict }
 
 with test_tabs
 
@@ -29,6 +29,7 @@ fn is_told(tab: BrowserTab) -> Bool { tab.screen().contains("was left out.") }
 fn stars(tab: BrowserTab) -> Int { tab.count(css(".is-starred")) }
 
 test "damaged walls cost only those walls, and the page says so until new ones are saved" {
+  set_time_limit(120s)
   tab = open_on(
     progress_with(each(wall_without_y, wall_with_a_hole, "{sound_wall},{wall_on_floor}"))
   )
@@ -40,4 +41,36 @@ test "damaged walls cost only those walls, and the page says so until new ones a
   tab.reload()
   expect stone_left(tab) == "7.7 m" and stars(tab) == 1 and not is_told(tab)
   expect verdict(tab)[1] == "Your best is 3.5 m. A star takes 3.4 m or less."
+}
+
+test "the notice waits on its own mound, through saves elsewhere and a reload" {
+  set_time_limit(120s)
+  tab = open_on(progress_with(wall_without_y), area: each(:unsent, :local))
+  open_mound(tab, 1)
+  expect not is_told(tab)
+  tab.click("Add a wall")
+  tab.reload()
+  open_mound(tab, 2)
+  expect tab.is_visible("Saved work on this mound was damaged, and was left out.")
+  expect stars(tab) == 1
+}
+
+test "a best that can't be read is reported, and leaves the walls standing" {
+  set_time_limit(120s)
+  tab = open_on(progress_with(sound_wall, best: "[]"))
+  expect is_told(tab) and stone_left(tab) == "7.7 m" and stars(tab) == 1
+}
+
+test "progress that can't be read at all is reported until new work is saved" {
+  set_time_limit(120s)
+  tab = open_on("nonsense", area: each(:unsent, :local))
+  expect tab.is_visible("Your saved work was damaged, and what couldn't be read was left out.")
+  tab.visit("/?walls=a600-900-800-900z")
+  open_mound(tab, 2)
+  tab.reload()
+  expect is_told(tab)
+  tab.click("Add a wall")
+  expect not is_told(tab)
+  tab.reload()
+  expect not is_told(tab) and stone_left(tab) == "8.0 m"
 }

@@ -31,6 +31,7 @@
 }
 
 .caption .refusal { background: #9d2f2a; color: #fff }
+.caption .loss { background: var(--gold); color: #3a2405 }
 .caption .triumph { color: var(--gold); font: italic 1.05rem var(--font-heading) }
 
 /* A small sky has no room for words, so they go under the plan. */

@@ -10,6 +10,7 @@ import ../state/clock
 import ../state/game
 import ../state/hand
 import ../state/overlay
+import ../state/progress
 
 // Only the pointer that began a gesture can go on with it.
 data Gesture { pointer: Int, is_in_sky: Bool }
@@ -56,6 +57,10 @@ pub view Plan() {
     <div class="caption" role="status">
       if hand.refusal is some(why) {
         <p class="refusal">{why.message}</p>
+      } else if game.has_lost_work {
+        <p class="loss">"Saved work on this mound was damaged, and was left out."</p>
+      } else if progress.is_damaged {
+        <p class="loss">"Your saved work was damaged, and what couldn't be read was left out."</p>
       } else if overlay.is_won {
         <p class="triumph">"Light on the chosen mornings, and on no others."</p>
       } else if not overlay.hints.is_empty() {
