@@ -6,15 +6,6 @@ There are eight mounds, each with hints and a star for thrift. After them comes 
 
 It's a web page written in Stet, whose pages are experimental. It has only been tried in Chromium.
 
-## Questions for the owner
-
-The spec doesn't settle these. Each says what the page does today, and what it could do.
-
-1. **May a doorway that a person fits through be refused?** One of between 60 and 74 cm may be, depending on where it lies on the search's grid, so sliding a doorway by 5 cm can change the answer. The refusal says that 75 cm is always enough. A finer search would narrow that band, and slow every drag.
-3. **Should a best be checked?** One that's edited in storage is believed, even if it's negative. The walls that earned a best aren't kept. Keeping them would let it be checked, and let the player go back to them.
-5. **Should a link be checked more strictly?** One whose walls are off the 5 cm steps is accepted, though a friend may not be able to copy them. Refusing it would break some that have been sent.
-7. **May the visitor cross the painted foothills?** The path round the top of the field runs over them, below the skyline. Forbidding that would refuse walls that are allowed today.
-
 ## How to play
 
 - **Drag on the ground** to draw a wall. Drag a wall or one of its ends to move it, or nudge it with the arrows.
@@ -68,11 +59,12 @@ These are proved, for any walls on any mound. A proof covers the calls that retu
 
 Walls that come from storage or from a link go through the same checks as walls that you draw. The compiler also checks that only the four functions that save progress and your place write to storage.
 
-Where the proofs stop:
+The rules have these limits:
 
-- A gap of between 60 and 74 cm may be refused. One that's narrower is never allowed.
+- A gap of between 60 and 74 cm may be refused, depending on where it lies on the search's grid. One that's narrower is never allowed.
 - A best that's read from storage is believed.
-- Walls from storage or a link can be off the 5 cm steps, if an early release made them or they were written by hand. Moving them may leave them so.
+- Walls from storage or a link are accepted even if they're off the 5 cm steps, as they can be if an early release made them or they were written by hand. Moving them may leave them so, and a friend may not be able to copy them.
+- The visitor may cross the painted foothills, below the skyline.
 
 These are checked as the page runs, and it would panic if they failed: that a mound with no walls has a way in, and that walls which Undo or Redo brings back may still stand.
 
