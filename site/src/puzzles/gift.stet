@@ -164,8 +164,8 @@ pub proof fn link_carries_walls(walls: [Segment]) {
 
   prove read_walls(list_of(walls)) == some(walls)
 
+  // An early link can't be taken for a new one.
   list_lacks(walls, 'a')
-  marks_come_off(list_of(walls), code_of(walls))
 }
 
 // A link that's cut short opens no puzzle, wherever the cut falls.

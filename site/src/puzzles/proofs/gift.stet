@@ -30,11 +30,6 @@ proof fn list_lacks(walls: [Segment], letter: u8) {
   prove every it in walls { not wall_code(it).bytes.has(letter) }
 }
 
-proof fn marks_come_off(list: Str, code: Str) {
-  require not list.bytes.has('a'), code == "a{list}z"
-  claim read_code(code) == read_walls(list) and read_code(list) == read_walls(list)
-}
-
 proof fn cut_has_no_end(list: Str, cut: Str) {
   require not list.bytes.has('z'), cut.bytes.is_prefix_of("a{list}z".bytes), cut != "a{list}z"
   claim read_code(cut) is none
