@@ -84,7 +84,7 @@ These are only tested:
 | In site/src | |
 |-|-|
 | rules/ | The geometry, the year, the light, the way in and what a hand can do. It has no vars or views. |
-| puzzles/ | The mounds, the one that's open, the scores, and puzzles that come in a link. It has none either. |
+| puzzles/ | The mounds, the one that's open and those set aside, the scores and their salvage, and puzzles that come in a link. It has none either. |
 | state/ | The vars: what's open, what's in hand, which day it is and what's saved. |
 | paint/ | The canvas, a layer to a file. |
 | views/ | The markup and its handlers. |

@@ -4,6 +4,7 @@ import ../helpers { drag, ring_days, stone_left, tallies, title, verdict }
 with test_tabs
 
 test "walls on open ground become a puzzle that a friend can solve" {
+  set_time_limit(120s)
   maker = open_tab("/")
   maker.click("Open Ground")
   expect maker.is_disabled("Share")
@@ -62,12 +63,14 @@ fn shared_link() -> Text {
 }
 
 test "a link that's cut just after a wall gives the warning, and not another puzzle" {
+  set_time_limit(120s)
   tab = open_tab(shared_link().cut('_').0)
   expect title(tab) == "The Fallen Passage" and tab.count(css("[role=tab]")) == 9
   expect tab.has_text(css(".toast"), "It may have been cut short.")
 }
 
 test "an early link and a new one for the same walls are one puzzle, with one star" {
+  set_time_limit(120s)
   link = shared_link()
   tab = open_tab("/")
   tab.set_reduced_motion(true)

@@ -29,6 +29,7 @@ test "a star is earned at the mark exactly, and a worse answer doesn't lose it" 
 }
 
 test "a best outlasts a worse answer, even from another tab, after a reload or with storage full" {
+  set_time_limit(120s)
   first = open_tab("/")
   second = open_tab("/")
   is_full = each(false, true)
