@@ -31,7 +31,7 @@ A wall is 30 cm thick, and costs its length from tip to tip, rounded up to 10 cm
 ## What's kept
 
 - **Undo and Redo.** Each mound, open ground and the friend's puzzle has its own, of up to 200 steps, for as long as the page stays open. A reload forgets them. If another tab changes a mound's walls, this tab forgets that mound's steps, even while it's showing another.
-- **Links.** One that's cut anywhere in its code gives a warning, and opens no puzzle. Early links, whose code begins with a digit, still open, and share their saved walls and star with a new link for the same walls. A cut in one of those can't always be noticed: if it falls just after a wall, the link opens as a different puzzle.
+- **Links.** A new one that's cut anywhere in its code gives a warning, and opens no puzzle of its own. Early links, whose code begins with a digit, still open, and share their saved walls and star with a new link for the same walls. A cut in one of those can't always be noticed: if it falls just after a wall, the link opens as a different puzzle.
 - **What's open.** Following a link opens its puzzle, and the link leaves the address when you go to another. A reload stays on whatever that tab had open. Any other visit opens the puzzle that was opened last, or the first mound if that's no longer in the row.
 - **A friend's puzzle.** The one whose link was followed last stays in the row on later visits, even after a bad link. An older one's walls and star wait for its link.
 - **Damaged progress.** Damage to one mound's record costs nothing on any other. A mound whose saved walls can't be read, or break a rule, opens empty, and keeps its best if that can be read. One whose best can't be read keeps its walls. A notice on that mound's plan says that saved work was left out, until new work is saved there. If the saved text as a whole is broken, whatever records can be found in it are kept, and every mound has a notice until the next save. Damage that leaves a sound record, such as a changed digit or id, isn't noticed.
