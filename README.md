@@ -2,7 +2,7 @@
 
 A puzzle about aiming a stone passage at the sunrise. Each carving in a chamber asks for light on certain mornings, and on no others. You draw walls, with too little stone, until the calendar ring agrees.
 
-There are eight mounds, each with hints and a star for thrift. After them comes open ground, where you can build anything and send its calendar to a friend as a new puzzle.
+There are eight mounds, each with hints and a star for thrift. After them comes open ground, where you can shape a mound of your own, build anything on it and send its calendar to a friend as a new puzzle.
 
 It's a web page written in Stet, whose pages are experimental. It has only been tried in Chromium.
 
@@ -28,13 +28,32 @@ The hills are drawn close, and a sunrise is a point on them. So the line that yo
 
 A wall is 30 cm thick, and costs its length from tip to tip, rounded up to 10 cm. None costs less than a meter, or scattered posts would always beat a passage. A person is 60 cm wide, and can wade through a marsh.
 
+## Shaping the mound
+
+Open ground, and only open ground, has a "Shape the mound" switch. While it's on, a drag moves whatever is ringed in blue, and the walls stay put. The hills, carvings, boulders and marshes together are the *site*.
+
+| | What you can do | Its limits |
+|-|-|-|
+| Carvings | Move, remove and put back | At least one, and at most one of each kind. Its middle is at most 185 cm from the chamber's, and at least 70 cm from any other's |
+| Boulders | Add, move, resize and remove | At most 12, each 60 to 200 cm across. They stop light and people, and cost no stone |
+| Marshes | The same | At most 8, each 120 to 500 cm across. None touches a wall |
+| Hills | Raise and lower each of 13 heights | 0 to 220 cm |
+
+- A boulder or marsh lies wholly within the field, and doesn't touch the chamber's floor. They may overlap each other, and a boulder may overlap a wall. The floor, its slabs, the gate and the 24 m of stone don't change.
+- Places and heights are in steps of 5 cm, and widths in steps of 10. The three boulders that you start with are 128, 104 and 64 cm across, so the first time that one is resized, it goes to a multiple of 10.
+- A change that would break a limit, let a marsh touch a wall or close the way in is refused with its reason, and alters nothing. A drag stops at the field's edge instead, and the handle of a height or a width stops at the end of its range.
+- A new boulder or marsh is put on free ground. A carving that's put back goes where it began, or as near to there as it can.
+- Shaping and walls share one Undo and Redo. A drag is one step, and so is a run of nudges to one thing, or of changes to its width.
+- "Clear all walls" leaves the site, and waits until the switch is off. "Start again" brings back the first site with no walls, in one step. The switch goes off when you leave open ground.
+
 ## What's kept
 
-- **Undo and Redo.** Each mound, open ground and the friend's puzzle has its own, of up to 200 steps, for as long as the page stays open. A reload forgets them. If another tab changes a mound's walls, this tab forgets that mound's steps, even while it's showing another.
-- **Links.** A new one that's cut anywhere in its code gives a warning, and opens no puzzle of its own. Early links, whose code begins with a digit, still open, and share their saved walls and star with a new link for the same walls. A cut in one of those can't always be noticed: if it falls just after a wall, the link opens as a different puzzle.
+- **Undo and Redo.** Each mound, open ground and the friend's puzzle has its own, of up to 200 steps, for as long as the page stays open. A reload forgets them. If another tab changes a mound's walls or site, this tab forgets that mound's steps, even while it's showing another.
+- **The site.** It's saved with its walls. A link carries it too, unless it's the first site, and the same walls on another site are another puzzle, with its own saved walls and star. Following a link never changes your own open ground.
+- **Links.** A new one that's cut anywhere in its code, or whose site breaks a rule, gives a warning, and opens no puzzle of its own. Early links, whose code begins with a digit, still open, and share their saved walls and star with a new link for the same walls. A cut in one of those can't always be noticed: if it falls just after a wall, the link opens as a different puzzle.
 - **What's open.** Following a link opens its puzzle, and the link leaves the address when you go to another. A reload stays on whatever that tab had open. Any other visit opens the puzzle that was opened last, or the first mound if that's no longer in the row.
 - **A friend's puzzle.** The one whose link was followed last stays in the row on later visits, even after a bad link. An older one's walls and star wait for its link.
-- **Damaged progress.** Damage to one mound's record costs nothing on any other. A mound whose saved walls can't be read, or break a rule, opens empty, and keeps its best if that can be read. One whose best can't be read keeps its walls. A notice on that mound's plan says that saved work was left out, until new work is saved there. If the saved text as a whole is broken, whatever records can be found in it are kept, and every mound has a notice until the next save. Damage that leaves a sound record, such as a changed digit or id, isn't noticed.
+- **Damaged progress.** Damage to one mound's record costs nothing on any other. A mound whose saved walls can't be read, or break a rule, opens empty, and keeps its best if that can be read. One whose best can't be read keeps its walls. If open ground's site can't be read, or breaks a rule, it opens as the first site with no walls. If only its walls are at fault, it keeps its site. A notice on that mound's plan says that saved work was left out, until new work is saved there. If the saved text as a whole is broken, whatever records can be found in it are kept, and every mound has a notice until the next save. Damage that leaves a sound record, such as a changed digit or id, isn't noticed.
 
 ## Its rules
 
