@@ -1,5 +1,6 @@
 import test_tabs { css, open_tab, wait }
-import ./helpers { color_at, open_mound, ring_days, tallies, today }
+import ./helpers { color_at, drag, open_mound, ring_days, tallies, today }
+import ./puzzles/catalog { puzzles }
 
 with test_tabs
 
@@ -120,6 +121,30 @@ test "the page fits a phone, even with three carvings" {
   tab = open_tab("/")
   tab.resize(360, 740)
   open_mound(tab, 8)
+  expect not tab.overflows_horizontally(css("html"))
+}
+
+test "at 1280 px, each of the eighth mound's carvings has one line, solved or not" {
+  set_time_limit(120s)
+  tab = open_tab("/")
+  tab.set_reduced_motion(true)
+  open_mound(tab, 8)
+  for wall in puzzles[7].solution {
+    drag(tab, wall.from.x, wall.from.y, wall.to.x, wall.to.y)
+    for box in tab.bounding_boxes(css(".carvings li > span")) { expect box.height < 25.0 }
+  }
+
+  expect tallies(tab)[2] == "11 of 11 mornings lit, no others"
+  expect not tab.overflows_horizontally(css(".carvings li:last-child .name"))
+  expect not tab.overflows_horizontally(css(".carvings"))
+}
+
+test "at 360 px, a friend's seal is on the same line as the others" {
+  tab = open_tab("/?walls=a600-900-800-900z")
+  tab.resize(360, 740)
+  seals = tab.bounding_boxes(css(".seal"))
+  expect seals.size == 10 and seals.all(seal => seal.y == seals[0].y)
+  for i in 1..10 { expect not seals[i].overlaps(seals[i - 1]) }
   expect not tab.overflows_horizontally(css("html"))
 }
 

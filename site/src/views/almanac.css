@@ -27,7 +27,7 @@ li { margin: 0 }
 .carvings li {
   display: flex;
   align-items: center;
-  gap: 10px;
+  gap: 6px;
   padding-block: 3px;
   border-top: 1px solid var(--border);
   font-size: 0.875rem;
@@ -44,6 +44,13 @@ li { margin: 0 }
 }
 
 .carvings .lit > svg { stroke: var(--gold) }
-.tally { display: flex; align-items: center; gap: 4px; margin-left: auto; text-align: right }
+.tally { display: flex; align-items: center; gap: 4px; margin-left: auto; font-size: 0.8rem; text-align: right }
 .right .tally { color: var(--gold) }
 .carvings button[aria-pressed] { background: none }
+
+/* In a font that's too wide for one line, the name of the ring gives way. */
+@media (min-width: 901px) {
+  .name, .tally { white-space: nowrap }
+  .name { overflow: hidden; text-overflow: ellipsis }
+  .carvings button { flex: none }
+}

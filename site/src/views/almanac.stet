@@ -71,7 +71,7 @@ view CarvingRow(track: Track, ring: Str) {
     >
       <path d={outline(track.carving.glyph)}/>
     </svg>
-    <span>
+    <span class="name">
       <strong>{name}</strong>if ring != "" { <small>" {ring}"</small> }
     </span>
     <span class="tally">
