@@ -3,7 +3,7 @@ import ../rules/geometry { Segment }
 import ../rules/layout { Layout }
 import ../rules/light { survey }
 import ../rules/year { twin }
-import ./gift
+import ./ground
 import ./puzzle { wall }
 
 fn any_puzzle() -> Puzzle { puzzles[each(0..puzzles.size)] }
@@ -58,7 +58,7 @@ test "every carving is on the floor, and asks for both mornings of each pair" {
 
 // The proof that a roomy way in is always found only covers such mounds.
 test "the middle of every chamber is on the search's grid" {
-  for puzzle in puzzles + [gift.open_ground] { expect can_be_searched(puzzle.mound) }
+  for puzzle in puzzles + [ground.open_ground] { expect can_be_searched(puzzle.mound) }
 }
 
 test "no two mounds share an id" {
@@ -67,7 +67,7 @@ test "no two mounds share an id" {
 
 // People's walls and stars are filed under these. A friend's puzzle has one that begins "gift-".
 test "the ids never change" {
-  expect (puzzles + [gift.open_ground]).map(puzzle => puzzle.id) == [
+  expect (puzzles + [ground.open_ground]).map(puzzle => puzzle.id) == [
     "fallen-passage", "equal-night", "long-day", "the-mire", "twice-told", "needles-eye",
     "two-solstices", "three-sisters", "open-ground",
   ]

@@ -1,41 +1,16 @@
-// Open ground, and the puzzles that people make there for each other. A link holds only the maker's
+// The puzzles that people make for each other on open ground. A link holds only the maker's
 // walls. The carvings ask for whatever those light, so every such puzzle has an answer.
 import ../rules/geometry { Coordinate, Distance, Segment }
-import ../rules/horizon { Horizon }
 import ../rules/layout { Layout, Refusal, cost, is_inside_field, is_true_of }
 import ../rules/light { is_lit, sees_sunrise, solves, survey }
 import ../rules/mound { Carving, Mound }
 import ../rules/year { Day, year_length }
-import ./puzzle { Puzzle, at, boulder, disc, horseshoe, wall }
+import ./ground { open_ground }
+import ./puzzle { Puzzle, wall }
 
 part proofs/gift
 
-pub const open_ground = open_ground_puzzle()
 pub const id_prefix = "gift-"
-
-fn open_ground_puzzle() -> Puzzle {
-  chamber = disc(900, 1190, 215)
-  Puzzle {
-    id: "open-ground",
-    kind: :free,
-    title: "Open Ground",
-    story: "These carvings ask for nothing yet. Build what you like, and then send it to a friend. They'll get the mornings that you lit, and have to find the walls.",
-    mound: Mound {
-      horizon: Horizon([120, 70, 40, 85, 150, 175, 110, 70, 115, 140, 80, 35, 85]),
-      chamber,
-      carvings: [
-        Carving { glyph: :spiral, at: at(780, 1310), days: [] },
-        Carving { glyph: :waves, at: at(900, 1360), days: [] },
-        Carving { glyph: :sun, at: at(1020, 1310), days: [] },
-      ],
-      boulders: horseshoe(chamber, 56, 304)
-        + [boulder(310, 1150, 64), boulder(1500, 1090, 52), boulder(1420, 1190, 32)],
-      stone: 2400,
-    },
-    thrifty: 0,
-    solution: [],
-  }
-}
 
 // The same mound, with each carving asking for just the mornings that these walls give it.
 pub fn asking_for_light(mound: Mound, walls: [Segment]) -> Mound {

@@ -1,4 +1,5 @@
 import ../rules/sketch { proposed }
+import ./puzzle { at }
 
 test "a gift gives a quarter more stone than its maker used, and a star for matching them" {
   gift = read_gift("700-900-870-900_1000-800-1000-900") else panic("it's a good code")

@@ -2,7 +2,8 @@
 import json { Json }
 import ../rules/geometry { Segment }
 import ./catalog
-import ./gift { id_prefix, open_ground }
+import ./gift { id_prefix }
+import ./ground { open_ground }
 import ./scores { Saved, Work }
 
 // Progress, with its records still unread.

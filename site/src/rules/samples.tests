@@ -2,6 +2,7 @@
 import ./geometry { Coordinate, Point, Segment }
 import ./horizon { Horizon }
 import ./mound { Carving, Disc, Mound, Stone }
+import ./site { Round }
 import ./year { mornings }
 
 pub fn line(x1: Coordinate, y1: Coordinate, x2: Coordinate, y2: Coordinate) -> Segment {
@@ -10,6 +11,10 @@ pub fn line(x1: Coordinate, y1: Coordinate, x2: Coordinate, y2: Coordinate) -> S
 
 pub fn boulder(x: Coordinate, y: Coordinate, radius: mound.Radius) -> Stone {
   Stone { spine: line(x, y, x, y), radius }
+}
+
+pub fn round(x: Coordinate, y: Coordinate, width: Int) -> Round {
+  Round { at: Point { x, y }, width }
 }
 
 // Level ground with nothing on it. The carving is 10 m from the skyline, straight below the equinox

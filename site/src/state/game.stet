@@ -1,6 +1,7 @@
 // The puzzle that's open, and the walls that stand in it.
 import ../puzzles/catalog
-import ../puzzles/gift { gift_with_id, open_ground }
+import ../puzzles/gift { gift_with_id }
+import ../puzzles/ground { open_ground }
 import ../puzzles/puzzle { Puzzle }
 import ../puzzles/session { Session }
 import ../puzzles/shelf { Shelf }
