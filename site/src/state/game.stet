@@ -3,7 +3,7 @@ import ../puzzles/catalog
 import ../puzzles/gift { gift_with_id }
 import ../puzzles/ground { open_ground }
 import ../puzzles/puzzle { Puzzle }
-import ../puzzles/session { Session }
+import ../puzzles/session { Design, Session }
 import ../puzzles/shelf { Shelf }
 import ../rules/layout { Refusal }
 import ../rules/sketch { Change }
@@ -41,7 +41,7 @@ fn first_session() -> Session {
 }
 
 fn saved_session(choices: [Puzzle], chosen: Size) -> Session {
-  Session(choices, chosen, progress.work_on(choices[chosen].id).walls)
+  Session(choices, chosen, Design { walls: progress.work_on(choices[chosen].id).walls })
 }
 
 pub fn open(chosen: Size) {
