@@ -22,6 +22,12 @@ pub fn ring_days(tab: BrowserTab, kind: Str, glyph: Str = "spiral") -> List<Int>
 
 pub fn today(tab: BrowserTab) -> Text { tab.texts(css("#day"))[0] }
 pub fn tallies(tab: BrowserTab) -> List<Text> { tab.texts(css(".tally")) }
+
+// On open ground, the mornings on which each carving is lit.
+pub fn counts(tab: BrowserTab) -> List<Int> {
+  tallies(tab).map(tally => tally.words().list()[2].to_int() else panic("it isn't a count"))
+}
+
 pub fn stone_left(tab: BrowserTab) -> Text { tab.texts(css("#stone strong"))[0] }
 pub fn refusals(tab: BrowserTab) -> List<Text> { tab.texts(css(".refusal")) }
 

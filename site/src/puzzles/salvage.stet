@@ -1,6 +1,7 @@
 // Reads saved progress, so that damage to one mound's record costs the others nothing.
 import json { Json }
 import ../rules/geometry { Segment }
+import ../rules/site { Site }
 import ./catalog
 import ./gift { id_prefix }
 import ./ground { open_ground }
@@ -30,12 +31,19 @@ fn sound_work(record: Str) -> Work? {
 }
 
 fn damaged_work(record: Str) -> Work {
+  site = find_site(record)
+
+  // Walls mean nothing on another site. Any of these names shows that there was one.
+  has_lost_site = site is none and site_names.any(name => record.contains(name))
   Work {
-    walls: find_walls(record) else [],
+    site,
+    walls: if has_lost_site { [] } else { find_walls(record) else [] },
     best: find_scalar<Int>(record, "best"),
     is_damaged: true,
   }
 }
+
+const site_names = ["site", "heights", "boulders", "marshes"]
 
 // One stray character stops the whole text from being JSON. Each record then runs from its own id
 // to the next.
@@ -79,6 +87,10 @@ fn first_object(text: Str) -> Str {
   }
 
   text
+}
+
+fn find_site(record: Str) -> Site? {
+  json.decode_strict<Site>(first_object(try after_name(record, "site"))) catch _ { return none }
 }
 
 fn find_walls(record: Str) -> List<Segment>? {

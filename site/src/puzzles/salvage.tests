@@ -1,9 +1,16 @@
+import ../rules/samples { round }
+import ../rules/site { first_site }
 import ./puzzle { wall }
 import ./scores { Work }
 
+const shaped = Site { ..first_site, waves: none, marshes: [round(400, 700, 200)] }
+
 const played: List<(Text, Work)> = [
   ("fallen-passage", Work { walls: [wall(720, 1020, 840, 1055)], best: 160 }),
-  ("open-ground", Work { walls: [wall(600, 900, 800, 900), wall(1000, 800, 1200, 900)] }),
+  (
+    "open-ground",
+    Work { site: shaped, walls: [wall(600, 900, 800, 900), wall(1000, 800, 1200, 900)] },
+  ),
   ("gift-600-900-800-900", Work { best: 230 }),
   ("equal-night", Work { walls: [wall(200, 600, 300, 600)], best: 350 }),
 ]
@@ -113,6 +120,7 @@ test "wherever the text is cut off, nothing is made up, and the damage is notice
     if cut.contains(json.encode(work)) { expect found == work }
     expect found.walls == work.walls or found.walls.is_empty()
     expect found.best == work.best or found.best is none
+    expect found.site == work.site or (found.site is none and found.walls.is_empty())
   }
 }
 
@@ -122,6 +130,24 @@ test "a record that loses any character but a digit is known to be damaged" {
   if record[lost].is_digit() { return }
   saved = read_saved(saved_with(0, "{record[..lost]}{record[lost + 1..]}")) else Saved()
   expect saved.is_damaged or saved.work_on("fallen-passage").is_damaged
+}
+
+test "a shaped record that loses any character but a digit never has walls without their site" {
+  record = json.encode(played[1].1)
+  for lost in 0..record.size {
+    if record[lost].is_digit() { continue }
+    saved = read_saved(saved_with(1, "{record[..lost]}{record[lost + 1..]}")) else Saved()
+    found = saved.work_on("open-ground")
+    expect saved.is_damaged or found.is_damaged
+    expect found.site == shaped or found.design() == Work {}.design()
+  }
+}
+
+test "a site outlasts damage to its walls, and both outlast damage to a best" {
+  record = json.encode(played[1].1)
+  expect read_work(record.replace(`"to"`, `"t"`)) == Work { site: shaped, is_damaged: true }
+  expect read_work(record.replace(`"walls"`, `"best":[],"walls"`))
+    == Work { ..played[1].1, is_damaged: true }
 }
 
 test "whatever is saved reads back as it was" (last_open: Text, mounds: Map<Text, Work>) {

@@ -1,15 +1,18 @@
-// The walls that were left on each mound, and the best that it has been solved.
+// The site and the walls that were left on each mound, and the best that it has been solved.
 import json { Json }
 import ../rules/geometry { Segment }
 import ../rules/layout { cost }
 import ../rules/light { solves, survey }
-import ./session { Session }
+import ../rules/site { Site }
+import ./session { Design, Session }
 
 // `best` is the least stone with which the mound has been solved. `is_damaged` says that part of
 // the record couldn't be read. It's saved too, since the player may not open that mound until a
-// later visit.
-pub data Work { walls: List<Segment> = [], best: Int? = none, is_damaged: Bool = false }
+// later visit. The site is written first, so a record that's cut short can't have walls without it.
+pub data Work { site: Site? = none, walls: List<Segment> = [], best: Int? = none, is_damaged: Bool = false }
 Work is Json
+
+pub fn Work.design(self) -> Design { Design { site: @site, walls: @walls } }
 
 pub type Saved {
   // Only early releases set this. It stands in until state/place.stet has saved its own.
@@ -50,8 +53,8 @@ pub fn Saved.remember(edit self, session: Session) {
   spec is_answer = puzzle.kind != :free and solves(puzzle.mound, walls)
   spec before = old @best_on(puzzle.id)
 
-  // The walls are filed under their own mound, and every other mound is left alone.
-  claim @work_on(puzzle.id).walls == walls
+  // The site and the walls are filed under their own mound, and every other mound is left alone.
+  claim @work_on(puzzle.id).walls == walls and @work_on(puzzle.id).site == session.shaped
   claim every id: Text { id == puzzle.id or @mounds.get(id) == (old @mounds).get(id) }
 
   // A new best is the stone in walls that solve this very mound, and no such walls go uncounted.
@@ -69,6 +72,7 @@ pub fn Saved.remember(edit self, session: Session) {
   @is_damaged = false
   layout = session.layout
   edit work = @mounds.get_or_insert(session.puzzle().id, Work {})
+  work.site = copy session.shaped
   work.walls = copy layout.walls
   work.is_damaged = false
   if session.puzzle().kind != :free and survey(layout.mound, layout.walls).is_solved {

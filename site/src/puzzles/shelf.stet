@@ -18,14 +18,14 @@ pub fn Shelf.put(edit self, session: Session) {
 }
 
 pub fn Shelf.resume(self, id: Str, saved: Saved) -> Session? {
-  // A puzzle comes back just as it was left, if its walls are still the ones that are saved.
-  claim if @sessions.get(id) is some(left) and left.layout.walls == saved.work_on(id).walls {
+  // A puzzle comes back just as it was left, if its site and walls are still those that are saved.
+  claim if @sessions.get(id) is some(left) and left.design() == saved.work_on(id).design() {
     result == left
   }
 
-  // It never gives another mound's steps, or steps that lead back from other walls than are saved.
+  // It never gives another mound's steps, or steps that lead back from anything but what's saved.
   claim if result is some(found) {
-    found.puzzle().id == id and found.layout.walls == saved.work_on(id).walls
+    found.puzzle().id == id and found.design() == saved.work_on(id).design()
   }
 
   session = try @sessions.get(id)
@@ -33,9 +33,9 @@ pub fn Shelf.resume(self, id: Str, saved: Saved) -> Session? {
 }
 
 pub fn Shelf.forget_changed(edit self, saved: Saved) {
-  // It forgets exactly the puzzles whose saved walls have changed.
+  // It forgets exactly the puzzles whose saved site or walls have changed.
   claim every id, left in old @sessions {
-    if left.layout.walls == saved.work_on(id).walls {
+    if left.design() == saved.work_on(id).design() {
       @sessions.get(id) == left
     } else {
       not @sessions.has(id)
@@ -46,5 +46,5 @@ pub fn Shelf.forget_changed(edit self, saved: Saved) {
 }
 
 fn is_as_saved(session: Session, saved: Saved) -> Bool {
-  session.layout.walls == saved.work_on(session.puzzle().id).walls
+  session.design() == saved.work_on(session.puzzle().id).design()
 }

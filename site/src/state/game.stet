@@ -1,9 +1,9 @@
-// The puzzle that's open, and the walls that stand in it.
+// The puzzle that's open, its site and the walls that stand in it.
 import ../puzzles/catalog
 import ../puzzles/gift { gift_with_id }
 import ../puzzles/ground { open_ground }
 import ../puzzles/puzzle { Puzzle }
-import ../puzzles/session { Design, Session }
+import ../puzzles/session { Session }
 import ../puzzles/shelf { Shelf }
 import ../rules/layout { Refusal }
 import ../rules/sketch { Change }
@@ -20,12 +20,12 @@ pub live puzzle = @session.puzzle()
 pub live layout = @session.layout
 pub live history = @session.history
 
-// The browser's storage has other walls for this puzzle than it had when this tab last looked.
-pub live is_outdated = progress.work_on(@puzzle.id).walls != @last_saved
-var last_saved = progress.work_on(@puzzle.id).walls
+// The browser's storage has another design for this puzzle than it had when this tab last looked.
+pub live is_outdated = progress.work_on(@puzzle.id).design() != @last_saved
+var last_saved = progress.work_on(@puzzle.id).design()
 
-// Part of this puzzle's record couldn't be read, or its saved walls broke a rule.
-pub live has_lost_work = progress.work_on(@puzzle.id).is_damaged or @layout.walls != @last_saved
+// Part of this puzzle's record couldn't be read, or its saved site or walls broke a rule.
+pub live has_lost_work = progress.work_on(@puzzle.id).is_damaged or @session.design() != @last_saved
 
 // It has the numbered mounds, then open ground, and then a friend's puzzle: the one that's asked
 // for, or else the one whose link was followed last.
@@ -41,7 +41,7 @@ fn first_session() -> Session {
 }
 
 fn saved_session(choices: [Puzzle], chosen: Size) -> Session {
-  Session(choices, chosen, Design { walls: progress.work_on(choices[chosen].id).walls })
+  Session(choices, chosen, progress.work_on(choices[chosen].id).design())
 }
 
 pub fn open(chosen: Size) {
@@ -54,7 +54,7 @@ pub fn load_again() { take_up(saved_session(@puzzles, @number)) }
 
 fn take_up(take next: Session) {
   @session = next
-  @last_saved = progress.work_on(@puzzle.id).walls
+  @last_saved = progress.work_on(@puzzle.id).design()
 }
 
 // This can't wait for the player's return, since another tab may have built the same walls again by
@@ -87,6 +87,6 @@ fn save() {
   was_unsolved = progress.work_on(@puzzle.id).best is none
   progress.remember(@session)
   work = progress.work_on(@puzzle.id)
-  @last_saved = work.walls
+  @last_saved = work.design()
   if was_unsolved and work.best is not none { clock.tour_to(@puzzle.first_morning()) }
 }

@@ -1,5 +1,5 @@
-// What's kept in the browser between visits. Walls that come from here are checked before they're
-// used.
+// What's kept in the browser between visits. Sites and walls that come from here are checked before
+// they're used.
 import storage
 import ../puzzles/salvage { read_saved }
 import ../puzzles/scores { Saved, Work }

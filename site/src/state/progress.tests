@@ -1,5 +1,5 @@
 import test_tabs { BrowserTab, TabStorageArea, css, open_tab }
-import ../helpers { drag, open_mound, stone_left, title, verdict }
+import ../helpers { counts, drag, open_mound, stone_left, title, verdict }
 
 with test_tabs
 
@@ -73,4 +73,51 @@ test "progress that can't be read at all is reported until new work is saved" {
   expect not is_told(tab)
   tab.reload()
   expect not is_told(tab) and stone_left(tab) == "8.0 m"
+}
+
+const the_wall = `{"from":{"x":600,"y":900},"to":{"x":800,"y":900}}`
+
+// The first mound has a star. Open ground has the wall, and a site with a lone spiral.
+fn shaped_with(boulder: Str) -> Text {
+  `{"last_open":"open-ground","mounds":{"fallen-passage":{"walls":[],"best":160},"open-ground":`
+    + `{"site":{"heights":[120,70,40,85,150,175,110,70,115,140,80,35,85],`
+    + `"spiral":{"x":900,"y":1300},"marshes":[],"boulders":[`
+    + boulder
+    + `]},"walls":[`
+    + the_wall
+    + "]}}}"
+}
+
+test "a saved site opens with its walls, and is saved again with new ones" {
+  set_time_limit(120s)
+  tab = open_on(shaped_with(`{"at":{"x":900,"y":800},"width":120}`))
+  expect counts(tab) == [25] and not is_told(tab)
+  tab.click("Clear all walls")
+  tab.reload()
+  expect counts(tab) == [42] and not is_told(tab)
+}
+
+test "walls that were saved on open ground before it could be shaped still open" {
+  set_time_limit(120s)
+  tab = open_on(`{"last_open":"open-ground","mounds":{"open-ground":{"walls":[` + the_wall + "]}}}")
+  expect counts(tab) == [25, 22, 16] and not is_told(tab)
+}
+
+test "a saved site that breaks a rule or can't be read gives the first site, and the notice" {
+  set_time_limit(120s)
+  tab = open_on(
+    shaped_with(
+      each(
+        `{"at":{"x":900,"y":1100},"width":120}`,
+        `{"at":{"x":900,"y":800},"width":9223372036854775807}`,
+        `{"at":{"x":900},"width":120}`,
+        `{"at":{"x":900,"y":800},"width":}`,
+      )
+    )
+  )
+  expect counts(tab) == [33, 32, 31] and stone_left(tab) == "24.0 m"
+  expect is_told(tab) and stars(tab) == 1
+  drag(tab, 600, 900, 800, 900)
+  tab.reload()
+  expect counts(tab) == [25, 22, 16] and not is_told(tab) and stars(tab) == 1
 }
