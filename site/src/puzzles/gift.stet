@@ -1,12 +1,14 @@
-// The puzzles that people make for each other on open ground. A link holds only the maker's
-// walls. The carvings ask for whatever those light, so every such puzzle has an answer.
+// The puzzles that people make for each other on open ground. A link holds only the maker's site
+// and walls. The carvings ask for whatever those light, so every such puzzle has an answer.
 import ../rules/geometry { Coordinate, Distance, Segment }
 import ../rules/layout { Layout, Refusal, cost, is_inside_field, is_true_of }
 import ../rules/light { is_lit, sees_sunrise, solves, survey }
 import ../rules/mound { Carving, Mound }
+import ../rules/site { Site, first_site, is_sound }
 import ../rules/year { Day, year_length }
-import ./ground { open_ground }
+import ./ground { layout_on, mound_on }
 import ./puzzle { Puzzle, wall }
+import ./site_code { read_site, site_code }
 
 part proofs/gift
 
@@ -56,7 +58,8 @@ fn lit_days(mound: Mound, walls: [Segment], carving: Carving) -> List<Day> {
   days
 }
 
-pub fn gift_of(layout: Layout) -> Puzzle? {
+// `layout` is on the mound that `site` makes.
+pub fn gift_of(site: Site, layout: Layout) -> Puzzle? {
   spec walls = layout.walls
 
   // There's a puzzle whenever there's something to solve.
@@ -87,7 +90,7 @@ pub fn gift_of(layout: Layout) -> Puzzle? {
   if survey(mound, []).is_solved { return none }
   used = layout.stone_used()
   Puzzle {
-    id: "{id_prefix}{list_of(layout.walls)}",
+    id: "{id_prefix}{name_of(site, layout.walls)}",
     kind: :gift,
     title: "A Friend's Passage",
     story: "Someone built a passage here, and left only its calendar. Find walls that light the same mornings. They needn't be the same walls.",
@@ -97,39 +100,52 @@ pub fn gift_of(layout: Layout) -> Puzzle? {
   }
 }
 
-// A link's code runs from "a" to "z", so one that's cut short has a beginning and no end. Early
-// links hold the bare list.
-pub fn code_of(walls: [Segment]) -> Text { "a{list_of(walls)}z" }
+// A link's code runs from "a" to "z", so one that's cut short has a beginning and no end. A shaped
+// site follows the walls, after an "h". Early links hold the bare list of walls.
+pub fn code_of(site: Site, walls: [Segment]) -> Text { "a{body_of(site, walls)}z" }
+
+fn body_of(site: Site, walls: [Segment]) -> Text {
+  if site == first_site { list_of(walls) } else { "{list_of(walls)}h{site_code(site)}" }
+}
+
+// Puzzles on the first site keep the ids that their early links gave them.
+fn name_of(site: Site, walls: [Segment]) -> Text {
+  if site == first_site { list_of(walls) } else { code_of(site, walls) }
+}
 
 fn list_of(walls: [Segment]) -> Text { walls.map(wall_code).join("_") }
 
 fn wall_code(it: Segment) -> Text { "{it.from.x}-{it.from.y}-{it.to.x}-{it.to.y}" }
 
-// This is none if the code is damaged, or its walls break a rule.
+// This is none if the code is damaged, or its site or its walls break a rule.
 pub fn read_gift(code: Str) -> Puzzle? {
-  // Whatever a link holds, its puzzle is on open ground, and the link's own walls solve it.
+  // Whatever a link holds, its puzzle is on its own site, which keeps to the limits, and the link's
+  // own walls solve it.
   claim if result is some(gift) {
-    read_code(code) == some(gift.solution)
-      and is_same_place(gift.mound, open_ground.mound)
-      and solves(gift.mound, gift.solution)
+    read_code(code) is some((site, walls))
+      and walls == gift.solution
+      and is_sound(site)
+      and is_same_place(gift.mound, mound_on(site))
+      and solves(gift.mound, walls)
   }
 
   // A good link is never turned away.
-  claim if read_code(code) is some(walls) {
-    if Layout(open_ground.mound, walls) returns layout { result == gift_of(layout) }
+  claim if read_code(code) is some((site, walls)) {
+    if layout_on(site, walls) returns layout { result == gift_of(site, layout) }
   }
 
-  gift_of(Layout(open_ground.mound, try read_code(code)) catch _ { return none })
+  (site, walls) = try read_code(code)
+  gift_of(site, layout_on(site, walls) catch _ { return none })
 }
 
 pub fn gift_with_id(id: Text?) -> Puzzle? { read_gift(try id?.strip_prefix(id_prefix)) }
 
-// A link carries its walls unchanged, and so does an early one. So no two puzzles share a code, or
-// an id.
-pub proof fn link_carries_walls(walls: [Segment]) {
-  require walls.size > 0, every it in walls { is_inside_field(it) }
-  claim read_code(code_of(walls)) == some(walls)
-  claim read_code(list_of(walls)) == some(walls)
+// A link carries its site and its walls unchanged, and so does an id, which on the first site is an
+// early link. So no two puzzles share a code, or an id.
+pub proof fn link_carries_design(site: Site, walls: [Segment]) {
+  require is_sound(site), walls.size > 0, every it in walls { is_inside_field(it) }
+  claim read_code(code_of(site, walls)) == some((site, walls))
+  claim read_code(name_of(site, walls)) == some((site, walls))
 
   prove every it in walls {
     read_wall(wall_code(it)) == some(it) and not wall_code(it).has('_')
@@ -144,17 +160,18 @@ pub proof fn link_carries_walls(walls: [Segment]) {
 }
 
 // A link that's cut short opens no puzzle, wherever the cut falls.
-pub proof fn cut_link_is_refused(walls: [Segment], cut: Str) {
-  require cut.bytes.is_prefix_of(code_of(walls).bytes), cut != code_of(walls)
+pub proof fn cut_link_is_refused(site: Site, walls: [Segment], cut: Str) {
+  require cut.bytes.is_prefix_of(code_of(site, walls).bytes), cut != code_of(site, walls)
   claim read_gift(cut) is none
 
   list_lacks(walls, 'z')
-  cut_has_no_end(list_of(walls), cut)
+  cut_has_no_end(body_of(site, walls), cut)
 }
 
-fn read_code(code: Str) -> List<Segment>? {
-  begun = code.strip_prefix("a") else return read_walls(code)
-  read_walls(try begun.strip_suffix("z"))
+fn read_code(code: Str) -> (Site, List<Segment>)? {
+  begun = code.strip_prefix("a") else return (first_site, try read_walls(code))
+  (list, shape) = (try begun.strip_suffix("z")).cut('h')
+  (if shape is some(text) { try read_site(text) } else { first_site }, try read_walls(list))
 }
 
 fn read_walls(code: Str) -> List<Segment>? {

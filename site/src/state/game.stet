@@ -17,6 +17,7 @@ var shelf = Shelf()
 pub live puzzles = @session.puzzles
 pub live number = @session.number
 pub live puzzle = @session.puzzle()
+pub live site = @session.site()
 pub live layout = @session.layout
 pub live history = @session.history
 

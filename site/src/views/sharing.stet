@@ -7,7 +7,7 @@ import ../state/game
 
 pub view Sharing() {
   var link: Text? = none
-  live can_share = gift_of(game.layout) is not none
+  live can_share = gift_of(game.site, game.layout) is not none
 
   <div class="verdict">
     <p>
@@ -20,7 +20,7 @@ pub view Sharing() {
         }
       </small>
     </p>
-    <button class="primary" disabled={not @can_share} on.click={@link = link_to_walls()}>
+    <button class="primary" disabled={not @can_share} on.click={@link = link_to_puzzle()}>
       <Icon name={icons.send}/>"Share"
     </button>
   </div>
@@ -43,7 +43,7 @@ view LinkDialog(link: Str, on.close) {
   <dialog.Dialog aria-label="Share your passage" on.close={on.close()}>
     <h2>"Share your passage"</h2>
     <p>
-      "Whoever opens this link gets your calendar and an empty field. They earn a star by using no more stone than you did."
+      "Whoever opens this link gets your mound and its calendar, without your walls. They earn a star by using no more stone than you did."
     </p>
     <label>"Link" <input readonly value={link}/></label>
     <p role="status">{@notice}</p>
@@ -54,7 +54,7 @@ view LinkDialog(link: Str, on.close) {
   </dialog.Dialog>
 }
 
-fn link_to_walls() -> Text {
+fn link_to_puzzle() -> Text {
   page = window.location
-  "{page.origin}{page.pathname}?walls={code_of(game.layout.walls)}"
+  "{page.origin}{page.pathname}?walls={code_of(game.site, game.layout.walls)}"
 }
