@@ -7,6 +7,7 @@
   --font-heading: "Iowan Old Style", Palatino, Georgia, serif;
   --gold: #ffcd69;
   --ember: #d9534a;
+  --shaping: #7fd4ff;
   --unlit: #232642;
   --night: #0d1024;
   --panel-width: 400px;
@@ -47,6 +48,12 @@ h1 { margin: 0 auto 0 0; color: var(--gold); font-size: 1.5rem }
 }
 
 .site { grid-area: site; container-type: inline-size }
+
+/* Open ground has a second bar, so its plan gives up that much height. */
+@media (min-width: 901px) {
+  .site.free { max-width: max(560px, var(--plan-width) - 30px) }
+}
+
 .story { grid-area: story }
 .story h2 { margin: 0 0 4px; font-size: 1.35rem }
 .story p { margin: 0; color: #b9bbd0; font-size: 0.9rem; line-height: 1.45 }

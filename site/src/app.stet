@@ -11,6 +11,7 @@ import ./views/almanac { Almanac }
 import ./views/help { Help }
 import ./views/mounds { MoundTabs }
 import ./views/plan { Plan }
+import ./views/shaping { ShapingBar }
 import ./views/toolbar { Toolbar }
 
 // Nothing can save a score without going through the rules in puzzles/scores.stet.
@@ -45,7 +46,11 @@ view Page() {
     <main>
       <tabs.Panel id="mounds" class="mound">
         <hgroup class="story"><h2>{game.puzzle.title}</h2><p>{game.puzzle.story}</p></hgroup>
-        <div class="site"><Plan/><Toolbar/></div>
+        <div class="site" class.free={game.puzzle.kind == :free}>
+          <Plan/>
+          if game.puzzle.kind == :free { <ShapingBar/> }
+          <Toolbar/>
+        </div>
         <Almanac/>
       </tabs.Panel>
     </main>

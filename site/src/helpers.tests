@@ -1,6 +1,6 @@
 // What the page's tests have in common. Places on the plan are in its own centimeters.
 import json
-import test_tabs { BrowserTab, TestColor, css }
+import test_tabs { BrowserTab, TestColor, css, open_tab }
 import ./puzzles/scores { Saved }
 import ./rules/geometry { Segment }
 
@@ -63,4 +63,20 @@ pub fn verdict(tab: BrowserTab) -> List<Text> { tab.texts(css(".verdict p > *"))
 pub fn saved_walls(tab: BrowserTab) -> List<Segment> {
   text = tab.stored(:unsent, "midwinter") else panic("nothing has been saved")
   json.decode<Saved>(text).work_on("fallen-passage").walls
+}
+
+pub fn open_ground(browser: Str = "maker") -> BrowserTab {
+  tab = open_tab("/", browser: browser)
+  tab.set_reduced_motion(true)
+  tab.click("Open Ground")
+  tab
+}
+
+pub fn flip_switch(tab: BrowserTab) { tab.click("Shape the mound") }
+
+// What's said of the feature that's in hand.
+pub fn reading(tab: BrowserTab) -> Text { tab.texts(css(".caption p")).join("") }
+
+pub fn press_all(tab: BrowserTab, keys: Str) {
+  for key in keys.words() { tab.press(key) }
 }

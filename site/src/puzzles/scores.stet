@@ -9,7 +9,13 @@ import ./session { Design, Session }
 // `best` is the least stone with which the mound has been solved. `is_damaged` says that part of
 // the record couldn't be read. It's saved too, since the player may not open that mound until a
 // later visit. The site is written first, so a record that's cut short can't have walls without it.
-pub data Work { site: Site? = none, walls: List<Segment> = [], best: Int? = none, is_damaged: Bool = false }
+pub data Work {
+  site: Site? = none,
+  walls: List<Segment> = [],
+  best: Int? = none,
+  is_damaged: Bool = false,
+}
+
 Work is Json
 
 pub fn Work.design(self) -> Design { Design { site: @site, walls: @walls } }

@@ -1,12 +1,36 @@
-// Puts a carving's wishes, and how it's doing, into words.
+// Puts a carving's wishes, how it's doing and the features of a site into words.
 import ./light { Calendar, Track }
 import ./mound { Glyph }
+import ./shaping { Feature }
+import ./site { Site }
 import ./year { year_length }
 
 pub table glyph_name(glyph: Glyph) -> Str {
   :spiral => "Spiral"
   :sun    => "Sun wheel"
   :waves  => "Waves"
+}
+
+pub fn feature_name(feature: Feature) -> Text {
+  match feature {
+    :carving(glyph) => glyph_name(glyph)
+    :round(:boulder, place) => "Boulder {place + 1}"
+    :round(:marsh, place) => "Marsh {place + 1}"
+    :hill(place) => "Hill {place + 1}"
+  }
+}
+
+// As in "Boulder 4: 120 cm across, at (900, 800)".
+pub fn measurements(site: Site, feature: Feature) -> Text? {
+  name = feature_name(feature)
+  match feature {
+    :carving(glyph) => site.carving(glyph).map(at => "{name}: at ({at.x}, {at.y})")
+    :round(kind, place) => {
+      round = try site.rounds(kind).get(place)
+      "{name}: {round.width} cm across, at ({round.at.x}, {round.at.y})"
+    }
+    :hill(place) => "{name}: {site.heights[place]} cm high"
+  }
 }
 
 // As in "5 of 7 mornings lit, 2 stray".

@@ -1,11 +1,12 @@
 // The puzzle that's open, its site and the walls that stand in it.
 import ../puzzles/catalog
 import ../puzzles/gift { gift_with_id }
-import ../puzzles/ground { open_ground }
+import ../puzzles/ground { Objection, open_ground }
 import ../puzzles/puzzle { Puzzle }
 import ../puzzles/session { Session }
 import ../puzzles/shelf { Shelf }
 import ../rules/layout { Refusal }
+import ../rules/site { Site }
 import ../rules/sketch { Change }
 import ./clock
 import ./place
@@ -19,6 +20,7 @@ pub live number = @session.number
 pub live puzzle = @session.puzzle()
 pub live site = @session.site()
 pub live layout = @session.layout
+pub live is_untouched = @session.is_untouched()
 pub live history = @session.history
 
 // The browser's storage has another design for this puzzle than it had when this tab last looked.
@@ -68,6 +70,14 @@ task forget_changed_mounds {
 
 pub fn make(change: Change, is_same_step: Bool = false) fails Refusal {
   if @session.make(change, is_same_step: is_same_step) { save() }
+}
+
+pub fn shape(next: Site, is_same_step: Bool = false) fails Objection {
+  if @session.shape(next, is_same_step: is_same_step) { save() }
+}
+
+pub fn start_again() {
+  if @session.start_again() { save() }
 }
 
 pub fn undo_step() {

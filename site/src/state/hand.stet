@@ -6,6 +6,7 @@ import ../rules/layout { Layout, Refusal }
 import ../rules/light { survey }
 import ../rules/sketch { Change, Grip, grip_at, next_grip, proposed, snapped, starter_walls }
 import ./game
+import ./shaper
 
 // `grip` is none for a new wall. `moved_to` is none until the pointer has gone far enough that the
 // press isn't a click.
@@ -75,6 +76,7 @@ pub fn let_go_of_everything() {
   @selection = none
   @last_refusal = none
   @is_nudging = false
+  shaper.let_go()
 }
 
 pub fn select_next() {
@@ -114,6 +116,11 @@ pub fn remove_selected() {
 pub fn clear_walls() {
   let_go_of_everything()
   _ = settle(:clear)
+}
+
+pub fn start_again() {
+  let_go_of_everything()
+  game.start_again()
 }
 
 pub fn undo_step() {

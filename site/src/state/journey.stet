@@ -6,10 +6,12 @@ import ./game
 import ./hand
 import ./overlay
 import ./place
+import ./shaper
 
 pub fn visit(number: Size) {
   if number == game.number { return }
   hand.let_go_of_everything()
+  shaper.switch(false)
   overlay.reset()
   game.open(number)
   place.mark_tab(game.puzzle.id)

@@ -31,6 +31,7 @@
 }
 
 .caption .refusal { background: #9d2f2a; color: #fff }
+.caption .shaping { background: var(--shaping); color: #062236 }
 .caption .loss { background: var(--gold); color: #3a2405 }
 .caption .triumph { color: var(--gold); font: italic 1.05rem var(--font-heading) }
 

@@ -6,11 +6,13 @@ import ../paint/sky { foothills_y }
 import ../rules/geometry { Distance, Point }
 import ../rules/horizon { plan_height, plan_width }
 import ../rules/sketch { grip_at }
+import ../rules/wording { measurements }
 import ../state/clock
 import ../state/game
 import ../state/hand
 import ../state/overlay
 import ../state/progress
+import ../state/shaper
 
 // Only the pointer that began a gesture can go on with it.
 data Gesture { pointer: Int, is_in_sky: Bool }
@@ -57,16 +59,24 @@ pub view Plan() {
     <div class="caption" role="status">
       if hand.refusal is some(why) {
         <p class="refusal">{why.message}</p>
+      } else if shaper.refusal is some(why) {
+        <p class="refusal">{why.message()}</p>
+      } else if shaper.selection is some(feature) {
+        <p class="shaping">{measurements(game.site, feature) else ""}</p>
       } else if game.has_lost_work {
         <p class="loss">"Saved work on this mound was damaged, and was left out."</p>
       } else if progress.is_damaged {
         <p class="loss">"Your saved work was damaged, and what couldn't be read was left out."</p>
+      } else if shaper.is_on {
+        <p class="shaping">"Shaping. Drag anything that's ringed in blue. The walls stay put."</p>
       } else if overlay.is_won {
         <p class="triumph">"Light on the chosen mornings, and on no others."</p>
       } else if not overlay.hints.is_empty() {
         <p>"The chalk shows where a wall could stand."</p>
       } else if game.number == 0 and hand.shown.walls.is_empty() {
         <p>"Drag on the ground to draw a wall. Block the red lines, and spare the gold."</p>
+      } else if game.puzzle.kind == :free {
+        <p>"Building. Drag on the ground to draw a wall."</p>
       }
     </div>
   </div>

@@ -13,7 +13,7 @@
 #grip { width: 7.4rem; padding-inline: 0; font-weight: 400 }
 
 @container (max-width: 660px) {
-  [aria-label="One wall"] { order: 1; width: 100%; justify-content: space-between }
+  .one { order: 1; width: 100%; justify-content: space-between }
 }
 
 @media (max-width: 620px) {

@@ -2,30 +2,46 @@
 import icons { Icon }
 import ../rules/layout { meters }
 import ../rules/sketch { Grip }
+import ../rules/wording { feature_name }
 import ../state/commands { Command, is_possible, run }
 import ../state/game
 import ../state/hand
+import ../state/shaper
 
 pub view Toolbar() {
+  selector = if shaper.is_on { Command.next_feature } else { Command.select_next }
+
   <div class="toolbar">
     <StoneGauge/>
-    <div role="group" aria-label="One wall">
-      <Tool command={:add_wall} icon={icons.plus}/>
+    <div
+      class="one"
+      role="group"
+      aria-label={if shaper.is_on { "One feature" } else { "One wall" }}
+    >
+      if not shaper.is_on { <Tool command={:add_wall} icon={icons.plus}/> }
       <button
         id="grip"
         class="ghost small"
-        data-tip={Command.select_next.label}
+        data-tip={selector.label}
         data-tip-keys="N"
-        disabled={game.layout.walls.is_empty()}
-        on.click={run(:select_next)}
+        disabled={not is_possible(selector)}
+        on.click={run(selector)}
       >
-        {grip_name(hand.selection)}
+        if shaper.is_on {
+          {shaper.selection.map(feature_name) else "Select a feature"}
+        } else {
+          {grip_name(hand.selection)}
+        }
       </button>
       <Tool command={:left} icon={icons.arrow_left}/>
       <Tool command={:up} icon={icons.arrow_up}/>
       <Tool command={:down} icon={icons.arrow_down}/>
       <Tool command={:right} icon={icons.arrow_right}/>
-      <Tool command={:remove} icon={icons.trash_2}/>
+      if shaper.is_on {
+        <Tool command={:narrow} icon={icons.minimize_2}/>
+        <Tool command={:widen} icon={icons.maximize_2}/>
+      }
+      <Tool command={if shaper.is_on { :remove_feature } else { :remove }} icon={icons.trash_2}/>
     </div>
     <div role="group" aria-label="All walls">
       <Tool command={:undo} icon={icons.undo_2}/>
