@@ -152,6 +152,9 @@ test "on a laptop, the plan, its tools and the verdict all fit in the window" {
   tab = open_tab("/")
   open_mound(tab, 8)
   for box in tab.bounding_boxes(css(".toolbar, .verdict")) { expect box.y + box.height <= 800.0 }
+  tab.click("Open Ground")
+  tab.click("Shape the mound")
+  for box in tab.bounding_boxes(css(".toolbar, .verdict")) { expect box.y + box.height <= 800.0 }
 }
 
 test "no run of clicks and keys makes the page panic" {

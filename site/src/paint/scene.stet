@@ -9,6 +9,7 @@ import ../rules/year { day_after }
 import ./brush { Pen }
 import ./glyphs { paint_carving }
 import ./ground { paint_ground }
+import ./handles { Handles, paint_handles }
 import ./marks { Held, paint_held, paint_hint }
 import ./season { season_at }
 import ./sightlines { paint_sightlines, paint_sunrise_marks }
@@ -23,6 +24,8 @@ pub data Scene {
   // In days since Midwinter. It's between two days while the sun is on the move.
   time: F64,
   held: Held?,
+  // This is none unless the mound is being shaped.
+  handles: Handles?,
   // The carvings whose sightlines are left out.
   muted: List<Glyph>,
   hints: List<Segment>,
@@ -61,4 +64,5 @@ pub fn paint(pen: Pen, scene: Scene) {
 
   for hint in scene.hints { paint_hint(pen, hint) }
   if scene.held is some(held) { paint_held(pen, held) }
+  if scene.handles is some(handles) { paint_handles(pen, handles) }
 }

@@ -1,6 +1,6 @@
 // The lines that the rule of light checks, and the marks on the skyline that they lead to.
 import browser
-import ../rules/horizon { Horizon }
+import ../rules/horizon { Horizon, plan_width }
 import ../rules/light { Morning, Track }
 import ../rules/year { Festival, year_length }
 import ./brush {
@@ -46,10 +46,14 @@ pub fn paint_sunrise_marks(pen: Pen, horizon: Horizon, tracks: [Track]) {
 fn paint_signpost(pen: Pen, name: Str, place: Vector) {
   up = Vector { x: 0.0, y: -1.0 }
   stroke_through(pen, [place + up * 36.0, place + up * 58.0], chalk.css(opacity: 0.6), 2.0)
+
+  // A maker's hills can be high enough to push a name off the plan.
+  size = 32.0 * legibility(pen)
+  label = Vector { x: min(place.x, F64(plan_width) - 2.3 * size), y: max(place.y - 70.0, size) }
   pen.save()
   pen.shadow_color = night.css()
   pen.shadow_blur = 5
-  write(pen, name, place + up * 70.0, 32.0 * legibility(pen), "white")
+  write(pen, name, label, size, "white")
   pen.restore()
 }
 

@@ -167,7 +167,7 @@ pub fn next_feature(site: Site, current: Feature?, is_backward: Bool) -> Feature
   all[(place + 1) % all.size]
 }
 
-fn place_of(site: Site, glyph: Glyph) -> Point {
+pub fn place_of(site: Site, glyph: Glyph) -> Point {
   site.carving(glyph) else panic("only a carving that's there can be picked up")
 }
 

@@ -116,6 +116,7 @@ pub fn run(command: Command) {
     :play => clock.toggle_playing()
     :help => {
       hand.cancel_drag()
+      shaper.cancel_drag()
       @shows_help = true
     }
     :shape => {

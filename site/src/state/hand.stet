@@ -27,7 +27,11 @@ pub var selection: Grip? = none
 pub live draft = draft_of(@drag, game.layout)
 
 // A draft that's allowed is shown as if it were built, so that the ring answers as the hand moves.
-pub live shown = if @draft?.outcome is some(:allowed(layout)) { layout } else { game.layout }
+pub live shown = if @draft?.outcome is some(:allowed(layout)) {
+  layout
+} else {
+  shaper.preview else game.layout
+}
 
 // On free ground the carvings are content with whatever they get.
 live asking = if game.puzzle.kind == :free {

@@ -1,6 +1,9 @@
 // What the maker is doing to the site, while the switch is on. It does for the site what
 // hand.stet does for the walls.
-import ../puzzles/ground { Objection }
+import ../puzzles/ground { Objection, layout_on }
+import ../rules/geometry { Distance, Point, Segment }
+import ../rules/grasp { Hold, dragged, hold_at }
+import ../rules/layout { Layout }
 import ../rules/mound { Glyph }
 import ../rules/shaping {
   Feature, moved, next_feature, starter_rounds, widened, with_another, with_carving_back, without,
@@ -12,9 +15,24 @@ import ./game
 type Run = nudges | widths
 var run: Run? = none
 
+// `moved_to` is none until the pointer has gone far enough that the press isn't a click.
+data Drag { hold: Hold, pressed_at: Point, slack: Distance, moved_to: Point? = none }
+type Outcome = allowed(Layout) | refused(Objection)
+
+var drag: Drag? = none
+var last_refusal: Objection? = none
+
 pub var is_on = false
 pub var selection: Feature? = none
-pub var refusal: Objection? = none
+
+// The site that letting go would ask for, and what would come of that.
+live draft = draft_of(@drag, game.site)
+live outcome = @draft.map(site => attempt(site, game.layout.walls))
+
+pub live site_in_hand = @draft else game.site
+pub live preview: Layout? = if @outcome is some(:allowed(layout)) { layout } else { none }
+pub live is_draft_refused = @outcome is some(:refused(_))
+pub live refusal: Objection? = if @outcome is some(:refused(why)) { why } else { @last_refusal }
 
 pub fn switch(is_wanted: Bool) {
   let_go()
@@ -23,10 +41,35 @@ pub fn switch(is_wanted: Bool) {
 
 // Anything else that changes the site begins with this, since a feature is named by its place.
 pub fn let_go() {
+  @drag = none
   @selection = none
-  @refusal = none
+  @last_refusal = none
   @run = none
 }
+
+pub fn press(point: Point, reach: Distance) {
+  found = hold_at(game.site, @selection, point, reach)
+  let_go()
+  hold = found else return
+  @selection = hold.feature
+  @drag = Drag { hold, pressed_at: point, slack: reach / 3 }
+}
+
+pub fn move_to(point: Point) {
+  if edit @drag is some(held) {
+    is_click =
+      held.moved_to is none and point.squared_distance(held.pressed_at) <= held.slack * held.slack
+    if not is_click { held.moved_to = point }
+  }
+}
+
+pub fn release() {
+  asked = draft_of(@drag, game.site)
+  @drag = none
+  if asked is some(site) { _ = settle(site) }
+}
+
+pub fn cancel_drag() { @drag = none }
 
 pub fn select_next(is_backward: Bool = false) {
   feature = next_feature(game.site, @selection, is_backward)
@@ -46,7 +89,8 @@ pub fn widen(steps: Int) {
 }
 
 fn go_on(kind: Run, site: Site) {
-  if site != game.site and settle(site, is_same_step: @run == kind) { @run = kind }
+  if @drag is not none or site == game.site { return }
+  if settle(site, is_same_step: @run == kind) { @run = kind }
 }
 
 pub fn add(kind: Obstacle) {
@@ -59,7 +103,7 @@ pub fn add(kind: Obstacle) {
     }
 
     // No other ground would help.
-    if @refusal is some(:to_site(:too_many(_))) { return }
+    if @last_refusal is some(:to_site(:too_many(_))) { return }
   }
 }
 
@@ -70,12 +114,23 @@ pub fn put_back(glyph: Glyph) {
 
 pub fn remove_selected() {
   feature = @selection else return
+  @drag = none
   if settle(without(game.site, feature)) { let_go() }
 }
 
 // Makes the change if it's allowed, or else remembers why it wasn't. Returns whether it was made.
 fn settle(site: Site, is_same_step: Bool = false) -> Bool {
-  @refusal = none
-  game.shape(site, is_same_step: is_same_step) catch why { @refusal = why }
-  @refusal is none
+  @last_refusal = none
+  game.shape(site, is_same_step: is_same_step) catch why { @last_refusal = why }
+  @last_refusal is none
+}
+
+fn draft_of(maybe_held: Drag?, site: Site) -> Site? {
+  held = try maybe_held
+  point = try held.moved_to
+  dragged(site, held.hold, point.x - held.pressed_at.x, point.y - held.pressed_at.y)
+}
+
+fn attempt(site: Site, walls: [Segment]) -> Outcome {
+  :allowed(layout_on(site, walls) catch why { return :refused(why) })
 }

@@ -11,7 +11,10 @@
 
 .cursor-draw { cursor: crosshair }
 .cursor-grab { cursor: move }
-.cursor-sun { cursor: ew-resize }
+.cursor-sun, .cursor-widen { cursor: ew-resize }
+.cursor-raise { cursor: ns-resize }
+.cursor-idle, .is-shaping .cursor-draw { cursor: default }
+.is-shaping #plan { box-shadow: 0 0 0 3px var(--shaping) }
 
 .caption {
   position: absolute;
@@ -34,6 +37,10 @@
 .caption .shaping { background: var(--shaping); color: #062236 }
 .caption .loss { background: var(--gold); color: #3a2405 }
 .caption .triumph { color: var(--gold); font: italic 1.05rem var(--font-heading) }
+
+/* The words have to leave the knob of a high hill in view. */
+.is-shaping .caption { top: 4px }
+.is-shaping .caption p { padding-block: 2px; font-size: 0.8rem }
 
 /* A small sky has no room for words, so they go under the plan. */
 @media (max-width: 620px) {

@@ -1,9 +1,11 @@
 // The canvas, and the pointer on it.
 import browser
+import ../paint/handles { Handles }
 import ../paint/marks { Held }
 import ../paint/scene { Scene, paint }
 import ../paint/sky { foothills_y }
 import ../rules/geometry { Distance, Point }
+import ../rules/grasp { hold_at }
 import ../rules/horizon { plan_height, plan_width }
 import ../rules/sketch { grip_at }
 import ../rules/wording { measurements }
@@ -16,7 +18,7 @@ import ../state/shaper
 
 // Only the pointer that began a gesture can go on with it.
 data Gesture { pointer: Int, is_in_sky: Bool }
-type Cursor = draw | grab | sun
+type Cursor = draw | grab | sun | raise | widen | idle
 
 var gesture: Gesture? = none
 var cursor = Cursor.draw
@@ -29,6 +31,7 @@ live scene = Scene {
   calendar: hand.calendar,
   time: clock.time,
   held: held_wall(),
+  handles: handles(),
   muted: overlay.muted,
   hints: if overlay.is_won { [] } else { overlay.hints },
   walked: overlay.walked,
@@ -42,7 +45,7 @@ pub view Plan() {
     if document.element("canvas#plan").get_context("2d") is some(pen) { paint(pen, @scene) }
   }
 
-  <div class="plan">
+  <div class="plan" class.is-shaping={shaper.is_on}>
     <canvas
       id="plan"
       class="cursor-{@cursor.name}"
@@ -53,8 +56,8 @@ pub view Plan() {
       on.mount={ResizeObserver(_ => measure(element)).observe(element)}
       on.pointerdown={press(event)}
       on.pointermove={follow(event)}
-      on.pointerup={if end_gesture(event) { hand.release() }}
-      on.pointercancel={if end_gesture(event) { hand.cancel_drag() }}
+      on.pointerup={if end_gesture(event) { release() }}
+      on.pointercancel={if end_gesture(event) { cancel() }}
     ></canvas>
     <div class="caption" role="status">
       if hand.refusal is some(why) {
@@ -62,13 +65,13 @@ pub view Plan() {
       } else if shaper.refusal is some(why) {
         <p class="refusal">{why.message()}</p>
       } else if shaper.selection is some(feature) {
-        <p class="shaping">{measurements(game.site, feature) else ""}</p>
+        <p class="shaping">{measurements(shaper.site_in_hand, feature) else ""}</p>
       } else if game.has_lost_work {
         <p class="loss">"Saved work on this mound was damaged, and was left out."</p>
       } else if progress.is_damaged {
         <p class="loss">"Your saved work was damaged, and what couldn't be read was left out."</p>
       } else if shaper.is_on {
-        <p class="shaping">"Shaping. Drag anything that's ringed in blue. The walls stay put."</p>
+        <p class="shaping">"Shaping. Drag anything that's ringed in blue."</p>
       } else if overlay.is_won {
         <p class="triumph">"Light on the chosen mornings, and on no others."</p>
       } else if not overlay.hints.is_empty() {
@@ -99,6 +102,15 @@ fn held_wall() -> Held? {
   Held { wall: try game.layout.walls.get(grip.wall), part: grip.part, is_refused: false }
 }
 
+fn handles() -> Handles? {
+  if not shaper.is_on { return none }
+  Handles {
+    site: shaper.site_in_hand,
+    selected: shaper.selection,
+    is_refused: shaper.is_draft_refused,
+  }
+}
+
 fn press(event: PointerEvent) {
   is_second_pointer = @gesture is some(begun) and begun.pointer != event.id
   if event.button != 0 or is_second_pointer { return }
@@ -108,7 +120,8 @@ fn press(event: PointerEvent) {
 
   // The ring and the row of mounds use the arrow keys too, and a finger leaves the focus on them.
   if document.active_element is some(focused) { focused.blur() }
-  hand.press(place_of(event), reach_of(event))
+  (place, reach) = (place_of(event), reach_of(event))
+  if shaper.is_on { shaper.press(place, reach) } else { hand.press(place, reach) }
 }
 
 fn follow(event: PointerEvent) {
@@ -116,8 +129,17 @@ fn follow(event: PointerEvent) {
     none => @cursor = cursor_at(event)
     some(begun) if begun.pointer != event.id => return
     some(begun) if begun.is_in_sky => move_sun(event)
+    some(_) if shaper.is_on => shaper.move_to(place_of(event))
     some(_) => hand.move_to(place_of(event))
   }
+}
+
+fn release() {
+  if shaper.is_on { shaper.release() } else { hand.release() }
+}
+
+fn cancel() {
+  if shaper.is_on { shaper.cancel_drag() } else { hand.cancel_drag() }
 }
 
 // Returns false if this isn't the pointer that began it.
@@ -133,8 +155,14 @@ fn move_sun(event: PointerEvent) {
 
 fn cursor_at(event: PointerEvent) -> Cursor {
   place = place_of(event)
-  if grip_at(game.layout.walls, place, reach_of(event)) is not none { return :grab }
-  if F64(place.y) < foothills_y { :sun } else { :draw }
+  if not shaper.is_on {
+    if grip_at(game.layout.walls, place, reach_of(event)) is not none { return :grab }
+  } else if hold_at(game.site, shaper.selection, place, reach_of(event)) is some(hold) {
+    if hold.is_by_knob { return :widen }
+    return if hold.feature is :hill(_) { :raise } else { :grab }
+  }
+
+  if F64(place.y) < foothills_y { :sun } else if shaper.is_on { :idle } else { :draw }
 }
 
 fn place_of(event: PointerEvent) -> Point {

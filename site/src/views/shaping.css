@@ -5,10 +5,11 @@ input:checked { background-color: var(--shaping) }
 .additions { display: flex; flex-wrap: wrap; gap: 4px }
 .restart { margin-left: auto }
 
-@container (max-width: 700px) {
+@container (max-width: 660px) {
   .additions { order: 1; width: 100% }
 }
 
 @media (max-width: 620px) {
-  .shaping { padding: 0 0 8px }
+  .shaping { gap: 2px 14px; padding: 0 0 4px }
+  .additions button { flex: auto; gap: 2px; padding-inline: 4px; font-size: 0.8rem }
 }

@@ -14,6 +14,10 @@
 
 @container (max-width: 660px) {
   .one { order: 1; width: 100%; justify-content: space-between }
+
+  /* A touch screen's buttons are wide, and shaping has seven of them. */
+  .one > * { flex-shrink: 1; min-width: 0; padding-inline: 0 }
+  #grip { flex: none; width: 6.6rem }
 }
 
 @media (max-width: 620px) {

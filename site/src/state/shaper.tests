@@ -1,0 +1,129 @@
+// The claims say what each change to a site does. These check that a pointer asks for the right
+// one.
+import test_tabs { BrowserTab, TestColor, css, open_blank_tab, wait }
+import ../helpers {
+  begin_drag, color_at, counts, drag, flip_switch, open_ground, point_at, press_all, reading,
+  refusals, slide, stone_left, today, touch,
+}
+
+with test_tabs
+
+fn shaping() -> BrowserTab {
+  tab = open_ground()
+  flip_switch(tab)
+  tab
+}
+
+test "a drag moves or resizes what's held, and is one step" {
+  set_time_limit(120s)
+  tab = shaping()
+  drag(tab, 300, 1140, 500, 740)
+  expect reading(tab) == "Boulder 1: 128 cm across, at (510, 750)"
+  drag(tab, 640, 750, 660, 900)
+  expect reading(tab) == "Boulder 1: 160 cm across, at (510, 750)"
+  drag(tab, 780, 1310, 900, 1200)
+  expect reading(tab) == "Spiral: at (900, 1200)"
+  drag(tab, 450, 255, 500, 20)
+  expect reading(tab) == "Hill 4: 220 cm high" and today(tab) == "Midwinter"
+  for _ in 0..4 { tab.click("Undo") }
+  expect tab.is_disabled("Undo") and tab.is_disabled("Start again")
+}
+
+test "the light and the way in follow a feature that's still in hand" {
+  set_time_limit(120s)
+  tab = shaping()
+  begin_drag(tab, 780, 1310, 900, 1200)
+  expect counts(tab) == [48, 32, 31] and tab.is_disabled("Undo")
+  tab.press("escape")
+  tab.pointer_up()
+  expect counts(tab) == [33, 32, 31] and tab.is_disabled("Undo")
+
+  before = trail(tab)
+  begin_drag(tab, 310, 1150, 310, 1250)
+  expect trail(tab) == before
+  point_at(tab, 310, 820)
+  expect trail(tab) != before and reading(tab) == "Boulder 1: 128 cm across, at (310, 820)"
+}
+
+// A line of colors across the visitor's route, well away from any boulder or its shadow.
+fn trail(tab: BrowserTab) -> List<TestColor> {
+  List.filled_by(16, i => color_at(tab, 470 + i * 4, 880 + i * 2))
+}
+
+test "a drag that's refused turns red, says why and alters nothing" {
+  set_time_limit(120s)
+  tab = shaping()
+  begin_drag(tab, 310, 1150, 600, 1150)
+  expect refusals(tab) == [] and color_at(tab, 600, 1150).r < color_at(tab, 600, 1150).g + 40
+  tab.pointer_up()
+  begin_drag(tab, 600, 1150, 650, 1150)
+  expect color_at(tab, 630, 1150).r > color_at(tab, 630, 1150).g + 40
+  tab.pointer_up()
+  expect refusals(tab) == ["A boulder can't touch the chamber's floor."]
+  tab.press("left")
+  expect reading(tab) == "Boulder 1: 128 cm across, at (595, 1150)"
+}
+
+test "a drag shapes only while the switch is on, and builds only while it's off" {
+  set_time_limit(120s)
+  tab = open_ground()
+  drag(tab, 600, 900, 800, 900)
+  drag(tab, 310, 1150, 410, 1150)
+  expect stone_left(tab) == "20.4 m" and color_at(tab, 1500, 1038).b < 200
+  flip_switch(tab)
+  expect color_at(tab, 1500, 1038).b > 200
+  drag(tab, 700, 900, 700, 600)
+  drag(tab, 1200, 600, 1400, 600)
+  expect stone_left(tab) == "20.4 m" and counts(tab) == [25, 22, 16]
+  drag(tab, 310, 1150, 310, 1000)
+  expect reading(tab) == "Boulder 1: 128 cm across, at (310, 1000)" and stone_left(tab) == "20.4 m"
+  drag(tab, 1600, 40, 925, 40)
+  expect today(tab) == "Spring Equinox"
+}
+
+test "a key or another tab in the middle of a drag never drops the wrong thing" {
+  set_time_limit(240s)
+  tab = shaping()
+  drag(tab, 1420, 1190, 1420, 1290)
+  begin_drag(tab, 1420, 1290, 1420, 800)
+  (key, steps) = each(("s", 1), ("ctrl+z", 0), ("delete", 2), ("b", 2), ("up", 2), ("", 0))
+  if key == "" {
+    open_ground().click("Start again")
+    wait(100ms)
+  } else {
+    tab.press(key)
+  }
+
+  tab.pointer_up()
+  if key == "up" {
+    expect reading(tab) == "Boulder 3: 64 cm across, at (1420, 800)"
+  }
+
+  for _ in 0..steps { tab.click("Undo") }
+  expect tab.is_disabled("Undo") and tab.is_disabled("Start again")
+}
+
+test "on a phone a finger can shape, and a touch that's interrupted changes nothing" {
+  set_time_limit(120s)
+  tab = open_blank_tab()
+  tab.add_touch_screen()
+  tab.resize(360, 740)
+  tab.visit("/")
+  tab.tap("Open Ground")
+  tab.tap("Shape the mound")
+  touch(tab, 1400, 1230)
+  slide(tab, 900, 900)
+  tab.cancel_touch()
+  expect reading(tab) == "Boulder 3: 64 cm across, at (1420, 1190)" and tab.is_disabled("Undo")
+  touch(tab, 470, 230)
+  slide(tab, 470, 0)
+  touch(tab, 310, 1150, finger: 2)
+  tab.finger_up(finger: 2)
+  tab.finger_up()
+  expect reading(tab) == "Hill 4: 220 cm high"
+  press_all(tab, "escape n delete n delete")
+  expect tab.is_visible("Put back the Waves") and not tab.overflows_horizontally(css("html"))
+  for box in tab.bounding_boxes(css(".site button")) {
+    expect box.width >= 30.0 and box.x + box.width <= 360.0 and box.y + box.height <= 740.0
+  }
+}
