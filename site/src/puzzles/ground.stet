@@ -15,7 +15,7 @@ pub const open_ground = Puzzle {
   id: "open-ground",
   kind: :free,
   title: "Open Ground",
-  story: "These carvings ask for nothing yet. Build what you like, and then send it to a friend. They'll get the mornings that you lit, and have to find the walls.",
+  story: "These carvings ask for nothing yet. Shape the mound, build what you like, and then send it to a friend. They'll get the mornings that you lit, and have to find the walls.",
   mound: mound_on(first_site),
   thrifty: 0,
   solution: [],

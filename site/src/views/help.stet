@@ -26,8 +26,22 @@ pub view Help(on.close) {
         <p>
           "It has 48 days, and all of them are checked whenever a wall moves. Drag round the ring, or along the sky, to watch any morning."
         </p>
+        <h3>"Shaping the mound"</h3>
+        <p>
+          "On open ground, turn on “Shape the mound” to work on the site while the walls stay put. Drag anything that's ringed in blue, or select it and nudge it. A boulder or a marsh that's selected has a knob for its width, and the knobs on the skyline raise and lower the hills. The buttons under the plan add things and remove them."
+        </p>
+        <p>
+          "The chamber keeps one to three carvings, within 185 cm of its middle and at least 70 cm apart. There can be 12 boulders, 60 to 200 cm across, and 8 marshes, 120 to 500 cm across, all in the field and off the floor. A marsh can't touch a wall, and nothing can close the way in. Hills are up to 220 cm high."
+        </p>
+        <p>
+          "Undo takes back shaping and building alike. “Start again” brings back the first site, with no walls. When you share, your friend gets the site too."
+        </p>
       </div>
-      <shortcuts.Sheet commands={commands.listed()}/>
+      <div>
+        <shortcuts.Sheet commands={commands.listed().filter(it => it.id.mode != :shaping)}/>
+        <h3>"While shaping"</h3>
+        <shortcuts.Sheet commands={commands.listed().filter(it => it.id.mode == :shaping)}/>
+      </div>
     </div>
     <footer><button class="primary" on.click={on.close()}>"Back to the mound"</button></footer>
   </dialog.Dialog>
