@@ -205,12 +205,13 @@ pub fn next_grip(current: Grip?, wall_count: Size) -> Grip? {
   }
 }
 
-// Short walls, for someone who can't drag one out. Those nearest to the chamber come first.
+// Short walls, for someone who can't drag one out. Those nearest to the chamber come first. The
+// ground beside it comes last, since it's only wanted when a maker has covered the rest.
 pub fn starter_walls(layout: Layout) -> List<Segment> {
   claim every wall in result { is_on_grid(wall) }
 
   var found = List<Segment>()
-  for y in field_top + 60..field_bottom - 300 by 100 {
+  for y in field_top + 60..=field_bottom by 100 {
     invariant every wall in found { is_on_grid(wall) }
 
     for x in field_left..field_right by 100 {
@@ -222,7 +223,10 @@ pub fn starter_walls(layout: Layout) -> List<Segment> {
   found.retain(
     wall => stones.all(stone => wall.clears(stone.spine, stone.radius + 2 * wall_radius))
   )
-  found.sorted_by(wall => middle(wall).squared_distance(layout.mound.chamber.center))
+  center = layout.mound.chamber.center
+  found.sorted_by(
+    wall => (wall.from.y >= field_bottom - 300, middle(wall).squared_distance(center))
+  )
 }
 
 pub fn middle(wall: Segment) -> Point {

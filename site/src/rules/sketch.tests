@@ -1,5 +1,5 @@
 import ./layout { is_in_field }
-import ./mound { Mound }
+import ./mound { Disc, Mound }
 import ./samples { bare_mound, line }
 
 const walls = [line(500, 600, 900, 600), line(700, 610, 700, 900)]
@@ -64,4 +64,11 @@ test "a new wall starts on the grid, and may use all the stone that's left" {
   layout = Layout(Mound { ..bare_mound(), stone: 1000 }, walls)
   expect proposed(layout, :draw(Point { x: 203, y: 1002 }, Point { x: 1103, y: 1002 }))
     == walls[..] + [line(205, 1000, 425, 1000)]
+}
+
+test "a wall can still be added by key when marshes cover all the ground before the chamber" {
+  marshes = List.filled_by(8, i => Disc { center: Point { x: 200 + i * 200, y: 700 }, radius: 390 })
+  mound = Mound { ..bare_mound(), marshes }
+  expect starter_walls(Layout(mound, []))
+    .any(wall => (Layout(mound, [wall]).walls.size == 1) catch _ { false })
 }
