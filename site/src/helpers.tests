@@ -80,3 +80,44 @@ pub fn reading(tab: BrowserTab) -> Text { tab.texts(css(".caption p")).join("") 
 pub fn press_all(tab: BrowserTab, keys: Str) {
   for key in keys.words() { tab.press(key) }
 }
+
+// The address that Share gives, without its site.
+pub fn share(tab: BrowserTab) -> Text {
+  tab.click("Share")
+  link = tab.value("Link")
+  tab.click("Close")
+  "/?{link.cut('?').1 else ""}"
+}
+
+// Adds a boulder or a marsh, resizes it by the keys, and drags it to its place.
+pub fn put(tab: BrowserTab, kind: Str, width: Int, x: Int, y: Int) {
+  tab.click("Add a {kind}")
+  [_, first_width, from_x, from_y] = numbers_in(reading(tab)) else panic("nothing was added")
+  for _ in 0..(width - first_width).abs() / 10 {
+    tab.press(if width > first_width { "=" } else { "-" })
+  }
+
+  drag(tab, from_x, from_y, x, y)
+}
+
+fn numbers_in(text: Str) -> List<Int> {
+  text.words().list().filter_map(word => word.bytes.filter(it => it.is_digit()).utf8()?.to_int())
+}
+
+pub fn draw_the_wall(tab: BrowserTab) { drag(tab, 600, 900, 800, 900) }
+
+// A lone spiral behind a new boulder. It ends with the switch off.
+pub fn shape_lone_spiral(tab: BrowserTab) {
+  flip_switch(tab)
+  for (x, y) in [(900, 1360), (1020, 1310)] {
+    drag(tab, x, y, x, y)
+    tab.click("Remove it")
+  }
+
+  drag(tab, 780, 1310, 900, 1300)
+  expect counts(tab) == [48] and tab.count(css("#ring .track")) == 1
+  tab.click("Remove it")
+  expect refusals(tab) == ["The chamber needs at least one carving."] and counts(tab) == [48]
+  put(tab, "boulder", 120, 900, 800)
+  flip_switch(tab)
+}

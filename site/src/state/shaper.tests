@@ -2,8 +2,8 @@
 // one.
 import test_tabs { BrowserTab, TestColor, css, open_blank_tab, wait }
 import ../helpers {
-  begin_drag, color_at, counts, drag, flip_switch, open_ground, point_at, press_all, reading,
-  refusals, slide, stone_left, today, touch,
+  begin_drag, color_at, counts, drag, draw_the_wall, open_mound, put, shape_lone_spiral,
+  flip_switch, open_ground, point_at, press_all, reading, refusals, slide, stone_left, today, touch,
 }
 
 with test_tabs
@@ -126,4 +126,95 @@ test "on a phone a finger can shape, and a touch that's interrupted changes noth
   for box in tab.bounding_boxes(css(".site button")) {
     expect box.width >= 30.0 and box.x + box.width <= 360.0 and box.y + box.height <= 740.0
   }
+}
+
+test "a lone carving and a new boulder change the calendar, but only a wall makes a puzzle" {
+  set_time_limit(120s)
+  tab = open_ground()
+  shape_lone_spiral(tab)
+  expect counts(tab) == [42] and stone_left(tab) == "24.0 m" and tab.is_disabled("Share")
+  draw_the_wall(tab)
+  expect counts(tab) == [25] and tab.is_enabled("Share")
+}
+
+test "a carving stops 185 cm from the middle, and 70 cm from another" {
+  set_time_limit(120s)
+  tab = shaping()
+  press_all(tab, "n n down down down")
+  expect reading(tab) == "Waves: at (900, 1375)" and counts(tab)[1] == 30
+  tab.click("Nudge down")
+  expect refusals(tab) == ["The Waves can't be over 185 cm from the chamber's middle."]
+  tab.click("Undo")
+  drag(tab, 780, 1310, 830, 1360)
+  expect reading(tab) == "Spiral: at (830, 1360)" and counts(tab) == [35, 32, 31]
+  tab.click("Nudge right")
+  expect refusals(tab) == ["The Spiral would be too near the Waves. Carvings keep 70 cm apart."]
+  expect counts(tab) == [35, 32, 31]
+}
+
+test "a marsh and a wall can't touch, whichever moves, and Undo takes them back in turn" {
+  set_time_limit(120s)
+  tab = open_ground()
+  draw_the_wall(tab)
+  flip_switch(tab)
+  put(tab, "marsh", 200, 700, 780)
+  expect counts(tab) == [25, 22, 16]
+  tab.click("Nudge down")
+  expect refusals(tab) == ["The marsh won't bear a wall."]
+  flip_switch(tab)
+  expect refusals(tab) == []
+  press_all(tab, "n up")
+  expect refusals(tab) == ["The marsh won't bear a wall."]
+  tab.click("Remove the wall")
+  flip_switch(tab)
+  drag(tab, 700, 780, 700, 900)
+  expect reading(tab) == "Marsh 1: 200 cm across, at (700, 900)"
+  for left in ["24.0 m", "21.7 m"] {
+    tab.click("Undo")
+    drag(tab, 700, 780, 700, 780)
+    expect reading(tab) == "Marsh 1: 200 cm across, at (700, 780)" and stone_left(tab) == left
+  }
+}
+
+test "neither a boulder nor a wall can close the last way in" {
+  set_time_limit(120s)
+  too_tight = "The way in would be too tight. A gap of 75 cm is always enough."
+  tab = shaping()
+  put(tab, "boulder", 200, 900, 870)
+  tab.click("Nudge down")
+  expect refusals(tab) == ["A boulder can't touch the chamber's floor."]
+  put(tab, "boulder", 100, 735, 965)
+  expect counts(tab) == [15, 14, 8]
+  put(tab, "boulder", 100, 1065, 965)
+  expect refusals(tab) == [too_tight]
+  tab.click("Remove it")
+  flip_switch(tab)
+  drag(tab, 1010, 930, 1100, 1020)
+  expect refusals(tab) == [too_tight] and counts(tab) == [15, 14, 8] and stone_left(tab) == "24.0 m"
+}
+
+test "Clear leaves the site, Start again is one step, and another tab's shaping is followed" {
+  set_time_limit(120s)
+  tab = open_ground()
+  shape_lone_spiral(tab)
+  draw_the_wall(tab)
+  tab.click("Clear all walls")
+  expect counts(tab) == [42]
+  tab.click("Start again")
+  expect counts(tab) == [33, 32, 31]
+  open_mound(tab, 1)
+  tab.click("Open Ground")
+  for lit in [42, 25] {
+    tab.click("Undo")
+    expect counts(tab) == [lit]
+  }
+
+  is_away = each(false, true)
+  if is_away { open_mound(tab, 1) }
+  second = shaping()
+  drag(second, 900, 800, 900, 800)
+  second.click("Remove it")
+  wait(100ms)
+  if is_away { tab.click("Open Ground") }
+  expect counts(tab) == [31] and tab.is_disabled("Undo") and tab.is_disabled("Redo")
 }

@@ -1,5 +1,8 @@
-import test_tabs { css, open_tab }
-import ../helpers { drag, ring_days, stone_left, tallies, title, verdict }
+import test_tabs { BrowserTab, css, open_tab }
+import ../helpers {
+  counts, drag, draw_the_wall, flip_switch, open_ground, shape_lone_spiral, share, ring_days,
+  stone_left, tallies, title, verdict,
+}
 
 with test_tabs
 
@@ -87,4 +90,72 @@ test "an early link and a new one for the same walls are one puzzle, with one st
   tab.visit(link)
   expect stone_left(tab) == "1.3 m"
   expect verdict(tab) == ["The passage is true.", "You earned the star, with 4.9 m of stone."]
+}
+
+fn asked(tab: BrowserTab) -> List<Text> { tallies(tab).map(tally => tally.cut(',').0) }
+
+test "a friend gets the maker's site, can't shape it, and keeps their own open ground" {
+  set_time_limit(120s)
+  maker = open_ground()
+  shape_lone_spiral(maker)
+  draw_the_wall(maker)
+  link = share(maker)
+  expect link.ends_with("s900-1300wub128-310-1150_104-1500-1090_64-1420-1190_120-900-800mz")
+
+  friend = open_tab(link, browser: "friend")
+  friend.set_reduced_motion(true)
+  expect asked(friend) == ["25 of 25 mornings lit"] and stone_left(friend) == "2.9 m"
+  expect verdict(friend)[1] == "Use 2.3 m of stone or less to earn a star."
+  expect not friend.is_visible("Shape the mound")
+  draw_the_wall(friend)
+  expect verdict(friend) == ["The passage is true.", "You earned the star, with 2.3 m of stone."]
+  friend.click("Open Ground")
+  expect counts(friend) == [33, 32, 31]
+
+  // It stays in the row without its link.
+  friend.visit("/")
+  friend.click("A Friend's Passage, solved with a star")
+  expect tallies(friend) == ["25 of 25 mornings lit, no others"]
+
+  // gift.tests tries every cut.
+  for cut in [link.first_bytes(link.size - 1), link.cut('h').0, link.cut('_').0] {
+    friend.visit(cut)
+    expect friend.has_text(css(".toast"), "It may have been cut short.")
+  }
+}
+
+test "the same wall on two sites is two puzzles, and the first site gives the old link" {
+  set_time_limit(120s)
+  tab = open_ground()
+  draw_the_wall(tab)
+  flip_switch(tab)
+  expect counts(tab) == [25, 22, 16]
+  drag(tab, 450, 255, 450, 120)
+  expect counts(tab) == [25, 22, 20]
+  tab.reload()
+  expect counts(tab) == [25, 22, 20]
+  tab.visit(share(tab))
+  draw_the_wall(tab)
+  expect verdict(tab)[1] == "You earned the star, with 2.3 m of stone."
+
+  tab.visit("/?walls=a600-900-800-900z")
+  expect asked(tab) == ["25 of 25 mornings lit", "22 of 22 mornings lit", "16 of 16 mornings lit"]
+  expect stone_left(tab) == "2.9 m" and tab.count(css(".is-starred")) == 0
+  tab.click("Open Ground")
+  expect counts(tab) == [25, 22, 20]
+  tab.click("Start again")
+  draw_the_wall(tab)
+  expect share(tab) == "/?walls=a600-900-800-900z"
+}
+
+test "a link whose site breaks a rule gives the warning, and the page goes on working" {
+  set_time_limit(120s)
+  boulders = each("120-900-1100", "200-900-870_100-735-965_100-1065-965")
+  tab = open_tab(
+    "/?walls=a600-900-800-900h120-70-40-85-150-175-110-70-115-140-80-35-85"
+      + "s780-1310w900-1360u1020-1310b128-310-1150_104-1500-1090_64-1420-1190_{boulders}mz"
+  )
+  expect tab.has_text(css(".toast"), "That link doesn't hold a puzzle.")
+  drag(tab, 200, 600, 300, 600)
+  expect title(tab) == "The Fallen Passage" and stone_left(tab) == "4.7 m"
 }
