@@ -8,7 +8,7 @@ import ../rules/site { Site, first_site, is_sound }
 import ../rules/year { Day, year_length }
 import ./ground { layout_on, mound_on }
 import ./puzzle { Puzzle, wall }
-import ./site_code { read_site, site_code }
+import ./site_code { read_site, site_code, site_reads_back }
 
 part proofs/gift
 
@@ -157,6 +157,32 @@ pub proof fn link_carries_design(site: Site, walls: [Segment]) {
 
   // An early link can't be taken for a new one.
   list_lacks(walls, 'a')
+
+  // The first "h" is the one between the walls and the site.
+  list_lacks(walls, 'h')
+  site_reads_back(site)
+  cut_join(list_of(walls).bytes, 'h', site_code(site).bytes)
+  prove code_of(site, walls).strip_prefix("a") is some(begun)
+    and begun.strip_suffix("z") is some(body)
+    and body == body_of(site, walls)
+    and body.cut('h').0 == list_of(walls)
+    and if site == first_site {
+      body.cut('h').1 is none
+    } else {
+      body.cut('h').1 == some(site_code(site))
+    }
+}
+
+// Whoever follows a link gets the very puzzle that its maker's site and walls make. Without walls
+// there's no puzzle to share.
+pub proof fn friend_gets_the_makers_puzzle(site: Site, walls: [Segment]) {
+  claim if layout_on(site, walls) returns layout {
+    if read_gift(code_of(site, walls)) returns received {
+      walls.is_empty() or received == gift_of(site, layout)
+    }
+  }
+
+  if layout_on(site, walls) succeeds and walls.size > 0 { link_carries_design(site, walls) }
 }
 
 // A link that's cut short opens no puzzle, wherever the cut falls.

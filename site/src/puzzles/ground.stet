@@ -57,7 +57,8 @@ pub fn mound_on(site: Site) -> Mound {
   claim result.boulders.size == slabs.size + site.boulders.size
     and result.boulders[..slabs.size] == slabs
 
-  // Each boulder, marsh and carving is just where the site has it, and there are no others.
+  // Each hill, boulder, marsh and carving is just as the site has it, and there are no others.
+  claim every i, height in site.heights { result.horizon.heights[i] == height }
   claim every i, it in site.boulders {
     result.boulders[slabs.size + i]
       == Stone { spine: Segment { from: it.at, to: it.at }, radius: it.width / 2 }

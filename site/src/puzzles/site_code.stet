@@ -1,7 +1,10 @@
 // A site as a link holds it: its heights, and then its spiral, waves, sun wheel, boulders and
 // marshes, each after a letter of its own. What's read from here hasn't been checked.
 import ../rules/geometry { Coordinate, Point }
-import ../rules/site { Round, Site, hill_count }
+import ../rules/mound { Glyph }
+import ../rules/site { Round, Site, has_flaw, hill_count, is_sound }
+
+part proofs/site_code
 
 pub fn site_code(site: Site) -> Text {
   carvings = "s{place_code(site.spiral)}w{place_code(site.waves)}u{place_code(site.sun)}"
@@ -27,11 +30,26 @@ pub fn read_site(code: Str) -> Site? {
 fn heights_code(heights: [Int]) -> Text { heights.map(height => "{height}").join("-") }
 
 fn read_heights(code: Str) -> [Int; hill_count]? {
-  pieces = code.split('-').list()
-  if pieces.size != hill_count { return none }
+  numbers = try read_numbers(code)
+  if numbers.size != hill_count { return none }
   var heights = [0; hill_count]
-  for i, piece in pieces { heights[i] = try piece.to_int() }
+  for i, number in numbers { heights[i] = number }
   heights
+}
+
+fn read_numbers(code: Str) -> List<Int>? {
+  spec pieces = code.parts('-')
+  claim (result is not none) == every piece in pieces {
+    parsed_int(piece) is some(n) and Int.min_value() <= n <= Int.max_value()
+  }
+
+  claim if result is some(found) {
+    found.size == pieces.size and every i, piece in pieces { parsed_int(piece) == some(found[i]) }
+  }
+
+  var numbers = List<Int>()
+  for piece in code.split('-') { numbers.push(try piece.to_int()) }
+  numbers
 }
 
 fn place_code(place: Point?) -> Text {
@@ -48,6 +66,12 @@ fn read_point(code: Str) -> Point? {
 fn rounds_code(rounds: [Round]) -> Text { rounds.map(round_code).join("_") }
 
 fn read_rounds(code: Str) -> List<Round>? {
+  spec pieces = if code.is_empty() { [] } else { code.parts('_') }
+  claim (result is not none) == every piece in pieces { read_round(piece) is not none }
+  claim if result is some(found) {
+    found.size == pieces.size and every i, piece in pieces { read_round(piece) == some(found[i]) }
+  }
+
   var rounds = List<Round>()
   if code.is_empty() { return rounds }
   for piece in code.split('_') { rounds.push(try read_round(piece)) }

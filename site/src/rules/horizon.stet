@@ -21,7 +21,7 @@ pub type Height = Int where 0 <= it <= 220
 
 pub type Horizon {
   // The skyline passes through these heights, which are evenly spaced from left to right.
-  heights: [Height; 13],
+  pub readonly heights: [Height; 13],
   sunrises: [Point; year_length],
 }
 

@@ -146,8 +146,8 @@ pub fn Site.flaw(self) -> Flaw? {
 
   @flaw_in_hills()
     else @flaw_in_carvings()
-    else flaw_in_rounds(:boulder, @boulders)
-    else flaw_in_rounds(:marsh, @marshes)
+    else @flaw_in_rounds(:boulder)
+    else @flaw_in_rounds(:marsh)
 }
 
 fn Site.flaw_in_hills(self) -> Flaw? {
@@ -157,6 +157,15 @@ fn Site.flaw_in_hills(self) -> Flaw? {
 }
 
 fn Site.flaw_in_carvings(self) -> Flaw? {
+  claim if result is some(flaw) { has_flaw(self, flaw) }
+  claim if result is none {
+    not has_flaw(self, :no_carving) and every one: Glyph {
+      not has_flaw(self, :too_far(one))
+        and not (@carving(one) is some(at) and is_off_steps(at))
+        and every other: Glyph { not has_flaw(self, :too_near(one, other)) }
+    }
+  }
+
   if glyphs.all(glyph => @carving(glyph) is none) { return :no_carving }
   for glyph in glyphs {
     at = @carving(glyph) else continue
@@ -175,9 +184,18 @@ fn Site.crowding(self, one: Glyph, other: Glyph) -> Flaw? {
   if squared_gap < carving_gap * carving_gap { :too_near(one, other) } else { none }
 }
 
-fn flaw_in_rounds(kind: Obstacle, rounds: [Round]) -> Flaw? {
-  if rounds.size > kind.most { return :too_many(kind) }
-  for round in rounds {
+fn Site.flaw_in_rounds(self, kind: Obstacle) -> Flaw? {
+  claim if result is some(flaw) { has_flaw(self, flaw) }
+  claim if result is none {
+    not (has_flaw(self, :too_many(kind))
+      or has_flaw(self, :bad_width(kind))
+      or has_flaw(self, :outside_field(kind))
+      or has_flaw(self, :on_floor(kind))
+      or any it in @rounds(kind) { is_off_steps(it.at) or has_odd_width(kind, it) })
+  }
+
+  if @rounds(kind).size > kind.most { return :too_many(kind) }
+  for round in @rounds(kind) {
     if flaw_in_round(kind, round) is some(flaw) { return flaw }
   }
 
