@@ -6,6 +6,7 @@ pub proof fn site_reads_back(site: Site) {
   require is_sound(site)
   claim read_site(site_code(site)) == some(site)
 
+  // A sound site has no negative number, whose sign would be taken for a separator.
   prove not has_flaw(site, :bad_height)
 
   heights_read_back(site.heights)
@@ -23,11 +24,6 @@ pub proof fn site_reads_back(site: Site) {
   after_spiral = place_code(site.waves).bytes + ['u'] + after_waves
   after_heights = place_code(site.spiral).bytes + ['w'] + after_spiral
   prove site_code(site).bytes == heights_code(site.heights).bytes + ['s'] + after_heights
-  cut_join(heights_code(site.heights).bytes, 's', after_heights)
-  cut_join(place_code(site.spiral).bytes, 'w', after_spiral)
-  cut_join(place_code(site.waves).bytes, 'u', after_waves)
-  cut_join(place_code(site.sun).bytes, 'b', after_sun)
-  cut_join(rounds_code(site.boulders).bytes, 'm', rounds_code(site.marshes).bytes)
 }
 
 // It has none of the letters that come between the parts.
@@ -58,8 +54,6 @@ proof fn rounds_read_back(rounds: [Round]) {
 
   prove every it in rounds {
     read_round(round_code(it)) == some(it) and not round_code(it).has('_')
-  } by {
-    round_reads_back(it)
   }
 
   prove every it in rounds {
@@ -67,13 +61,4 @@ proof fn rounds_read_back(rounds: [Round]) {
   }
 
   prove rounds_code(rounds).is_empty() == rounds.is_empty()
-  prove if rounds.size > 0 {
-    rounds_code(rounds).parts('_').size == rounds.size
-      and every i, it in rounds { rounds_code(rounds).parts('_')[i] == round_code(it).bytes }
-  }
-}
-
-proof fn round_reads_back(it: Round) {
-  require it.width >= 0, it.at.x >= 0
-  claim read_round(round_code(it)) == some(it) and not round_code(it).has('_')
 }
