@@ -1,9 +1,11 @@
 // The claims say what each change to a site does. These check that a pointer asks for the right
 // one.
-import test_tabs { BrowserTab, TestColor, css, open_blank_tab, wait }
+import random
+import test_tabs { BrowserTab, TestColor, css, open_blank_tab, open_tab, wait }
 import ../helpers {
-  begin_drag, color_at, counts, drag, draw_the_wall, open_mound, put, shape_lone_spiral,
-  flip_switch, open_ground, point_at, press_all, reading, refusals, slide, stone_left, today, touch,
+  begin_drag, color_at, counts, drag, draw_the_wall, open_mound, put, shape_lone_spiral, share,
+  tallies, flip_switch, open_ground, point_at, press_all, reading, refusals, slide, stone_left,
+  today, touch,
 }
 
 with test_tabs
@@ -217,4 +219,31 @@ test "Clear leaves the site, Start again is one step, and another tab's shaping 
   wait(100ms)
   if is_away { tab.click("Open Ground") }
   expect counts(tab) == [31] and tab.is_disabled("Undo") and tab.is_disabled("Redo")
+}
+
+test "after any run of keys and drags, a reload and a friend both get the same mornings" {
+  set_time_limit(480s)
+  tab = shaping()
+  keys = "n n shift+n b m 1 2 3 - = up shift+left shift+down delete ctrl+z ctrl+shift+z s w".words()
+    .list()
+  var dice = random.new(each(1, 2))
+  for _ in 0..120 {
+    if dice.chance(0.25) {
+      (x, y) = (dice.between(300, 1500), dice.between(200, 1350))
+      drag(tab, x, y, x + dice.between(-250, 250), y + dice.between(-150, 140))
+    } else {
+      tab.press(keys[dice.below(keys.size)])
+    }
+  }
+
+  (lit, left) = (counts(tab), stone_left(tab))
+  tab.reload()
+  expect counts(tab) == lit and stone_left(tab) == left and reading(tab).starts_with("Building.")
+  friend = open_tab(share(tab), browser: "friend")
+  expect tallies(friend).size == lit.size
+  for i, tally in tallies(friend) {
+    expect tally.starts_with(
+      if lit[i] == 0 { "Asks for no light" } else { "{lit[i]} of {lit[i]} " }
+    )
+  }
 }
