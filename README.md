@@ -11,7 +11,7 @@ It's a web page written in Stet, whose pages are experimental. It has only been 
 - **Drag on the ground** to draw a wall. Drag a wall or one of its ends to move it, or nudge it with the arrows.
 - **Block the red lines, and leave the gold ones open.** Each runs from a carving to one day's sunrise.
 - **Drag round the ring,** or along the sky, to watch the beam through the year.
-- Everything can be done from the keyboard too, and `?` lists the keys. Your walls are saved in the browser.
+- Everything can be done from the keyboard too, and `?` lists the keys. Your work is saved in the browser.
 
 To run it, with Node 22.15 or later:
 
@@ -30,7 +30,7 @@ A wall is 30 cm thick, and costs its length from tip to tip, rounded up to 10 cm
 
 ## Shaping the mound
 
-Open ground, and only open ground, has a "Shape the mound" switch. While it's on, a drag moves whatever is ringed in blue, and the walls stay put. The hills, carvings, boulders and marshes together are the *site*.
+Open ground, and only open ground, has a "Shape the mound" switch. While it's on, the plan has a blue frame, a drag moves whatever is ringed in blue, and the walls stay put. Knobs set the hills, and the width of the boulder or marsh that's selected. The buttons under the plan, or their keys, do all of it too. The hills, carvings, boulders and marshes together are the *site*.
 
 | | What you can do | Its limits |
 |-|-|-|
@@ -41,8 +41,8 @@ Open ground, and only open ground, has a "Shape the mound" switch. While it's on
 
 - A boulder or marsh lies wholly within the field, and doesn't touch the chamber's floor. They may overlap each other, and a boulder may overlap a wall. The floor, its slabs, the gate and the 24 m of stone don't change.
 - Places and heights are in steps of 5 cm, and widths in steps of 10. The three boulders that you start with are 128, 104 and 64 cm across, so the first time that one is resized, it goes to a multiple of 10.
-- A change that would break a limit, let a marsh touch a wall or close the way in is refused with its reason, and alters nothing. A drag stops at the field's edge instead, and the handle of a height or a width stops at the end of its range.
-- A new boulder or marsh is put on free ground. A carving that's put back goes where it began, or as near to there as it can.
+- A change that would break a limit, let a marsh touch a wall or close the way in is refused with its reason, and alters nothing. A drag stops at the field's edge instead, and the knob of a height or a width stops at the end of its range.
+- A new boulder or marsh is put on free ground, if there is any. A carving that's put back goes where it began, or as near to there as it can.
 - Shaping and walls share one Undo and Redo. A drag is one step, and so is a run of nudges to one thing, or of changes to its width.
 - "Clear all walls" leaves the site, and waits until the switch is off. "Start again" brings back the first site with no walls, in one step. The switch goes off when you leave open ground.
 
@@ -70,13 +70,16 @@ These are proved, for any walls on any mound. A proof covers the calls that retu
 | Walls are only refused if they break one of those limits, or if the search finds no route. The reason that's given is one that's true of them. For the way in, that's that nobody 74 cm wide could walk in. | rules/layout.stet |
 | A drag or a nudge leaves every other wall as it was, and so does adding or removing one. A wall that's moved keeps its shape, and an end moves alone. It goes just where it's asked to, or else stops at the field's edge or the last of the stone. A new wall that ends in the field ends under the pointer, unless its stone runs out. | rules/sketch.stet |
 | If all the walls are on the 5 cm steps, they still are after one is drawn, added or moved by whole steps, even if a limit stops it. | rules/sketch.stet |
+| A site is accepted exactly when it keeps to the limits and the steps above. Its mound has just its heights, carvings, boulders and marshes, and the same floor, slabs and stone as any other. A site is only refused if it breaks a limit, or its walls can't stand there or have no way in, and the reason that's given is true of it. | rules/site.stet, puzzles/ground.stet |
+| Moving, resizing, adding or removing one feature leaves every other as it was. One that's moved goes just where it's asked to. | rules/shaping.stet |
+| Only open ground is ever shaped. Whether its site came from the hand, Undo or storage, it keeps to the limits, and the rules above about walls and the way in hold on it. Shaping never changes a wall, building never changes the site, and "Start again" leaves the first site with no walls. | puzzles/session.stet |
 | The walls that stand were checked against the mound that's open. A change that's refused alters nothing, and a mound that's opened afresh has nothing to undo. | puzzles/session.stet |
-| A mound that was set aside comes back with just the steps that it had, if its saved walls are still those that it was left with. If they aren't, the steps are forgotten. It never gets another mound's. | puzzles/shelf.stet |
-| A best is recorded for walls that solve that very mound, and for no others. It's the stone that they used, and it never gets worse. A star is earned exactly when such walls meet its mark. No other mound's record is touched. | puzzles/scores.stet |
+| A mound that was set aside comes back with just the steps that it had, if its saved site and walls are still those that it was left with. If they aren't, the steps are forgotten. It never gets another mound's. | puzzles/shelf.stet |
+| A best is recorded for walls that solve that very mound, and for no others. It's the stone that they used, and it never gets worse. A star is earned exactly when such walls meet its mark. The site is filed with its walls, and no other mound's record is touched. | puzzles/scores.stet |
 | A puzzle can be made for a friend exactly when the walls shade a morning. It has the maker's hills, floor, boulders, marshes and carvings. Their walls may stand on it, solve it and earn its star, and an empty field doesn't solve it. | puzzles/gift.stet |
-| A link's code, new or early, reads back as the same walls, and gives the puzzle that those make on open ground. A new code that's cut short anywhere gives none. | puzzles/gift.stet |
+| A link's code, new or early, reads back as the same site and walls, and gives the very puzzle that those make. So does a puzzle's id, which no other site or walls share. A new code that's cut short anywhere gives none, and nor does one whose site breaks a limit. | puzzles/gift.stet, puzzles/site_code.stet |
 
-Walls that come from storage or from a link go through the same checks as walls that you draw. The compiler also checks that only the four functions that save progress and your place write to storage.
+Sites and walls that come from storage or from a link go through the same checks as those that you make. The compiler also checks that only the four functions that save progress and your place write to storage.
 
 The rules have these limits:
 
@@ -85,16 +88,17 @@ The rules have these limits:
 - Walls from storage or a link are accepted even if they're off the 5 cm steps, as they can be if an early release made them or they were written by hand. Moving them may leave them so, and a friend may not be able to copy them.
 - The visitor may cross the painted foothills, below the skyline.
 
-These are checked as the page runs, and it would panic if they failed: that a mound with no walls has a way in, and that walls which Undo or Redo brings back may still stand.
+These are checked as the page runs, and it would panic if they failed: that a mound has a way in before it's shaped or built on, that a site and walls which Undo or Redo brings back may still stand, and that there's room to put back a carving.
 
 These are only tested:
 
-- Where the sun rises on each day.
+- Where the sun rises on each day, and so that the sunrises move with the hills.
 - That each of the eight mounds can be solved, by its hints, and that each star can be earned. That every chamber is on the search's grid, that each mound has its own id, and that the ids and an old link's mornings haven't changed.
 - That a gesture or a key asks for the right change to the right wall, in whole steps, and that a wall which runs out of stone keeps its heading.
-- That Undo and Redo bring back the right walls, that a mound is set aside when you leave it, and that another tab's changes are noticed. They're compared with a plain list. If another tab changes the walls and puts them back exactly, all while this one is frozen, this one keeps its steps.
-- That each change is saved, that what early releases saved is carried over, that a link gets into the address and out again, and which puzzle is opened and listed after a link, a reload or a visit. That progress outlasts a killed browser was tried by hand, and a test only checks where it's kept.
-- That damage to one record leaves the others alone, which is tried on generated damage, and that the player is told.
+- That a pointer picks up the right feature and asks for the right change to it, where a new one is put, and that the first site is open ground as it always was.
+- That Undo and Redo bring back the right site and walls, that a mound is set aside when you leave it, and that another tab's changes are noticed. They're compared with a plain list. If another tab changes the walls and puts them back exactly, all while this one is frozen, this one keeps its steps.
+- That each change is saved, that Share writes the site that's on the plan, that what early releases saved is carried over, that a link gets into the address and out again, and which puzzle is opened and listed after a link, a reload or a visit. That progress outlasts a killed browser was tried by hand, and a test only checks where it's kept.
+- That damage to one record leaves the others alone, which is tried on generated damage, that walls aren't kept when their site can't be read, and that the player is told.
 - Everything that's shown: the ring, the figures, the stars, the words of each refusal, the shadows and the beam. The beam is painted from rays a few centimeters apart, and is compared with the rule on every day of each mound's solution, apart from lines that pass within 3 cm of a stone's edge.
 - Touch, interrupted gestures, which control gets the arrow keys, full storage and two tabs at once. A browser has no lock on its storage, so if two tabs save within a few milliseconds, one's change may be lost.
 
@@ -102,8 +106,8 @@ These are only tested:
 
 | In site/src | |
 |-|-|
-| rules/ | The geometry, the year, the light, the way in and what a hand can do. It has no vars or views. |
-| puzzles/ | The mounds, the one that's open and those set aside, the scores and their salvage, and puzzles that come in a link. It has none either. |
+| rules/ | The geometry, the year, the light, the way in, a site's limits and what a hand can do. It has no vars or views. |
+| puzzles/ | The mounds and open ground, the one that's open and those set aside, the scores and their salvage, and puzzles that come in a link. It has none either. |
 | state/ | The vars: what's open, what's in hand, which day it is and what's saved. |
 | paint/ | The canvas, a layer to a file. |
 | views/ | The markup and its handlers. |
