@@ -70,7 +70,7 @@ These are proved, for any walls on any mound. A proof covers the calls that retu
 | Walls are only refused if they break one of those limits, or if the search finds no route. The reason that's given is one that's true of them. For the way in, that's that nobody 74 cm wide could walk in. | rules/layout.stet |
 | A drag or a nudge leaves every other wall as it was, and so does adding or removing one. A wall that's moved keeps its shape, and an end moves alone. It goes just where it's asked to, or else stops at the field's edge or the last of the stone. A new wall that ends in the field ends under the pointer, unless its stone runs out. | rules/sketch.stet |
 | If all the walls are on the 5 cm steps, they still are after one is drawn, added or moved by whole steps, even if a limit stops it. | rules/sketch.stet |
-| A site is accepted exactly when it keeps to the limits and the steps above. Its mound has just its heights, carvings, boulders and marshes, and the same floor, slabs and stone as any other. A site is only refused if it breaks a limit, or its walls can't stand there or have no way in, and the reason that's given is true of it. | rules/site.stet, puzzles/ground.stet |
+| A site passes its check exactly when it keeps to the limits and the steps above. Its mound has just its heights, carvings, boulders and marshes, and the same floor, slabs and stone as any other. A site is only refused if it breaks a limit, or its walls can't stand there or have no way in, and the reason that's given is true of it. | rules/site.stet, puzzles/ground.stet |
 | Moving, resizing, adding or removing one feature leaves every other as it was. One that's moved goes just where it's asked to. | rules/shaping.stet |
 | Only open ground is ever shaped. Whether its site came from the hand, Undo or storage, it keeps to the limits, and the rules above about walls and the way in hold on it. Shaping never changes a wall, building never changes the site, and "Start again" leaves the first site with no walls. | puzzles/session.stet |
 | The walls that stand were checked against the mound that's open. A change that's refused alters nothing, and a mound that's opened afresh has nothing to undo. | puzzles/session.stet |
@@ -88,7 +88,7 @@ The rules have these limits:
 - Walls from storage or a link are accepted even if they're off the 5 cm steps, as they can be if an early release made them or they were written by hand. Moving them may leave them so, and a friend may not be able to copy them.
 - The visitor may cross the painted foothills, below the skyline.
 
-These are checked as the page runs, and it would panic if they failed: that a mound has a way in before it's shaped or built on, that a site and walls which Undo or Redo brings back may still stand, and that there's room to put back a carving.
+These are checked as the page runs, and it would panic if they failed: that a mound has a way in before it's shaped or built on, that a site and walls which Undo or Redo brings back may still stand, that the switch is only ever on for open ground, and that there's room to put back a carving.
 
 These are only tested:
 

@@ -79,6 +79,12 @@ pub fn gift_of(site: Site, layout: Layout) -> Puzzle? {
     every why: Refusal { not is_true_of(why, gift.mound, walls) }
   }
 
+  // Its walls and star are filed under its own site and walls, which `link_carries_design` reads
+  // back.
+  claim if result is some(gift) {
+    gift.id.strip_prefix(id_prefix) == some(name_of(site, walls))
+  }
+
   // It keeps a score, and its star is for using no more stone than they did.
   claim if result is some(gift) {
     gift.kind == :gift and every stone: Int {
