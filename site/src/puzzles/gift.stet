@@ -8,7 +8,7 @@ import ../rules/site { Site, first_site, is_sound }
 import ../rules/year { Day, year_length }
 import ./ground { layout_on, mound_on }
 import ./puzzle { Puzzle, wall }
-import ./site_code { read_site, site_code, site_reads_back }
+import ./site_code { read_site, site_code, site_lacks_z, site_reads_back }
 
 part proofs/gift
 
@@ -197,6 +197,8 @@ pub proof fn cut_link_is_refused(site: Site, walls: [Segment], cut: Str) {
   claim read_gift(cut) is none
 
   list_lacks(walls, 'z')
+  site_lacks_z(site)
+  prove not body_of(site, walls).bytes.has('z')
   cut_has_no_end(body_of(site, walls), cut)
 }
 

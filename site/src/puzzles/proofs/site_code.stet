@@ -62,3 +62,11 @@ proof fn rounds_read_back(rounds: [Round]) {
 
   prove rounds_code(rounds).is_empty() == rounds.is_empty()
 }
+
+// A link ends at its only "z".
+pub proof fn site_lacks_z(site: Site) {
+  claim not site_code(site).bytes.has('z')
+
+  prove every it in site.boulders { not round_code(it).bytes.has('z') }
+  prove every it in site.marshes { not round_code(it).bytes.has('z') }
+}
