@@ -11,6 +11,7 @@ It's a web page written in Stet, whose pages are experimental. It has only been 
 - **Drag on the ground** to draw a wall. Drag a wall or one of its ends to move it, or nudge it with the arrows.
 - **Block the red lines, and leave the gold ones open.** Each runs from a carving to one day's sunrise.
 - **Drag round the ring,** or along the sky, to watch the beam through the year.
+- **Stuck?** Hint chalks a wall on the ground, and "Build the chalk", or the C key, builds it.
 - Everything can be done from the keyboard too, and `?` lists the keys. Your work is saved in the browser.
 
 To run it, with Node 22.15 or later:
@@ -27,6 +28,18 @@ The year has 48 days, and east is up. The sun climbs at a slant, so a hill moves
 The hills are drawn close, and a sunrise is a point on them. So the line that you see is the very line that's checked, though shadows fan out more than real ones would. A carving is the point at its middle. Light that only grazes a stone is stopped.
 
 A wall is 30 cm thick, and costs its length from tip to tip, rounded up to 10 cm. None costs less than a meter, or scattered posts would always beat a passage. A person is 60 cm wide, and can wade through a marsh.
+
+## Building the chalk
+
+While chalk is showing, "Build the chalk" is beside Hint, and C does the same. Chalk is hidden while the passage is true, and open ground has none. One press takes the marks that have been chalked so far, in the order of the hints:
+
+- If a wall already has the mark's two ends, either way round, nothing is done for that mark. The button is disabled when that's so of every mark.
+- Otherwise, a wall whose ends are each at most 30 cm from the mark's, in a straight line and either way round, is a *tracing* of it, unless it lies exactly on another mark that's showing. The tracing that was built first is moved onto the mark.
+- A mark with no tracing gets a new wall.
+
+Your other walls stay where they are. A press is one step for Undo and Redo, and the chalk stays after an Undo. What it builds are ordinary walls, which cost the usual stone, are saved, and count toward a best and a star.
+
+If your other walls leave too little stone for the chalk, or would close the way in with it, the whole press is refused with its reason, and alters nothing. That's a choice: it could instead build just the marks that fit.
 
 ## Shaping the mound
 
