@@ -59,10 +59,10 @@ pub fn open_mound(tab: BrowserTab, number: Int) { tab.click(css("[role=tab]", te
 pub fn title(tab: BrowserTab) -> Text { tab.texts(css(".story h2"))[0] }
 pub fn verdict(tab: BrowserTab) -> List<Text> { tab.texts(css(".verdict p > *")) }
 
-// The first mound's walls, as they're saved.
-pub fn saved_walls(tab: BrowserTab) -> List<Segment> {
+// A mound's walls, as they're saved.
+pub fn saved_walls(tab: BrowserTab, id: Str = "fallen-passage") -> List<Segment> {
   text = tab.stored(:unsent, "midwinter") else panic("nothing has been saved")
-  json.decode<Saved>(text).work_on("fallen-passage").walls
+  json.decode<Saved>(text).work_on(id).walls
 }
 
 pub fn open_ground(browser: Str = "maker") -> BrowserTab {

@@ -5,11 +5,24 @@ import ./geometry { Point, Segment }
 // How far each end of a tracing may be from its mark's, in centimeters.
 const leeway = 30
 
+// Every mark ends up with a wall on it. No wall is removed, only a tracing moves, and whatever is
+// moved or added lies exactly on one of these marks.
+pub spec fn follows_chalk(before: [Segment], marks: [Segment], after: [Segment]) -> Bool {
+  is_all_built(after, marks)
+    and after.size >= before.size
+    and (every i, wall in before {
+      after[i] == wall or (marks.has(after[i]) and is_tracing(wall, after[i], marks))
+    })
+    and every i in before.size..after.size { marks.has(after[i]) }
+}
+
 pub fn is_all_built(walls: [Segment], marks: [Segment]) -> Bool {
   marks.all(mark => is_built(walls, mark))
 }
 
 pub fn with_chalk_built(walls: [Segment], marks: [Segment]) -> List<Segment> {
+  claim follows_chalk(walls, marks, result)
+
   var built: List<Segment> = walls
   for mark in marks {
     if is_built(built, mark) { continue }

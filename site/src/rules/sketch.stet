@@ -1,4 +1,5 @@
 // How a hand changes a wall. These only propose walls, and `Layout` decides whether they may stand.
+import ./chalk { follows_chalk, with_chalk_built }
 import ./geometry { Point, Segment }
 import ./layout {
   Layout, cost, field_bottom, field_left, field_right, field_top, is_inside_field, stone_step,
@@ -22,8 +23,9 @@ pub type Change =
   | add(wall: Segment)
   | remove(place: Size)
   | clear
+  | build_chalk(marks: List<Segment>)
 
-// The rule of the hand: a change touches only the wall that it names.
+// The rule of the hand: a change touches only the wall that it names, or the chalk's tracings.
 pub spec fn does_as_asked(change: Change, before: Layout, after: [Segment]) -> Bool {
   walls = before.walls
   spare = before.mound.stone - walls.sum(cost)
@@ -38,6 +40,7 @@ pub spec fn does_as_asked(change: Change, before: Layout, after: [Segment]) -> B
     :add(wall) => after == walls + [wall]
     :remove(place) => place < walls.size and after == walls.without(place)
     :clear => after.size == 0
+    :build_chalk(marks) => follows_chalk(walls, marks, after)
   }
 }
 
@@ -132,6 +135,7 @@ spec fn asks_in_steps(change: Change) -> Bool {
   match change {
     :pull(_, dx, dy) => is_whole_steps(dx, dy)
     :add(wall) => is_on_grid(wall)
+    :build_chalk(marks) => every mark in marks { is_on_grid(mark) }
     :draw(_, _) | :remove(_) | :clear => true
   }
 }
@@ -171,6 +175,7 @@ pub fn proposed(layout: Layout, change: Change) -> List<Segment> {
     :add(wall) => walls.push(wall)
     :remove(place) => _ = walls.remove(place)
     :clear => walls.clear()
+    :build_chalk(marks) => walls = with_chalk_built(layout.walls, marks)
   }
 
   walls

@@ -1,10 +1,12 @@
 // One table feeds the keys, the toolbar and the help, so that they can't disagree.
 import widgets/shortcuts
+import ../rules/chalk { is_all_built }
 import ../rules/mound { Glyph }
 import ../rules/sketch { grid }
 import ./clock
 import ./game
 import ./hand
+import ./overlay
 import ./shaper
 
 // Which way the "Shape the mound" switch has to be for a command to work.
@@ -26,6 +28,7 @@ pub table Command | label: Str                    | keys: Str     | mode: Mode {
   undo            | "Undo"                        | "mod+z"       | :either
   redo            | "Redo"                        | "mod+shift+z" | :either
   clear           | "Clear all walls"             | ""            | :building
+  build_chalk     | "Build the chalk"             | "c"           | :building
   previous_day    | "Previous day"                | ","           | :either
   next_day        | "Next day"                    | "."           | :either
   play            | "Play or pause the year"      | "p"           | :either
@@ -79,6 +82,7 @@ pub fn is_possible(command: Command) -> Bool {
     :let_go =>
       is_holding or hand.is_dragging or hand.refusal is not none or shaper.refusal is not none
     :select_next | :clear => not game.layout.walls.is_empty()
+    :build_chalk => not is_all_built(game.layout.walls, overlay.chalk)
     :undo => game.history.can_undo()
     :redo => game.history.can_redo()
     :shape => game.puzzle.kind == :free
@@ -111,6 +115,7 @@ pub fn run(command: Command) {
     :undo => hand.undo_step()
     :redo => hand.redo_step()
     :clear => hand.clear_walls()
+    :build_chalk => hand.build_chalk(overlay.chalk)
     :previous_day => clock.step(-1)
     :next_day => clock.step(1)
     :play => clock.toggle_playing()

@@ -122,6 +122,11 @@ pub fn clear_walls() {
   _ = settle(:clear)
 }
 
+pub fn build_chalk(marks: [Segment]) {
+  let_go_of_everything()
+  _ = settle(:build_chalk(marks))
+}
+
 pub fn start_again() {
   let_go_of_everything()
   game.start_again()

@@ -18,6 +18,9 @@ pub var walked = 0.0
 
 pub live is_won = game.puzzle.kind != :free and hand.calendar.is_solved and not hand.is_dragging
 
+// The marks that are showing. A true passage has no need of them.
+pub live chalk: List<Segment> = if @is_won { [] } else { @hints }
+
 pub fn reset() {
   @muted = []
   @hints = []

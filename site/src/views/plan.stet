@@ -33,7 +33,7 @@ live scene = Scene {
   held: held_wall(),
   handles: handles(),
   muted: overlay.muted,
-  hints: if overlay.is_won { [] } else { overlay.hints },
+  hints: overlay.chalk,
   walked: overlay.walked,
 }
 

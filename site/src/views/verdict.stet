@@ -3,6 +3,7 @@ import icons { Icon }
 import ../puzzles/catalog
 import ../rules/layout { meters }
 import ../rules/wording { faults }
+import ../state/commands { Command, is_possible, run }
 import ../state/game
 import ../state/hand
 import ../state/journey
@@ -19,6 +20,11 @@ pub view Verdict() {
       }
       <small>{about_the_star()}</small>
     </p>
+    if not overlay.chalk.is_empty() {
+      <button disabled={not is_possible(:build_chalk)} on.click={run(:build_chalk)}>
+        {Command.build_chalk.label}
+      </button>
+    }
     if not overlay.is_won {
       <button
         disabled={overlay.hints.size == game.puzzle.solution.size}

@@ -1,0 +1,188 @@
+// Building the chalk, on the page.
+import test_tabs { BrowserTab, css, open_tab }
+import ../helpers {
+  begin_drag, color_at, drag, open_mound, press_all, refusals, saved_walls, stone_left, verdict,
+}
+import ../puzzles/catalog { puzzles }
+import ../puzzles/puzzle { wall }
+
+with test_tabs
+
+const build = "Build the chalk"
+const solved = "The passage is true."
+
+fn open_still(address: Str = "/") -> BrowserTab {
+  tab = open_tab(address)
+  tab.set_reduced_motion(true)
+  tab
+}
+
+fn on_mound(number: Int) -> BrowserTab {
+  tab = open_still()
+  open_mound(tab, number)
+  tab
+}
+
+fn ask_for_hints(tab: BrowserTab, count: Int) {
+  for _ in 0..count { tab.click("Hint") }
+}
+
+fn draw(tab: BrowserTab, walls: [Segment]) {
+  for it in walls { drag(tab, it.from.x, it.from.y, it.to.x, it.to.y) }
+}
+
+test "a hint is built with one press, which is scored, undone, redone and saved" {
+  tab = on_mound(1)
+  bare = color_at(tab, 760, 986).b
+  tab.press("c")
+  expect not tab.is_visible(build) and stone_left(tab) == "6.0 m" and tab.is_disabled("Undo")
+
+  tab.click("Hint")
+  tab.click(build)
+  expect saved_walls(tab) == [wall(690, 1020, 980, 880)] and stone_left(tab) == "2.4 m"
+  expect verdict(tab) == [solved, "Your best is 3.6 m. A star takes 1.6 m or less."]
+  expect not tab.is_visible(build)
+
+  tab.press("ctrl+z")
+  expect stone_left(tab) == "6.0 m" and tab.is_enabled(build)
+  expect color_at(tab, 760, 986).b > bare + 15
+  tab.click("Redo")
+  expect stone_left(tab) == "2.4 m"
+  tab.reload()
+  expect stone_left(tab) == "2.4 m" and verdict(tab)[0] == solved
+}
+
+test "a press builds only the hints that have been asked for, and is one step" {
+  tab = on_mound(8)
+  first_two = [wall(645, 1010, 710, 955), wall(1185, 950, 1090, 915)]
+  ask_for_hints(tab, 2)
+  tab.click(build)
+  expect saved_walls(tab, id: "three-sisters") == first_two and stone_left(tab) == "6.9 m"
+  expect verdict(tab)[0] == "26 mornings are still wrong." and tab.is_disabled(build)
+
+  ask_for_hints(tab, 3)
+  tab.click(build)
+  expect saved_walls(tab, id: "three-sisters").size == 5 and stone_left(tab) == "1.5 m"
+  expect verdict(tab)[0] == solved
+  tab.click("Undo")
+  expect saved_walls(tab, id: "three-sisters") == first_two
+}
+
+test "tracings are moved onto their marks, and one Undo puts them back" {
+  tab = on_mound(6)
+  traced = [wall(765, 1055, 850, 1020), wall(950, 945, 1050, 1010)]
+  draw(tab, traced)
+  expect verdict(tab)[0] == "2 mornings are still wrong."
+  ask_for_hints(tab, 2)
+  tab.click(build)
+  expect saved_walls(tab, id: "needles-eye")
+    == [wall(775, 1070, 865, 1030), wall(1040, 1025, 945, 960)]
+  expect stone_left(tab) == "0.6 m" and verdict(tab)[0] == solved
+  tab.click("Undo")
+  expect saved_walls(tab, id: "needles-eye") == traced
+}
+
+test "a wall that's 30 cm out is a tracing, and one that's 35 cm out stays" {
+  tab = on_mound(8)
+  (y, stays, left) = each((925, false, "8.3 m"), (920, true, "6.8 m"))
+  (drawn, mark) = (wall(710, y, 645, 1010), wall(645, 1010, 710, 955))
+  draw(tab, [drawn])
+  tab.click("Hint")
+  tab.click(build)
+  expected: List<Segment> = if stays { [drawn, mark] } else { [mark] }
+  expect saved_walls(tab, id: "three-sisters") == expected and stone_left(tab) == left
+}
+
+test "of two tracings, only the first moves" {
+  tab = on_mound(7)
+
+  // A drag that began so near to the first wall would take hold of it.
+  draw(tab, [wall(850, 615, 615, 650), wall(850, 740, 615, 775)])
+  drag(tab, 730, 760, 730, 660)
+  later = wall(850, 640, 615, 675)
+  expect saved_walls(tab, id: "two-solstices") == [wall(850, 615, 615, 650), later]
+  tab.click("Hint")
+  tab.click(build)
+  expect saved_walls(tab, id: "two-solstices") == [wall(850, 635, 615, 670), later]
+  expect tab.is_disabled(build)
+}
+
+test "a wall that isn't a tracing stays, even if it spoils the answer" {
+  tab = on_mound(1)
+  drag(tab, 1200, 600, 1260, 600)
+  tab.click("Hint")
+  tab.click(build)
+  expect saved_walls(tab) == [wall(1200, 600, 1260, 600), wall(690, 1020, 980, 880)]
+  expect stone_left(tab) == "1.4 m" and verdict(tab)[0] == "4 mornings are still wrong."
+  press_all(tab, "n delete")
+  expect verdict(tab)[0] == solved
+}
+
+test "C builds a friend's wall exactly, though it's off the steps, and does nothing on open ground" {
+  tab = open_still(address: "/?walls=a602-901-799-903z")
+  tab.click("Hint")
+  tab.press("c")
+  expect saved_walls(tab, id: "gift-602-901-799-903") == [wall(602, 901, 799, 903)]
+  expect verdict(tab) == [solved, "You earned the star, with 2.3 m of stone."]
+
+  tab.click("Undo")
+  expect tab.is_visible(build)
+  tab.click("Open Ground")
+  tab.press("c")
+  expect not tab.is_visible(build) and stone_left(tab) == "24.0 m" and tab.is_disabled("Undo")
+}
+
+test "every mound is solved by asking for all its hints and pressing C" {
+  set_time_limit(120s)
+  tab = open_still()
+  for i, puzzle in puzzles {
+    open_mound(tab, i + 1)
+    ask_for_hints(tab, puzzle.solution.size)
+    tab.press("c")
+    expect verdict(tab)[0] == solved
+  }
+}
+
+test "a press that there isn't stone for builds nothing, not even the mark that would fit" {
+  tab = on_mound(6)
+  drag(tab, 200, 1300, 300, 1300)
+  ask_for_hints(tab, 2)
+  tab.click(build)
+  expect refusals(tab) == ["There isn't enough stone for that."]
+  expect saved_walls(tab, id: "needles-eye") == [wall(200, 1300, 300, 1300)]
+  tab.click("Undo")
+  expect tab.is_disabled("Undo")
+  tab.click(build)
+  expect refusals(tab) == [] and verdict(tab)[0] == solved
+}
+
+test "a press that would close the way in is refused" {
+  tab = on_mound(1)
+  drag(tab, 1000, 880, 1100, 930)
+  tab.click("Hint")
+  tab.click(build)
+  expect refusals(tab) == ["The way in would be too tight. A gap of 75 cm is always enough."]
+  expect saved_walls(tab) == [wall(1000, 880, 1100, 930)]
+}
+
+test "C does nothing while a true passage hides the chalk" {
+  tab = on_mound(1)
+  tab.click("Hint")
+  drag(tab, 720, 1020, 840, 1055)
+  tab.press("c")
+  expect saved_walls(tab) == [wall(720, 1020, 840, 1055)] and not tab.is_visible(build)
+}
+
+test "a press drops the wall that's in hand, and isn't joined to the nudges on either side of it" {
+  tab = on_mound(8)
+  tab.click("Hint")
+  begin_drag(tab, 200, 600, 400, 600)
+  tab.press("c")
+  tab.pointer_up()
+  expect saved_walls(tab, id: "three-sisters") == [wall(645, 1010, 710, 955)]
+
+  press_all(tab, "n up c n left ctrl+z")
+  expect saved_walls(tab, id: "three-sisters") == [wall(645, 1010, 710, 955)]
+  tab.press("ctrl+z")
+  expect saved_walls(tab, id: "three-sisters") == [wall(645, 1005, 710, 950)]
+}
