@@ -75,6 +75,13 @@ h1 { margin: 0 auto 0 0; color: var(--gold); font-size: 1.5rem }
 .verdict small { color: #b9bbd0; font-size: 0.78rem }
 .verdict button { flex: none }
 
+/* Beside two buttons, the words about the star go underneath, so that Hint stays under the finger. */
+.verdict.chalked { display: grid; grid-template: minmax(46px, auto) auto / 1fr auto auto; gap: 2px 8px }
+.verdict.chalked p { grid-area: 1 / 1 / -1 / -1; grid-template: subgrid / subgrid; align-items: center }
+.verdict.chalked small { grid-area: 2 / 1 / -1 / -1 }
+.verdict.chalked button:first-of-type { grid-area: 1 / 2; padding-inline: 10px }
+.verdict.chalked button:last-of-type { grid-area: 1 / 3 }
+
 .verdict.won { border-color: var(--gold); background: #33270f; box-shadow: 0 0 28px rgb(255 180 70 / 0.25) }
 .verdict.won strong { color: var(--gold); font-size: 1.2rem }
 

@@ -1,4 +1,4 @@
-import test_tabs { css, open_tab, wait }
+import test_tabs { css, open_blank_tab, open_tab, wait }
 import ./helpers { color_at, drag, open_mound, ring_days, tallies, today }
 import ./puzzles/catalog { puzzles }
 
@@ -145,6 +145,32 @@ test "at 360 px, a friend's seal is on the same line as the others" {
   seals = tab.bounding_boxes(css(".seal"))
   expect seals.size == 10 and seals.all(seal => seal.y == seals[0].y)
   for i in 1..10 { expect not seals[i].overlaps(seals[i - 1]) }
+  expect not tab.overflows_horizontally(css("html"))
+}
+
+test "Hint stays put when Build the chalk comes beside it, and both show whole on one line" {
+  set_time_limit(120s)
+  (width, is_touch) = each((360, false), (360, true), (1280, false))
+  tab = open_blank_tab()
+  if is_touch { tab.add_touch_screen() }
+  tab.visit("/")
+  tab.resize(width, 800)
+  open_mound(tab, 8)
+  alone = tab.bounding_box("Hint")
+  tab.click("Hint")
+  (hint, build) = (tab.bounding_box("Hint"), tab.bounding_box("Build the chalk"))
+
+  // The words beside it can wrap and move it a little, but a second tap has to land on it.
+  expect hint.x == alone.x and hint.y < alone.y + alone.height / 2.0 < hint.y + hint.height
+  expect hint.height == alone.height and tab.is_focused("Hint")
+  expect build.y == hint.y and build.height == hint.height and build.y + build.height <= 800.0
+  expect 0.0 <= build.x and build.x + build.width < hint.x and hint.x + hint.width <= F64(width)
+  for words in tab.bounding_boxes(css(".verdict p > *")) {
+    expect not words.overlaps(build) and not words.overlaps(hint)
+  }
+
+  expect not tab.overflows_horizontally("Hint")
+    and not tab.overflows_horizontally("Build the chalk")
   expect not tab.overflows_horizontally(css("html"))
 }
 

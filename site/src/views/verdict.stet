@@ -11,7 +11,9 @@ import ../state/overlay
 import ../state/progress
 
 pub view Verdict() {
-  <div class="verdict" class.won={overlay.is_won}>
+  has_chalk = not overlay.chalk.is_empty()
+
+  <div class="verdict" class.won={overlay.is_won} class.chalked={has_chalk}>
     <p role="status">
       if overlay.is_won {
         <strong>"The passage is true."</strong>
@@ -20,7 +22,7 @@ pub view Verdict() {
       }
       <small>{about_the_star()}</small>
     </p>
-    if not overlay.chalk.is_empty() {
+    if has_chalk {
       <button disabled={not is_possible(:build_chalk)} on.click={run(:build_chalk)}>
         {Command.build_chalk.label}
       </button>
