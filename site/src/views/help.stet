@@ -26,6 +26,10 @@ pub view Help(on.close) {
         <p>
           "It has 48 days, and all of them are checked whenever a wall moves. Drag round the ring, or along the sky, to watch any morning."
         </p>
+        <h3>"Hints"</h3>
+        <p>
+          "Hint chalks a wall on the ground. “Build the chalk”, or the C key, builds all that's been chalked so far. If you've traced a mark to within 30 cm at each end, that wall is moved onto it. Your other walls stay where they are, so you may have to remove one to free its stone."
+        </p>
         <h3>"Shaping the mound"</h3>
         <p>
           "On open ground, turn on “Shape the mound” to work on the site while the walls stay put. Drag anything that's ringed in blue, or select it and nudge it. A boulder or a marsh that's selected has a knob for its width, and the knobs on the skyline raise and lower the hills. The buttons under the plan add things and remove them."

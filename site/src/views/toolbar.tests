@@ -93,6 +93,13 @@ test "a key in the middle of a drag drops the wall that's in hand" {
   expect stone_left(tab) == left
 }
 
+test "the help explains Build the chalk, and lists its key" {
+  tab = open_tab("/")
+  tab.click("How to play")
+  expect tab.has_text(role(:dialog), "“Build the chalk”, or the C key")
+  expect tab.texts(css("dl.shortcuts *")).has("Build the chalk")
+}
+
 test "the help opens and closes, and keys do nothing behind it" {
   tab = open_tab("/")
   tab.press(".")
