@@ -23,6 +23,23 @@ pub fn is_all_built(walls: [Segment], marks: [Segment]) -> Bool {
 pub fn with_chalk_built(walls: [Segment], marks: [Segment]) -> List<Segment> {
   claim follows_chalk(walls, marks, result)
 
+  // The button is disabled just when a press would do nothing.
+  claim (result == walls) == is_all_built(walls, marks)
+
+  // No stone is wasted on a second wall for one mark.
+  claim every i, wall in result {
+    if walls.get(i) != wall {
+      every j, other in result { i == j or not lies_on(other, wall) }
+    }
+  }
+
+  // A tracing is only passed over for one that was built before it, and never for a new wall.
+  claim every i, wall in result {
+    if walls.get(i) != wall {
+      every j in 0..i { not is_tracing(result[j], wall, marks) }
+    }
+  }
+
   var built: List<Segment> = walls
   for mark in marks {
     if is_built(built, mark) { continue }
@@ -39,11 +56,26 @@ pub fn with_chalk_built(walls: [Segment], marks: [Segment]) -> List<Segment> {
 fn is_built(walls: [Segment], mark: Segment) -> Bool { walls.any(wall => lies_on(wall, mark)) }
 
 fn is_tracing(wall: Segment, mark: Segment, marks: [Segment]) -> Bool {
+  claim result
+    == ((are_near(wall.from, mark.from) and are_near(wall.to, mark.to)
+        or are_near(wall.from, mark.to) and are_near(wall.to, mark.from))
+      and every other in marks { not lies_on(wall, other) })
+
   (is_near(wall, mark) or is_near(wall, reversed(mark)))
     and not marks.any(other => lies_on(wall, other))
 }
 
-fn lies_on(wall: Segment, mark: Segment) -> Bool { wall == mark or wall == reversed(mark) }
+spec fn are_near(a: Point, b: Point) -> Bool {
+  (a.x - b.x) * (a.x - b.x) + (a.y - b.y) * (a.y - b.y) <= 30 * 30
+}
+
+fn lies_on(wall: Segment, mark: Segment) -> Bool {
+  claim result
+    == ((wall.from, wall.to) == (mark.from, mark.to)
+      or (wall.from, wall.to) == (mark.to, mark.from))
+
+  wall == mark or wall == reversed(mark)
+}
 
 fn is_near(wall: Segment, mark: Segment) -> Bool {
   wall.from.squared_distance(mark.from) <= leeway * leeway
