@@ -4,7 +4,9 @@ import ../helpers {
   begin_drag, color_at, drag, open_mound, press_all, refusals, saved_walls, stone_left, verdict,
 }
 import ../puzzles/catalog { puzzles }
+import ../puzzles/gift { code_of }
 import ../puzzles/puzzle { wall }
+import ../rules/site { first_site }
 
 with test_tabs
 
@@ -185,4 +187,25 @@ test "a press drops the wall that's in hand, and isn't joined to the nudges on e
   expect saved_walls(tab, id: "three-sisters") == [wall(645, 1010, 710, 955)]
   tab.press("ctrl+z")
   expect saved_walls(tab, id: "three-sisters") == [wall(645, 1005, 710, 950)]
+}
+
+test "the keys still work when a press has disabled the button that has the focus" {
+  tab = on_mound(8)
+  drag(tab, 200, 600, 300, 600)
+  tab.click("Hint")
+  tab.press_in(build, "enter")
+  expect tab.is_disabled(build) and stone_left(tab) == "7.0 m"
+  press_all(tab, "c ctrl+z")
+  expect tab.is_enabled(build) and stone_left(tab) == "8.2 m"
+}
+
+test "a friend's puzzle with as many walls as there can be is built in one press" {
+  set_time_limit(120s)
+  starts = List.filled_by(24, i => (301 + i % 8 * 160, 500 + i / 8 * 150))
+  walls = starts.map(((x, y)) => wall(x, y, x + 70, y))
+
+  tab = open_still(address: "/?walls={code_of(first_site, walls)}")
+  ask_for_hints(tab, 24)
+  tab.click(build)
+  expect verdict(tab) == [solved, "You earned the star, with 24.0 m of stone."]
 }
