@@ -82,6 +82,7 @@ These are proved, for any walls on any mound. A proof covers the calls that retu
 | The walls never cost more stone than there is, and each is charged just as described above. Their ends stay in the field, and they keep off the chamber's floor and the marshes. | rules/layout.stet |
 | Walls are only refused if they break one of those limits, or if the search finds no route. The reason that's given is one that's true of them. For the way in, that's that nobody 74 cm wide could walk in. | rules/layout.stet |
 | A drag or a nudge leaves every other wall as it was, and so does adding or removing one. A wall that's moved keeps its shape, and an end moves alone. It goes just where it's asked to, or else stops at the field's edge or the last of the stone. A new wall that ends in the field ends under the pointer, unless its stone runs out. | rules/sketch.stet |
+| Building the chalk leaves a wall on every mark that it's given. It removes no wall, and moves only tracings. Whatever it moves or adds lies exactly on one of those marks, end for end, and is the only wall there. It adds none for a mark while a tracing of it is left over, and it changes nothing exactly when every mark has its wall already. | rules/chalk.stet, puzzles/session.stet |
 | If all the walls are on the 5 cm steps, they still are after one is drawn, added or moved by whole steps, even if a limit stops it. | rules/sketch.stet |
 | A site passes its check exactly when it keeps to the limits and the steps above. Its mound has just its heights, carvings, boulders and marshes, and the same floor, slabs and stone as any other. A site is only refused if it breaks a limit, or its walls can't stand there or have no way in, and the reason that's given is true of it. | rules/site.stet, puzzles/ground.stet |
 | Moving, resizing, adding or removing one feature leaves every other as it was. One that's moved goes just where it's asked to. | rules/shaping.stet |
@@ -98,7 +99,7 @@ The rules have these limits:
 
 - A gap of between 60 and 74 cm may be refused, depending on where it lies on the search's grid. One that's narrower is never allowed.
 - A best that's read from storage is believed.
-- Walls from storage or a link are accepted even if they're off the 5 cm steps, as they can be if an early release made them or they were written by hand. Moving them may leave them so, and a friend may not be able to copy them.
+- Walls from storage or a link are accepted even if they're off the 5 cm steps, as they can be if an early release made them or they were written by hand. Moving them may leave them so, and a friend may only be able to copy them by building the chalk.
 - The visitor may cross the painted foothills, below the skyline.
 
 These are checked as the page runs, and it would panic if they failed: that a mound has a way in before it's shaped or built on, that a site and walls which Undo or Redo brings back may still stand, that the switch is only ever on for open ground, and that there's room to put back a carving.
@@ -108,6 +109,7 @@ These are only tested:
 - Where the sun rises on each day, and so that the sunrises move with the hills.
 - That each of the eight mounds can be solved, by its hints, and that each star can be earned. That every chamber is on the search's grid, that each mound has its own id, and that the ids and an old link's mornings haven't changed.
 - That a gesture or a key asks for the right change to the right wall, in whole steps, and that a wall which runs out of stone keeps its heading.
+- That a press is given just the marks that are showing, and so gives away no other hint, and when its button shows. Which tracing goes to which mark, when there's a choice, is compared with a plain model.
 - That a pointer picks up the right feature and asks for the right change to it, where a new one is put, and that the first site is open ground as it always was.
 - That Undo and Redo bring back the right site and walls, that a mound is set aside when you leave it, and that another tab's changes are noticed. They're compared with a plain list. If another tab changes the walls and puts them back exactly, all while this one is frozen, this one keeps its steps.
 - That each change is saved, that Share writes the site that's on the plan, that what early releases saved is carried over, that a link gets into the address and out again, and which puzzle is opened and listed after a link, a reload or a visit. That progress outlasts a killed browser was tried by hand, and a test only checks where it's kept.
