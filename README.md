@@ -82,7 +82,7 @@ These are proved, for any walls on any mound. A proof covers the calls that retu
 | The walls never cost more stone than there is, and each is charged just as described above. Their ends stay in the field, and they keep off the chamber's floor and the marshes. | rules/layout.stet |
 | Walls are only refused if they break one of those limits, or if the search finds no route. The reason that's given is one that's true of them. For the way in, that's that nobody 74 cm wide could walk in. | rules/layout.stet |
 | A drag or a nudge leaves every other wall as it was, and so does adding or removing one. A wall that's moved keeps its shape, and an end moves alone. It goes just where it's asked to, or else stops at the field's edge or the last of the stone. A new wall that ends in the field ends under the pointer, unless its stone runs out. | rules/sketch.stet |
-| Building the chalk leaves a wall on every mark that it's given. It removes no wall, and moves only tracings. Whatever it moves or adds lies exactly on one of those marks, end for end, and is the only wall there. It adds none for a mark while a tracing of it is left over, and it changes nothing exactly when every mark has its wall already. | rules/chalk.stet, puzzles/session.stet |
+| Unless it's refused, building the chalk leaves a wall on every mark that it's given. It removes no wall, and moves only tracings. Whatever it moves or adds lies exactly on one of those marks, end for end, and is the only wall there. It adds none for a mark while a tracing of it is left over, and it changes nothing exactly when every mark has its wall already. | rules/chalk.stet, puzzles/session.stet |
 | If all the walls are on the 5 cm steps, they still are after one is drawn, added or moved by whole steps, even if a limit stops it. | rules/sketch.stet |
 | A site passes its check exactly when it keeps to the limits and the steps above. Its mound has just its heights, carvings, boulders and marshes, and the same floor, slabs and stone as any other. A site is only refused if it breaks a limit, or its walls can't stand there or have no way in, and the reason that's given is true of it. | rules/site.stet, puzzles/ground.stet |
 | Moving, resizing, adding or removing one feature leaves every other as it was. One that's moved goes just where it's asked to. | rules/shaping.stet |
