@@ -70,7 +70,7 @@ Open ground, and only open ground, has a "Shape the mound" switch. While it's on
 
 ## Its rules
 
-These are proved, for any walls on any mound. A proof covers the calls that return, and doesn't rule out a panic or a hang.
+These are proved, for any walls on any mound. The proofs don't rule out a panic or a hang. They use the code's own figures for a wall's thickness and least cost, a person's width, the field's edges and the size of a step. That those figures are right is only tested.
 
 | Rule | Where, in site/src |
 |-|-|
@@ -78,20 +78,20 @@ These are proved, for any walls on any mound. A proof covers the calls that retu
 | "Clears" is exact. It's about every point of the line and of the stone, with no rounding or sampling. | rules/geometry.stet |
 | The calendar that's worked out is right about each carving on all 48 days. A mound counts as solved exactly when every one of those mornings is as the carving asks. | rules/light.stet |
 | The walls that stand always leave a route from the gate to the middle of the chamber. A person on it touches no stone, and stays wholly on the plan and below the skyline. | rules/corridor.stet, rules/layout.stet |
-| If someone 74 cm wide could walk in, a route is always found, whatever the shape of the gap. That's for a chamber whose middle is on the search's 10 cm grid. | rules/corridor.stet, rules/pathfinder.stet |
+| If someone 74 cm wide could walk in, a route is always found, whatever the shape of the gap. Routes are searched for on a 10 cm grid, and the rules about 74 cm need the chamber's middle to be on it. | rules/corridor.stet, rules/pathfinder.stet |
 | The walls never cost more stone than there is, and each is charged just as described above. Their ends stay in the field, and they keep off the chamber's floor and the marshes. | rules/layout.stet |
-| Walls are only refused if they break one of those limits, or if the search finds no route. The reason that's given is one that's true of them. For the way in, that's that nobody 74 cm wide could walk in. | rules/layout.stet |
-| A drag or a nudge leaves every other wall as it was, and so does adding or removing one. A wall that's moved keeps its shape, and an end moves alone. It goes just where it's asked to, or else stops at the field's edge or the last of the stone. A new wall that ends in the field ends under the pointer, unless its stone runs out. | rules/sketch.stet |
-| Unless it's refused, building the chalk leaves a wall on every mark that it's given. It removes no wall, and moves only tracings. Whatever it moves or adds lies exactly on one of those marks, end for end, and is the only wall there. It adds none for a mark while a tracing of it is left over, and it changes nothing exactly when every mark has its wall already. | rules/chalk.stet, puzzles/session.stet |
+| Walls are only refused if they break one of those limits, or if nobody 74 cm wide could walk in. The reason that's given is true of them. | rules/layout.stet |
+| Moving, adding or removing one wall leaves every other as it was. A wall that's moved keeps its shape, and moving one end leaves the other in place. What's moved goes just where it's asked to, or else stops at the field's edge or the last of the stone. A new wall that ends in the field ends under the pointer, unless its stone runs out. | rules/sketch.stet |
+| Unless it's refused, building the chalk leaves a wall on every mark. It removes no wall, and moves only tracings. Whatever it moves or adds lies exactly on a mark, end for end, and is the only wall there. It never adds a wall where it could move a tracing, and it changes nothing if every mark has its wall already. That it takes just the marks that are showing is only tested. | rules/chalk.stet, puzzles/session.stet |
 | If all the walls are on the 5 cm steps, they still are after one is drawn, added or moved by whole steps, even if a limit stops it. | rules/sketch.stet |
-| A site passes its check exactly when it keeps to the limits and the steps above. Its mound has just its heights, carvings, boulders and marshes, and the same floor, slabs and stone as any other. A site is only refused if it breaks a limit, or its walls can't stand there or have no way in, and the reason that's given is true of it. | rules/site.stet, puzzles/ground.stet |
+| A site is only accepted if it keeps to the limits and the steps above. It's only refused if it breaks one, or if its walls can't stand there or leave no way in, and the reason that's given is true of it. The mound that you play on has just that site's heights, carvings, boulders and marshes, and its floor, slabs and stone never change. | rules/site.stet, puzzles/ground.stet |
 | Moving, resizing, adding or removing one feature leaves every other as it was. One that's moved goes just where it's asked to. | rules/shaping.stet |
 | Only open ground is ever shaped. Whether its site came from the hand, Undo or storage, it keeps to the limits, and the rules above about walls and the way in hold on it. Shaping never changes a wall, building never changes the site, and "Start again" leaves the first site with no walls. | puzzles/session.stet |
 | The walls that stand were checked against the mound that's open. A change that's refused alters nothing, and a mound that's opened afresh has nothing to undo. | puzzles/session.stet |
-| A mound that was set aside comes back with just the steps that it had, if its saved site and walls are still those that it was left with. If they aren't, the steps are forgotten. It never gets another mound's. | puzzles/shelf.stet |
-| A best is recorded for walls that solve that very mound, and for no others. It's the stone that they used, and it never gets worse. A star is earned exactly when such walls meet its mark. The site is filed with its walls, and no other mound's record is touched. | puzzles/scores.stet |
+| When you come back to a mound, it has the Undo and Redo that you left it with, unless its saved site or walls have changed since. Then it has none. It never gets another mound's. | puzzles/shelf.stet |
+| Walls are scored when they're saved, and only if they solve that very mound. Your best is the least stone that such walls have used, so no save makes it worse. They earn the star exactly when they use no more stone than it allows. A save keeps the site with its walls, and changes no other mound's record. | puzzles/scores.stet |
 | A puzzle can be made for a friend exactly when the walls shade a morning. It has the maker's hills, floor, boulders, marshes and carvings. Their walls may stand on it, solve it and earn its star, and an empty field doesn't solve it. | puzzles/gift.stet |
-| A link's code, new or early, reads back as the same site and walls, and gives the very puzzle that those make. So does a puzzle's id, which no other site or walls share. A new code that's cut short anywhere gives none, and nor does one whose site breaks a limit. | puzzles/gift.stet, puzzles/site_code.stet |
+| A link's code, new or early, gives a friend the very puzzle that the maker's site and walls make. Friends' puzzles that were made from different sites or walls never share a saved record. A new code that's cut short anywhere gives no puzzle, and nor does one whose site breaks a limit. | puzzles/gift.stet, puzzles/site_code.stet |
 
 Sites and walls that come from storage or from a link go through the same checks as those that you make. The compiler also checks that only the four functions that save progress and your place write to storage.
 
@@ -109,10 +109,10 @@ These are only tested:
 - Where the sun rises on each day, and so that the sunrises move with the hills.
 - That each of the eight mounds can be solved, by its hints, and that each star can be earned. That every chamber is on the search's grid, that each mound has its own id, and that the ids and an old link's mornings haven't changed.
 - That a gesture or a key asks for the right change to the right wall, in whole steps, and that a wall which runs out of stone keeps its heading.
-- That a press is given just the marks that are showing, and so gives away no other hint, and when its button shows. Which tracing goes to which mark, when there's a choice, is compared with a plain model.
+- That building the chalk gives away no hint that you haven't asked for, and when its button shows. Which tracing goes to which mark, when there's a choice, is compared with a plain model.
 - That a pointer picks up the right feature and asks for the right change to it, where a new one is put, and that the first site is open ground as it always was.
 - That Undo and Redo bring back the right site and walls, that a mound is set aside when you leave it, and that another tab's changes are noticed. They're compared with a plain list. If another tab changes the walls and puts them back exactly, all while this one is frozen, this one keeps its steps.
-- That each change is saved, that Share writes the site that's on the plan, that what early releases saved is carried over, that a link gets into the address and out again, and which puzzle is opened and listed after a link, a reload or a visit. That progress outlasts a killed browser was tried by hand, and a test only checks where it's kept.
+- That each change is saved, that Share writes the site that's on the plan, that what early releases saved is carried over, that a link gets into the address and out again, and which puzzle is opened and listed after a link, a reload or a visit. That walls and stars outlast a killed browser was tried by hand, and a test only checks where they're kept. Which puzzle was open, and the friend's place in the row, may not outlast one: see REVIEWS.md.
 - That damage to one record leaves the others alone, which is tried on generated damage, that walls aren't kept when their site can't be read, and that the player is told.
 - Everything that's shown: the ring, the figures, the stars, the words of each refusal, the shadows and the beam. The beam is painted from rays a few centimeters apart, and is compared with the rule on every day of each mound's solution, apart from lines that pass within 3 cm of a stone's edge.
 - Touch, interrupted gestures, which control gets the arrow keys, full storage and two tabs at once. A browser has no lock on its storage, so if two tabs save within a few milliseconds, one's change may be lost.
