@@ -43,3 +43,48 @@ Refused gaps of 60 to 74 cm, a believed best, walls off the steps and cut early 
 - Back to a cached page after another had built, full storage, damaged and cut records, cut and overlong links, and the help opening in the middle of a drag. Walls and stars outlasted every kill.
 
 I didn't try a real phone, or another browser.
+
+## 2027-01-09, again, at d2cf017
+
+The code is the same, so the two bugs above still stand. I looked where that review didn't: what a press takes hold of, the layout under the pointer, keyboards, and unusual browser settings. There are two more bugs. Each changes the walls in a way that the player didn't ask for, and Undo takes it back. No proved rule failed.
+
+### Bugs
+
+**1. On a phone, a finger that's right on one wall picks up another.**
+
+- Input: on a touch screen of 390 × 844, open mound 8, press Hint five times, and build the chalk. Touch the very middle of the upright wall, at (917, 705). Then press "Remove the wall", or drag a meter down instead.
+- Right answer: that wall, the fifth, is removed or moved. It's the only stone under the touch. README.md says "Drag a wall or one of its ends to move it", and that a gesture asks for "the right change to the right wall".
+- What it did: it took "Wall 4, end B", which is 76 cm away across bare ground. Remove took away the fourth wall. The drag pulled that wall's end from (985, 740) to (985, 840), left 4 mornings wrong, and was saved. The fifth wall never moved.
+- At 360 px I tapped every 10 cm along the fifth wall. Eight of the 16 taps took the third or the fourth wall, and none took the fifth as a whole. At 390 and 430 px, six and five took the fourth.
+- It needn't be an end. On mound 2 at 390 px, draw (700, 600) to (700, 900), draw another at x = 900, and drag that to x = 780. A tap on the middle of the first takes the second.
+- A mouse does it only when walls are very close. At 1280 × 800, with walls along y = 900 and y = 930, a click on the first at (400, 905) takes the second.
+
+**2. At some window heights, a click on a wall moves it 20 to 25 cm, and spoils a true passage.**
+
+- Input: use a mouse, and scroll bars that take up room, in a window whose inside is 1366 × 702. On mound 8, press Hint five times, build the chalk, and let the year finish playing. Click the third wall, at (747, 662), letting the mouse slip 1 px before the button comes up.
+- Right answer: the wall is selected and stays where it is, as it does at a height of 698 or 708. A slip of 1 px is under 3 cm.
+- What it did: as the button went down, a scroll bar appeared and the plan jumped 7.5 px to the left. The wall went from (670, 660)–(825, 665) to (695, 660)–(850, 665), and was saved there. "The passage is true." became "6 mornings are still wrong."
+- The range is narrow. It happened at heights of 700 to 706 on Midwinter. At 1280 × 720 it happened on five days of the 48, such as "2 days before Spring Equinox", and moved the wall 20 cm. A click with no slip moves nothing, and I didn't see it on mounds 6 and 7. The heights will depend on the fonts.
+
+### For the owner to decide
+
+- **On a phone, a new wall can't begin within about 90 cm of another.** The drag takes hold of the old one. At 390 px on mound 8, draw (1105, 710) to (985, 740), and then (920, 780) to (915, 630), which are the last two hints. There's still one wall, and it now ends at (980, 590). A finger needs room, so this may be wanted, but neither the help nor README.md mentions it.
+
+### Smaller things
+
+- If the browser's graphics process crashes, the plan goes blank, and stays so until something on it changes, such as the day.
+- While the button is held down on a true passage, its chalk comes back, although README.md says that it's hidden then.
+- A nudge right and then left is a step for Undo, and undoing it changes nothing.
+- A wall whose end is dragged onto its other end can then only be picked up by an end, so a drag stretches it and doesn't move it.
+- On a Russian keyboard, the key in W's place adds no wall. With forced colors on white, the ring's four main names all but vanish.
+
+### What held
+
+- With storage blocked, the game, Undo and links all work, and it says that changes couldn't be saved. Clearing the site's data while the page is open gives a fresh start, with no panic.
+- Some 6,000 random steps of up to three fingers, cancelled touches and buttons, on mounds 7 and 8 and open ground, gave no panic and left no gesture stuck.
+- The largest design, of 24 walls, 12 boulders and 8 marshes, was made by keys, shared, and solved by its hints. With the processor slowed six times, a nudge on it took 0.16 s.
+- Links with a tracking parameter, a fragment or escaped dashes open. Those with bad escapes, huge numbers or a trailing full stop give the warning.
+- Keys don't reach the plan from behind the Share dialog. Caps Lock, a right click in the middle of a drag, and letting go outside the plan do no harm. W works on every mound, and Undo keeps 200 steps.
+- The beam still shows through a slit of about a centimeter. Nothing scrolls sideways at nine widths from 360 to 2560 px, though at 320 px, with a friend's puzzle in the row, the page is 2 px too wide.
+
+It was all in Chromium, and touch was emulated.
