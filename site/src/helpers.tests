@@ -1,6 +1,6 @@
 // What the page's tests have in common. Places on the plan are in its own centimeters.
 import json
-import test_tabs { BrowserTab, TestColor, css, open_tab }
+import test_tabs { BrowserTab, TestColor, css, open_blank_tab, open_tab }
 import ./puzzles/scores { Saved }
 import ./rules/geometry { Segment }
 
@@ -53,6 +53,21 @@ pub fn touch(tab: BrowserTab, x: Int, y: Int, finger: Int = 1) {
 
 pub fn slide(tab: BrowserTab, x: Int, y: Int, finger: Int = 1) {
   tab.finger_move(css("#plan"), F64(x) * scale(tab), F64(y) * scale(tab), finger: finger)
+}
+
+pub fn swipe(tab: BrowserTab, x1: Int, y1: Int, x2: Int, y2: Int) {
+  touch(tab, x1, y1)
+  slide(tab, x2, y2)
+  tab.finger_up()
+}
+
+pub fn open_touch_screen(width: Int, height: Int) -> BrowserTab {
+  tab = open_blank_tab()
+  tab.add_touch_screen()
+  tab.visit("/")
+  tab.resize(width, height)
+  tab.set_reduced_motion(true)
+  tab
 }
 
 pub fn open_mound(tab: BrowserTab, number: Int) { tab.click(css("[role=tab]", text: "{number}")) }

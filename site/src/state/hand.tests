@@ -1,7 +1,7 @@
 // The claims say what each Change does. These check that the page asks for the right one.
 import test_tabs { BrowserTab, css, open_tab }
 import ../helpers {
-  begin_drag, color_at, drag, open_mound, saved_walls, slide, title, today, touch,
+  begin_drag, color_at, drag, open_mound, saved_walls, swipe, title, today,
 }
 import ../puzzles/puzzle { wall }
 
@@ -18,12 +18,6 @@ fn with_three_walls() -> BrowserTab {
 }
 
 fn click_at(tab: BrowserTab, x: Int, y: Int) { drag(tab, x, y, x, y) }
-
-fn swipe(tab: BrowserTab, x1: Int, y1: Int, x2: Int, y2: Int) {
-  touch(tab, x1, y1)
-  slide(tab, x2, y2)
-  tab.finger_up()
-}
 
 test "a drag moves the part that's held, and nothing else" {
   tab = with_three_walls()
