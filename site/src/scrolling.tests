@@ -70,9 +70,45 @@ test "on a phone that's held sideways, swipes reach everything, and a drag still
   expect screen.missed_by_swiping([css("#plan"), "Shape the mound", "Share"]) == []
 }
 
+type Side = Int where 320 <= it <= 1100
+
+test "on any touch screen, swipes bring the whole plan and each control into view" (
+  width: Side,
+  height: Side,
+) {
+  set_time_limit(240s)
+  screen = open_screen(width, height)
+  screen.tab.click("Open Ground")
+  expect screen.missed_by_swiping([css("#plan"), "Shape the mound", "Undo", css("#ring"), "Share"])
+    == []
+}
+
 test "a swipe in the margin beside the plan builds nothing" {
   screen = open_screen(390, 844)
   plan = screen.tab.bounding_box(css("#plan"))
   screen.swipe_from(5.0, plan.y + 200.0, -70.0)
   expect stone_left(screen.tab) == "6.0 m"
+}
+
+// The browser gives the plan a touch that only lands near it.
+test "no swipe that begins off the plan changes a wall, however near it begins" {
+  set_time_limit(240s)
+  (width, height) = each((390, 844), (844, 390), (1024, 768))
+  screen = open_screen(width, height)
+  tab = screen.tab
+  swipe(tab, 100, 600, 100, 700)
+  for gap in [1.0, 4.0, 9.0] {
+    for side in 0..3 {
+      while screen.scroll(150.0) {}
+      while not screen.shows_all_of(css("#plan")) and screen.scroll(-75.0) {}
+      BoundingBox { x, y, width: across, height: down } = tab.bounding_box(css("#plan"))
+      starts = [
+        (x - gap, y + down * 0.43),
+        (x + across + gap, y + down * 0.7),
+        (x + across * 0.2, y + down + gap),
+      ]
+      screen.swipe_from(starts[side].0, starts[side].1, -70.0)
+      expect saved_walls(tab) == [wall(100, 600, 100, 700)]
+    }
+  }
 }
