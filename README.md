@@ -29,6 +29,11 @@ The hills are drawn close, and a sunrise is a point on them. So the line that yo
 
 A wall is 30 cm thick, and costs its length from tip to tip, rounded up to 10 cm. None costs less than a meter, or scattered posts would always beat a passage. A person is 60 cm wide, and can wade through a marsh.
 
+## Pressing and swiping
+
+- **On a touch screen,** the whole plan fits, and there's always a patch at least 44 px square that a swipe will scroll. On a phone that's held sideways, the plan stays on the left while the rest scrolls beside it.
+- **A swipe that begins off the plan** never changes a wall. If it begins within a few pixels of the plan, it may not scroll either.
+
 ## Building the chalk
 
 While chalk is showing, "Build the chalk" is beside Hint, and C does the same. Chalk is hidden while the passage is true, and open ground has none. One press takes the marks that have been chalked so far, in the order of the hints:

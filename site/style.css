@@ -36,7 +36,15 @@ h1, h2 { font-family: var(--font-heading); font-weight: 400; letter-spacing: 0 }
   background: none;
 }
 
-.page > header { display: flex; flex-wrap: wrap; align-items: center; gap: 6px 16px; min-height: 60px }
+.page > header {
+  container-type: inline-size;
+  display: flex;
+  flex-wrap: wrap;
+  align-items: center;
+  gap: 6px 16px;
+  min-height: 60px;
+}
+
 h1 { margin: 0 auto 0 0; color: var(--gold); font-size: 1.5rem }
 
 .mound {
@@ -47,7 +55,9 @@ h1 { margin: 0 auto 0 0; color: var(--gold); font-size: 1.5rem }
   gap: 8px 28px;
 }
 
-.site { grid-area: site; container-type: inline-size }
+.site { grid-area: site }
+.plan { position: relative }
+.bars { container-type: inline-size }
 
 /* Open ground has a second bar, so its plan gives up that much height. */
 @media (min-width: 901px) {
@@ -85,7 +95,7 @@ h1 { margin: 0 auto 0 0; color: var(--gold); font-size: 1.5rem }
 .verdict.won { border-color: var(--gold); background: #33270f; box-shadow: 0 0 28px rgb(255 180 70 / 0.25) }
 .verdict.won strong { color: var(--gold); font-size: 1.2rem }
 
-@media (max-width: 900px) {
+@media (max-width: 900px), (pointer: coarse) and (max-height: 560px) {
   :root { --ring-size: 340px }
   .page { padding: 6px 10px 16px }
   .page > header { gap: 2px 8px; margin-bottom: 10px }
@@ -94,4 +104,19 @@ h1 { margin: 0 auto 0 0; color: var(--gold); font-size: 1.5rem }
   /* On a phone the verdict and its hint go just under the plan, where they can be seen with it. */
   .verdict { order: -1 }
   .mound { grid-template: "story" "site" "almanac" / minmax(0, 1fr); gap: 12px }
+}
+
+/* A finger on the plan or the ring doesn't scroll, so neither may fill a touch screen. */
+@media (pointer: coarse) {
+  :root { --tallest: calc(100svh - 120px) }
+  .plan { max-width: calc(var(--tallest) * 1.2); margin-inline: auto }
+  #ring { max-width: var(--tallest) }
+}
+
+/* On a phone that's held sideways, the plan stays in view while the rest scrolls beside it. */
+@media (pointer: coarse) and (orientation: landscape) and (width >= 640px) and ((width <= 900px) or (height <= 560px)) {
+  /* There's room for the caption under the plan, and for an upright phone's page on its right. */
+  :root { --plan-width: min((100svh - 52px) * 1.2, 100vw - 356px) }
+  .page { max-width: none; padding-left: calc(var(--plan-width) + 26px) }
+  .plan { position: fixed; top: 8px; left: 10px; width: var(--plan-width); max-width: none }
 }

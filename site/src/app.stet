@@ -48,8 +48,10 @@ view Page() {
         <hgroup class="story"><h2>{game.puzzle.title}</h2><p>{game.puzzle.story}</p></hgroup>
         <div class="site" class.free={game.puzzle.kind == :free}>
           <Plan/>
-          if game.puzzle.kind == :free { <ShapingBar/> }
-          <Toolbar/>
+          <div class="bars">
+            if game.puzzle.kind == :free { <ShapingBar/> }
+            <Toolbar/>
+          </div>
         </div>
         <Almanac/>
       </tabs.Panel>

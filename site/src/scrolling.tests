@@ -70,13 +70,22 @@ test "on a phone that's held sideways, swipes reach everything, and a drag still
   expect screen.missed_by_swiping([css("#plan"), "Shape the mound", "Share"]) == []
 }
 
-type Side = Int where 320 <= it <= 1100
-
-test "on any touch screen, swipes bring the whole plan and each control into view" (
-  width: Side,
-  height: Side,
-) {
+// Each layout is tightest at one of its limits, so these are on both sides of each.
+test "on any touch screen, swipes bring the whole plan and each control into view" {
   set_time_limit(240s)
+  (width, height) = each(
+    (320, 320),
+    (360, 740),
+    (639, 320),
+    (640, 320),
+    (640, 639),
+    (640, 640),
+    (900, 561),
+    (900, 900),
+    (901, 560),
+    (901, 561),
+    (1400, 320),
+  )
   screen = open_screen(width, height)
   screen.tab.click("Open Ground")
   expect screen.missed_by_swiping([css("#plan"), "Shape the mound", "Undo", css("#ring"), "Share"])
@@ -100,7 +109,6 @@ test "no swipe that begins off the plan changes a wall, however near it begins" 
   for gap in [1.0, 4.0, 9.0] {
     for side in 0..3 {
       while screen.scroll(150.0) {}
-      while not screen.shows_all_of(css("#plan")) and screen.scroll(-75.0) {}
       BoundingBox { x, y, width: across, height: down } = tab.bounding_box(css("#plan"))
       starts = [
         (x - gap, y + down * 0.43),

@@ -1,7 +1,7 @@
-.almanac { display: grid; gap: 10px; align-content: start }
+.almanac { display: grid; grid-template-columns: minmax(0, 1fr); gap: 10px; align-content: start }
 
 .days { display: flex; align-items: center; gap: 2px }
-.days p { flex: 1; display: grid; margin: 0; text-align: center; line-height: 1.25 }
+.days p { flex: 1; display: grid; justify-content: center; min-width: 0; margin: 0; text-align: center; line-height: 1.25 }
 .days strong { font: 1rem var(--font-heading) }
 .play { min-width: 8.6rem; margin-left: 6px }
 

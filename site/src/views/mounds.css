@@ -26,7 +26,7 @@
   stroke: var(--night);
 }
 
-@media (max-width: 700px) {
+@container (max-width: 680px) {
   .mounds { order: 1; width: 100%; justify-content: space-between; flex-wrap: nowrap }
   .mounds :global([role="tab"]) { flex: 0 1 36px; padding-inline: 0; justify-content: center }
   .seal { flex: none }

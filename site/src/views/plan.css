@@ -1,5 +1,3 @@
-.plan { position: relative }
-
 #plan {
   display: block;
   width: 100%;
@@ -43,7 +41,7 @@
 .is-shaping .caption p { padding-block: 2px; font-size: 0.8rem }
 
 /* A small sky has no room for words, so they go under the plan. */
-@media (max-width: 620px) {
+@media (max-width: 620px), (pointer: coarse) and (orientation: landscape) and ((width <= 900px) or (height <= 560px)) {
   .caption { position: static; align-items: center; height: 44px }
   .caption p, .caption .triumph { padding: 3px 10px; font-size: 0.8rem; line-height: 1.2 }
 }

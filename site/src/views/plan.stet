@@ -113,7 +113,7 @@ fn handles() -> Handles? {
 
 fn press(event: PointerEvent) {
   is_second_pointer = @gesture is some(begun) and begun.pointer != event.id
-  if event.button != 0 or is_second_pointer { return }
+  if event.button != 0 or is_second_pointer or not is_on_plan(event) { return }
   is_in_sky = cursor_at(event) == :sun
   @gesture = Gesture { pointer: event.id, is_in_sky }
   if is_in_sky { return move_sun(event) }
@@ -122,6 +122,11 @@ fn press(event: PointerEvent) {
   if document.active_element is some(focused) { focused.blur() }
   (place, reach) = (place_of(event), reach_of(event))
   if shaper.is_on { shaper.press(place, reach) } else { hand.press(place, reach) }
+}
+
+// The browser also sends the canvas a touch that only lands near it.
+fn is_on_plan(event: PointerEvent) -> Bool {
+  0.0 <= event.x <= event.width and 0.0 <= event.y <= event.height
 }
 
 fn follow(event: PointerEvent) {
