@@ -1,7 +1,8 @@
 // The claims say what each Change does. These check that the page asks for the right one.
 import test_tabs { BrowserTab, css, open_tab }
 import ../helpers {
-  begin_drag, color_at, drag, open_mound, saved_walls, swipe, title, today,
+  begin_drag, color_at, drag, open_mound, open_touch_screen, saved_walls, stone_left, swipe, title,
+  today, touch, verdict,
 }
 import ../puzzles/puzzle { wall }
 
@@ -115,4 +116,63 @@ test "a wall that's refused turns red in the hand, and the others don't" {
   begin_drag(tab, 250, 900, 720, 1180)
   (held, other) = (color_at(tab, 720, 1180), color_at(tab, 250, 600))
   expect held.r > held.g + 40 and other.r < other.g + 40
+}
+
+fn held(tab: BrowserTab) -> Text { tab.texts(css("#grip"))[0] }
+
+fn tap_at(tab: BrowserTab, x: Int, y: Int) {
+  touch(tab, x, y)
+  tab.finger_up()
+}
+
+test "a finger on the middle of a wall takes that wall, and not the end of its neighbor" {
+  set_time_limit(120s)
+  tab = open_touch_screen(390, 844)
+  open_mound(tab, 8)
+  for _ in 0..5 { tab.click("Hint") }
+  tab.click("Build the chalk")
+  others: List<Segment> = saved_walls(tab, id: "three-sisters")[..4]
+
+  tap_at(tab, 917, 705)
+  expect held(tab) == "Wall 5"
+  tab.click("Remove the wall")
+  expect saved_walls(tab, id: "three-sisters") == others and stone_left(tab) == "3.4 m"
+  expect verdict(tab)[0] == "8 mornings are still wrong."
+
+  tab.click("Undo")
+  swipe(tab, 917, 705, 917, 805)
+  expect saved_walls(tab, id: "three-sisters") == others + [wall(920, 880, 915, 730)]
+  expect verdict(tab)[0] == "2 mornings are still wrong."
+}
+
+test "between two walls, a finger takes the nearer" {
+  set_time_limit(120s)
+  tab = open_touch_screen(390, 844)
+  open_mound(tab, 2)
+  swipe(tab, 700, 600, 700, 900)
+  swipe(tab, 900, 600, 900, 900)
+  swipe(tab, 900, 750, 780, 750)
+  expect saved_walls(tab, id: "equal-night") == [wall(700, 600, 700, 900), wall(780, 600, 780, 900)]
+
+  taps = [
+    (640, 750, "Wall 1"), (700, 750, "Wall 1"), (725, 750, "Wall 1"), (755, 750, "Wall 2"),
+    (850, 750, "Wall 2"), (700, 600, "Wall 1, end A"), (900, 750, "Select a wall"),
+  ]
+  for (x, y, name) in taps {
+    tap_at(tab, x, y)
+    expect held(tab) == name
+  }
+}
+
+test "between two walls that touch, a mouse takes the nearer" {
+  tab = open_tab("/")
+  open_mound(tab, 2)
+  drag(tab, 300, 900, 500, 900)
+  drag(tab, 300, 1000, 500, 1000)
+  drag(tab, 400, 1000, 400, 930)
+  expect saved_walls(tab, id: "equal-night") == [wall(300, 900, 500, 900), wall(300, 930, 500, 930)]
+  click_at(tab, 400, 905)
+  expect held(tab) == "Wall 1"
+  click_at(tab, 400, 925)
+  expect held(tab) == "Wall 2"
 }
