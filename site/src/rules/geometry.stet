@@ -2,6 +2,7 @@
 // stone by the one test here, which is exact: it rounds nothing and samples nothing.
 import json { Json }
 
+part proofs/gaps
 part proofs/geometry
 part proofs/nearness
 
@@ -56,6 +57,56 @@ pub fn Point.is_within(self, gap: Distance, segment: Segment) -> Bool {
 
   across = cross(from_start, line)
   across * across <= gap * gap * dot(line, line)
+}
+
+// The square of a distance that needn't be whole, as the fraction `over / under`.
+pub data Gap { over: Int, under: Int } where under > 0
+
+pub fn Gap.is_at_most(self, other: Gap) -> Bool {
+  i128(@over) * other.under <= i128(other.over) * @under
+}
+
+pub fn Point.gap_to(self, segment: Segment) -> Gap {
+  claim is_least_gap(self, segment, result) by { gap_is_least(self, segment, result) }
+
+  line = offset(segment.from, segment.to)
+  from_start = offset(segment.from, self)
+  along = dot(from_start, line)
+  if along <= 0 {
+    return Gap { over: segment.from.squared_distance(self), under: 1 }
+  }
+
+  if along >= dot(line, line) {
+    return Gap { over: segment.to.squared_distance(self), under: 1 }
+  }
+
+  across = cross(from_start, line)
+  Gap { over: across * across, under: dot(line, line) }
+}
+
+// Some place on the segment is just this far from the point, and none is nearer.
+spec fn is_least_gap(point: Point, line: Segment, gap: Gap) -> Bool {
+  opaque
+  (any place: Place {
+    is_on_segment(place) and excess(point, line, place, gap) == 0
+  })
+    and every place: Place {
+      if is_on_segment(place) { excess(point, line, place, gap) >= 0 }
+    }
+}
+
+// The place that's `t / whole` of the way along a segment.
+spec data Place { t: Int, whole: Int }
+
+spec fn is_on_segment(place: Place) -> Bool { place.whole > 0 and 0 <= place.t <= place.whole }
+
+// Its sign says whether the place is further from the point than `gap`, or nearer.
+spec fn excess(point: Point, line: Segment, place: Place, gap: Gap) -> Int {
+  opaque
+  Place { t, whole } = place
+  dx = whole * (point.x - line.from.x) - t * (line.to.x - line.from.x)
+  dy = whole * (point.y - line.from.y) - t * (line.to.y - line.from.y)
+  (dx * dx + dy * dy) * gap.under - gap.over * whole * whole
 }
 
 pub fn Point.squared_distance(self, other: Point) -> Int {

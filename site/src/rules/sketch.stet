@@ -183,6 +183,20 @@ pub fn proposed(layout: Layout, change: Change) -> List<Segment> {
 
 // What's under a pointer that can reach this far. An end is preferred to the side of another wall.
 pub fn grip_at(walls: [Segment], point: Point, reach: geometry.Distance) -> Grip? {
+  claim (result is none) == every wall in walls { not point.is_within(reach, wall) }
+
+  // It takes the nearest wall, and the later one in a tie.
+  claim if result is some(grip) { is_last_nearest(walls, point, reach, grip.wall) }
+
+  // It never takes one wall when another is nearer, however the two are measured.
+  claim if result is some(grip) {
+    every wall in walls {
+      every gap: geometry.Distance {
+        if point.is_within(gap, wall) { point.is_within(gap, walls[grip.wall]) }
+      }
+    }
+  }
+
   var best: Grip? = none, nearest = reach * reach + 1
   for i, wall in walls {
     for (part, end) in [(Part.start, wall.from), (Part.finish, wall.to)] {
@@ -197,6 +211,18 @@ pub fn grip_at(walls: [Segment], point: Point, reach: geometry.Distance) -> Grip
   best else walls
     .find_last_where(wall => point.is_within(reach, wall))
     .map(i => Grip { wall: i, part: :whole })
+}
+
+spec fn is_last_nearest(
+  walls: [Segment],
+  point: Point,
+  reach: geometry.Distance,
+  held: Int,
+) -> Bool {
+  held < walls.size and point.is_within(reach, walls[held]) and every i, wall in walls {
+    point.gap_to(walls[held]).is_at_most(point.gap_to(wall))
+      and (i <= held or not point.gap_to(wall).is_at_most(point.gap_to(walls[held])))
+  }
 }
 
 // Steps through each wall's middle and then its two ends, and starts again after the last wall.
