@@ -31,6 +31,8 @@ A wall is 30 cm thick, and costs its length from tip to tip, rounded up to 10 cm
 
 ## Pressing and swiping
 
+- **A press takes the nearest wall within its reach,** and the later one in a tie. It takes an end of that wall if one is within reach and no further than the wall's middle, and otherwise all of it.
+- **The reach** is 12 px for a mouse and 18 px for a finger, and always between 20 and 120 cm. So on a phone, a new wall can't begin within about 90 cm of another, or a little more on a small one. Draw it from its other end, or draw it further off and then drag or nudge it into place.
 - **On a touch screen,** the whole plan fits, and there's always a patch at least 44 px square that a swipe will scroll. On a phone that's held sideways, the plan stays on the left while the rest scrolls beside it.
 - **A swipe that begins off the plan** never changes a wall. If it begins within a few pixels of the plan, it may not scroll either.
 
@@ -87,6 +89,7 @@ These are proved, for any walls on any mound. The proofs don't rule out a panic 
 | The walls never cost more stone than there is, and each is charged just as described above. Their ends stay in the field, and they keep off the chamber's floor and the marshes. | rules/layout.stet |
 | Walls are only refused if they break one of those limits, or if nobody 74 cm wide could walk in. The reason that's given is true of them. | rules/layout.stet |
 | Moving, adding or removing one wall leaves every other as it was. A wall that's moved keeps its shape, and moving one end leaves the other in place. What's moved goes just where it's asked to, or else stops at the field's edge or the last of the stone. A new wall that ends in the field ends under the pointer, unless its stone runs out. | rules/sketch.stet |
+| A press takes a wall exactly when one is within its reach. It takes the nearest, measured exactly to the line down its middle, and the later one in a tie. The reach, and whether it takes an end, are only tested. | rules/sketch.stet, rules/geometry.stet |
 | Unless it's refused, building the chalk leaves a wall on every mark. It removes no wall, and moves only tracings. Whatever it moves or adds lies exactly on a mark, end for end, and is the only wall there. It never adds a wall where it could move a tracing, and it changes nothing if every mark has its wall already. That it takes just the marks that are showing is only tested. | rules/chalk.stet, puzzles/session.stet |
 | If all the walls are on the 5 cm steps, they still are after one is drawn, added or moved by whole steps, even if a limit stops it. | rules/sketch.stet |
 | A site is only accepted if it keeps to the limits and the steps above. It's only refused if it breaks one, or if its walls can't stand there or leave no way in, and the reason that's given is true of it. The mound that you play on has just that site's heights, carvings, boulders and marshes, and its floor, slabs and stone never change. | rules/site.stet, puzzles/ground.stet |

@@ -1,6 +1,6 @@
 // How a hand changes a wall. These only propose walls, and `Layout` decides whether they may stand.
 import ./chalk { follows_chalk, with_chalk_built }
-import ./geometry { Point, Segment }
+import ./geometry { Distance, Point, Segment }
 import ./layout {
   Layout, cost, field_bottom, field_left, field_right, field_top, is_inside_field, stone_step,
 }
@@ -181,45 +181,74 @@ pub fn proposed(layout: Layout, change: Change) -> List<Segment> {
   walls
 }
 
-// What's under a pointer that can reach this far. An end is preferred to the side of another wall.
-pub fn grip_at(walls: [Segment], point: Point, reach: geometry.Distance) -> Grip? {
+// What's under a pointer that can reach this far.
+pub fn grip_at(walls: [Segment], point: Point, reach: Distance) -> Grip? {
   claim (result is none) == every wall in walls { not point.is_within(reach, wall) }
 
   // It takes the nearest wall, and the later one in a tie.
-  claim if result is some(grip) { is_last_nearest(walls, point, reach, grip.wall) }
+  claim if result is some(grip) {
+    is_last_nearest(walls, point, grip.wall) and point.is_within(reach, walls[grip.wall])
+  }
 
-  // It never takes one wall when another is nearer, however the two are measured.
+  // No other wall would have been reached by a shorter arm.
   claim if result is some(grip) {
     every wall in walls {
-      every gap: geometry.Distance {
+      every gap: Distance {
         if point.is_within(gap, wall) { point.is_within(gap, walls[grip.wall]) }
       }
     }
   }
 
-  var best: Grip? = none, nearest = reach * reach + 1
-  for i, wall in walls {
-    for (part, end) in [(Part.start, wall.from), (Part.finish, wall.to)] {
-      distance = point.squared_distance(end)
-      if distance < nearest and distance <= point.squared_distance(middle(wall)) {
-        best = Grip { wall: i, part }
-        nearest = distance
+  held = try nearest_wall(walls, point)
+  prove every wall in walls {
+    every gap: Distance {
+      if point.is_within(gap, wall) { point.is_within(gap, walls[held]) }
+    }
+  } by {
+    geometry.nearer_is_within(point, walls[held], wall)
+  }
+
+  if not point.is_within(reach, walls[held]) { return none }
+  Grip { wall: held, part: part_at(walls[held], point, reach) }
+}
+
+fn nearest_wall(walls: [Segment], point: Point) -> Size? {
+  claim (result is none) == walls.is_empty()
+  claim if result is some(found) { is_last_nearest(walls, point, found) }
+
+  if walls.is_empty() { return none }
+  var nearest: Size = 0
+  for i in 1..walls.size {
+    invariant is_last_nearest(walls[..i], point, nearest)
+
+    if point.gap_to(walls[i]).is_at_most(point.gap_to(walls[nearest])) {
+      prove every wall in walls[..i] { point.gap_to(walls[i]).is_at_most(point.gap_to(wall)) } by {
+        geometry.gaps_are_ordered(
+          point.gap_to(walls[i]),
+          point.gap_to(walls[nearest]),
+          point.gap_to(wall),
+        )
       }
+
+      nearest = i
     }
   }
 
-  best else walls
-    .find_last_where(wall => point.is_within(reach, wall))
-    .map(i => Grip { wall: i, part: :whole })
+  nearest
 }
 
-spec fn is_last_nearest(
-  walls: [Segment],
-  point: Point,
-  reach: geometry.Distance,
-  held: Int,
-) -> Bool {
-  held < walls.size and point.is_within(reach, walls[held]) and every i, wall in walls {
+// An end is taken if it's within reach, unless the wall's middle is nearer.
+fn part_at(wall: Segment, point: Point, reach: Distance) -> Part {
+  (to_start, to_finish) = (point.squared_distance(wall.from), point.squared_distance(wall.to))
+  if min(to_start, to_finish) > min(reach * reach, point.squared_distance(middle(wall))) {
+    return :whole
+  }
+
+  if to_start <= to_finish { :start } else { :finish }
+}
+
+spec fn is_last_nearest(walls: [Segment], point: Point, held: Int) -> Bool {
+  0 <= held < walls.size and every i, wall in walls {
     point.gap_to(walls[held]).is_at_most(point.gap_to(wall))
       and (i <= held or not point.gap_to(wall).is_at_most(point.gap_to(walls[held])))
   }

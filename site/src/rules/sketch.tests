@@ -14,8 +14,14 @@ test "a press takes hold of an end, a side or nothing" {
   expect grip(490, 590) == Grip { wall: 0, part: :start }
   expect grip(900, 630) == Grip { wall: 0, part: :finish }
   expect grip(600, 625) == Grip { wall: 0, part: :whole }
-  expect grip(700, 600) == Grip { wall: 1, part: :start }
+  expect grip(700, 600) == Grip { wall: 0, part: :whole }
+  expect grip(700, 605) == Grip { wall: 1, part: :start }
   expect grip(600, 631) is none
+}
+
+test "a wall that's nearer by less than a centimeter is still the nearer" {
+  (near, far) = (line(100, 600, 1700, 601), line(100, 601, 1700, 602))
+  expect grip_at([near, far], Point { x: 900, y: 590 }, 30) == Grip { wall: 0, part: :whole }
 }
 
 test "even a very short wall can be held by its middle" {

@@ -14,6 +14,9 @@ pub view Help(on.close) {
         <p>
           "Drag on the ground to draw a wall. Drag a wall, or one of its ends, to move it. Stone is limited, and even the shortest wall takes a meter of it. Nothing can stand on the chamber's floor or in a marsh."
         </p>
+        <p>
+          "A press takes the nearest wall within its reach. On a phone that's about 90 cm, so a new wall can't begin any closer to another. Draw it from its other end, or draw it further off and then drag or nudge it into place."
+        </p>
         <h3>"Light"</h3>
         <p>
           "A carving is lit when the straight line from its middle to that day's sunrise clears every wall and boulder. Block the red lines, and leave the gold ones open. The sun passes each place on the skyline twice a year, so mornings come in pairs."

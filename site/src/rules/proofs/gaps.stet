@@ -129,3 +129,45 @@ proof fn none_beats_foot(wx: Int, wy: Int, vx: Int, vy: Int, t: Int, whole: Int)
 
   cross_is_bounded(dx, dy, vx, vy)
 }
+
+pub proof fn gaps_are_ordered(a: Gap, b: Gap, c: Gap) {
+  require a.is_at_most(b), b.is_at_most(c)
+  claim a.is_at_most(c)
+
+  fractions_are_ordered(a.over, a.under, b.over, b.under, c.over, c.under)
+}
+
+proof fn fractions_are_ordered(a: Int, a_under: Int, b: Int, b_under: Int, c: Int, c_under: Int) {
+  require a_under > 0,
+    b_under > 0,
+    c_under > 0,
+    a * b_under <= b * a_under,
+    b * c_under <= c * b_under
+  claim a * c_under <= c * a_under
+
+  mul_monotonic(a * b_under, b * a_under, c_under)
+  mul_monotonic(b * c_under, c * b_under, a_under)
+}
+
+pub proof fn nearer_is_within(point: Point, near: Segment, far: Segment) {
+  require point.gap_to(near).is_at_most(point.gap_to(far))
+  claim every gap: Distance {
+    if point.is_within(gap, far) { point.is_within(gap, near) }
+  }
+
+  prove every gap: Distance {
+    if point.is_within(gap, far) { point.is_within(gap, near) }
+  } by {
+    (a, b) = (point.gap_to(near), point.gap_to(far))
+    within_is_gap(point, near, gap)
+    within_is_gap(point, far, gap)
+    if point.is_within(gap, far) {
+      fractions_are_ordered(a.over, a.under, b.over, b.under, gap * gap, 1)
+    }
+  }
+}
+
+proof fn within_is_gap(point: Point, line: Segment, gap: Distance) {
+  claim point.is_within(gap, line)
+    == (point.gap_to(line).over <= gap * gap * point.gap_to(line).under)
+}
