@@ -126,6 +126,18 @@ class Tab {
   down() { this.#isDown = true; return this.#mouse("mousePressed", { clickCount: 1 }) }
   up() { this.#isDown = false; return this.#mouse("mouseReleased", { clickCount: 1 }) }
 
+  async turnWheel(deltaY) {
+    await this.#mouse("mouseWheel", { deltaX: 0, deltaY })
+    await sleep(200)
+  }
+
+  async press(key) {
+    for (const type of ["keyDown", "keyUp"]) await this.send("Input.dispatchKeyEvent", { type, ...key })
+    await this.nextDraw()
+  }
+
+  undo() { return this.press({ key: "z", code: "KeyZ", modifiers: 2 }) }
+
   async pixelOf(x, y) {
     const plan = await this.box("#plan")
     return { x: plan.x + (x * plan.width) / 1800, y: plan.y + (y * plan.width) / 1800 }
