@@ -33,6 +33,8 @@ A wall is 30 cm thick, and costs its length from tip to tip, rounded up to 10 cm
 
 - **A press takes the nearest wall within its reach,** and the later one in a tie. It takes an end of that wall if one is within reach and no further than the wall's middle, and otherwise all of it.
 - **The reach** is 12 px for a mouse and 18 px for a finger, and always between 20 and 120 cm. So on a phone, a new wall can't begin within about 90 cm of another, or a little more on a small one. Draw it from its other end, or draw it further off and then drag or nudge it into place.
+- **A click only selects.** A press becomes a drag once the pointer has gone a third of its reach. Until then a true passage stays true, with its chalk hidden.
+- **The page holds still** while a pointer is down on the plan or the ring. It doesn't scroll, and no scroll bar comes or goes until the pointer is up.
 - **On a touch screen,** the whole plan fits, and there's always a patch at least 44 px square that a swipe will scroll. On a phone that's held sideways, the plan stays on the left while the rest scrolls beside it.
 - **A swipe that begins off the plan** never changes a wall. If it begins within a few pixels of the plan, it may not scroll either.
 

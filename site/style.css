@@ -36,6 +36,10 @@ h1, h2 { font-family: var(--font-heading); font-weight: 400; letter-spacing: 0 }
   background: none;
 }
 
+/* These are set by state/stillness.stet. */
+html:has(.page.with-bar) { overflow-y: scroll }
+html:has(.page.without-bar) { overflow-y: hidden }
+
 .page > header {
   container-type: inline-size;
   display: flex;

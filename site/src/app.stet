@@ -7,6 +7,7 @@ import ./state/commands
 import ./state/game
 import ./state/place
 import ./state/progress
+import ./state/stillness
 import ./views/almanac { Almanac }
 import ./views/help { Help }
 import ./views/mounds { MoundTabs }
@@ -27,6 +28,9 @@ view Page() {
 
   <div
     class="page dark"
+    class.with-bar={stillness.held?.can_scroll == true}
+    class.without-bar={stillness.held?.can_scroll == false}
+    style.min-height="{stillness.held?.height else 0.0}px"
     on.keydown={
       if @listener.press(event, commands.possible) is some(command) { commands.run(command) }
     }

@@ -16,7 +16,8 @@ pub var hints: List<Segment> = []
 // How far the visitor has walked toward the chamber, from 0 to 1.
 pub var walked = 0.0
 
-pub live is_won = game.puzzle.kind != :free and hand.calendar.is_solved and not hand.is_dragging
+// A wall that's only pressed hasn't moved, so it leaves a true passage true.
+pub live is_won = game.puzzle.kind != :free and hand.calendar.is_solved and hand.draft is none
 
 // The marks that are showing. A true passage has no need of them.
 pub live chalk: List<Segment> = if @is_won { [] } else { @hints }

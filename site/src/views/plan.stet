@@ -1,5 +1,6 @@
 // The canvas, and the pointer on it.
 import browser
+import page { Rect }
 import ../paint/handles { Handles }
 import ../paint/marks { Held }
 import ../paint/scene { Scene, paint }
@@ -15,9 +16,11 @@ import ../state/hand
 import ../state/overlay
 import ../state/progress
 import ../state/shaper
+import ../state/stillness
 
-// Only the pointer that began a gesture can go on with it.
-data Gesture { pointer: Int, is_in_sky: Bool }
+// Only the pointer that began a gesture can go on with it. It's measured against where the plan was
+// then, so that nothing but the pointer can turn a click into a drag.
+data Gesture { pointer: Int, frame: Rect, is_in_sky: Bool }
 type Cursor = draw | grab | sun | raise | widen | idle
 
 var gesture: Gesture? = none
@@ -115,12 +118,14 @@ fn press(event: PointerEvent) {
   is_second_pointer = @gesture is some(begun) and begun.pointer != event.id
   if event.button != 0 or is_second_pointer or not is_on_plan(event) { return }
   is_in_sky = cursor_at(event) == :sun
-  @gesture = Gesture { pointer: event.id, is_in_sky }
-  if is_in_sky { return move_sun(event) }
+  (frame, reach) = (frame_of(event), reach_of(event))
+  place = place_of(event, frame)
+  @gesture = Gesture { pointer: event.id, frame, is_in_sky }
+  stillness.hold(event.id)
+  if is_in_sky { return move_sun(place) }
 
   // The ring and the row of mounds use the arrow keys too, and a finger leaves the focus on them.
   if document.active_element is some(focused) { focused.blur() }
-  (place, reach) = (place_of(event), reach_of(event))
   if shaper.is_on { shaper.press(place, reach) } else { hand.press(place, reach) }
 }
 
@@ -133,9 +138,9 @@ fn follow(event: PointerEvent) {
   match @gesture {
     none => @cursor = cursor_at(event)
     some(begun) if begun.pointer != event.id => return
-    some(begun) if begun.is_in_sky => move_sun(event)
-    some(_) if shaper.is_on => shaper.move_to(place_of(event))
-    some(_) => hand.move_to(place_of(event))
+    some(begun) if begun.is_in_sky => move_sun(place_of(event, begun.frame))
+    some(begun) if shaper.is_on => shaper.move_to(place_of(event, begun.frame))
+    some(begun) => hand.move_to(place_of(event, begun.frame))
   }
 }
 
@@ -154,12 +159,12 @@ fn end_gesture(event: PointerEvent) -> Bool {
   true
 }
 
-fn move_sun(event: PointerEvent) {
-  clock.go_to(game.layout.mound.horizon.day_nearest(place_of(event).x, clock.day))
+fn move_sun(place: Point) {
+  clock.go_to(game.layout.mound.horizon.day_nearest(place.x, clock.day))
 }
 
 fn cursor_at(event: PointerEvent) -> Cursor {
-  place = place_of(event)
+  place = place_of(event, frame_of(event))
   if not shaper.is_on {
     if grip_at(game.layout.walls, place, reach_of(event)) is not none { return :grab }
   } else if hold_at(game.site, shaper.selection, place, reach_of(event)) is some(hold) {
@@ -170,11 +175,21 @@ fn cursor_at(event: PointerEvent) -> Cursor {
   if F64(place.y) < foothills_y { :sun } else if shaper.is_on { :idle } else { :draw }
 }
 
-fn place_of(event: PointerEvent) -> Point {
-  scale = F64(plan_width) / event.width
+// Where the plan is in the window.
+fn frame_of(event: PointerEvent) -> Rect {
+  Rect {
+    x: event.client_x - event.x,
+    y: event.client_y - event.y,
+    width: event.width,
+    height: event.height,
+  }
+}
+
+fn place_of(event: PointerEvent, frame: Rect) -> Point {
+  scale = F64(plan_width) / frame.width
   Point {
-    x: (event.x * scale).round().to_int_clamped(0, plan_width),
-    y: (event.y * scale).round().to_int_clamped(0, plan_height),
+    x: ((event.client_x - frame.x) * scale).round().to_int_clamped(0, plan_width),
+    y: ((event.client_y - frame.y) * scale).round().to_int_clamped(0, plan_height),
   }
 }
 

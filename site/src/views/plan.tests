@@ -1,8 +1,9 @@
 import test_tabs { BrowserTab, css, open_tab, wait }
 import ../helpers {
-  begin_drag, color_at, drag, point_at, refusals, ring_days, slide, stone_left, tallies, today,
-  touch,
+  begin_drag, color_at, drag, point_at, refusals, ring_days, saved_walls, slide, stone_left,
+  tallies, today, touch,
 }
+import ../puzzles/puzzle { wall }
 
 with test_tabs
 
@@ -27,6 +28,41 @@ test "a click builds nothing" {
   tab = open_tab("/")
   drag(tab, 300, 1000, 303, 1002)
   expect stone_left(tab) == "6.0 m" and tab.is_disabled("Undo")
+}
+
+test "a click moves no wall, even if the window changes size under it" {
+  tab = open_tab("/")
+  drag(tab, 200, 900, 500, 900)
+  point_at(tab, 350, 900)
+  tab.pointer_down()
+  plan = tab.bounding_box(css("#plan"))
+  tab.resize(1400, 800)
+  shift = tab.bounding_box(css("#plan")).x - plan.x
+  expect shift > 20.0
+  tab.point_at(css("#plan"), plan.width * 350.0 / 1800.0 - shift + 1.0, plan.height * 0.6)
+  tab.pointer_up()
+  expect saved_walls(tab) == [wall(200, 900, 500, 900)]
+}
+
+test "the page scrolls again however a press on the plan ends" {
+  tab = open_tab("/")
+  tab.resize(1280, 500)
+  touch(tab, 200, 900)
+  touch(tab, 400, 900, finger: 2)
+  match each(0..3) {
+    0 => tab.cancel_touch()
+    1 => for finger in 1..=2 { tab.finger_up(finger: finger) }
+    else => {
+      tab.press("?")
+      for finger in 1..=2 { tab.finger_up(finger: finger) }
+      tab.click("Back to the mound")
+    }
+  }
+
+  before = tab.bounding_box(css("html")).y
+  tab.scroll_by(css(".story"), 0.0, 50.0)
+  wait(100ms)
+  expect tab.bounding_box(css("html")).y == before - 50.0
 }
 
 test "a wall stops where the stone runs out, and the next is refused" {

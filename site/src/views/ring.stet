@@ -5,6 +5,7 @@ import ../paint/glyphs { outline }
 import ../rules/light { Calendar, Track }
 import ../rules/year { Day, Festival, day_after, day_name, year_length }
 import ../state/clock
+import ../state/stillness
 
 const outer_radius = 162.0
 const degrees_a_day = 360.0 / F64(year_length)
@@ -17,6 +18,7 @@ pub view Ring(calendar: Calendar) {
     is_second_pointer = @turner is some(first) and first != event.id
     if event.button != 0 or is_second_pointer { return }
     @turner = event.id
+    stillness.hold(event.id)
     turn_to(event)
   }
 
