@@ -74,15 +74,39 @@ class Browser {
     return reply.result
   }
 
-  async open(address) {
+  async #openTab(address, awaited) {
     const { targetId } = await this.send("Target.createTarget", { url: "about:blank" })
     const { sessionId } = await this.send("Target.attachToTarget", { targetId, flatten: true })
     const tab = new Tab((method, params) => this.send(method, params, sessionId))
     await tab.resize(1280, 800)
     await tab.send("Emulation.setEmulatedMedia", { features: [{ name: "prefers-reduced-motion", value: "reduce" }] })
     await tab.send("Page.navigate", { url: origin + address })
-    await expectSoon(() => tab.count("#plan"), 1)
+    await expectSoon(() => tab.count(awaited), 1)
     return tab
+  }
+
+  open(address) { return this.#openTab(address, "#plan") }
+
+  // What a crash took comes back from the site's databases. This keeps them busy, as a slow disk
+  // would, until the function that it returns is called.
+  async holdDatabases() {
+    const tab = await this.#openTab("/icon.svg", "svg:root")
+    await tab.run(async () => {
+      for (const { name } of await indexedDB.databases()) {
+        const { result: database } = await new Promise(done => (indexedDB.open(name).onsuccess = it => done(it.target)))
+        const names = [...database.objectStoreNames]
+        const store = database.transaction(names, "readwrite").objectStore(names[0])
+        const keepBusy = () => (window.isReleased ? database.close() : (store.count().onsuccess = keepBusy))
+        keepBusy()
+      }
+    })
+
+    return () => tab.run(() => void (window.isReleased = true))
+  }
+
+  async quit() {
+    this.send("Browser.close").catch(() => {})
+    await this.ended
   }
 
   // All of its processes end at once, with no chance to save anything.
