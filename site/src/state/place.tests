@@ -1,5 +1,5 @@
 import random
-import test_tabs { BrowserTab, css, open_tab, wait }
+import test_tabs { BrowserTab, TabStorageArea, css, open_tab, wait }
 import ../helpers { drag, open_mound, stone_left, title, verdict }
 
 with test_tabs
@@ -151,4 +151,73 @@ test "a reload stays on the first mound, though another tab has chosen the third
   wait(100ms)
   first.reload()
   expect title(first) == "The Fallen Passage"
+}
+
+// A kill loses the latest of what was saved. Storage has a copy of `:unsent`, which it puts back a
+// moment after the next page opens. It leaves a key that this page has written, but only if the
+// player has touched the page, so the tests try both.
+type Texts = Map<Text, Text>
+
+fn texts_in(tab: BrowserTab, area: TabStorageArea) -> Texts {
+  Map.of(tab.stored_keys(area), key => (key, tab.stored(area, key) else ""))
+}
+
+fn rewind(tab: BrowserTab, area: TabStorageArea, texts: Texts) {
+  for key in tab.stored_keys(area) { tab.store(area, key, texts.get(key), is_heard: false) }
+}
+
+fn known_by(tab: BrowserTab) -> Text { tab.texts(css("#stone"))[0].words().list()[3] + " m" }
+
+const third_link = "/?walls=a600-900-900-900z"
+
+type Since = nothing | follow | choose | choose_same | choose_and_reload | build | hint
+
+test "what a kill took comes back, but never in place of what the player has done since" {
+  set_time_limit(120s)
+  (first_address, lost_mound) = each(("/", false), (early_link, false), (early_link, true))
+  (since, spares_new_keys) = (each(Since.all), each(false, true))
+
+  killed = open_tab(first_address)
+  (local, unsent) = (texts_in(killed, :local), texts_in(killed, :unsent))
+  wait(1s)
+  killed.visit(link)
+  if lost_mound { open_mound(killed, 2) }
+  kept = texts_in(killed, :unsent)
+  rewind(killed, :local, local)
+  rewind(killed, :unsent, unsent)
+  killed.close()
+  wait(1s)
+
+  tab = open_tab(if since == :follow { third_link } else { "/" })
+  match since {
+    :nothing | :follow => {}
+    :choose | :choose_and_reload => open_mound(tab, 3)
+    :choose_same => tab.click(css("[role=tab][aria-selected=true]"))
+    :build => drag(tab, 200, 600, 300, 600)
+    :hint => tab.click("Hint")
+  }
+
+  if since == :choose_and_reload { tab.reload() }
+  (showing, left) = (known_by(tab), stone_left(tab))
+  for key, text in kept {
+    is_new = tab.stored(:unsent, key) != unsent.get(key)
+    if not (is_new and spares_new_keys) { tab.store(:unsent, key, text) }
+  }
+
+  wait(100ms)
+  last_opened = if since != :nothing { showing } else if lost_mound { "9.0 m" } else { "6.2 m" }
+  expect known_by(tab) == last_opened and (since == :nothing or stone_left(tab) == left)
+
+  // A second kill leaves only the copy.
+  if spares_new_keys { rewind(tab, :local, Texts()) }
+  later = open_tab("/")
+
+  // The older friend's puzzle isn't in the row on a later visit.
+  expect known_by(later) == if last_opened == "2.9 m" { "6.0 m" } else { last_opened }
+  for visit in [tab, later] {
+    open_mound(visit, 4)
+    expect friends_in_row(visit) == 1
+    visit.click(css("[role=tab]:nth-of-type(10)"))
+    expect known_by(visit) == if since == :follow { showing } else { "6.2 m" }
+  }
 }
