@@ -54,7 +54,7 @@ pub fn Saved.work_on(self, id: Str) -> Work { @mounds.get(id) else Work {} }
 spec fn Saved.best_on(self, id: Str) -> Int? { @work_on(id).best }
 
 pub fn Saved.remember(edit self, session: Session) {
-  spec puzzle = session.puzzle()
+  spec puzzle = session.puzzle
   spec walls = session.layout.walls
   spec is_answer = puzzle.kind != :free and solves(puzzle.mound, walls)
   spec before = old @best_on(puzzle.id)
@@ -77,11 +77,11 @@ pub fn Saved.remember(edit self, session: Session) {
 
   @is_damaged = false
   layout = session.layout
-  edit work = @mounds.get_or_insert(session.puzzle().id, Work {})
+  edit work = @mounds.get_or_insert(session.puzzle.id, Work {})
   work.site = copy session.shaped
   work.walls = copy layout.walls
   work.is_damaged = false
-  if session.puzzle().kind != :free and survey(layout.mound, layout.walls).is_solved {
+  if session.puzzle.kind != :free and survey(layout.mound, layout.walls).is_solved {
     stone = layout.stone_used()
     work.best = min(stone, work.best else stone)
   }

@@ -12,17 +12,15 @@ import ./puzzle { Puzzle }
 pub data Design { site: Site? = none, walls: List<Segment> = [] }
 
 pub type Session {
-  pub readonly puzzles: List<Puzzle>,
-  // The open puzzle's place in the list.
-  pub readonly number: Size,
+  pub readonly puzzle: Puzzle,
   pub readonly shaped: Site?,
   pub readonly layout: Layout,
   pub readonly history: undo.History<Design>,
 }
   // The walls that stand were checked against the mound that's open, and no other.
-  claim @number < @puzzles.size and is_set_on(@layout, @puzzles[@number], @shaped)
+  claim is_set_on(@layout, @puzzle, @shaped)
   // Nothing that's done to the walls or the site opens another mound.
-  claim every method { @puzzles == old @puzzles and @number == old @number }
+  claim every method { @puzzle == old @puzzle }
 
 // Only open ground is ever shaped, and only within the limits of a site.
 spec fn is_set_on(layout: Layout, puzzle: Puzzle, shaped: Site?) -> Bool {
@@ -35,9 +33,8 @@ spec fn is_set_on(layout: Layout, puzzle: Puzzle, shaped: Site?) -> Bool {
 
 // Opens a puzzle on what was saved for it. Walls that break a rule are left out, and a site that
 // breaks one takes its walls with it.
-pub fn Session.new(take puzzles: List<Puzzle>, number: Size, saved: Design) -> Session {
-  spec puzzle = result.puzzles[number]
-  claim result.puzzles == old puzzles and result.number == number
+pub fn Session.new(puzzle: Puzzle, saved: Design) -> Session {
+  claim result.puzzle == puzzle
   claim if saved.site is some(site) and puzzle.kind == :free {
     if layout_on(site, saved.walls) succeeds {
       result.shaped == site and result.layout.walls == saved.walls
@@ -54,18 +51,15 @@ pub fn Session.new(take puzzles: List<Puzzle>, number: Size, saved: Design) -> S
   // Undo can't bring in another mound's walls.
   claim not result.history.can_undo() and not result.history.can_redo()
 
-  opened = puzzles[number]
-  site = if opened.kind == :free { saved.site } else { none }
+  site = if puzzle.kind == :free { saved.site } else { none }
   for design in [Design { site, walls: saved.walls }, Design { site }, Design {}] {
-    layout = built(opened, design) else continue
+    layout = built(puzzle, design) else continue
     history = undo.History<Design>.new(max_steps: 200)
-    return Session { puzzles, number, shaped: design.site, layout, history }
+    return Session { puzzle, shaped: design.site, layout, history }
   }
 
   panic("every mound begins with a way in")
 }
-
-pub fn Session.puzzle(self) -> read Puzzle { @puzzles[@number] }
 
 pub fn Session.design(self) -> Design { Design { site: @shaped, walls: @layout.walls } }
 
@@ -96,7 +90,7 @@ pub fn Session.make(edit self, change: Change, is_same_step: Bool = false) -> Bo
 
 // The same, for a change to the site.
 pub fn Session.shape(edit self, site: Site, is_same_step: Bool = false) -> Bool fails Objection {
-  require @puzzle().kind == :free
+  require @puzzle.kind == :free
   claim if succeeds { @site() == site and result == (site != old @site()) }
   claim if fails why {
     identical(self, old self) and is_fair(why, site, @layout.walls)
@@ -141,7 +135,7 @@ pub fn Session.redo_step(edit self) -> Bool {
 }
 
 fn Session.restore(edit self, design: Design) {
-  @layout = built(@puzzle(), design) else panic("this design has stood here before")
+  @layout = built(@puzzle, design) else panic("this design has stood here before")
   @shaped = design.site
 }
 

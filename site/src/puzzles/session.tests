@@ -7,8 +7,8 @@ import ./puzzle { at, wall }
 test "saved walls are opened only on a mound that will bear them" {
   // The fourth mound has a marsh there.
   saved = [wall(800, 900, 900, 900)]
-  expect Session(puzzles, 1, Design { walls: saved }).layout.walls == saved
-  expect Session(puzzles, 3, Design { walls: saved }).layout.walls == []
+  expect Session(puzzles[1], Design { walls: saved }).layout.walls == saved
+  expect Session(puzzles[3], Design { walls: saved }).layout.walls == []
 }
 
 test "a saved site that breaks a rule takes its walls with it, but bad walls leave their site" {
@@ -19,7 +19,7 @@ test "a saved site that breaks a rule takes its walls with it, but bad walls lea
     (List.filled(1, round(900, 1190, 200)), false, false),
   )
   site = Site { ..first_site, marshes: rounds }
-  expect Session([open_ground], 0, Design { site, walls }).design() == Design {
+  expect Session(open_ground, Design { site, walls }).design() == Design {
     site: if opened_site { site } else { none },
     walls: if opened_walls { walls } else { [] },
   }
@@ -28,11 +28,11 @@ test "a saved site that breaks a rule takes its walls with it, but bad walls lea
 test "a saved site with no way in isn't opened" {
   boulders = [round(900, 870, 200), round(735, 965, 100), round(1065, 965, 100)]
   saved = Design { site: Site { ..first_site, boulders }, walls: [wall(200, 600, 300, 600)] }
-  expect Session([open_ground], 0, saved).design() == Design {}
+  expect Session(open_ground, saved).design() == Design {}
 }
 
 test "a site that's saved for a numbered mound doesn't shape it" {
-  session = Session(puzzles, 0, Design { site: first_site, walls: [wall(200, 600, 300, 600)] })
+  session = Session(puzzles[0], Design { site: first_site, walls: [wall(200, 600, 300, 600)] })
   expect session.layout.mound == puzzles[0].mound and session.layout.walls.size == 1
 }
 
@@ -52,7 +52,7 @@ type Steps = List<Step> where it.size <= 12
 
 test "Undo and Redo agree with a plain list of the walls that have stood" (steps: Steps) {
   walls = [wall(725, 1085, 820, 750), wall(300, 600, 400, 600)]
-  var session = Session(puzzles, 1, Design { walls })
+  var session = Session(puzzles[1], Design { walls })
   var versions: List<List<Segment>> = [session.layout.walls], now = 0
   for step in steps {
     if step is :undo {
@@ -94,7 +94,7 @@ type Acts = List<Act> where it.size <= 16
 fn place_of(spot: Spot) -> (Across, Down) { (650 + spot % 6 * 100, 640 + spot / 6 * 100) }
 
 test "shaping and walls share one Undo and Redo, in the order that they were done" (acts: Acts) {
-  var session = Session([open_ground], 0, Design {})
+  var session = Session(open_ground, Design {})
   var versions = List.filled(1, (first_site, List<Segment>())), now = 0
   for act in acts {
     var site = copy versions[now].0, walls = copy versions[now].1

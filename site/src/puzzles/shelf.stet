@@ -4,17 +4,17 @@ import ./scores { Saved }
 import ./session { Session }
 
 pub type Shelf { sessions: Map<Text, Session> = Map() }
-  claim every id, session in @sessions { session.puzzle().id == id }
+  claim every id, session in @sessions { session.puzzle.id == id }
 
 pub fn Shelf.new() -> Shelf { Shelf {} }
 
 pub fn Shelf.put(edit self, session: Session) {
-  claim @sessions.get(session.puzzle().id) == session
+  claim @sessions.get(session.puzzle.id) == session
   claim every id: Text {
-    id == session.puzzle().id or @sessions.get(id) == (old @sessions).get(id)
+    id == session.puzzle.id or @sessions.get(id) == (old @sessions).get(id)
   }
 
-  @sessions[session.puzzle().id] = session
+  @sessions[session.puzzle.id] = session
 }
 
 pub fn Shelf.resume(self, id: Str, saved: Saved) -> Session? {
@@ -25,7 +25,7 @@ pub fn Shelf.resume(self, id: Str, saved: Saved) -> Session? {
 
   // It never gives another mound's steps, or steps that lead back from anything but what's saved.
   claim if result is some(found) {
-    found.puzzle().id == id and found.design() == saved.work_on(id).design()
+    found.puzzle.id == id and found.design() == saved.work_on(id).design()
   }
 
   session = try @sessions.get(id)
@@ -46,5 +46,5 @@ pub fn Shelf.forget_changed(edit self, saved: Saved) {
 }
 
 fn is_as_saved(session: Session, saved: Saved) -> Bool {
-  session.design() == saved.work_on(session.puzzle().id).design()
+  session.design() == saved.work_on(session.puzzle.id).design()
 }

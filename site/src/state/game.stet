@@ -12,12 +12,15 @@ import ./clock
 import ./place
 import ./progress
 
-var session = first_session()
+// The friend's puzzle that's asked for, or else the one whose link was followed last.
+var friend = gift_with_id(place.asked_for()) else gift_with_id(place.friend)
+
+var session = saved_session(found_in(row_with(@friend), place.asked_for() else place.last_open))
 var shelf = Shelf()
 
-pub live puzzles = @session.puzzles
-pub live number = @session.number
-pub live puzzle = @session.puzzle()
+pub live puzzles = row_with(@friend)
+pub live number = @puzzles.find_where(it => it.id == @puzzle.id) else panic("what's open is listed")
+pub live puzzle = @session.puzzle
 pub live site = @session.site()
 pub live layout = @session.layout
 pub live is_untouched = @session.is_untouched()
@@ -30,30 +33,26 @@ var last_saved = progress.work_on(@puzzle.id).design()
 // Part of this puzzle's record couldn't be read, or its saved site or walls broke a rule.
 pub live has_lost_work = progress.work_on(@puzzle.id).is_damaged or @session.design() != @last_saved
 
-// It has the numbered mounds, then open ground, and then a friend's puzzle: the one that's asked
-// for, or else the one whose link was followed last.
-fn first_session() -> Session {
-  asked = place.asked_for()
-  var found = catalog.puzzles + [open_ground]
-  if (gift_with_id(asked) else gift_with_id(place.friend)) is some(received) {
-    found.push(received)
-  }
-
-  wanted = asked else place.last_open
-  saved_session(found, found.find_where(it => it.id == wanted) else 0)
+// It has the numbered mounds, then open ground, and then a friend's puzzle.
+fn row_with(gift: Puzzle?) -> List<Puzzle> {
+  var row = catalog.puzzles + [open_ground]
+  if gift is some(received) { row.push(received) }
+  row
 }
 
-fn saved_session(choices: [Puzzle], chosen: Size) -> Session {
-  Session(choices, chosen, progress.work_on(choices[chosen].id).design())
+// A puzzle that's no longer in the row gives way to the first mound.
+fn found_in(row: [Puzzle], id: Str) -> Puzzle { row.first_where(it => it.id == id) else row[0] }
+
+fn saved_session(chosen: Puzzle) -> Session {
+  Session(chosen, progress.work_on(chosen.id).design())
 }
 
-pub fn open(chosen: Size) {
-  place.remember_open(@puzzles[chosen].id)
+pub fn open(chosen: Puzzle) {
   @shelf.put(@session)
-  take_up(@shelf.resume(@puzzles[chosen].id, progress.latest) else saved_session(@puzzles, chosen))
+  take_up(@shelf.resume(chosen.id, progress.latest) else saved_session(chosen))
 }
 
-pub fn load_again() { take_up(saved_session(@puzzles, @number)) }
+pub fn load_again() { take_up(saved_session(@puzzle)) }
 
 fn take_up(take next: Session) {
   @session = next

@@ -13,7 +13,8 @@ pub fn visit(number: Size) {
   hand.let_go_of_everything()
   shaper.switch(false)
   overlay.reset()
-  game.open(number)
+  game.open(game.puzzles[number])
+  place.remember_open(game.puzzle.id)
   place.mark_tab(game.puzzle.id)
   clock.go_to(game.puzzle.first_morning())
 }
