@@ -75,6 +75,8 @@ Open ground, and only open ground, has a "Shape the mound" switch. While it's on
 - **Links.** A new one that's cut anywhere in its code, or whose site breaks a rule, gives a warning, and opens no puzzle of its own. Early links, whose code begins with a digit, still open, and share their saved walls and star with a new link for the same walls. A cut in one of those can't always be noticed: if it falls just after a wall, the link opens as a different puzzle.
 - **What's open.** Following a link opens its puzzle, and the link leaves the address when you go to another. A reload stays on whatever that tab had open. Any other visit opens the puzzle that was opened last, or the first mound if that's no longer in the row.
 - **A friend's puzzle.** The one whose link was followed last stays in the row on later visits, even after a bad link. An older one's walls and star wait for its link.
+- **After the browser is killed,** the next visit may open on an earlier puzzle, and go to the right one a moment later. It stays where it is if you've followed a link, or pressed anything on the page. The friend's puzzle comes to the row either way, though an older one that's open keeps its place until you leave it.
+- **What a kill can lose.** A choice of puzzle, a link or a wall can be lost if it came in the last second or so before the kill. If you build in the moment before things come back on the next visit, that's saved in place of the walls and stars of the minute before the kill.
 - **Damaged progress.** Damage to one mound's record costs nothing on any other. A mound whose saved walls can't be read, or break a rule, opens empty, and keeps its best if that can be read. One whose best can't be read keeps its walls. If open ground's site can't be read, or breaks a rule, it opens as the first site with no walls. If only its walls are at fault, it keeps its site. A notice on that mound's plan says that saved work was left out, until new work is saved there. If the saved text as a whole is broken, whatever records can be found in it are kept, and every mound has a notice until the next save. Damage that leaves a sound record, such as a changed digit or id, isn't noticed.
 
 ## Its rules
@@ -103,7 +105,7 @@ These are proved, for any walls on any mound. The proofs don't rule out a panic 
 | A puzzle can be made for a friend exactly when the walls shade a morning. It has the maker's hills, floor, boulders, marshes and carvings. Their walls may stand on it, solve it and earn its star, and an empty field doesn't solve it. | puzzles/gift.stet |
 | A link's code, new or early, gives a friend the very puzzle that the maker's site and walls make. Friends' puzzles that were made from different sites or walls never share a saved record. A new code that's cut short anywhere gives no puzzle, and nor does one whose site breaks a limit. | puzzles/gift.stet, puzzles/site_code.stet |
 
-Sites and walls that come from storage or from a link go through the same checks as those that you make. The compiler also checks that only the four functions that save progress and your place write to storage.
+Sites and walls that come from storage or from a link go through the same checks as those that you make. The compiler also checks that only the five functions that save progress and your place write to storage.
 
 The rules have these limits:
 
@@ -122,7 +124,8 @@ These are only tested:
 - That building the chalk gives away no hint that you haven't asked for, and when its button shows. Which tracing goes to which mark, when there's a choice, is compared with a plain model.
 - That a pointer picks up the right feature and asks for the right change to it, where a new one is put, and that the first site is open ground as it always was.
 - That Undo and Redo bring back the right site and walls, that a mound is set aside when you leave it, and that another tab's changes are noticed. They're compared with a plain list. If another tab changes the walls and puts them back exactly, all while this one is frozen, this one keeps its steps.
-- That each change is saved, that Share writes the site that's on the plan, that what early releases saved is carried over, that a link gets into the address and out again, and which puzzle is opened and listed after a link, a reload or a visit. That walls and stars outlast a killed browser was tried by hand, and a test only checks where they're kept. Which puzzle was open, and the friend's place in the row, may not outlast one: see REVIEWS.md.
+- That each change is saved, that Share writes the site that's on the plan, that what early releases saved is carried over, that a link gets into the address and out again, and which puzzle is opened and listed after a link, a reload or a visit.
+- That what's open and the friend's puzzle outlast a killed browser, and never replace what you've opened since. A script kills a real one. That walls and stars outlast one was tried by hand, and a test only checks where they're kept. If the device's clock is set back between the kill and the next visit, that visit may not go to the right puzzle.
 - That damage to one record leaves the others alone, which is tried on generated damage, that walls aren't kept when their site can't be read, and that the player is told.
 - Everything that's shown: the ring, the figures, the stars, the words of each refusal, the shadows and the beam. The beam is painted from rays a few centimeters apart, and is compared with the rule on every day of each mound's solution, apart from lines that pass within 3 cm of a stone's edge.
 - Touch, interrupted gestures, which control gets the arrow keys, full storage and two tabs at once. A browser has no lock on its storage, so if two tabs save within a few milliseconds, one's change may be lost.

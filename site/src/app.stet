@@ -20,6 +20,7 @@ claim never uses Storage.set except [
   progress.remember,
   place.remember_link,
   place.remember_open,
+  place.remember_again,
   place.mark_tab,
 ]
 

@@ -13,12 +13,13 @@ import ./place
 import ./progress
 
 // The friend's puzzle that's asked for, or else the one whose link was followed last.
-var friend = gift_with_id(place.asked_for()) else gift_with_id(place.friend)
+var friend = gift_with_id(place.asked_for) else gift_with_id(place.friend)
 
-var session = saved_session(found_in(row_with(@friend), place.asked_for() else place.last_open))
+var session = saved_session(found_in(row_with(@friend), place.asked_for else place.last_open))
 var shelf = Shelf()
 
-pub live puzzles = row_with(@friend)
+// A friend's puzzle that's open keeps its place in the row until the player leaves it.
+pub live puzzles = row_with(if @puzzle.kind == :gift { @puzzle } else { @friend })
 pub live number = @puzzles.find_where(it => it.id == @puzzle.id) else panic("what's open is listed")
 pub live puzzle = @session.puzzle
 pub live site = @session.site()
@@ -39,6 +40,10 @@ fn row_with(gift: Puzzle?) -> List<Puzzle> {
   if gift is some(received) { row.push(received) }
   row
 }
+
+pub fn list_friend(id: Str) { @friend = gift_with_id(id) }
+
+pub fn listed(id: Str) -> Puzzle { found_in(row_with(@friend), id) }
 
 // A puzzle that's no longer in the row gives way to the first mound.
 fn found_in(row: [Puzzle], id: Str) -> Puzzle { row.first_where(it => it.id == id) else row[0] }

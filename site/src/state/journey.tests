@@ -17,7 +17,7 @@ test "each mound keeps its own walls, through a reload too" {
   expect stone_left(tab) == "2.4 m" and verdict(tab)[0] == "The passage is true."
 }
 
-// A test can't kill the browser. `:unsent` is the one area whose latest texts outlast that.
+// A page test can't kill the browser. `:unsent` is the one area whose latest texts outlast that.
 test "walls and stars are kept where a browser that's killed won't lose them" {
   tab = open_tab("/")
   drag(tab, 720, 1020, 840, 1055)

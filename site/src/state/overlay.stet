@@ -37,7 +37,7 @@ pub fn toggle_sightlines(glyph: Glyph) {
 
 // The visitor waits at the gate until the passage is right.
 task walk_in {
-  restart on @is_won, game.number
+  restart on @is_won, game.puzzle.id
 
   @walked = 0.0
   if not @is_won { return }

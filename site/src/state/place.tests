@@ -221,3 +221,39 @@ test "what a kill took comes back, but never in place of what the player has don
     expect known_by(visit) == if since == :follow { showing } else { "6.2 m" }
   }
 }
+
+test "a link that's followed after a kill is kept, though the clock has been set back since" {
+  tab = open_tab(link)
+  for key in ["midwinter-opened", "midwinter-followed"] {
+    tab.store(:unsent, key, `{"id":"gift-600-900-800-900","at":99999999999999}`)
+  }
+
+  wait(100ms)
+  expect known_by(tab) == "6.2 m" and known_by(open_tab("/")) == "6.2 m"
+}
+
+test "the place that an earlier release saved is read, even if it comes back after a kill" {
+  set_time_limit(120s)
+  tab = open_tab("/")
+  tab.store(
+    :unsent,
+    "midwinter-place",
+    `{"last_open":"equal-night","friend":"gift-600-900-800-900"}`,
+  )
+  wait(100ms)
+  expect title(tab) == "Equal Night" and friends_in_row(tab) == 1
+  tab.visit("/")
+  expect title(tab) == "Equal Night" and friends_in_row(tab) == 1
+  open_mound(tab, 3)
+  tab.visit("/")
+  expect title(tab) == "The Long Day" and friends_in_row(tab) == 1
+}
+
+test "a tab that nobody has touched doesn't follow another tab's choices" {
+  set_time_limit(120s)
+  idle = open_tab("/")
+  busy = open_tab(link)
+  open_mound(busy, 3)
+  wait(100ms)
+  expect title(idle) == "The Fallen Passage" and friends_in_row(idle) == 0
+}
