@@ -1,6 +1,7 @@
 #!/usr/bin/env node
-// What's left after the browser is killed.
+// What's left after the browser is killed, or its graphics crash.
 import { deepEqual, equal } from "node:assert/strict"
+import { createHash } from "node:crypto"
 import { setTimeout as sleep } from "node:timers/promises"
 import { expectSoon, test } from "./lib/chromium.mjs"
 
@@ -75,4 +76,26 @@ await test("a mound that's chosen first stays open, and the puzzle still comes t
   await tab.send("Page.bringToFront")
   await tab.openMound(10)
   await expectNewerPuzzle(tab)
+})
+
+await test("the plan comes back as it was, each time that the graphics crash", async start => {
+  const browser = start()
+  const tab = await browser.open("/")
+  await tab.drag(600, 900, 800, 900)
+  const { x, y, width, height } = await tab.box("#plan")
+  const picture = async () => {
+    const { data } = await tab.send("Page.captureScreenshot", { clip: { x, y, width, height, scale: 1 } })
+    return createHash("sha1").update(data).digest("hex")
+  }
+
+  await sleep(1000)
+  const before = await picture()
+  for (let i = 0; i < 2; i++) {
+    await browser.send("Browser.crashGpuProcess")
+    await sleep(2000)
+    await expectSoon(picture, before)
+  }
+
+  await tab.click("[aria-label=Undo]")
+  equal(await tab.text("#stone strong"), "6.0 m")
 })
