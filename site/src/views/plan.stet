@@ -45,7 +45,7 @@ pub view Plan() {
     restart on @scene, @pixels_across
 
     await next_draw()
-    if document.element("canvas#plan").get_context("2d") is some(pen) { paint(pen, @scene) }
+    paint_on(document.element("canvas#plan"))
   }
 
   <div class="plan" class.is-shaping={shaper.is_on}>
@@ -56,7 +56,7 @@ pub view Plan() {
       height={@pixels_across * plan_height / plan_width}
       role="img"
       aria-label="Plan of the mound, with {game.layout.walls.size.with_noun("wall", "walls")}"
-      on.mount={ResizeObserver(_ => measure(element)).observe(element)}
+      on.mount={watch(element)}
       on.pointerdown={press(event)}
       on.pointermove={follow(event)}
       on.pointerup={if end_gesture(event) { release() }}
@@ -86,6 +86,17 @@ pub view Plan() {
       }
     </div>
   </div>
+}
+
+fn paint_on(canvas: HTMLCanvasElement) {
+  if canvas.get_context("2d") is some(pen) { paint(pen, @scene) }
+}
+
+fn watch(canvas: HTMLCanvasElement) {
+  ResizeObserver(_ => measure(canvas)).observe(canvas)
+
+  // When the browser's graphics have crashed, it gives the canvas back empty.
+  canvas.on_contextrestored(_ => paint_on(canvas))
 }
 
 fn measure(canvas: HTMLCanvasElement) {
