@@ -222,14 +222,7 @@ fn nearest_wall(walls: [Segment], point: Point) -> Size? {
     invariant is_last_nearest(walls[..i], point, nearest)
 
     if point.gap_to(walls[i]).is_at_most(point.gap_to(walls[nearest])) {
-      prove every wall in walls[..i] { point.gap_to(walls[i]).is_at_most(point.gap_to(wall)) } by {
-        geometry.gaps_are_ordered(
-          point.gap_to(walls[i]),
-          point.gap_to(walls[nearest]),
-          point.gap_to(wall),
-        )
-      }
-
+      prove every wall in walls[..i] { point.gap_to(walls[i]).is_at_most(point.gap_to(wall)) }
       nearest = i
     }
   }

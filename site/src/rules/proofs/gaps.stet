@@ -108,6 +108,7 @@ proof fn none_is_nearer(
   require is_gap(wx, wy, vx, vy, over, under), whole > 0, 0 <= t <= whole
   claim excess_of(wx, wy, vx, vy, t, whole, over, under) >= 0
 
+  // The nearest place is the start, the finish, or the foot of the perpendicular.
   along = wx * vx + wy * vy
   if along <= 0 {
     none_beats_end(wx, wy, vx, vy, t, whole)
@@ -130,13 +131,6 @@ proof fn none_beats_foot(wx: Int, wy: Int, vx: Int, vy: Int, t: Int, whole: Int)
   cross_is_bounded(dx, dy, vx, vy)
 }
 
-pub proof fn gaps_are_ordered(a: Gap, b: Gap, c: Gap) {
-  require a.is_at_most(b), b.is_at_most(c)
-  claim a.is_at_most(c)
-
-  fractions_are_ordered(a.over, a.under, b.over, b.under, c.over, c.under)
-}
-
 proof fn fractions_are_ordered(a: Int, a_under: Int, b: Int, b_under: Int, c: Int, c_under: Int) {
   require a_under > 0,
     b_under > 0,
@@ -144,9 +138,6 @@ proof fn fractions_are_ordered(a: Int, a_under: Int, b: Int, b_under: Int, c: In
     a * b_under <= b * a_under,
     b * c_under <= c * b_under
   claim a * c_under <= c * a_under
-
-  mul_monotonic(a * b_under, b * a_under, c_under)
-  mul_monotonic(b * c_under, c * b_under, a_under)
 }
 
 pub proof fn nearer_is_within(point: Point, near: Segment, far: Segment) {
@@ -159,6 +150,8 @@ pub proof fn nearer_is_within(point: Point, near: Segment, far: Segment) {
     if point.is_within(gap, far) { point.is_within(gap, near) }
   } by {
     (a, b) = (point.gap_to(near), point.gap_to(far))
+
+    // Each side of the claim says that a fraction is at most the square of `gap`.
     within_is_gap(point, near, gap)
     within_is_gap(point, far, gap)
     if point.is_within(gap, far) {
