@@ -18,6 +18,7 @@ To run it, with Node 22.15 or later:
 
     stet run --watch    # serves it at http://127.0.0.1:8080
     stet test           # the page's tests need Chromium
+    stet test --scripts # these also kill a browser, and crash its graphics
     stet prove
     stet release        # writes the site to site/dist
 
@@ -34,7 +35,7 @@ A wall is 30 cm thick, and costs its length from tip to tip, rounded up to 10 cm
 - **A press takes the nearest wall within its reach,** and the later one in a tie. It takes an end of that wall if one is within reach and no further than the wall's middle, and otherwise all of it.
 - **The reach** is 12 px for a mouse and 18 px for a finger, and always between 20 and 120 cm. So on a phone, a new wall can't begin within about 90 cm of another, or a little more on a small one. Draw it from its other end, or draw it further off and then drag or nudge it into place.
 - **A click only selects.** A press becomes a drag once the pointer has gone a third of its reach. Until then a true passage stays true, with its chalk hidden.
-- **The page holds still** while a pointer is down on the plan or the ring. It doesn't scroll, and no scroll bar comes or goes until the pointer is up.
+- **The page holds still** while a pointer is down on the plan or the ring. The wheel doesn't scroll it, a key's scroll is taken back at once, and no scroll bar comes or goes until the pointer is up.
 - **On a touch screen,** the whole plan fits, and there's always a patch at least 44 px square that a swipe will scroll. On a phone that's held sideways, the plan stays on the left while the rest scrolls beside it.
 - **A swipe that begins off the plan** never changes a wall. If it begins within a few pixels of the plan, it may not scroll either.
 
@@ -114,7 +115,7 @@ The rules have these limits:
 - Walls from storage or a link are accepted even if they're off the 5 cm steps, as they can be if an early release made them or they were written by hand. Moving them may leave them so, and a friend may only be able to copy them by building the chalk.
 - The visitor may cross the painted foothills, below the skyline.
 
-These are checked as the page runs, and it would panic if they failed: that a mound has a way in before it's shaped or built on, that a site and walls which Undo or Redo brings back may still stand, that the switch is only ever on for open ground, and that there's room to put back a carving.
+These are checked as the page runs, and it would panic if they failed: that a mound has a way in before it's shaped or built on, that a site and walls which Undo or Redo brings back may still stand, that the puzzle that's open is in the row, that the switch is only ever on for open ground, and that there's room to put back a carving.
 
 These are only tested:
 
@@ -128,6 +129,7 @@ These are only tested:
 - That what's open and the friend's puzzle outlast a killed browser, and never replace what you've opened since. A script kills a real one. That walls and stars outlast one was tried by hand, and a test only checks where they're kept. If the device's clock is set back between the kill and the next visit, that visit may not go to the right puzzle.
 - That damage to one record leaves the others alone, which is tried on generated damage, that walls aren't kept when their site can't be read, and that the player is told.
 - Everything that's shown: the ring, the figures, the stars, the words of each refusal, the shadows and the beam. The beam is painted from rays a few centimeters apart, and is compared with the rule on every day of each mound's solution, apart from lines that pass within 3 cm of a stone's edge.
+- That swipes reach everything on a touch screen, which is tried at 15 sizes from 320 px up, and that one which begins off the plan builds nothing. That a click moves no wall, that the page holds still under a mouse, and that the plan is painted again after the browser's graphics crash. Touch is emulated, and no real phone has been tried.
 - Touch, interrupted gestures, which control gets the arrow keys, full storage and two tabs at once. A browser has no lock on its storage, so if two tabs save within a few milliseconds, one's change may be lost.
 
 ## The code
@@ -139,5 +141,7 @@ These are only tested:
 | state/ | The vars: what's open, what's in hand, which day it is and what's saved. |
 | paint/ | The canvas, a layer to a file. |
 | views/ | The markup and its handlers. |
+
+The scripts in test/ drive a Chromium of their own, for what a page test can't do.
 
 It uses Stet's look, tabs, dialog, toasts, tooltips, shortcuts and icons, and extra/undo. It leaves out extra/zoomable and extra/gestures. They take a one-finger drag for panning, which here draws a wall, and a sightline is only useful while both of its ends are in view. On a small screen, the nudge buttons do the fine work.

@@ -1,5 +1,7 @@
 # Reviews
 
+The four bugs below have been fixed, and so have the blank plan and the chalk that came back under a press. README.md says what holds today.
+
 ## 2027-01-09, at c746ac3
 
 I played the built page in Chromium, with a mouse, keys and emulated touch. There are two bugs. Neither loses a wall or a star, and no proved rule failed.
