@@ -1,48 +1,48 @@
-import ./samples { line }
+import ../puzzles/puzzle { wall }
 
-const mark = line(500, 600, 900, 600)
+const mark = wall(500, 600, 900, 600)
 
 // It's so near to `mark` that a wall on one could be taken for a tracing of the other.
-const neighbor = line(500, 620, 900, 620)
+const neighbor = wall(500, 620, 900, 620)
 
 test "a wall that has a mark's two ends is left as it is, and so is a tracing beside it" {
-  walls = [line(505, 600, 900, 600), each(mark, line(900, 600, 500, 600))]
+  walls = [wall(505, 600, 900, 600), each(mark, wall(900, 600, 500, 600))]
   expect with_chalk_built(walls, [mark]) == walls and is_all_built(walls, [mark])
   expect not is_all_built(walls, [mark, neighbor])
 }
 
 test "each end of a tracing may be 30 cm out, in a straight line and either way round" {
-  tracing = each(line(470, 600, 900, 630), line(518, 624, 876, 582), line(900, 570, 530, 600))
+  tracing = each(wall(470, 600, 900, 630), wall(518, 624, 876, 582), wall(900, 570, 530, 600))
   expect with_chalk_built([tracing], [mark]) == [mark]
 
   other = each(
-    line(469, 600, 900, 600),
-    line(500, 600, 925, 620),
-    line(900, 600, 500, 631),
-    line(500, 600, 510, 600),
+    wall(469, 600, 900, 600),
+    wall(500, 600, 925, 620),
+    wall(900, 600, 500, 631),
+    wall(500, 600, 510, 600),
   )
   expect with_chalk_built([other], [mark]) == [other, mark]
 }
 
 test "the tracing that was built first moves, though a later one is nearer" {
   (far, first, later) =
-    (line(200, 900, 300, 900), line(500, 580, 900, 580), line(500, 605, 900, 600))
+    (wall(200, 900, 300, 900), wall(500, 580, 900, 580), wall(500, 605, 900, 600))
   expect with_chalk_built([far, first, later], [mark]) == [far, mark, later]
 }
 
 test "a wall on another mark isn't a tracing, once that mark is showing" {
-  wall = each(neighbor, line(900, 620, 500, 620))
-  expect with_chalk_built([wall], [mark, neighbor]) == [wall, mark]
-  expect with_chalk_built([wall], [mark]) == [mark]
+  built = each(neighbor, wall(900, 620, 500, 620))
+  expect with_chalk_built([built], [mark, neighbor]) == [built, mark]
+  expect with_chalk_built([built], [mark]) == [mark]
 }
 
 test "a tracing of two marks goes to the earlier, and a wall that's just been built stays" {
-  expect with_chalk_built([line(500, 615, 900, 615)], [mark, neighbor]) == [mark, neighbor]
+  expect with_chalk_built([wall(500, 615, 900, 615)], [mark, neighbor]) == [mark, neighbor]
   expect with_chalk_built([], [neighbor, mark]) == [neighbor, mark]
 }
 
 test "a friend's wall that's chalked twice is built once" {
-  expect with_chalk_built([], [mark, line(900, 600, 500, 600), mark]) == [mark]
+  expect with_chalk_built([], [mark, wall(900, 600, 500, 600), mark]) == [mark]
 }
 
 // So few places that walls often lie on marks or near them. Two steps are just within the leeway.
@@ -52,7 +52,7 @@ type Samples = List<Sample> where it.size <= 5
 
 fn drawn(sample: Sample) -> Segment {
   (left, right) = (600 + 15 * sample.start, 600 + 15 * sample.finish)
-  if sample.is_reversed { line(900, right, 500, left) } else { line(500, left, 900, right) }
+  if sample.is_reversed { wall(900, right, 500, left) } else { wall(500, left, 900, right) }
 }
 
 // How far out the worse end is, with the wall turned whichever way suits it.

@@ -1,16 +1,17 @@
 import math { tau }
+import ../puzzles/puzzle { boulder, wall }
 import ./layout { Layout }
 import ./mound { Disc, Stone }
-import ./samples { bare_mound, boulder, line }
+import ./samples { bare_mound }
 
 // A box round the chamber, with a doorway in its top whose jambs are `width` apart.
 fn boxed_in(door_x: Int, width: Int) -> List<Segment> {
   [
-    line(door_x - 15, 1000, 600, 1000),
-    line(600, 1000, 600, 1400),
-    line(600, 1400, 1100, 1400),
-    line(1100, 1400, 1100, 1000),
-    line(1100, 1000, door_x + width + 15, 1000),
+    wall(door_x - 15, 1000, 600, 1000),
+    wall(600, 1000, 600, 1400),
+    wall(600, 1400, 1100, 1400),
+    wall(1100, 1400, 1100, 1000),
+    wall(1100, 1000, door_x + width + 15, 1000),
   ]
 }
 
@@ -124,7 +125,7 @@ fn turned(along: F64, across: F64, angle: F64) -> Point {
 
 test "the check refuses a route that cuts through a wall, or stops short" {
   center = bare_mound().chamber.center
-  expect not is_walkable([gate, center], bare_mound(), [line(400, 700, 400, 1200)])
+  expect not is_walkable([gate, center], bare_mound(), [wall(400, 700, 400, 1200)])
   expect not is_walkable([gate, Point { x: 860, y: 1200 }], bare_mound(), [])
 }
 
@@ -143,7 +144,7 @@ test "the check refuses a route that takes a shoulder off the plan, or over the 
 // Behind the boulder there's only 35 cm of plan, though that's by far the shorter way.
 test "the route goes the long way round, and not off the edge of the plan" {
   mound = Mound { ..bare_mound(), boulders: [boulder(600, 1420, 45)] }
-  walls = [line(600, 1400, 600, 900), line(600, 900, 1700, 900)]
+  walls = [wall(600, 1400, 600, 900), wall(600, 900, 1700, 900)]
   route = find_corridor(mound, walls) else panic("there's a way round the right")
   expect route.all(corner => corner.y <= 1470) and route.any(corner => corner.x > 1745)
 }
@@ -151,7 +152,7 @@ test "the route goes the long way round, and not off the edge of the plan" {
 type Spot = Int where 440 <= it <= 1400
 
 test "whatever the search proposes passes the check" (ends: [(Spot, Spot, Spot, Spot); 5]) {
-  walls = ends.map(((x1, y1, x2, y2)) => line(x1, y1, x2, y2))
+  walls = ends.map(((x1, y1, x2, y2)) => wall(x1, y1, x2, y2))
   mound = bare_mound()
   if pathfinder.search(gate, mound.chamber.center, mound.stones_with(walls), person_radius)
       is some(route) {

@@ -1,17 +1,9 @@
 // What the tests of the rules have in common.
-import ./geometry { Coordinate, Point, Segment }
+import ./geometry { Coordinate, Point }
 import ./horizon { Horizon }
-import ./mound { Carving, Disc, Mound, Stone }
+import ./mound { Carving, Disc, Mound }
 import ./site { Round }
 import ./year { mornings }
-
-pub fn line(x1: Coordinate, y1: Coordinate, x2: Coordinate, y2: Coordinate) -> Segment {
-  Segment { from: Point { x: x1, y: y1 }, to: Point { x: x2, y: y2 } }
-}
-
-pub fn boulder(x: Coordinate, y: Coordinate, radius: mound.Radius) -> Stone {
-  Stone { spine: line(x, y, x, y), radius }
-}
 
 pub fn round(x: Coordinate, y: Coordinate, width: Int) -> Round {
   Round { at: Point { x, y }, width }

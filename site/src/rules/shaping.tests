@@ -1,5 +1,6 @@
+import ../puzzles/puzzle { boulder }
 import ./mound { Mound }
-import ./samples { bare_mound, boulder, round }
+import ./samples { bare_mound, round }
 
 test "a move takes one feature just where it's asked to, and a hill only up or down" {
   expect moved(first_site, :carving(:waves), -5, 15)
