@@ -1,5 +1,5 @@
 import test_tabs { css, open_blank_tab, open_tab, wait }
-import ./helpers { color_at, drag, open_mound, ring_days, tallies, today }
+import ./helpers { color_at, draw, open_mound, open_still, ring_days, tallies, today }
 import ./puzzles/catalog { puzzles }
 
 with test_tabs
@@ -126,11 +126,9 @@ test "the page fits a phone, even with three carvings" {
 
 test "at 1280 px, each of the eighth mound's carvings has one line, solved or not" {
   set_time_limit(120s)
-  tab = open_tab("/")
-  tab.set_reduced_motion(true)
-  open_mound(tab, 8)
+  tab = open_still(:mound(8))
   for wall in puzzles[7].solution {
-    drag(tab, wall.from.x, wall.from.y, wall.to.x, wall.to.y)
+    draw(tab, [wall])
     for box in tab.bounding_boxes(css(".carvings li > span")) { expect box.height < 25.0 }
   }
 

@@ -1,6 +1,6 @@
 // Getting about the page on a touch screen. Places here are in the window's pixels.
 import test_tabs { BoundingBox, BrowserTab, css }
-import ./helpers { open_touch_screen, saved_walls, stone_left, swipe }
+import ./helpers { finger_drag, open_touch_screen, saved_walls, stone_left }
 import ./puzzles/puzzle { wall }
 
 with test_tabs
@@ -21,7 +21,7 @@ fn Screen.shows_all_of(self, target: Str) -> Bool {
     and box.y + box.height <= F64(@height)
 }
 
-fn Screen.swipe_from(self, x: F64, y: F64, down: F64) {
+fn Screen.swipe(self, x: F64, y: F64, down: F64) {
   scrolled = @scrolled()
   @tab.finger_down(css("html"), x, scrolled + y)
   @tab.finger_move(css("html"), x, scrolled + (y + down).clamp(1.0, F64(@height - 1)))
@@ -38,7 +38,7 @@ fn Screen.scroll(self, down: F64) -> Bool {
     for x in 0..=@width - 44 by 4 {
       patch = BoundingBox { x: F64(x), y: F64(y), width: 44.0, height: 44.0 }
       if taken.any(box => box.overlaps(patch)) { continue }
-      @swipe_from(patch.x + 22.0, patch.y + 22.0, down)
+      @swipe(patch.x + 22.0, patch.y + 22.0, down)
       return @scrolled() != before
     }
   }
@@ -63,7 +63,7 @@ test "on a phone that's held sideways, swipes reach everything, and a drag still
   tab = screen.tab
   expect screen.missed_by_swiping([css("#plan"), "Undo", "Hint", css("#ring")]) == []
   expect stone_left(tab) == "6.0 m" and tab.is_disabled("Undo")
-  swipe(tab, 600, 900, 800, 900)
+  finger_drag(tab, 600, 900, 800, 900)
   expect saved_walls(tab) == [wall(600, 900, 800, 900)]
 
   tab.click("Open Ground")
@@ -95,7 +95,7 @@ test "on any touch screen, swipes bring the whole plan and each control into vie
 test "a swipe in the margin beside the plan builds nothing" {
   screen = open_screen(390, 844)
   plan = screen.tab.bounding_box(css("#plan"))
-  screen.swipe_from(5.0, plan.y + 200.0, -70.0)
+  screen.swipe(5.0, plan.y + 200.0, -70.0)
   expect stone_left(screen.tab) == "6.0 m"
 }
 
@@ -105,7 +105,7 @@ test "no swipe that begins off the plan changes a wall, however near it begins" 
   (width, height) = each((390, 844), (844, 390), (1024, 768))
   screen = open_screen(width, height)
   tab = screen.tab
-  swipe(tab, 100, 600, 100, 700)
+  finger_drag(tab, 100, 600, 100, 700)
   for gap in [1.0, 4.0, 9.0] {
     for side in 0..3 {
       while screen.scroll(150.0) {}
@@ -115,7 +115,7 @@ test "no swipe that begins off the plan changes a wall, however near it begins" 
         (x + across + gap, y + down * 0.7),
         (x + across * 0.2, y + down + gap),
       ]
-      screen.swipe_from(starts[side].0, starts[side].1, -70.0)
+      screen.swipe(starts[side].0, starts[side].1, -70.0)
       expect saved_walls(tab) == [wall(100, 600, 100, 700)]
     }
   }

@@ -1,6 +1,6 @@
 import random
 import test_tabs { BrowserTab, css, open_tab, wait }
-import ../helpers { drag, open_mound, stone_left }
+import ../helpers { drag, open_mound, open_still, stone_left }
 
 with test_tabs
 
@@ -19,8 +19,7 @@ fn expect_steps(tab: BrowserTab, steps: Steps) {
 
 test "wherever two tabs go, each puzzle keeps a tab's steps until the other tab changes it" {
   set_time_limit(480s)
-  tabs = [open_tab("/?walls=300-440-1650-440"), open_tab("/?walls=300-440-1650-440")]
-  for tab in tabs { tab.set_reduced_motion(true) }
+  tabs = List.filled_by(2, _ => open_still(:link("/?walls=300-440-1650-440")))
   var known = List.filled(2, List.filled(seals.size, Steps {})), dice = random.new(1)
   for _ in 0..40 {
     (who, where_to) = (if dice.chance(0.75) { 0 } else { 1 }, dice.below(seals.size))

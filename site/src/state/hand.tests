@@ -1,8 +1,8 @@
 // The claims say what each Change does. These check that the page asks for the right one.
 import test_tabs { BrowserTab, css, open_tab }
 import ../helpers {
-  begin_drag, color_at, drag, open_mound, open_touch_screen, saved_walls, stone_left, swipe, title,
-  today, touch, verdict,
+  ask_for_hints, begin_drag, click_at, color_at, drag, draw, finger_drag, open_mound,
+  open_touch_screen, saved_walls, selection, stone_left, tap_at, title, today, verdict,
 }
 import ../puzzles/puzzle { wall }
 
@@ -14,11 +14,9 @@ const last = wall(200, 1200, 300, 1200)
 
 fn with_three_walls() -> BrowserTab {
   tab = open_tab("/")
-  for it in [first, middle, last] { drag(tab, it.from.x, it.from.y, it.to.x, it.to.y) }
+  draw(tab, [first, middle, last])
   tab
 }
-
-fn click_at(tab: BrowserTab, x: Int, y: Int) { drag(tab, x, y, x, y) }
 
 test "a drag moves the part that's held, and nothing else" {
   tab = with_three_walls()
@@ -57,7 +55,7 @@ test "each key moves the selected wall its own way, and Delete removes only that
 test "after a wall is drawn with a finger, an arrow moves it and doesn't open another mound" {
   tab = open_tab("/")
   open_mound(tab, 1)
-  swipe(tab, 200, 600, 300, 600)
+  finger_drag(tab, 200, 600, 300, 600)
   tab.press("right")
   expect title(tab) == "The Fallen Passage" and saved_walls(tab) == [wall(200, 600, 305, 600)]
 }
@@ -70,8 +68,8 @@ fn take_wall(tab: BrowserTab, way: Way) {
     :add_button => tab.tap("Add a wall")
     :select_key => tab.press("n")
     :mouse_draw => drag(tab, 200, 600, 270, 600)
-    :finger_draw => swipe(tab, 200, 900, 270, 900)
-    :finger_move => swipe(tab, 235, 900, 235, 1000)
+    :finger_draw => finger_drag(tab, 200, 900, 270, 900)
+    :finger_move => finger_drag(tab, 235, 900, 235, 1000)
   }
 }
 
@@ -118,29 +116,22 @@ test "a wall that's refused turns red in the hand, and the others don't" {
   expect held.r > held.g + 40 and other.r < other.g + 40
 }
 
-fn held(tab: BrowserTab) -> Text { tab.texts(css("#grip"))[0] }
-
-fn tap_at(tab: BrowserTab, x: Int, y: Int) {
-  touch(tab, x, y)
-  tab.finger_up()
-}
-
 test "a finger on the middle of a wall takes that wall, and not the end of its neighbor" {
   set_time_limit(120s)
   tab = open_touch_screen(390, 844)
   open_mound(tab, 8)
-  for _ in 0..5 { tab.click("Hint") }
+  ask_for_hints(tab, 5)
   tab.click("Build the chalk")
   others: List<Segment> = saved_walls(tab, id: "three-sisters")[..4]
 
   tap_at(tab, 917, 705)
-  expect held(tab) == "Wall 5"
+  expect selection(tab) == "Wall 5"
   tab.click("Remove the wall")
   expect saved_walls(tab, id: "three-sisters") == others and stone_left(tab) == "3.4 m"
   expect verdict(tab)[0] == "8 mornings are still wrong."
 
   tab.click("Undo")
-  swipe(tab, 917, 705, 917, 805)
+  finger_drag(tab, 917, 705, 917, 805)
   expect saved_walls(tab, id: "three-sisters") == others + [wall(920, 880, 915, 730)]
   expect verdict(tab)[0] == "2 mornings are still wrong."
 }
@@ -149,9 +140,9 @@ test "between two walls, a finger takes the nearer" {
   set_time_limit(120s)
   tab = open_touch_screen(390, 844)
   open_mound(tab, 2)
-  swipe(tab, 700, 600, 700, 900)
-  swipe(tab, 900, 600, 900, 900)
-  swipe(tab, 900, 750, 780, 750)
+  finger_drag(tab, 700, 600, 700, 900)
+  finger_drag(tab, 900, 600, 900, 900)
+  finger_drag(tab, 900, 750, 780, 750)
   expect saved_walls(tab, id: "equal-night") == [wall(700, 600, 700, 900), wall(780, 600, 780, 900)]
 
   taps = [
@@ -160,7 +151,7 @@ test "between two walls, a finger takes the nearer" {
   ]
   for (x, y, name) in taps {
     tap_at(tab, x, y)
-    expect held(tab) == name
+    expect selection(tab) == name
   }
 }
 
@@ -172,7 +163,7 @@ test "between two walls that touch, a mouse takes the nearer" {
   drag(tab, 400, 1000, 400, 930)
   expect saved_walls(tab, id: "equal-night") == [wall(300, 900, 500, 900), wall(300, 930, 500, 930)]
   click_at(tab, 400, 905)
-  expect held(tab) == "Wall 1"
+  expect selection(tab) == "Wall 1"
   click_at(tab, 400, 925)
-  expect held(tab) == "Wall 2"
+  expect selection(tab) == "Wall 2"
 }

@@ -1,6 +1,6 @@
 import json
 import test_tabs { css, open_blank_tab, open_tab, wait }
-import ../helpers { begin_drag, drag, stone_left, title, today, verdict, open_mound }
+import ../helpers { begin_drag, drag, open_mound, open_still, stone_left, title, today, verdict }
 import ../puzzles/puzzle { wall }
 import ../puzzles/scores { Saved, Work }
 
@@ -104,8 +104,7 @@ test "the game goes on when the browser's storage is full" {
 }
 
 test "Clear can be undone after a look at another mound, which has steps of its own" {
-  tab = open_tab("/")
-  tab.set_reduced_motion(true)
+  tab = open_still(:mound(1))
   drag(tab, 720, 1020, 840, 1055)
   tab.click("Clear all walls")
   open_mound(tab, 2)

@@ -1,7 +1,8 @@
 // Building the chalk, on the page.
-import test_tabs { BrowserTab, css, open_tab }
+import test_tabs
 import ../helpers {
-  begin_drag, color_at, drag, open_mound, press_all, refusals, saved_walls, stone_left, verdict,
+  ask_for_hints, begin_drag, color_at, drag, draw, open_mound, open_still, press_all, refusals,
+  saved_walls, stone_left, verdict,
 }
 import ../puzzles/catalog { puzzles }
 import ../puzzles/gift { code_of }
@@ -13,28 +14,8 @@ with test_tabs
 const build = "Build the chalk"
 const solved = "The passage is true."
 
-fn open_still(address: Str = "/") -> BrowserTab {
-  tab = open_tab(address)
-  tab.set_reduced_motion(true)
-  tab
-}
-
-fn on_mound(number: Int) -> BrowserTab {
-  tab = open_still()
-  open_mound(tab, number)
-  tab
-}
-
-fn ask_for_hints(tab: BrowserTab, count: Int) {
-  for _ in 0..count { tab.click("Hint") }
-}
-
-fn draw(tab: BrowserTab, walls: [Segment]) {
-  for it in walls { drag(tab, it.from.x, it.from.y, it.to.x, it.to.y) }
-}
-
 test "a hint is built with one press, which is scored, undone, redone and saved" {
-  tab = on_mound(1)
+  tab = open_still(:mound(1))
   bare = color_at(tab, 760, 986).b
   tab.press("c")
   expect not tab.is_visible(build) and stone_left(tab) == "6.0 m" and tab.is_disabled("Undo")
@@ -55,7 +36,7 @@ test "a hint is built with one press, which is scored, undone, redone and saved"
 }
 
 test "a press builds only the hints that have been asked for, and is one step" {
-  tab = on_mound(8)
+  tab = open_still(:mound(8))
   first_two = [wall(645, 1010, 710, 955), wall(1185, 950, 1090, 915)]
   ask_for_hints(tab, 2)
   tab.click(build)
@@ -71,7 +52,7 @@ test "a press builds only the hints that have been asked for, and is one step" {
 }
 
 test "tracings are moved onto their marks, and one Undo puts them back" {
-  tab = on_mound(6)
+  tab = open_still(:mound(6))
   traced = [wall(765, 1055, 850, 1020), wall(950, 945, 1050, 1010)]
   draw(tab, traced)
   expect verdict(tab)[0] == "2 mornings are still wrong."
@@ -85,7 +66,7 @@ test "tracings are moved onto their marks, and one Undo puts them back" {
 }
 
 test "a wall that's 30 cm out is a tracing, and one that's 35 cm out stays" {
-  tab = on_mound(8)
+  tab = open_still(:mound(8))
   (y, stays, left) = each((925, false, "8.3 m"), (920, true, "6.8 m"))
   (drawn, mark) = (wall(710, y, 645, 1010), wall(645, 1010, 710, 955))
   draw(tab, [drawn])
@@ -96,7 +77,7 @@ test "a wall that's 30 cm out is a tracing, and one that's 35 cm out stays" {
 }
 
 test "of two tracings, only the first moves" {
-  tab = on_mound(7)
+  tab = open_still(:mound(7))
 
   // A drag that began so near to the first wall would take hold of it.
   draw(tab, [wall(850, 615, 615, 650), wall(850, 740, 615, 775)])
@@ -110,7 +91,7 @@ test "of two tracings, only the first moves" {
 }
 
 test "a wall that isn't a tracing stays, even if it spoils the answer" {
-  tab = on_mound(1)
+  tab = open_still(:mound(1))
   drag(tab, 1200, 600, 1260, 600)
   tab.click("Hint")
   tab.click(build)
@@ -121,7 +102,7 @@ test "a wall that isn't a tracing stays, even if it spoils the answer" {
 }
 
 test "C builds a friend's wall exactly, though it's off the steps, and does nothing on open ground" {
-  tab = open_still(address: "/?walls=a602-901-799-903z")
+  tab = open_still(:link("/?walls=a602-901-799-903z"))
   tab.click("Hint")
   tab.press("c")
   expect saved_walls(tab, id: "gift-602-901-799-903") == [wall(602, 901, 799, 903)]
@@ -136,7 +117,7 @@ test "C builds a friend's wall exactly, though it's off the steps, and does noth
 
 test "every mound is solved by asking for all its hints and pressing C" {
   set_time_limit(120s)
-  tab = open_still()
+  tab = open_still(:mound(1))
   for i, puzzle in puzzles {
     open_mound(tab, i + 1)
     ask_for_hints(tab, puzzle.solution.size)
@@ -146,7 +127,7 @@ test "every mound is solved by asking for all its hints and pressing C" {
 }
 
 test "a press that there isn't stone for builds nothing, not even the mark that would fit" {
-  tab = on_mound(6)
+  tab = open_still(:mound(6))
   drag(tab, 200, 1300, 300, 1300)
   ask_for_hints(tab, 2)
   tab.click(build)
@@ -159,7 +140,7 @@ test "a press that there isn't stone for builds nothing, not even the mark that 
 }
 
 test "a press that would close the way in is refused" {
-  tab = on_mound(1)
+  tab = open_still(:mound(1))
   drag(tab, 1000, 880, 1100, 930)
   tab.click("Hint")
   tab.click(build)
@@ -168,7 +149,7 @@ test "a press that would close the way in is refused" {
 }
 
 test "C does nothing while a true passage hides the chalk" {
-  tab = on_mound(1)
+  tab = open_still(:mound(1))
   tab.click("Hint")
   drag(tab, 720, 1020, 840, 1055)
   tab.press("c")
@@ -176,7 +157,7 @@ test "C does nothing while a true passage hides the chalk" {
 }
 
 test "a press drops the wall that's in hand, and isn't joined to the nudges on either side of it" {
-  tab = on_mound(8)
+  tab = open_still(:mound(8))
   tab.click("Hint")
   begin_drag(tab, 200, 600, 400, 600)
   tab.press("c")
@@ -190,7 +171,7 @@ test "a press drops the wall that's in hand, and isn't joined to the nudges on e
 }
 
 test "the keys still work when a press has disabled the button that has the focus" {
-  tab = on_mound(8)
+  tab = open_still(:mound(8))
   drag(tab, 200, 600, 300, 600)
   tab.click("Hint")
   tab.press_in(build, "enter")
@@ -204,7 +185,7 @@ test "a friend's puzzle with as many walls as there can be is built in one press
   starts = List.filled_by(24, i => (301 + i % 8 * 160, 500 + i / 8 * 150))
   walls = starts.map(((x, y)) => wall(x, y, x + 70, y))
 
-  tab = open_still(address: "/?walls={code_of(first_site, walls)}")
+  tab = open_still(:link("/?walls={code_of(first_site, walls)}"))
   ask_for_hints(tab, 24)
   tab.click(build)
   expect verdict(tab) == [solved, "You earned the star, with 24.0 m of stone."]

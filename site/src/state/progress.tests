@@ -1,5 +1,5 @@
-import test_tabs { BrowserTab, TabStorageArea, css, open_tab }
-import ../helpers { counts, drag, open_mound, stone_left, title, verdict }
+import test_tabs { BrowserTab, css }
+import ../helpers { counts, drag, open_mound, open_with_saved, stone_left, title, verdict }
 
 with test_tabs
 
@@ -18,19 +18,12 @@ fn progress_with(second_walls: Str, best: Str = "350") -> Text {
     + "}}}"
 }
 
-fn open_on(text: Str, area: TabStorageArea = :unsent) -> BrowserTab {
-  tab = open_tab("/")
-  tab.store(area, "midwinter", text)
-  tab.reload()
-  tab
-}
-
 fn is_told(tab: BrowserTab) -> Bool { tab.screen().contains("was left out.") }
 fn stars(tab: BrowserTab) -> Int { tab.count(css(".is-starred")) }
 
 test "damaged walls cost only those walls, and the page says so until new ones are saved" {
   set_time_limit(120s)
-  tab = open_on(
+  tab = open_with_saved(
     progress_with(each(wall_without_y, wall_with_a_hole, "{sound_wall},{wall_on_floor}"))
   )
   expect stars(tab) == 1 and is_told(tab)
@@ -45,7 +38,7 @@ test "damaged walls cost only those walls, and the page says so until new ones a
 
 test "the notice waits on its own mound, through saves elsewhere and a reload" {
   set_time_limit(120s)
-  tab = open_on(progress_with(wall_without_y), area: each(:unsent, :local))
+  tab = open_with_saved(progress_with(wall_without_y), area: each(:unsent, :local))
   open_mound(tab, 1)
   expect not is_told(tab)
   tab.click("Add a wall")
@@ -57,13 +50,13 @@ test "the notice waits on its own mound, through saves elsewhere and a reload" {
 
 test "a best that can't be read is reported, and leaves the walls standing" {
   set_time_limit(120s)
-  tab = open_on(progress_with(sound_wall, best: "[]"))
+  tab = open_with_saved(progress_with(sound_wall, best: "[]"))
   expect is_told(tab) and stone_left(tab) == "7.7 m" and stars(tab) == 1
 }
 
 test "progress that can't be read at all is reported until new work is saved" {
   set_time_limit(120s)
-  tab = open_on("nonsense", area: each(:unsent, :local))
+  tab = open_with_saved("nonsense", area: each(:unsent, :local))
   expect tab.is_visible("Your saved work was damaged, and what couldn't be read was left out.")
   tab.visit("/?walls=a600-900-800-900z")
   open_mound(tab, 2)
@@ -90,7 +83,7 @@ fn shaped_with(boulder: Str) -> Text {
 
 test "a saved site opens with its walls, and is saved again with new ones" {
   set_time_limit(120s)
-  tab = open_on(shaped_with(`{"at":{"x":900,"y":800},"width":120}`))
+  tab = open_with_saved(shaped_with(`{"at":{"x":900,"y":800},"width":120}`))
   expect counts(tab) == [25] and not is_told(tab)
   tab.click("Clear all walls")
   tab.reload()
@@ -99,13 +92,15 @@ test "a saved site opens with its walls, and is saved again with new ones" {
 
 test "walls that were saved on open ground before it could be shaped still open" {
   set_time_limit(120s)
-  tab = open_on(`{"last_open":"open-ground","mounds":{"open-ground":{"walls":[` + the_wall + "]}}}")
+  tab = open_with_saved(
+    `{"last_open":"open-ground","mounds":{"open-ground":{"walls":[` + the_wall + "]}}}"
+  )
   expect counts(tab) == [25, 22, 16] and not is_told(tab)
 }
 
 test "a saved site that breaks a rule or can't be read gives the first site, and the notice" {
   set_time_limit(120s)
-  tab = open_on(
+  tab = open_with_saved(
     shaped_with(
       each(
         `{"at":{"x":900,"y":1100},"width":120}`,

@@ -1,7 +1,7 @@
 import test_tabs { BrowserTab, css, open_tab, wait }
 import ../helpers {
-  begin_drag, color_at, drag, point_at, refusals, ring_days, saved_walls, slide, stone_left,
-  tallies, today, touch,
+  begin_drag, click_at, color_at, drag, point_at, refusals, ring_days, saved_walls, slide,
+  stone_left, tallies, today, touch,
 }
 import ../puzzles/puzzle { wall }
 
@@ -105,7 +105,7 @@ test "removing and clearing can be undone and redone" {
   tab = open_tab("/")
   drag(tab, 200, 900, 300, 900)
   drag(tab, 200, 1100, 400, 1100)
-  drag(tab, 250, 900, 250, 900)
+  click_at(tab, 250, 900)
   tab.click("Remove the wall")
   expect stone_left(tab) == "3.7 m" and tab.is_disabled("Remove the wall")
   tab.click("Clear all walls")

@@ -1,6 +1,6 @@
 import test_tabs { css, open_tab }
 import ../helpers {
-  counts, drag, flip_switch, open_ground, open_mound, press_all, reading, refusals, stone_left,
+  caption, counts, drag, flip_switch, open_mound, open_still, press_all, refusals, stone_left,
   title, today,
 }
 
@@ -17,9 +17,9 @@ test "only open ground has the switch, and it goes off when you leave" {
   }
 
   tab.click("Open Ground")
-  expect reading(tab).starts_with("Building.") and tab.is_disabled("Start again")
+  expect caption(tab).starts_with("Building.") and tab.is_disabled("Start again")
   flip_switch(tab)
-  expect tab.is_checked("Shape the mound") and reading(tab).starts_with("Shaping.")
+  expect tab.is_checked("Shape the mound") and caption(tab).starts_with("Shaping.")
   open_mound(tab, 1)
   expect tab.is_enabled("Add a wall")
   tab.click("Open Ground")
@@ -28,31 +28,30 @@ test "only open ground has the switch, and it goes off when you leave" {
 
 test "a whole site can be shaped with the keys alone" {
   set_time_limit(120s)
-  tab = open_ground()
+  tab = open_still(:open_ground)
   press_all(tab, "s n n delete n n backspace n shift+right shift+right")
   press_all(tab, "right right right right up up")
-  expect reading(tab) == "Spiral: at (900, 1300)" and counts(tab) == [48]
+  expect caption(tab) == "Spiral: at (900, 1300)" and counts(tab) == [48]
   tab.press("b")
 
   // `press` would take this for the sign that joins two keys.
   tab.key_down("+")
   tab.key_up("+")
   press_all(tab, "= = - shift+down shift+down shift+down")
-  expect reading(tab) == "Boulder 4: 120 cm across, at (900, 800)" and counts(tab) == [42]
+  expect caption(tab) == "Boulder 4: 120 cm across, at (900, 800)" and counts(tab) == [42]
   press_all(tab, "m shift+left left -")
-  expect reading(tab) == "Marsh 1: 190 cm across, at (845, 600)"
+  expect caption(tab) == "Marsh 1: 190 cm across, at (845, 600)"
   press_all(tab, "3 2")
-  expect reading(tab) == "Waves: at (900, 1370)" and counts(tab).size == 3
+  expect caption(tab) == "Waves: at (900, 1370)" and counts(tab).size == 3
   press_all(tab, "escape shift+n shift+up down left delete")
-  expect reading(tab) == "Hill 13: 130 cm high"
+  expect caption(tab) == "Hill 13: 130 cm high"
   press_all(tab, "s w")
   expect stone_left(tab) == "23.0 m" and title(tab) == "Open Ground" and today(tab) == "Midwinter"
 }
 
 test "each button does what it says" {
   set_time_limit(120s)
-  tab = open_ground()
-  flip_switch(tab)
+  tab = open_still(:shaping)
   tab.click("Add a marsh")
   for (label, width, x, y) in [
     ("Nudge left", 200, 895, 650), ("Nudge up", 200, 895, 645), ("Make it wider", 210, 895, 645),
@@ -60,7 +59,7 @@ test "each button does what it says" {
     ("Make it narrower", 200, 900, 650),
   ] {
     tab.click(label)
-    expect reading(tab) == "Marsh 1: {width} cm across, at ({x}, {y})"
+    expect caption(tab) == "Marsh 1: {width} cm across, at ({x}, {y})"
   }
 
   tab.click(css("#grip"))
@@ -73,12 +72,12 @@ test "each button does what it says" {
   tab.click("Remove it")
   expect counts(tab) == [32, 31]
   tab.click("Put back the Spiral")
-  expect counts(tab) == [33, 32, 31] and reading(tab) == "Spiral: at (780, 1310)"
+  expect counts(tab) == [33, 32, 31] and caption(tab) == "Spiral: at (780, 1310)"
 }
 
 test "while the switch is on, no key or button moves a wall" {
   set_time_limit(120s)
-  tab = open_ground()
+  tab = open_still(:open_ground)
   drag(tab, 600, 900, 800, 900)
   flip_switch(tab)
   press_all(tab, "w shift+right delete n shift+n down")
@@ -88,14 +87,13 @@ test "while the switch is on, no key or button moves a wall" {
 
 test "a run of nudges is one step, a run of widths is another, and a refusal is none" {
   set_time_limit(120s)
-  tab = open_ground()
-  flip_switch(tab)
+  tab = open_still(:shaping)
   press_all(tab, "b - - - - -")
   expect refusals(tab) == ["A boulder has to be from 60 to 200 cm across."]
   press_all(tab, "up up up")
   for expected in ["60 cm across, at (900, 650)", "100 cm across, at (900, 650)"] {
     press_all(tab, "ctrl+z n n n n n n n")
-    expect reading(tab) == "Boulder 4: {expected}"
+    expect caption(tab) == "Boulder 4: {expected}"
   }
 
   tab.click("Undo")
@@ -104,14 +102,13 @@ test "a run of nudges is one step, a run of widths is another, and a refusal is 
 
 test "there's room for 12 boulders and 8 marshes, and no more" {
   set_time_limit(120s)
-  tab = open_ground()
-  flip_switch(tab)
+  tab = open_still(:shaping)
   for _ in 0..9 { tab.click("Add a boulder") }
-  expect reading(tab).starts_with("Boulder 12:")
+  expect caption(tab).starts_with("Boulder 12:")
   tab.click("Add a boulder")
   expect refusals(tab) == ["There can't be more than 12 boulders."]
   for _ in 0..8 { tab.click("Add a marsh") }
-  expect reading(tab).starts_with("Marsh 8:")
+  expect caption(tab).starts_with("Marsh 8:")
   tab.click("Add a marsh")
   expect refusals(tab) == ["There can't be more than 8 marshes."] and stone_left(tab) == "24.0 m"
 }

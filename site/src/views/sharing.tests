@@ -1,8 +1,9 @@
 import test_tabs { BrowserTab, css, open_tab }
 import ../helpers {
-  counts, drag, draw_the_wall, flip_switch, open_ground, shape_lone_spiral, share, ring_days,
+  counts, drag, draw, draw_the_wall, flip_switch, open_still, ring_days, shape_lone_spiral, share,
   stone_left, tallies, title, verdict,
 }
+import ../puzzles/puzzle { wall }
 
 with test_tabs
 
@@ -53,30 +54,23 @@ test "each friend's puzzle keeps its own walls and its own star" {
   expect verdict(tab) == ["The passage is true.", "You earned the star, with 2.0 m of stone."]
 }
 
-// The address that Share gives for two walls, in a browser of its own.
-fn shared_link() -> Text {
-  maker = open_tab("/", browser: "maker")
-  maker.click("Open Ground")
-  drag(maker, 600, 900, 800, 900)
-  drag(maker, 1000, 800, 1200, 900)
-  maker.click("Share")
-  link = maker.value("Link")
-  maker.close()
-  "/?{link.cut('?').1 else ""}"
+fn link_to_two_walls() -> Text {
+  maker = open_still(:open_ground, browser: "maker")
+  draw(maker, [wall(600, 900, 800, 900), wall(1000, 800, 1200, 900)])
+  share(maker)
 }
 
 test "a link that's cut just after a wall gives the warning, and not another puzzle" {
   set_time_limit(120s)
-  tab = open_tab(shared_link().cut('_').0)
+  tab = open_tab(link_to_two_walls().cut('_').0)
   expect title(tab) == "The Fallen Passage" and tab.count(css("[role=tab]")) == 9
   expect tab.has_text(css(".toast"), "It may have been cut short.")
 }
 
 test "an early link and a new one for the same walls are one puzzle, with one star" {
   set_time_limit(120s)
-  link = shared_link()
-  tab = open_tab("/")
-  tab.set_reduced_motion(true)
+  link = link_to_two_walls()
+  tab = open_still(:mound(1))
   for address in [link, "/?walls=600-900-800-900_1000-800-1200-900"] {
     tab.visit(address)
     expect stone_left(tab) == "6.2 m"
@@ -96,14 +90,13 @@ fn asked(tab: BrowserTab) -> List<Text> { tallies(tab).map(tally => tally.cut(',
 
 test "a friend gets the maker's site, can't shape it, and keeps their own open ground" {
   set_time_limit(120s)
-  maker = open_ground()
+  maker = open_still(:open_ground)
   shape_lone_spiral(maker)
   draw_the_wall(maker)
   link = share(maker)
   expect link.ends_with("s900-1300wub128-310-1150_104-1500-1090_64-1420-1190_120-900-800mz")
 
-  friend = open_tab(link, browser: "friend")
-  friend.set_reduced_motion(true)
+  friend = open_still(:link(link), browser: "friend")
   expect asked(friend) == ["25 of 25 mornings lit"] and stone_left(friend) == "2.9 m"
   expect verdict(friend)[1] == "Use 2.3 m of stone or less to earn a star."
   expect not friend.is_visible("Shape the mound")
@@ -126,7 +119,7 @@ test "a friend gets the maker's site, can't shape it, and keeps their own open g
 
 test "the same wall on two sites is two puzzles, and the first site gives the old link" {
   set_time_limit(120s)
-  tab = open_ground()
+  tab = open_still(:open_ground)
   draw_the_wall(tab)
   flip_switch(tab)
   expect counts(tab) == [25, 22, 16]

@@ -1,21 +1,19 @@
-import test_tabs { BrowserTab, css, open_tab, role }
-import ../helpers { begin_drag, drag, open_mound, refusals, stone_left, today }
+import test_tabs { css, open_tab, role }
+import ../helpers { begin_drag, drag, open_mound, refusals, selection, stone_left, today }
 
 with test_tabs
-
-fn grip(tab: BrowserTab) -> Text { tab.texts(css("#grip"))[0] }
 
 test "a wall can be added, shaped and removed with the keys alone" {
   tab = open_tab("/")
   tab.press("w")
-  expect stone_left(tab) == "5.0 m" and grip(tab) == "Wall 1"
+  expect stone_left(tab) == "5.0 m" and selection(tab) == "Wall 1"
   tab.press("shift+up")
   tab.press("n")
-  expect grip(tab) == "Wall 1, end A"
+  expect selection(tab) == "Wall 1, end A"
   tab.press("shift+left")
   expect stone_left(tab) == "4.5 m"
   tab.press(each("delete", "backspace"))
-  expect stone_left(tab) == "6.0 m" and grip(tab) == "Select a wall"
+  expect stone_left(tab) == "6.0 m" and selection(tab) == "Select a wall"
 }
 
 test "selecting goes through every wall and end, and round again" {
@@ -25,7 +23,7 @@ test "selecting goes through every wall and end, and round again" {
   var seen = List<Text>()
   for _ in 0..4 {
     tab.click(css("#grip"))
-    seen.push(grip(tab))
+    seen.push(selection(tab))
   }
 
   expect seen == ["Wall 2, end A", "Wall 2, end B", "Wall 1", "Wall 1, end A"]

@@ -1,6 +1,6 @@
 import test_tabs { css, open_tab, wait }
 import ../helpers {
-  begin_drag, color_at, drag, ring_days, stone_left, tallies, title, today, verdict, open_mound,
+  begin_drag, color_at, drag, open_mound, ring_days, stone_left, tallies, title, today, verdict,
 }
 
 with test_tabs
