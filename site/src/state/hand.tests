@@ -1,9 +1,6 @@
 // The claims say what each Change does. These check that the page asks for the right one.
 import test_tabs { BrowserTab, css, open_tab }
-import ../helpers {
-  ask_for_hints, begin_drag, click_at, color_at, drag, draw, finger_drag, open_mound,
-  open_touch_screen, saved_walls, selection, stone_left, tap_at, title, today, verdict,
-}
+import ../helpers { ask_for_hints, begin_drag, click_at, color_at, drag, draw, finger_drag, open_mound, open_touch_screen, saved_walls, selection, stone_left, tap_at, title, today, verdict }
 import ../puzzles/puzzle { wall }
 
 with test_tabs

@@ -1,9 +1,6 @@
 // Building the chalk, on the page.
 import test_tabs
-import ../helpers {
-  ask_for_hints, begin_drag, color_at, drag, draw, open_mound, open_still, press_all, refusals,
-  saved_walls, stone_left, verdict,
-}
+import ../helpers { ask_for_hints, begin_drag, color_at, drag, draw, open_mound, open_still, press_all, refusals, saved_walls, stone_left, verdict }
 import ../puzzles/catalog { puzzles }
 import ../puzzles/gift { code_of }
 import ../puzzles/puzzle { wall }

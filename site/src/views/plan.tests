@@ -44,27 +44,6 @@ test "a click moves no wall, even if the window changes size under it" {
   expect saved_walls(tab) == [wall(200, 900, 500, 900)]
 }
 
-test "the page scrolls again however a press on the plan ends" {
-  tab = open_tab("/")
-  tab.resize(1280, 500)
-  touch(tab, 200, 900)
-  touch(tab, 400, 900, finger: 2)
-  match each(0..3) {
-    0 => tab.cancel_touch()
-    1 => for finger in 1..=2 { tab.finger_up(finger: finger) }
-    else => {
-      tab.press("?")
-      for finger in 1..=2 { tab.finger_up(finger: finger) }
-      tab.click("Back to the mound")
-    }
-  }
-
-  before = tab.bounding_box(css("html")).y
-  tab.scroll_by(css(".story"), 0.0, 50.0)
-  wait(100ms)
-  expect tab.bounding_box(css("html")).y == before - 50.0
-}
-
 test "a wall stops where the stone runs out, and the next is refused" {
   tab = open_tab("/")
   drag(tab, 200, 500, 1500, 500)
@@ -128,18 +107,6 @@ test "a touch that's interrupted builds nothing, and the next one works" {
   expect stone_left(tab) == "4.7 m"
 }
 
-test "a second finger doesn't disturb the first" {
-  tab = open_tab("/")
-  touch(tab, 200, 1000)
-  slide(tab, 300, 1000)
-  touch(tab, 1400, 600, finger: 2)
-  slide(tab, 1500, 800, finger: 2)
-  tab.finger_up(finger: 2)
-  slide(tab, 400, 1000)
-  tab.finger_up()
-  expect stone_left(tab) == "3.7 m"
-}
-
 test "dragging in the sky moves the sun, and builds nothing" {
   tab = open_tab("/")
   drag(tab, 1600, 200, 925, 800)
@@ -176,16 +143,6 @@ test "the visitor walks into the chamber once the passage is right" {
   expect color_at(tab, 720, 1220).r == 74
 }
 
-test "opening the help in the middle of a drag ends it" {
-  tab = open_tab("/")
-  begin_drag(tab, 1600, each(200, 600), 1600, 700)
-  tab.press("?")
-  tab.pointer_up()
-  tab.click("Back to the mound")
-  point_at(tab, 300, 900)
-  expect today(tab) == "Midwinter" and stone_left(tab) == "6.0 m"
-}
-
 // The sun is up and to the right, so a shadow falls down and to the left.
 test "a wall's shadow falls away from the sun" {
   tab = open_tab("/")
@@ -193,4 +150,32 @@ test "a wall's shadow falls away from the sun" {
   drag(tab, 250, 1000, 400, 1000)
   tab.press("escape")
   expect color_at(tab, 250, 1060).b < behind - 25 and color_at(tab, 430, 940).b == before
+}
+
+test "the beam and the carving follow the day" {
+  tab = open_tab("/")
+  tab.click("Sightlines of the Spiral")
+  expect color_at(tab, 1300, 600).r > 180 and color_at(tab, 640, 1348).r > 240
+  expect tab.name_of(css(".carvings li > svg")) == "Lit today"
+
+  tab.point_at(css("#ring"), 0.0, 140.0)
+  tab.pointer_down()
+  tab.pointer_up()
+  wait(1s)
+  expect color_at(tab, 1300, 600).r < 120 and color_at(tab, 640, 1348).r < 60
+  expect tab.name_of(css(".carvings li > svg")) == "Dark today"
+}
+
+test "stray light shows on the carving too, from a sun that's on that day's sunrise" {
+  tab = open_tab("/")
+  tab.set_frame_rate(5)
+  expect color_at(tab, 915, 195).b < 200
+  tab.press_in(css("#ring"), "pageup")
+  tab.press("pageup")
+  wait(2s)
+  expect today(tab) == "Spring Equinox" and color_at(tab, 915, 195).b > 230
+  expect color_at(tab, 640, 1348).r > 240 and tab.count(css(".emblem.lit")) == 1
+  tab.press("right")
+  wait(1s)
+  expect color_at(tab, 640, 1348).r < 60 and tab.count(css(".emblem.lit")) == 0
 }

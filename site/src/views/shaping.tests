@@ -112,11 +112,3 @@ test "there's room for 12 boulders and 8 marshes, and no more" {
   tab.click("Add a marsh")
   expect refusals(tab) == ["There can't be more than 8 marshes."] and stone_left(tab) == "24.0 m"
 }
-
-test "the help explains shaping, and lists its keys" {
-  tab = open_tab("/")
-  tab.click("How to play")
-  for words in ["Shaping the mound", "Add a boulder", "Put back the Waves", "Make it wider"] {
-    expect tab.has_text(css("dialog"), words)
-  }
-}

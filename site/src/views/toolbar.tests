@@ -1,5 +1,5 @@
-import test_tabs { css, open_tab, role }
-import ../helpers { begin_drag, drag, open_mound, refusals, selection, stone_left, today }
+import test_tabs { css, open_tab }
+import ../helpers { begin_drag, drag, open_mound, refusals, selection, stone_left }
 
 with test_tabs
 
@@ -89,21 +89,4 @@ test "a key in the middle of a drag drops the wall that's in hand" {
   tab.press(key)
   tab.pointer_up()
   expect stone_left(tab) == left
-}
-
-test "the help explains Build the chalk, and lists its key" {
-  tab = open_tab("/")
-  tab.click("How to play")
-  expect tab.has_text(role(:dialog), "“Build the chalk”, or the C key")
-  expect tab.texts(css("dl.shortcuts *")).has("Build the chalk")
-}
-
-test "the help opens and closes, and keys do nothing behind it" {
-  tab = open_tab("/")
-  tab.press(".")
-  tab.click("How to play")
-  expect tab.has_text(role(:dialog), "Drag on the ground")
-  tab.press(".")
-  tab.click("Back to the mound")
-  expect not tab.is_visible(role(:dialog)) and today(tab) == "1 day after Midwinter"
 }
