@@ -1,6 +1,6 @@
 import random
 import test_tabs { BrowserTab, css, open_tab, wait }
-import ../helpers { drag, open_mound, open_still, stone_left }
+import ../helpers { drag, open_mound, open_still, stone_left, verdict }
 
 with test_tabs
 
@@ -103,4 +103,36 @@ test "each mound keeps its steps when the browser's storage is full" {
   expect_steps(tab, Steps { counts: [0, 1, 2, 3], now: 3 })
   tab.click("Undo")
   expect_steps(tab, Steps { counts: [0, 1, 2, 3], now: 2 })
+}
+
+test "Clear can be undone after a look at another mound, which has steps of its own" {
+  tab = open_still(:mound(1))
+  drag(tab, 720, 1020, 840, 1055)
+  tab.click("Clear all walls")
+  open_mound(tab, 2)
+  drag(tab, 200, 600, 300, 600)
+  open_mound(tab, 1)
+  expect tab.is_enabled("Undo")
+  tab.click("Undo")
+  expect stone_left(tab) == "4.4 m" and verdict(tab)[0] == "The passage is true."
+  open_mound(tab, 2)
+  tab.click("Undo")
+  expect stone_left(tab) == "9.0 m"
+  open_mound(tab, 1)
+  open_mound(tab, 2)
+  tab.click("Redo")
+  expect stone_left(tab) == "7.7 m"
+
+  tab.reload()
+  expect stone_left(tab) == "7.7 m" and tab.is_disabled("Undo")
+}
+
+test "two tabs on one mound follow each other, and can't undo each other's work" {
+  (first, second) = (open_tab("/"), open_tab("/"))
+  drag(first, 200, 600, 300, 600)
+  wait(100ms)
+  drag(second, 200, 900, 400, 900)
+  wait(100ms)
+  expect stone_left(first) == "2.4 m" and stone_left(second) == "2.4 m"
+  expect first.is_disabled("Undo") and first.is_disabled("Remove the wall")
 }

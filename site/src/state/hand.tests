@@ -1,6 +1,9 @@
 // The claims say what each Change does. These check that the page asks for the right one.
 import test_tabs { BrowserTab, css, open_tab }
-import ../helpers { ask_for_hints, begin_drag, click_at, color_at, drag, draw, finger_drag, open_mound, open_touch_screen, saved_walls, selection, stone_left, tap_at, title, today, verdict }
+import ../helpers {
+  ask_for_hints, begin_drag, click_at, color_at, drag, draw, finger_drag, open_mound,
+  open_touch_screen, saved_walls, selection, stone_left, tap_at, title, today, verdict,
+}
 import ../puzzles/puzzle { wall }
 
 with test_tabs
@@ -163,4 +166,12 @@ test "between two walls that touch, a mouse takes the nearer" {
   expect selection(tab) == "Wall 1"
   click_at(tab, 400, 925)
   expect selection(tab) == "Wall 2"
+}
+
+test "after a wall is added by key, the arrows move it and not the row of mounds" {
+  tab = open_tab("/")
+  open_mound(tab, 2)
+  tab.press("w")
+  tab.press("right")
+  expect title(tab) == "Equal Night" and stone_left(tab) == "8.0 m"
 }

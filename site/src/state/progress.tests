@@ -1,5 +1,9 @@
-import test_tabs { BrowserTab, css }
-import ../helpers { counts, drag, open_mound, open_with_saved, stone_left, title, verdict }
+// What's saved of the walls, the site and the bests, and what becomes of it when it's damaged.
+import json
+import test_tabs { BrowserTab, css, open_blank_tab, open_tab, wait }
+import ../helpers { counts, drag, open_mound, open_with_saved, stone_left, title, today, verdict }
+import ../puzzles/puzzle { wall }
+import ../puzzles/scores { Work }
 
 with test_tabs
 
@@ -20,6 +24,77 @@ fn progress_with(second_walls: Str, best: Str = "350") -> Text {
 
 fn is_told(tab: BrowserTab) -> Bool { tab.screen().contains("was left out.") }
 fn stars(tab: BrowserTab) -> Int { tab.count(css(".is-starred")) }
+
+test "each mound keeps its own walls, through a reload too" {
+  tab = open_tab("/")
+  drag(tab, 690, 1020, 980, 880)
+  open_mound(tab, 3)
+  drag(tab, 200, 600, 300, 600)
+  tab.reload()
+  expect title(tab) == "The Long Day" and stone_left(tab) == "2.9 m" and today(tab) == "Midsummer"
+  open_mound(tab, 1)
+  expect stone_left(tab) == "2.4 m" and verdict(tab)[0] == "The passage is true."
+}
+
+// A page test can't kill the browser. `:unsent` is the one area whose latest texts outlast that.
+test "walls and stars are kept where a browser that's killed won't lose them" {
+  tab = open_tab("/")
+  drag(tab, 720, 1020, 840, 1055)
+  kept = json.decode<Saved>(tab.stored(:unsent, "midwinter") else "\{}")
+  expect kept.work_on("fallen-passage") == Work { walls: [wall(720, 1020, 840, 1055)], best: 160 }
+}
+
+test "an undo is saved" {
+  tab = open_tab("/")
+  drag(tab, 200, 600, 300, 600)
+  tab.click("Undo")
+  tab.reload()
+  expect stone_left(tab) == "6.0 m"
+}
+
+test "the game goes on when the browser's storage is full" {
+  tab = open_tab("/")
+  tab.set_storage_full(true)
+  drag(tab, 200, 600, 300, 600)
+  wait(100ms)
+  expect stone_left(tab) == "4.7 m"
+}
+
+test "saved walls that break a rule are left out" {
+  (text, left) = each(
+    (`{"from":{"x":200,"y":600},"to":{"x":300,"y":600}}`, "4.7 m"),
+    (`{"from":{"x":690,"y":1020},"to":{"x":1060,"y":1020}}`, "6.0 m"),
+    (`{"from":{"x":200,"y":600},"to":{"x":1300,"y":600}}`, "6.0 m"),
+    (`{"from":{"x":99999}}`, "6.0 m"),
+  )
+  tab = open_tab("/")
+  tab.store(
+    each(:unsent, :local),
+    "midwinter",
+    `{"last_open":"gone","mounds":{"fallen-passage":{"walls":[` + text + "]}}}",
+  )
+  tab.reload()
+  expect stone_left(tab) == left
+}
+
+test "walls and bests that the first release saved are still read, and outlast the next save" {
+  tab = open_blank_tab()
+  tab.store(
+    :local,
+    "midwinter",
+    `{"last_open":"equal-night","mounds":{"fallen-passage":{"walls":[],"best":160},`
+      + `"equal-night":{"walls":[{"from":{"x":200,"y":600},"to":{"x":300,"y":600}}],"best":350}}}`,
+  )
+  tab.visit("/")
+  expect title(tab) == "Equal Night" and stone_left(tab) == "7.7 m"
+  expect verdict(tab)[1] == "Your best is 3.5 m. A star takes 3.4 m or less."
+  expect tab.name_of(css(".is-starred")) == "The Fallen Passage, solved with a star"
+
+  drag(tab, 200, 900, 300, 900)
+  tab.reload()
+  expect title(tab) == "Equal Night" and stone_left(tab) == "6.4 m"
+  expect tab.name_of(css(".is-starred")) == "The Fallen Passage, solved with a star"
+}
 
 test "damaged walls cost only those walls, and the page says so until new ones are saved" {
   set_time_limit(120s)

@@ -1,5 +1,7 @@
 import test_tabs { css, open_tab, wait }
-import ../helpers { begin_drag, color_at, drag, open_mound, ring_days, stone_left, tallies, title, today, verdict }
+import ../helpers {
+  begin_drag, drag, open_mound, ring_days, stone_left, tallies, title, today, verdict,
+}
 
 with test_tabs
 
@@ -74,22 +76,6 @@ test "the first win plays the year once round, and the next doesn't" {
   expect today(tab) == "Midwinter" and tab.is_visible("Play the year")
   drag(tab, 200, 1000, 300, 1000)
   expect verdict(tab)[0] == "The passage is true." and tab.is_visible("Play the year")
-}
-
-test "hints are chalked one at a time, and following them solves the mound" {
-  tab = open_tab("/")
-  open_mound(tab, 2)
-  (left, right) = (color_at(tab, 745, 1015).b, color_at(tab, 1060, 1015).b)
-  tab.click("Hint")
-  expect color_at(tab, 745, 1015).b > left + 15 and color_at(tab, 1060, 1015).b < right + 15
-  tab.click("Hint")
-  expect color_at(tab, 1060, 1015).b > right + 15 and tab.is_disabled("Hint")
-  drag(tab, 725, 1085, 820, 750)
-  drag(tab, 1075, 1085, 1000, 750)
-  expect ring_days(tab, "kept", glyph: "sun") == [11, 12, 13, 35, 36, 37]
-  expect verdict(tab)[0] == "The passage is true."
-  tab.click("Next mound")
-  expect tab.is_enabled("Hint")
 }
 
 test "with two carvings, each has its own track, and a morning is only counted once" {

@@ -1,15 +1,35 @@
-// Building the chalk, on the page.
-import test_tabs
-import ../helpers { ask_for_hints, begin_drag, color_at, drag, draw, open_mound, open_still, press_all, refusals, saved_walls, stone_left, verdict }
-import ../puzzles/catalog { puzzles }
-import ../puzzles/gift { code_of }
-import ../puzzles/puzzle { wall }
-import ../rules/site { first_site }
+// Hints, and building their chalk, on the page. rules/chalk.tests has the rule itself.
+import test_tabs { open_tab }
+import ./helpers {
+  ask_for_hints, begin_drag, color_at, drag, draw, open_mound, open_still, press_all, refusals,
+  ring_days, saved_walls, stone_left, verdict,
+}
+import ./puzzles/catalog { puzzles }
+import ./puzzles/gift { code_of }
+import ./puzzles/puzzle { wall }
+import ./rules/geometry { Segment }
+import ./rules/site { first_site }
 
 with test_tabs
 
 const build = "Build the chalk"
 const solved = "The passage is true."
+
+test "hints are chalked one at a time, and following them solves the mound" {
+  tab = open_tab("/")
+  open_mound(tab, 2)
+  (left, right) = (color_at(tab, 745, 1015).b, color_at(tab, 1060, 1015).b)
+  tab.click("Hint")
+  expect color_at(tab, 745, 1015).b > left + 15 and color_at(tab, 1060, 1015).b < right + 15
+  tab.click("Hint")
+  expect color_at(tab, 1060, 1015).b > right + 15 and tab.is_disabled("Hint")
+  drag(tab, 725, 1085, 820, 750)
+  drag(tab, 1075, 1085, 1000, 750)
+  expect ring_days(tab, "kept", glyph: "sun") == [11, 12, 13, 35, 36, 37]
+  expect verdict(tab)[0] == "The passage is true."
+  tab.click("Next mound")
+  expect tab.is_enabled("Hint")
+}
 
 test "a hint is built with one press, which is scored, undone, redone and saved" {
   tab = open_still(:mound(1))
