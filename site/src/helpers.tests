@@ -64,6 +64,11 @@ pub fn color_at(tab: BrowserTab, x: Int, y: Int) -> TestColor {
   tab.color_at(css("#plan"), F64(x) * scale(tab), F64(y) * scale(tab))
 }
 
+// On the first mound, day 12's sunrise is at about (925, 211), so its line passes (781, 768).
+pub fn shows_stray_sightline(tab: BrowserTab) -> Bool {
+  [-6, -4, -2, 0, 2, 4, 6].map(dx => color_at(tab, 781 + dx, 768)).any(it => it.r > it.g + 30)
+}
+
 // A mound's walls, as they're saved.
 pub fn saved_walls(tab: BrowserTab, id: Str = "fallen-passage") -> List<Segment> {
   text = tab.stored(:unsent, "midwinter") else panic("nothing has been saved")

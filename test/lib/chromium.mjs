@@ -1,5 +1,6 @@
 // Drives the built site in a Chromium of its own, for what a page test can't do: kill the browser,
-// crash its graphics, or give it scroll bars that take up room. Places are in the plan's centimeters.
+// crash its graphics, give it scroll bars that take up room, or drag with the right button. Places are
+// in the plan's centimeters.
 import { spawn } from "node:child_process"
 import { once } from "node:events"
 import { mkdtemp, readFile, rm } from "node:fs/promises"
@@ -118,7 +119,7 @@ class Browser {
 
 class Tab {
   #pointer = { x: 0, y: 0 }
-  #isDown = false
+  #button = "none"
 
   constructor(send) { this.send = send }
 
@@ -140,15 +141,19 @@ class Tab {
   }
 
   async #mouse(type, details) {
-    const button = type === "mouseMoved" && !this.#isDown ? "none" : "left"
-    const buttons = Number(this.#isDown)
+    const button = this.#button
+    const buttons = ["none", "left", "right"].indexOf(button)
     await this.send("Input.dispatchMouseEvent", { type, ...this.#pointer, button, buttons, ...details })
     await this.nextDraw()
   }
 
   moveTo(pixel) { this.#pointer = pixel; return this.#mouse("mouseMoved") }
-  down() { this.#isDown = true; return this.#mouse("mousePressed", { clickCount: 1 }) }
-  up() { this.#isDown = false; return this.#mouse("mouseReleased", { clickCount: 1 }) }
+  down(button = "left") { this.#button = button; return this.#mouse("mousePressed", { clickCount: 1 }) }
+
+  async up() {
+    await this.#mouse("mouseReleased", { buttons: 0, clickCount: 1 })
+    this.#button = "none"
+  }
 
   async turnWheel(deltaY) {
     await this.#mouse("mouseWheel", { deltaX: 0, deltaY })
@@ -174,10 +179,11 @@ class Tab {
     await this.up()
   }
 
-  async drag(x1, y1, x2, y2) {
-    const [from, to] = [await this.pixelOf(x1, y1), await this.pixelOf(x2, y2)]
+  async drag(x1, y1, x2, y2) { await this.dragPixels(await this.pixelOf(x1, y1), await this.pixelOf(x2, y2)) }
+
+  async dragPixels(from, to, button = "left") {
     await this.moveTo(from)
-    await this.down()
+    await this.down(button)
     await this.moveTo(to)
     await this.up()
   }

@@ -1,6 +1,6 @@
 import random
 import test_tabs { BrowserTab, css, open_tab, wait }
-import ../helpers { drag, open_mound, open_still, stone_left, verdict }
+import ../helpers { drag, open_mound, open_still, press_all, saved_walls, stone_left, verdict }
 
 with test_tabs
 
@@ -135,4 +135,15 @@ test "two tabs on one mound follow each other, and can't undo each other's work"
   wait(100ms)
   expect stone_left(first) == "2.4 m" and stone_left(second) == "2.4 m"
   expect first.is_disabled("Undo") and first.is_disabled("Remove the wall")
+}
+
+test "Undo keeps the last 200 steps, and no more" {
+  set_time_limit(480s)
+  tab = open_tab("/")
+  for _ in 0..100 { press_all(tab, "w delete") }
+  tab.press("w")
+  for _ in 0..199 { tab.press("ctrl+z") }
+  expect tab.is_enabled("Undo")
+  tab.click("Undo")
+  expect tab.is_disabled("Undo") and saved_walls(tab).size == 1 and stone_left(tab) == "5.0 m"
 }

@@ -1,8 +1,9 @@
 // The claims say what each Change does. These check that the page asks for the right one.
 import test_tabs { BrowserTab, css, open_tab }
 import ../helpers {
-  ask_for_hints, begin_drag, click_at, color_at, drag, draw, finger_drag, open_mound,
-  open_touch_screen, saved_walls, selection, stone_left, tap_at, title, today, verdict,
+  ask_for_hints, begin_drag, caption, click_at, color_at, drag, draw, finger_drag, open_mound,
+  open_still, open_touch_screen, point_at, press_all, refusals, saved_walls, selection, stone_left,
+  tap_at, title, today, verdict,
 }
 import ../puzzles/puzzle { wall }
 
@@ -174,4 +175,58 @@ test "after a wall is added by key, the arrows move it and not the row of mounds
   tab.press("w")
   tab.press("right")
   expect title(tab) == "Equal Night" and stone_left(tab) == "8.0 m"
+}
+
+// Drags a meter to the right, and then lets go `offset` from where it began.
+fn drag_out_and_back(tab: BrowserTab, x: Int, y: Int, offset: Int) {
+  begin_drag(tab, x, y, x + 100, y)
+  point_at(tab, x + offset, y)
+  tab.pointer_up()
+}
+
+test "a slip only selects a boulder, but a drag that comes back as near moves it" {
+  tab = open_still(:shaping)
+  unmoved = "Boulder 1: 128 cm across, at (310, 1150)"
+  drag(tab, 310, 1150, 315, 1150)
+  expect caption(tab) == unmoved and tab.is_disabled("Undo")
+  drag_out_and_back(tab, 310, 1150, 0)
+  expect caption(tab) == unmoved and tab.is_disabled("Undo")
+  drag_out_and_back(tab, 310, 1150, 5)
+  expect caption(tab) == "Boulder 1: 128 cm across, at (315, 1150)"
+}
+
+test "a slip only selects a wall, but a drag that comes back as near moves it" {
+  tab = open_tab("/")
+  drag(tab, 200, 900, 500, 900)
+  drag(tab, 350, 900, 355, 900)
+  expect selection(tab) == "Wall 1" and saved_walls(tab) == [wall(200, 900, 500, 900)]
+  drag_out_and_back(tab, 350, 900, 5)
+  expect saved_walls(tab) == [wall(205, 900, 505, 900)]
+}
+
+test "a refusal doesn't end a run of nudges to a wall, but a click does" {
+  tab = open_still(:open_ground)
+  drag(tab, 800, 950, 1000, 950)
+  click_at(tab, 900, 950)
+  press_all(tab, "down down")
+  expect refusals(tab) == ["The chamber's floor has to be left clear."]
+  tab.press("left")
+  click_at(tab, 895, 955)
+  tab.press("left")
+  for before in [wall(795, 955, 995, 955), wall(800, 950, 1000, 950)] {
+    tab.click("Undo")
+    expect saved_walls(tab, id: "open-ground") == [before]
+  }
+}
+
+test "a refusal doesn't end a run of nudges to a carving" {
+  tab = open_still(:shaping)
+  click_at(tab, 900, 1360)
+  press_all(tab, "down down down down")
+  expect refusals(tab) == ["The Waves can't be over 185 cm from the chamber's middle."]
+  tab.press("up")
+  expect caption(tab) == "Waves: at (900, 1370)"
+  tab.click("Undo")
+  click_at(tab, 900, 1360)
+  expect caption(tab) == "Waves: at (900, 1360)" and tab.is_disabled("Undo")
 }

@@ -1,5 +1,5 @@
 import random
-import test_tabs { BrowserTab, TabStorageArea, css, open_tab, wait }
+import test_tabs { BrowserTab, TabStorageArea, css, open_blank_tab, open_tab, wait }
 import ../helpers { drag, open_mound, stone_left, title, verdict }
 
 with test_tabs
@@ -256,4 +256,22 @@ test "a tab that nobody has touched doesn't follow another tab's choices" {
   open_mound(busy, 3)
   wait(100ms)
   expect title(idle) == "The Fallen Passage" and friends_in_row(idle) == 0
+}
+
+test "each release's place outranks the one before, whose text is never changed" {
+  set_time_limit(120s)
+  (first_text, second_text) =
+    (`{"last_open":"equal-night","mounds":{}}`, `{"last_open":"long-day"}`)
+  tab = open_blank_tab()
+  tab.store(:local, "midwinter", first_text)
+  tab.visit("/")
+  expect title(tab) == "Equal Night"
+  tab.store(:unsent, "midwinter-place", second_text, is_heard: false)
+  tab.visit("/")
+  expect title(tab) == "The Long Day"
+  open_mound(tab, 4)
+  tab.visit("/")
+  expect title(tab) == "The Mire"
+  expect tab.stored(:local, "midwinter") == first_text
+  expect tab.stored(:unsent, "midwinter-place") == second_text
 }

@@ -1,7 +1,7 @@
-import test_tabs { BrowserTab, css, open_tab, wait }
+import test_tabs { css, open_tab, wait }
 import ../helpers {
-  begin_drag, click_at, color_at, drag, point_at, refusals, ring_days, saved_walls, slide,
-  stone_left, tallies, today, touch,
+  begin_drag, click_at, color_at, drag, point_at, refusals, ring_days, saved_walls,
+  shows_stray_sightline, slide, stone_left, tallies, today, touch,
 }
 import ../puzzles/puzzle { wall }
 
@@ -113,20 +113,15 @@ test "dragging in the sky moves the sun, and builds nothing" {
   expect today(tab) == "Spring Equinox" and stone_left(tab) == "6.0 m"
 }
 
-// Day 12's sunrise is at about (925, 211), so its line from the carving passes (781, 768).
 test "a stray morning has a red sightline, until it's hidden or blocked" {
   tab = open_tab("/")
-  expect is_red_near(tab, 781, 768)
+  expect shows_stray_sightline(tab)
   tab.click("Sightlines of the Spiral")
-  expect not is_red_near(tab, 781, 768)
+  expect not shows_stray_sightline(tab)
   tab.click("Sightlines of the Spiral")
-  expect is_red_near(tab, 781, 768)
+  expect shows_stray_sightline(tab)
   drag(tab, 700, 950, 780, 950)
-  expect not is_red_near(tab, 781, 768)
-}
-
-fn is_red_near(tab: BrowserTab, x: Int, y: Int) -> Bool {
-  [-6, -4, -2, 0, 2, 4, 6].map(dx => color_at(tab, x + dx, y)).any(color => color.r > color.g + 30)
+  expect not shows_stray_sightline(tab)
 }
 
 test "the visitor walks into the chamber once the passage is right" {

@@ -1,5 +1,5 @@
 import test_tabs { css, open_tab, wait }
-import ../helpers { ring_days, tallies, today }
+import ../helpers { click_at, ring_days, tallies, today }
 
 with test_tabs
 
@@ -33,4 +33,21 @@ test "the ring runs clockwise from Midwinter, and its hand is on today's cell" {
   (ring, imbolc) = (tab.bounding_box(css("#ring")), tab.bounding_box(css("[data-day='6']")))
   expect imbolc.x > ring.x + ring.width * 0.65 and imbolc.y < ring.y + ring.height * 0.3
   expect tab.bounding_box(css(".hand path")).overlaps(imbolc)
+}
+
+test "the ring's keys go round the year's end, and the sky keeps to the half that they reached" {
+  tab = open_tab("/")
+  tab.focus(css("#ring"))
+  for (key, day) in [
+    ("pagedown", "Samhain"),
+    ("end", "1 day before Midwinter"),
+    ("home", "Midwinter"),
+    ("pagedown", "Samhain"),
+  ] {
+    tab.press(key)
+    expect today(tab) == day
+  }
+
+  click_at(tab, 925, 200)
+  expect today(tab) == "Autumn Equinox"
 }
