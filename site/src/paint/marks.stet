@@ -1,9 +1,10 @@
 // Marks that guide the builder: hints in chalk, and handles on the wall that's in hand.
 import browser
 import ../rules/geometry { Segment }
-import ../rules/layout { cost, meters }
+import ../rules/layout { cost }
 import ../rules/mound { Stone, wall_radius }
 import ../rules/sketch { Part, middle }
+import ../rules/wording { meters }
 import ./brush { Pen, Vector, chalk, ember, fill_circle, night, stroke, stroke_circle, write }
 import ./stones { begin_outline, paint_wall }
 

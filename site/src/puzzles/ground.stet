@@ -7,6 +7,7 @@ import ../rules/mound { Carving, Disc, Glyph, Mound, Stone }
 import ../rules/site {
   Flaw, Round, Site, chamber, first_site, glyphs, has_flaw, hill_count, is_sound,
 }
+import ../rules/wording { flaw_message }
 import ./puzzle { Puzzle, horseshoe }
 
 const slabs = horseshoe(chamber, 56, 304)
@@ -26,7 +27,7 @@ pub type Objection = to_site(Flaw) | to_walls(Refusal)
 
 pub fn Objection.message(self) -> Text {
   match self {
-    :to_site(flaw) => flaw.message()
+    :to_site(flaw) => flaw_message(flaw)
     :to_walls(refusal) => refusal.message
   }
 }

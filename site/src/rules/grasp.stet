@@ -5,7 +5,7 @@ import ./layout { field_bottom, field_left, field_right, field_top }
 import ./mound { Disc }
 import ./shaping { Feature, features, moved, place_of, widened }
 import ./site { Site, highest, hill_count, width_step }
-import ./sketch { grid, snapped }
+import ./snapping { grid, snapped }
 
 const carving_radius = 35
 const knob_radius = 22

@@ -115,6 +115,3 @@ pub fn is_in_field(point: Point) -> Bool {
 fn overlaps(wall: Segment, disc: Disc) -> Bool {
   not wall.clears(disc.spine(), disc.radius + wall_radius)
 }
-
-// Centimeters as people read them, such as "3.4 m".
-pub fn meters(centimeters: Int) -> Text { "{(F64(centimeters) / 100.0).to_fixed(1)} m" }

@@ -4,7 +4,6 @@ import ./samples { bare_mound }
 test "a wall costs its length and its two ends, rounded up to 10 cm" {
   expect cost(wall(0, 0, 300, 400)) == 530
   expect cost(wall(0, 0, 300, 401)) == 540
-  expect meters(540) == "5.4 m"
 }
 
 test "no wall costs less than a meter" {

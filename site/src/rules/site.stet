@@ -4,15 +4,14 @@ import json { Json }
 import ./geometry { Point }
 import ./layout { field_bottom, field_left, field_right, field_top }
 import ./mound { Disc, Glyph }
-import ./sketch { grid }
-import ./wording { glyph_name }
+import ./snapping { grid }
 
 pub const chamber = Disc { center: Point { x: 900, y: 1190 }, radius: 215 }
 pub const carving_reach = 185
 pub const hill_count = 13
 pub const highest = 220
 pub const width_step = 10
-const carving_gap = 70
+pub const carving_gap = 70
 
 // From the outer ring of the calendar to the inner.
 pub const glyphs: [Glyph; 3] = [:spiral, :waves, :sun]
@@ -73,22 +72,6 @@ pub type Flaw =
   | outside_field(Obstacle)
   | on_floor(Obstacle)
   | off_steps
-
-pub fn Flaw.message(self) -> Text {
-  match self {
-    :bad_height => "A hill has to be from 0 to {highest} cm high."
-    :no_carving => "The chamber needs at least one carving."
-    :too_far(glyph) =>
-      "The {glyph_name(glyph)} can't be over {carving_reach} cm from the chamber's middle."
-    :too_near(one, other) => "The {glyph_name(one)} would be too near the {glyph_name(other)}. Carvings keep {carving_gap} cm apart."
-    :too_many(kind) => "There can't be more than {kind.most} {kind.plural}."
-    :bad_width(kind) => "A {kind.name} has to be from {kind.narrowest} to {kind.widest} cm across."
-    :outside_field(kind) => "A {kind.name} has to lie wholly within the field."
-    :on_floor(kind) => "A {kind.name} can't touch the chamber's floor."
-    :off_steps =>
-      "Places and heights go in steps of {grid} cm, and widths in steps of {width_step}."
-  }
-}
 
 // The limits of a site. They're in the owner's own numbers, so that a slip in a constant shows.
 pub spec fn has_flaw(site: Site, flaw: Flaw) -> Bool {

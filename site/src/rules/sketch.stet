@@ -5,11 +5,9 @@ import ./layout {
   Layout, cost, field_bottom, field_left, field_right, field_top, is_inside_field, stone_step,
 }
 import ./mound { wall_radius }
+import ./snapping { grid, is_on_grid, is_whole_steps, snapped }
 
 part proofs/sketch
-
-// Walls are drawn, and moved, in steps of this many centimeters.
-pub const grid = 5
 
 pub type Part = whole | start | finish
 
@@ -123,13 +121,6 @@ spec fn lands_in_field(point: Point, dx: Int, dy: Int) -> Bool {
 }
 
 spec fn is_between(a: Int, value: Int, b: Int) -> Bool { a <= value <= b or b <= value <= a }
-
-// A wall that's off the grid is one that nobody else could draw.
-spec fn is_on_grid(wall: Segment) -> Bool {
-  is_whole_steps(wall.from.x, wall.from.y) and is_whole_steps(wall.to.x, wall.to.y)
-}
-
-spec fn is_whole_steps(x: Int, y: Int) -> Bool { x % grid == 0 and y % grid == 0 }
 
 spec fn asks_in_steps(change: Change) -> Bool {
   match change {
@@ -293,12 +284,6 @@ fn seed_at(point: Point) -> Segment {
 
   start = in_field(snapped(point.x), snapped(point.y))
   Segment { from: start, to: start }
-}
-
-pub fn snapped(centimeters: Int) -> Int {
-  claim result % grid == 0 and 2 * (result - centimeters).abs() <= grid
-
-  (centimeters + grid / 2).floor_div(grid) * grid
 }
 
 // Moves the part that's held. It stops at the edge of the field, and where the stone runs out.

@@ -1,9 +1,13 @@
-// Puts a carving's wishes, how it's doing and the features of a site into words.
+// Puts lengths, a site's features and flaws, and how each carving is doing into words.
 import ./light { Calendar, Track }
 import ./mound { Glyph }
 import ./shaping { Feature }
-import ./site { Site }
+import ./site { Flaw, Site, carving_gap, carving_reach, highest, width_step }
+import ./snapping { grid }
 import ./year { year_length }
+
+// Centimeters as people read them, such as "3.4 m".
+pub fn meters(centimeters: Int) -> Text { "{(F64(centimeters) / 100.0).to_fixed(1)} m" }
 
 pub table glyph_name(glyph: Glyph) -> Str {
   :spiral => "Spiral"
@@ -30,6 +34,22 @@ pub fn measurements(site: Site, feature: Feature) -> Text? {
       "{name}: {round.width} cm across, at ({round.at.x}, {round.at.y})"
     }
     :hill(place) => "{name}: {site.heights[place]} cm high"
+  }
+}
+
+pub fn flaw_message(flaw: Flaw) -> Text {
+  match flaw {
+    :bad_height => "A hill has to be from 0 to {highest} cm high."
+    :no_carving => "The chamber needs at least one carving."
+    :too_far(glyph) =>
+      "The {glyph_name(glyph)} can't be over {carving_reach} cm from the chamber's middle."
+    :too_near(one, other) => "The {glyph_name(one)} would be too near the {glyph_name(other)}. Carvings keep {carving_gap} cm apart."
+    :too_many(kind) => "There can't be more than {kind.most} {kind.plural}."
+    :bad_width(kind) => "A {kind.name} has to be from {kind.narrowest} to {kind.widest} cm across."
+    :outside_field(kind) => "A {kind.name} has to lie wholly within the field."
+    :on_floor(kind) => "A {kind.name} can't touch the chamber's floor."
+    :off_steps =>
+      "Places and heights go in steps of {grid} cm, and widths in steps of {width_step}."
   }
 }
 

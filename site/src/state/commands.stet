@@ -2,7 +2,7 @@
 import widgets/shortcuts
 import ../rules/chalk { is_all_built }
 import ../rules/mound { Glyph }
-import ../rules/sketch { grid }
+import ../rules/snapping { grid }
 import ./clock
 import ./game
 import ./hand

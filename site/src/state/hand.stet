@@ -4,7 +4,8 @@ import ../puzzles/gift { asking_for_light }
 import ../rules/geometry { Distance, Point, Segment }
 import ../rules/layout { Layout, Refusal }
 import ../rules/light { survey }
-import ../rules/sketch { Change, Grip, grip_at, next_grip, proposed, snapped, starter_walls }
+import ../rules/sketch { Change, Grip, grip_at, next_grip, proposed, starter_walls }
+import ../rules/snapping { snapped }
 import ./game
 import ./shaper
 

@@ -1,5 +1,8 @@
 import test_tabs { css, open_tab }
-import ../helpers { caption, counts, drag, flip_switch, open_mound, open_still, press_all, refusals, stone_left, title, today }
+import ../helpers {
+  caption, counts, drag, flip_switch, open_mound, open_still, press_all, refusals, stone_left,
+  title, today,
+}
 
 with test_tabs
 

@@ -1,8 +1,7 @@
 // The bar under the plan.
 import icons { Icon }
-import ../rules/layout { meters }
 import ../rules/sketch { Grip }
-import ../rules/wording { feature_name }
+import ../rules/wording { feature_name, meters }
 import ../state/commands { Command, is_possible, run }
 import ../state/game
 import ../state/hand

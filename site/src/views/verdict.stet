@@ -1,8 +1,7 @@
 // How things stand, and what to do next.
 import icons { Icon }
 import ../puzzles/catalog
-import ../rules/layout { meters }
-import ../rules/wording { faults }
+import ../rules/wording { faults, meters }
 import ../state/commands { Command, is_possible, run }
 import ../state/game
 import ../state/hand
