@@ -1,6 +1,9 @@
 // Hints, and building their chalk, on the page. rules/chalk.tests has the rule itself.
 import test_tabs { open_tab }
-import ./helpers { ask_for_hints, begin_drag, color_at, drag, draw, open_mound, open_still, press_all, refusals, ring_days, saved_walls, stone_left, verdict }
+import ./helpers {
+  ask_for_hints, begin_drag, color_at, drag, draw, open_mound, open_still, press_all, refusals,
+  ring_days, saved_walls, stone_left, verdict,
+}
 import ./puzzles/catalog { puzzles }
 import ./puzzles/gift { code_of }
 import ./puzzles/puzzle { wall }

@@ -1,6 +1,6 @@
 // While the mound is being shaped, everything that can be picked up is ringed in blue.
 import browser
-import ../rules/grasp { knob_of, spot_of }
+import ../rules/feature_grip { knob_of, spot_of }
 import ../rules/horizon { level_y }
 import ../rules/layout { field_bottom, field_left, field_right, field_top }
 import ../rules/mound { Disc }

@@ -3,7 +3,7 @@ import browser
 import ../rules/geometry { Segment }
 import ../rules/layout { cost }
 import ../rules/mound { Stone, wall_radius }
-import ../rules/sketch { Part, middle }
+import ../rules/wall_grip { Part }
 import ../rules/wording { meters }
 import ./brush { Pen, Vector, chalk, ember, fill_circle, night, stroke, stroke_circle, write }
 import ./stones { begin_outline, paint_wall }
@@ -51,7 +51,7 @@ fn paint_cost(pen: Pen, wall: Segment) {
     Vector { x: -along.y, y: along.x }
   }
 
-  place = Vector.at(middle(wall)) + Vector { x: aside.x * 84.0, y: aside.y * 56.0 }
+  place = Vector.at(wall.middle()) + Vector { x: aside.x * 84.0, y: aside.y * 56.0 }
   pen.begin_path()
   pen.round_rect(place.x - 52.0, place.y - 23.0, 104, 46, 23)
   pen.fill_style = night.css(opacity: 0.75)

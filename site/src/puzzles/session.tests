@@ -1,5 +1,5 @@
 import ../rules/samples { round }
-import ../rules/sketch { Grip, Part }
+import ../rules/wall_grip { Part, WallGrip }
 import ./catalog { puzzles }
 import ./ground { open_ground }
 import ./puzzle { at, wall }
@@ -79,7 +79,7 @@ fn change_for(step: Step, wall_count: Size) -> Change? {
   match step {
     :draw(x, y, dx, dy) => :draw(at(x, y), at(x + dx, y + dy))
     :pull(n, part, dx, dy, _) if wall_count > 0 =>
-      :pull(Grip { wall: n % wall_count, part }, dx, dy)
+      :pull(WallGrip { wall: n % wall_count, part }, dx, dy)
     :remove(n) if wall_count > 0 => :remove(n % wall_count)
     :clear => :clear
     else => none

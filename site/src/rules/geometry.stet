@@ -109,6 +109,10 @@ spec fn excess(point: Point, line: Segment, place: Place, gap: Gap) -> Int {
   (dx * dx + dy * dy) * gap.under - gap.over * whole * whole
 }
 
+pub fn Segment.middle(self) -> Point {
+  Point { x: (@from.x + @to.x) / 2, y: (@from.y + @to.y) / 2 }
+}
+
 pub fn Point.squared_distance(self, other: Point) -> Int {
   between = offset(self, other)
   dot(between, between)

@@ -1,6 +1,5 @@
 // How a hand changes a site. These only propose sites, and the session decides whether they may be.
 import ./geometry { Point }
-import ./layout { Layout, field_bottom, field_left, field_right, field_top }
 import ./mound { Glyph }
 import ./site {
   Obstacle, Round, Site, carving_reach, chamber, first_site, glyphs, hill_count, width_step,
@@ -123,29 +122,6 @@ pub fn with_carving_back(site: Site, glyph: Glyph) -> Site {
   with_carving(site, glyph, free else panic("there's always room for a third carving"))
 }
 
-// Where a new boulder or marsh could go, from the best to the worst. The best are of the usual
-// width, touch nothing, and are in front of the chamber.
-pub fn starter_rounds(layout: Layout, kind: Obstacle) -> List<Round> {
-  var found = List<Round>()
-  for width in [if kind == :boulder { 100 } else { 200 }, kind.narrowest] {
-    for y in field_top + 110..field_bottom - 50 by 50 {
-      for x in field_left + 100..field_right - 50 by 50 {
-        found.push(Round { at: Point { x, y }, width })
-      }
-    }
-  }
-
-  front = Point { x: chamber.center.x, y: 650 }
-  ranked = found.map(it => ((is_crowded(it, layout), -it.width, it.at.squared_distance(front)), it))
-  ranked.sorted_by(pair => pair.0).map(pair => pair.1)
-}
-
-fn is_crowded(round: Round, layout: Layout) -> Bool {
-  room = round.width / 2 + 20
-  layout.mound.stones_with(layout.walls).any(it => round.at.is_within(room + it.radius, it.spine))
-    or layout.mound.marshes.any(it => round.at.is_within(room + it.radius, it.spine()))
-}
-
 pub fn features(site: Site) -> List<Feature> {
   var found = List<Feature>()
   for glyph in glyphs {
@@ -158,13 +134,6 @@ pub fn features(site: Site) -> List<Feature> {
 
   for i in 0..hill_count { found.push(:hill(i)) }
   found
-}
-
-// Steps through every feature, forward or back, and round again.
-pub fn next_feature(site: Site, current: Feature?, is_backward: Bool) -> Feature {
-  all = if is_backward { features(site).reversed() } else { features(site) }
-  place = all.find_where(it => it == current) else return all[0]
-  all[(place + 1) % all.size]
 }
 
 pub fn place_of(site: Site, glyph: Glyph) -> Point {

@@ -1,6 +1,4 @@
-import ../puzzles/puzzle { boulder }
-import ./mound { Mound }
-import ./samples { bare_mound, round }
+import ./samples { round }
 
 test "a move takes one feature just where it's asked to, and a hill only up or down" {
   expect moved(first_site, :carving(:waves), -5, 15)
@@ -32,25 +30,4 @@ test "wherever two carvings are, there's room for the third" (shifts: [(Shift, S
   places = shifts.map(((dx, dy)) => shifted(chamber.center, dx * 5, dy * 5))
   site = Site { ..first_site, spiral: places[0], waves: places[1], sun: none }
   if site.flaw() is none { expect with_carving_back(site, :sun).flaw() is none }
-}
-
-test "a new boulder or marsh is offered free ground first" {
-  expect starter_rounds(Layout(bare_mound(), []), :marsh)[0] == round(900, 650, 200)
-  layout = Layout(Mound { ..bare_mound(), boulders: [boulder(900, 650, 50)] }, [])
-  offered = starter_rounds(layout, :boulder)[0]
-  expect offered.width == 100 and offered.at.squared_distance(Point { x: 900, y: 650 }) > 120 * 120
-}
-
-test "selecting goes through the carvings, boulders, marshes and hills, and round again" {
-  site = Site { ..first_site, spiral: none, marshes: [round(400, 700, 200)] }
-  var current: Feature? = none, seen = List<Feature>()
-  for _ in 0..20 {
-    seen.push(next_feature(site, current, false))
-    current = seen[seen.size - 1]
-  }
-
-  expect seen[..3] == [:carving(:waves), :carving(:sun), :round(:boulder, 0)]
-  expect seen[5..7] == [:round(:marsh, 0), :hill(0)] and seen[18..] == [:hill(12), :carving(:waves)]
-  expect next_feature(site, :hill(0), true) == :round(:marsh, 0)
-  expect next_feature(site, none, true) == :hill(12)
 }

@@ -1,23 +1,19 @@
 // How a hand changes a wall. These only propose walls, and `Layout` decides whether they may stand.
 import ./chalk { follows_chalk, with_chalk_built }
-import ./geometry { Distance, Point, Segment }
+import ./geometry { Point, Segment }
 import ./layout {
   Layout, cost, field_bottom, field_left, field_right, field_top, is_inside_field, stone_step,
 }
 import ./mound { wall_radius }
 import ./snapping { grid, is_on_grid, is_whole_steps, snapped }
+import ./wall_grip { Part, WallGrip }
 
 part proofs/sketch
-
-pub type Part = whole | start | finish
-
-// A hold on one part of a wall. `wall` is its place in the list.
-pub data Grip { wall: Size, part: Part }
 
 // All that a hand can do. A drag or a nudge is a pull, unless it draws a new wall.
 pub type Change =
   | draw(start: Point, end: Point)
-  | pull(grip: Grip, dx: Int, dy: Int)
+  | pull(grip: WallGrip, dx: Int, dy: Int)
   | add(wall: Segment)
   | remove(place: Size)
   | clear
@@ -31,7 +27,7 @@ pub spec fn does_as_asked(change: Change, before: Layout, after: [Segment]) -> B
     :draw(start, end) => after.size == walls.size + 1
       and after[..walls.size] == walls
       and is_drawn(start, end, spare, after[walls.size])
-    :pull(Grip { wall: held, part }, dx, dy) => held < walls.size
+    :pull(WallGrip { wall: held, part }, dx, dy) => held < walls.size
       and after.size == walls.size
       and (every i, wall in walls { i == held or after[i] == wall })
       and is_pull(walls[held], part, dx, dy, spare + cost(walls[held]), after[held])
@@ -170,111 +166,6 @@ pub fn proposed(layout: Layout, change: Change) -> List<Segment> {
   }
 
   walls
-}
-
-// What's under a pointer that can reach this far.
-pub fn grip_at(walls: [Segment], point: Point, reach: Distance) -> Grip? {
-  claim (result is none) == every wall in walls { not point.is_within(reach, wall) }
-
-  // It takes the nearest wall, and the later one in a tie.
-  claim if result is some(grip) {
-    is_last_nearest(walls, point, grip.wall) and point.is_within(reach, walls[grip.wall])
-  }
-
-  // No other wall would have been reached by a shorter arm.
-  claim if result is some(grip) {
-    every wall in walls {
-      every gap: Distance {
-        if point.is_within(gap, wall) { point.is_within(gap, walls[grip.wall]) }
-      }
-    }
-  }
-
-  held = try nearest_wall(walls, point)
-  prove every wall in walls {
-    every gap: Distance {
-      if point.is_within(gap, wall) { point.is_within(gap, walls[held]) }
-    }
-  } by {
-    geometry.nearer_is_within(point, walls[held], wall)
-  }
-
-  if not point.is_within(reach, walls[held]) { return none }
-  Grip { wall: held, part: part_at(walls[held], point, reach) }
-}
-
-fn nearest_wall(walls: [Segment], point: Point) -> Size? {
-  claim (result is none) == walls.is_empty()
-  claim if result is some(found) { is_last_nearest(walls, point, found) }
-
-  if walls.is_empty() { return none }
-  var nearest: Size = 0
-  for i in 1..walls.size {
-    invariant is_last_nearest(walls[..i], point, nearest)
-
-    if point.gap_to(walls[i]).is_at_most(point.gap_to(walls[nearest])) {
-      prove every wall in walls[..i] { point.gap_to(walls[i]).is_at_most(point.gap_to(wall)) }
-      nearest = i
-    }
-  }
-
-  nearest
-}
-
-// An end is taken if it's within reach, unless the wall's middle is nearer.
-fn part_at(wall: Segment, point: Point, reach: Distance) -> Part {
-  (to_start, to_finish) = (point.squared_distance(wall.from), point.squared_distance(wall.to))
-  if min(to_start, to_finish) > min(reach * reach, point.squared_distance(middle(wall))) {
-    return :whole
-  }
-
-  if to_start <= to_finish { :start } else { :finish }
-}
-
-spec fn is_last_nearest(walls: [Segment], point: Point, held: Int) -> Bool {
-  0 <= held < walls.size and every i, wall in walls {
-    point.gap_to(walls[held]).is_at_most(point.gap_to(wall))
-      and (i <= held or not point.gap_to(wall).is_at_most(point.gap_to(walls[held])))
-  }
-}
-
-// Steps through each wall's middle and then its two ends, and starts again after the last wall.
-pub fn next_grip(current: Grip?, wall_count: Size) -> Grip? {
-  if wall_count == 0 { return none }
-  grip = current else return Grip { wall: 0, part: :whole }
-  match grip.part {
-    :whole => Grip { ..grip, part: :start }
-    :start => Grip { ..grip, part: :finish }
-    :finish => Grip { wall: (grip.wall + 1) % wall_count, part: :whole }
-  }
-}
-
-// Short walls, for someone who can't drag one out. Those nearest to the chamber come first. The
-// ground beside it comes last, since it's only wanted when a maker has covered the rest.
-pub fn starter_walls(layout: Layout) -> List<Segment> {
-  claim every wall in result { is_on_grid(wall) }
-
-  var found = List<Segment>()
-  for y in field_top + 60..=field_bottom by 100 {
-    invariant every wall in found { is_on_grid(wall) }
-
-    for x in field_left..field_right by 100 {
-      found.push(Segment { from: Point { x, y }, to: Point { x: x + 70, y } })
-    }
-  }
-
-  stones = layout.mound.stones_with(layout.walls)
-  found.retain(
-    wall => stones.all(stone => wall.clears(stone.spine, stone.radius + 2 * wall_radius))
-  )
-  center = layout.mound.chamber.center
-  found.sorted_by(
-    wall => (wall.from.y >= field_bottom - 300, middle(wall).squared_distance(center))
-  )
-}
-
-pub fn middle(wall: Segment) -> Point {
-  Point { x: (wall.from.x + wall.to.x) / 2, y: (wall.from.y + wall.to.y) / 2 }
 }
 
 // The wall of no length from which a new one is drawn out.

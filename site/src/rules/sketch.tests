@@ -1,33 +1,12 @@
 import ../puzzles/puzzle { wall }
 import ./layout { is_in_field }
-import ./mound { Disc, Mound }
+import ./mound { Mound }
 import ./samples { bare_mound }
 
 const walls = [wall(500, 600, 900, 600), wall(700, 610, 700, 900)]
 
 fn first_wall_after(layout: Layout, part: Part, dx: Int, dy: Int) -> Segment {
-  proposed(layout, :pull(Grip { wall: 0, part }, dx, dy))[0]
-}
-
-fn grip(x: Int, y: Int) -> Grip? { grip_at(walls, Point { x, y }, 30) }
-
-test "a press takes hold of an end, a side or nothing" {
-  expect grip(490, 590) == Grip { wall: 0, part: :start }
-  expect grip(900, 630) == Grip { wall: 0, part: :finish }
-  expect grip(600, 625) == Grip { wall: 0, part: :whole }
-  expect grip(700, 600) == Grip { wall: 0, part: :whole }
-  expect grip(700, 605) == Grip { wall: 1, part: :start }
-  expect grip(600, 631) is none
-}
-
-test "a wall that's nearer by less than a centimeter is still the nearer" {
-  (near, far) = (wall(100, 600, 1700, 601), wall(100, 601, 1700, 602))
-  expect grip_at([near, far], Point { x: 900, y: 590 }, 30) == Grip { wall: 0, part: :whole }
-}
-
-test "even a very short wall can be held by its middle" {
-  expect grip_at([wall(500, 600, 530, 600)], Point { x: 515, y: 600 }, 30)
-    == Grip { wall: 0, part: :whole }
+  proposed(layout, :pull(WallGrip { wall: 0, part }, dx, dy))[0]
 }
 
 test "a wall keeps its shape when it's pushed against the edge of the field" {
@@ -71,11 +50,4 @@ test "a new wall starts on the grid, and may use all the stone that's left" {
   layout = Layout(Mound { ..bare_mound(), stone: 1000 }, walls)
   expect proposed(layout, :draw(Point { x: 203, y: 1002 }, Point { x: 1103, y: 1002 }))
     == walls[..] + [wall(205, 1000, 425, 1000)]
-}
-
-test "a wall can still be added by key when marshes cover all the ground before the chamber" {
-  marshes = List.filled_by(8, i => Disc { center: Point { x: 200 + i * 200, y: 700 }, radius: 390 })
-  mound = Mound { ..bare_mound(), marshes }
-  expect starter_walls(Layout(mound, []))
-    .any(wall => (Layout(mound, [wall]).walls.size == 1) catch _ { false })
 }

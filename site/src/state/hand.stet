@@ -4,14 +4,16 @@ import ../puzzles/gift { asking_for_light }
 import ../rules/geometry { Distance, Point, Segment }
 import ../rules/layout { Layout, Refusal }
 import ../rules/light { survey }
-import ../rules/sketch { Change, Grip, grip_at, next_grip, proposed, starter_walls }
+import ../rules/sketch { Change, proposed }
 import ../rules/snapping { snapped }
+import ../rules/starters { starter_walls }
+import ../rules/wall_grip { WallGrip, next_grip, wall_grip_at }
 import ./game
 import ./shaper
 
 // `grip` is none for a new wall. `moved_to` is none until the pointer has gone far enough that the
 // press isn't a click.
-data Drag { grip: Grip?, pressed_at: Point, slack: Distance, moved_to: Point? = none }
+data Drag { grip: WallGrip?, pressed_at: Point, slack: Distance, moved_to: Point? = none }
 
 // The wall under the pointer, and the layout that letting go would make.
 pub data Draft { wall: Segment, outcome: Outcome }
@@ -23,7 +25,7 @@ var last_refusal: Refusal? = none
 // A run of nudges to one part is one step for Undo.
 var is_nudging = false
 
-pub var selection: Grip? = none
+pub var selection: WallGrip? = none
 
 pub live draft = draft_of(@drag, game.layout)
 
@@ -53,7 +55,7 @@ pub live is_dragging = @drag is not none
 
 pub fn press(point: Point, reach: Distance) {
   let_go_of_everything()
-  @selection = grip_at(game.layout.walls, point, reach)
+  @selection = wall_grip_at(game.layout.walls, point, reach)
   @drag = Drag { grip: @selection, pressed_at: point, slack: reach / 3 }
 }
 
@@ -69,7 +71,7 @@ pub fn release() {
   held = @drag else return
   @drag = none
   change = change_of(held) else return
-  new_end = Grip { wall: game.layout.walls.size, part: :finish }
+  new_end = WallGrip { wall: game.layout.walls.size, part: :finish }
   if settle(change) { @selection = held.grip else new_end }
 }
 
@@ -103,7 +105,7 @@ pub fn add_wall() {
   place = game.layout.walls.size
   for wall in starter_walls(game.layout) {
     if settle(:add(wall)) {
-      @selection = Grip { wall: place, part: :whole }
+      @selection = WallGrip { wall: place, part: :whole }
       return
     }
 

@@ -2,13 +2,12 @@
 // hand.stet does for the walls.
 import ../puzzles/ground { Objection, layout_on }
 import ../rules/geometry { Distance, Point, Segment }
-import ../rules/grasp { Hold, dragged, hold_at }
+import ../rules/feature_grip { FeatureGrip, dragged, feature_grip_at, next_feature }
 import ../rules/layout { Layout }
 import ../rules/mound { Glyph }
-import ../rules/shaping {
-  Feature, moved, next_feature, starter_rounds, widened, with_another, with_carving_back, without,
-}
+import ../rules/shaping { Feature, moved, widened, with_another, with_carving_back, without }
 import ../rules/site { Obstacle, Site }
+import ../rules/starters { starter_rounds }
 import ./game
 
 // A run of nudges to one feature is one step for Undo, and so is a run of changes to its width.
@@ -16,7 +15,7 @@ type Run = nudges | widths
 var run: Run? = none
 
 // `moved_to` is none until the pointer has gone far enough that the press isn't a click.
-data Drag { hold: Hold, pressed_at: Point, slack: Distance, moved_to: Point? = none }
+data Drag { hold: FeatureGrip, pressed_at: Point, slack: Distance, moved_to: Point? = none }
 type Outcome = allowed(Layout) | refused(Objection)
 
 var drag: Drag? = none
@@ -48,7 +47,7 @@ pub fn let_go() {
 }
 
 pub fn press(point: Point, reach: Distance) {
-  found = hold_at(game.site, @selection, point, reach)
+  found = feature_grip_at(game.site, @selection, point, reach)
   let_go()
   hold = found else return
   @selection = hold.feature

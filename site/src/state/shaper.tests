@@ -2,7 +2,11 @@
 // one.
 import random
 import test_tabs { BrowserTab, TestColor, css, open_tab, wait }
-import ../helpers { begin_drag, caption, click_at, color_at, counts, drag, draw_the_wall, flip_switch, open_mound, open_still, open_touch_screen, point_at, press_all, put, refusals, shape_lone_spiral, share, slide, stone_left, tallies, today, touch }
+import ../helpers {
+  begin_drag, caption, click_at, color_at, counts, drag, draw_the_wall, flip_switch, open_mound,
+  open_still, open_touch_screen, point_at, press_all, put, refusals, shape_lone_spiral, share,
+  slide, stone_left, tallies, today, touch,
+}
 
 with test_tabs
 

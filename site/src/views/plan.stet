@@ -6,9 +6,9 @@ import ../paint/marks { Held }
 import ../paint/scene { Scene, paint }
 import ../paint/sky { foothills_y }
 import ../rules/geometry { Distance, Point }
-import ../rules/grasp { hold_at }
+import ../rules/feature_grip { feature_grip_at }
 import ../rules/horizon { plan_height, plan_width }
-import ../rules/sketch { grip_at }
+import ../rules/wall_grip { wall_grip_at }
 import ../rules/wording { measurements }
 import ../state/clock
 import ../state/game
@@ -177,8 +177,8 @@ fn move_sun(place: Point) {
 fn cursor_at(event: PointerEvent) -> Cursor {
   place = place_of(event, frame_of(event))
   if not shaper.is_on {
-    if grip_at(game.layout.walls, place, reach_of(event)) is not none { return :grab }
-  } else if hold_at(game.site, shaper.selection, place, reach_of(event)) is some(hold) {
+    if wall_grip_at(game.layout.walls, place, reach_of(event)) is not none { return :grab }
+  } else if feature_grip_at(game.site, shaper.selection, place, reach_of(event)) is some(hold) {
     if hold.is_by_knob { return :widen }
     return if hold.feature is :hill(_) { :raise } else { :grab }
   }

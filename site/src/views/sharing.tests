@@ -1,5 +1,8 @@
 import test_tabs { BrowserTab, css, open_tab }
-import ../helpers { counts, drag, draw, draw_the_wall, flip_switch, open_still, ring_days, shape_lone_spiral, share, stone_left, tallies, title, verdict }
+import ../helpers {
+  counts, drag, draw, draw_the_wall, flip_switch, open_still, ring_days, shape_lone_spiral, share,
+  stone_left, tallies, title, verdict,
+}
 import ../puzzles/puzzle { wall }
 
 with test_tabs

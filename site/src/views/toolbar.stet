@@ -1,6 +1,6 @@
 // The bar under the plan.
 import icons { Icon }
-import ../rules/sketch { Grip }
+import ../rules/wall_grip { WallGrip }
 import ../rules/wording { feature_name, meters }
 import ../state/commands { Command, is_possible, run }
 import ../state/game
@@ -74,7 +74,7 @@ view Tool(command: Command, icon: icons.Drawing) {
   </button>
 }
 
-fn grip_name(selection: Grip?) -> Text {
+fn grip_name(selection: WallGrip?) -> Text {
   grip = selection else return "Select a wall"
   match grip.part {
     :whole => "Wall {grip.wall + 1}"

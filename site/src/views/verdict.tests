@@ -1,5 +1,7 @@
 import test_tabs { css, open_tab, wait }
-import ../helpers { begin_drag, drag, open_mound, ring_days, stone_left, tallies, title, today, verdict }
+import ../helpers {
+  begin_drag, drag, open_mound, ring_days, stone_left, tallies, title, today, verdict,
+}
 
 with test_tabs
 

@@ -1,4 +1,5 @@
-// What a pointer takes hold of on a site, and the site that dragging it asks for.
+// Which feature of a site a press or a key takes, and the site that dragging it asks for.
+// wall_grip.stet picks among walls.
 import ./geometry { Distance, Point }
 import ./horizon { level_y, plan_width }
 import ./layout { field_bottom, field_left, field_right, field_top }
@@ -14,7 +15,7 @@ const knob_radius = 22
 const stalk = 65
 
 // A boulder or a marsh that's held by its knob is resized, and doesn't move.
-pub data Hold { feature: Feature, is_by_knob: Bool = false }
+pub data FeatureGrip { feature: Feature, is_by_knob: Bool = false }
 
 // What a feature covers on the plan. For a hill that's a knob on the skyline, and the first and
 // last are brought in from the plan's edges.
@@ -42,43 +43,55 @@ pub fn knob_of(spot: Disc) -> Disc {
 
 // What's under a pointer that can reach this far. Where things overlap it's the smallest, since the
 // larger can be taken somewhere else. Only the feature that's selected has a knob for its width.
-pub fn hold_at(site: Site, selected: Feature?, point: Point, reach: Distance) -> Hold? {
-  var choices = features(site).map(feature => (Hold { feature }, spot_of(site, feature)))
+pub fn feature_grip_at(
+  site: Site,
+  selected: Feature?,
+  point: Point,
+  reach: Distance,
+) -> FeatureGrip? {
+  var choices = features(site).map(feature => (FeatureGrip { feature }, spot_of(site, feature)))
   if selected is some(feature) and feature is :round(_, _) {
-    choices.push((Hold { feature, is_by_knob: true }, knob_of(spot_of(site, feature))))
+    choices.push((FeatureGrip { feature, is_by_knob: true }, knob_of(spot_of(site, feature))))
   }
 
   choices.retain(((_, spot)) => point.is_within(max(spot.radius, reach), spot.spine()))
   choices
     .min_by(
-      ((hold, spot)) => (
+      ((grip, spot)) => (
         max(spot.radius, reach),
         point.squared_distance(spot.center),
-        hold.feature != selected,
+        grip.feature != selected,
       )
     )
     .map(choice => choice.0)
 }
 
+// Steps through every feature, forward or back, and round again.
+pub fn next_feature(site: Site, current: Feature?, is_backward: Bool) -> Feature {
+  all = if is_backward { features(site).reversed() } else { features(site) }
+  place = all.find_where(it => it == current) else return all[0]
+  all[(place + 1) % all.size]
+}
+
 // What's held follows the pointer in whole steps. It stops at the field's edge, and a knob stops at
 // the end of its range.
-pub fn dragged(site: Site, hold: Hold, dx: Int, dy: Int) -> Site {
+pub fn dragged(site: Site, grip: FeatureGrip, dx: Int, dy: Int) -> Site {
   (across, down) = (snapped(dx), snapped(dy))
-  match hold.feature {
-    :carving(_) => moved(site, hold.feature, across, down)
-    :hill(i) => moved(site, hold.feature, 0, down.clamp(site.heights[i] - highest, site.heights[i]))
-    :round(kind, i) if hold.is_by_knob => {
+  match grip.feature {
+    :carving(_) => moved(site, grip.feature, across, down)
+    :hill(i) => moved(site, grip.feature, 0, down.clamp(site.heights[i] - highest, site.heights[i]))
+    :round(kind, i) if grip.is_by_knob => {
       width = site.rounds(kind)[i].width
       fewest = (kind.narrowest - width).floor_div(width_step)
       most = (kind.widest - width).ceil_div(width_step)
       widened(site, kind, i, (across / grid).clamp(fewest, most))
     }
     :round(_, _) => {
-      Disc { center, radius } = spot_of(site, hold.feature)
+      Disc { center, radius } = spot_of(site, grip.feature)
       room = Int(radius).round_up(grid)
       x = (center.x + across).clamp(field_left + room, field_right - room)
       y = (center.y + down).clamp(field_top + room, field_bottom - room)
-      moved(site, hold.feature, x - center.x, y - center.y)
+      moved(site, grip.feature, x - center.x, y - center.y)
     }
   }
 }
