@@ -29,9 +29,9 @@ view Page() {
 
   <div
     class="page dark"
-    class.with-bar={stillness.held?.can_scroll == true}
-    class.without-bar={stillness.held?.can_scroll == false}
-    style.min-height="{stillness.held?.height else 0.0}px"
+    class.with-bar={stillness.frozen?.can_scroll == true}
+    class.without-bar={stillness.frozen?.can_scroll == false}
+    style.min-height="{stillness.frozen?.height else 0.0}px"
     on.keydown={
       if @listener.press(event, commands.possible) is some(command) { commands.run(command) }
     }

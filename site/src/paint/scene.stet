@@ -9,26 +9,26 @@ import ../rules/year { day_after }
 import ./brush { Pen }
 import ./glyphs { paint_carving }
 import ./ground { paint_ground }
-import ./handles { Handles, paint_handles }
-import ./marks { Held, paint_held, paint_hint }
 import ./season { season_at }
 import ./sightlines { paint_sightlines, paint_sunrise_marks }
+import ./site_marks { SiteInHand, paint_site_in_hand }
 import ./sky { paint_hills, paint_sky, sun_at }
 import ./stones { paint_boulder, paint_wall, sandstone }
 import ./sunlight { paint_beam, paint_shadows }
 import ./visitor { paint_footprints, paint_visitor }
+import ./wall_marks { WallInHand, paint_wall_in_hand, paint_chalk }
 
 pub data Scene {
   layout: Layout,
   calendar: Calendar,
   // In days since Midwinter. It's between two days while the sun is on the move.
   time: F64,
-  held: Held?,
+  wall_in_hand: WallInHand?,
   // This is none unless the mound is being shaped.
-  handles: Handles?,
+  site_in_hand: SiteInHand?,
   // The carvings whose sightlines are left out.
   muted: List<Glyph>,
-  hints: List<Segment>,
+  chalk: List<Segment>,
   walked: F64,
 }
 
@@ -62,7 +62,7 @@ pub fn paint(pen: Pen, scene: Scene) {
     paint_carving(pen, track.carving, track.mornings[day].is_lit)
   }
 
-  for hint in scene.hints { paint_hint(pen, hint) }
-  if scene.held is some(held) { paint_held(pen, held) }
-  if scene.handles is some(handles) { paint_handles(pen, handles) }
+  for mark in scene.chalk { paint_chalk(pen, mark) }
+  if scene.wall_in_hand is some(wall) { paint_wall_in_hand(pen, wall) }
+  if scene.site_in_hand is some(site) { paint_site_in_hand(pen, site) }
 }

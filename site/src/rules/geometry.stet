@@ -87,23 +87,23 @@ pub fn Point.gap_to(self, segment: Segment) -> Gap {
 // Some place on the segment is just this far from the point, and none is nearer.
 spec fn is_least_gap(point: Point, line: Segment, gap: Gap) -> Bool {
   opaque
-  (any place: Place {
+  (any place: Fraction {
     is_on_segment(place) and excess(point, line, place, gap) == 0
   })
-    and every place: Place {
+    and every place: Fraction {
       if is_on_segment(place) { excess(point, line, place, gap) >= 0 }
     }
 }
 
 // The place that's `t / whole` of the way along a segment.
-spec data Place { t: Int, whole: Int }
+spec data Fraction { t: Int, whole: Int }
 
-spec fn is_on_segment(place: Place) -> Bool { place.whole > 0 and 0 <= place.t <= place.whole }
+spec fn is_on_segment(place: Fraction) -> Bool { place.whole > 0 and 0 <= place.t <= place.whole }
 
 // Its sign says whether the place is further from the point than `gap`, or nearer.
-spec fn excess(point: Point, line: Segment, place: Place, gap: Gap) -> Int {
+spec fn excess(point: Point, line: Segment, place: Fraction, gap: Gap) -> Int {
   opaque
-  Place { t, whole } = place
+  Fraction { t, whole } = place
   dx = whole * (point.x - line.from.x) - t * (line.to.x - line.from.x)
   dy = whole * (point.y - line.from.y) - t * (line.to.y - line.from.y)
   (dx * dx + dy * dy) * gap.under - gap.over * whole * whole

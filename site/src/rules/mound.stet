@@ -1,4 +1,4 @@
-// A mound is one puzzle: everything on the plan that the player can't change.
+// A mound is everything on the plan but the player's walls. Shaping open ground makes a new one.
 import ./geometry { Distance, Point, Segment }
 import ./horizon { Horizon }
 import ./year { Day }

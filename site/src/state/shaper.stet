@@ -1,8 +1,8 @@
 // What the maker is doing to the site, while the switch is on. It does for the site what
 // hand.stet does for the walls.
 import ../puzzles/ground { Objection, layout_on }
-import ../rules/geometry { Distance, Point, Segment }
 import ../rules/feature_grip { FeatureGrip, dragged, feature_grip_at, next_feature }
+import ../rules/geometry { Distance, Point, Segment }
 import ../rules/layout { Layout }
 import ../rules/mound { Glyph }
 import ../rules/shaping { Feature, moved, widened, with_another, with_carving_back, without }

@@ -3,41 +3,40 @@ import browser
 
 // A scroll bar that came or went would move the page sideways, and if the page got shorter, it
 // could be scrolled back.
-pub data Hold { can_scroll: Bool, height: F64 }
+pub data PageSize { can_scroll: Bool, height: F64 }
 
 var pointers: List<Int> = []
-pub var held: Hold? = none
+pub var frozen: PageSize? = none
 
-// It lasts until that pointer comes up.
-pub fn hold(pointer: Int) {
+pub fn freeze_until_lifted(pointer: Int) {
   @pointers.push(pointer)
-  if @held is none {
+  if @frozen is none {
     root = document.document_element
 
     // On a zoomed page, the two widths can be rounded differently.
     has_bar = window.inner_width - F64(root.client_width) > 1.0
-    @held = Hold {
+    @frozen = PageSize {
       can_scroll: has_bar or root.scroll_height > root.client_height,
       height: root.get_bounding_client_rect().height,
     }
   }
 }
 
-fn let_go(pointer: Int) {
+fn lift(pointer: Int) {
   @pointers.retain(other => other != pointer)
-  if @pointers.is_empty() { @held = none }
+  if @pointers.is_empty() { @frozen = none }
 }
 
 task hear_pointers_lift {
-  window.on_pointerup(event => let_go(event.pointer_id))
-  window.on_pointercancel(event => let_go(event.pointer_id))
+  window.on_pointerup(event => lift(event.pointer_id))
+  window.on_pointercancel(event => lift(event.pointer_id))
 
   // A button that's let go over a menu is never reported.
-  window.on_pointermove(event => if event.buttons == 0 { let_go(event.pointer_id) })
+  window.on_pointermove(event => if event.buttons == 0 { lift(event.pointer_id) })
 }
 
 task stop_scrolling {
-  run while @held is not none
+  run while @frozen is not none
 
   window.on_wheel(event => event.prevent_default(), passive: false)
 

@@ -1,12 +1,12 @@
 // The canvas, and the pointer on it.
 import browser
 import page { Rect }
-import ../paint/handles { Handles }
-import ../paint/marks { Held }
 import ../paint/scene { Scene, paint }
+import ../paint/site_marks { SiteInHand }
 import ../paint/sky { foothills_y }
-import ../rules/geometry { Distance, Point }
+import ../paint/wall_marks { WallInHand }
 import ../rules/feature_grip { feature_grip_at }
+import ../rules/geometry { Distance, Point }
 import ../rules/horizon { plan_height, plan_width }
 import ../rules/wall_grip { wall_grip_at }
 import ../rules/wording { measurements }
@@ -33,10 +33,10 @@ live scene = Scene {
   layout: hand.shown,
   calendar: hand.calendar,
   time: clock.time,
-  held: held_wall(),
-  handles: handles(),
+  wall_in_hand: wall_in_hand(),
+  site_in_hand: site_in_hand(),
   muted: overlay.muted,
-  hints: overlay.chalk,
+  chalk: overlay.chalk,
   walked: overlay.walked,
 }
 
@@ -103,9 +103,9 @@ fn measure(canvas: HTMLCanvasElement) {
   @pixels_across = (F64(canvas.client_width) * window.device_pixel_ratio).to_int_clamped(1, 2400)
 }
 
-fn held_wall() -> Held? {
+fn wall_in_hand() -> WallInHand? {
   if hand.draft is some(draft) {
-    return Held {
+    return WallInHand {
       wall: draft.wall,
       part: hand.selection?.part else :finish,
       is_refused: draft.outcome is :refused(_),
@@ -113,12 +113,12 @@ fn held_wall() -> Held? {
   }
 
   grip = try hand.selection
-  Held { wall: try game.layout.walls.get(grip.wall), part: grip.part, is_refused: false }
+  WallInHand { wall: try game.layout.walls.get(grip.wall), part: grip.part, is_refused: false }
 }
 
-fn handles() -> Handles? {
+fn site_in_hand() -> SiteInHand? {
   if not shaper.is_on { return none }
-  Handles {
+  SiteInHand {
     site: shaper.site_in_hand,
     selected: shaper.selection,
     is_refused: shaper.is_draft_refused,
@@ -132,7 +132,7 @@ fn press(event: PointerEvent) {
   (frame, reach) = (frame_of(event), reach_of(event))
   place = place_of(event, frame)
   @gesture = Gesture { pointer: event.id, frame, is_in_sky }
-  stillness.hold(event.id)
+  stillness.freeze_until_lifted(event.id)
   if is_in_sky { return move_sun(place) }
 
   // The ring and the row of mounds use the arrow keys too, and a finger leaves the focus on them.

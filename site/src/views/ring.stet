@@ -18,7 +18,7 @@ pub view Ring(calendar: Calendar) {
     is_second_pointer = @turner is some(first) and first != event.id
     if event.button != 0 or is_second_pointer { return }
     @turner = event.id
-    stillness.hold(event.id)
+    stillness.freeze_until_lifted(event.id)
     turn_to(event)
   }
 

@@ -31,10 +31,10 @@ proof fn gap_is_least(point: Point, line: Segment, gap: Gap) {
   claim is_least_gap(point, line, gap)
 
   (t, whole) = nearest(point, line)
-  measure_place(point, line, Place { t, whole }, gap, w.x, w.y, v.x, v.y)
+  measure_place(point, line, Fraction { t, whole }, gap, w.x, w.y, v.x, v.y)
   nearest_is_exact(w.x, w.y, v.x, v.y, t, whole, gap.over, gap.under)
-  place_is_found(point, line, Place { t, whole }, gap)
-  prove every place: Place {
+  place_is_found(point, line, Fraction { t, whole }, gap)
+  prove every place: Fraction {
     if is_on_segment(place) { excess(point, line, place, gap) >= 0 }
   } by {
     if is_on_segment(place) {
@@ -47,7 +47,7 @@ proof fn gap_is_least(point: Point, line: Segment, gap: Gap) {
 proof fn measure_place(
   point: Point,
   line: Segment,
-  place: Place,
+  place: Fraction,
   gap: Gap,
   wx: Int,
   wy: Int,
@@ -60,9 +60,9 @@ proof fn measure_place(
     == excess_of(wx, wy, vx, vy, place.t, place.whole, gap.over, gap.under)
 }
 
-proof fn place_is_found(point: Point, line: Segment, found: Place, gap: Gap) {
+proof fn place_is_found(point: Point, line: Segment, found: Fraction, gap: Gap) {
   require is_on_segment(found), excess(point, line, found, gap) == 0
-  claim any place: Place {
+  claim any place: Fraction {
     is_on_segment(place) and excess(point, line, place, gap) == 0
   }
 }

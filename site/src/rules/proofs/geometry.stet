@@ -53,11 +53,11 @@ proof fn nearest_is_close(point: Point, line: Segment, gap: Distance) {
   (w, v) = (offset(line.from, point), offset(line.from, line.to))
   if 0 < dot(w, v) < dot(v, v) {
     foot_is_close(w.x, w.y, v.x, v.y, gap)
-    close_cyoffsets(point, line, gap, w.x, w.y, v.x, v.y, dot(w, v), dot(v, v))
+    close_by_offsets(point, line, gap, w.x, w.y, v.x, v.y, dot(w, v), dot(v, v))
   }
 }
 
-proof fn close_cyoffsets(
+proof fn close_by_offsets(
   point: Point,
   line: Segment,
   gap: Int,

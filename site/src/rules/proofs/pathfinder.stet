@@ -70,25 +70,25 @@ proof fn step_is_clear(a: Cell, b: Cell, stones: [Stone], radius: Radius) {
 // Each leg is walked in this many paces, and places are measured in as many parts of a centimeter.
 const paces = 2000
 
-spec data Place { x: Int, y: Int }
+spec data FinePoint { x: Int, y: Int }
 
-spec fn place_on(leg: Segment, pace: Int) -> Place {
-  Place {
+spec fn place_on(leg: Segment, pace: Int) -> FinePoint {
+  FinePoint {
     x: paces * leg.from.x + pace * (leg.to.x - leg.from.x),
     y: paces * leg.from.y + pace * (leg.to.y - leg.from.y),
   }
 }
 
-spec fn is_in_reach(cell: Cell, place: Place, reach: Int) -> Bool {
+spec fn is_in_reach(cell: Cell, place: FinePoint, reach: Int) -> Bool {
   (paces * point_of(cell).x - place.x).abs() <= paces * reach
     and (paces * point_of(cell).y - place.y).abs() <= paces * reach
 }
 
-spec fn is_over_grid(place: Place) -> Bool {
+spec fn is_over_grid(place: FinePoint) -> Bool {
   paces * left <= place.x <= paces * right and paces * top <= place.y <= paces * bottom
 }
 
-spec fn nearest_cell(place: Place) -> Int {
+spec fn nearest_cell(place: FinePoint) -> Int {
   column = (place.x - paces * left + paces * spacing / 2) / (paces * spacing)
   row = (place.y - paces * top + paces * spacing / 2) / (paces * spacing)
   row * columns + column
@@ -175,9 +175,9 @@ proof fn walk_back(
   }
 }
 
-spec fn place_at(point: Point) -> Place { Place { x: paces * point.x, y: paces * point.y } }
+spec fn place_at(point: Point) -> FinePoint { FinePoint { x: paces * point.x, y: paces * point.y } }
 
-spec fn moved_hand(hand: Cell, place: Place) -> Cell {
+spec fn moved_hand(hand: Cell, place: FinePoint) -> Cell {
   if is_in_reach(hand, place, spacing) {
     hand
   } else {
@@ -223,12 +223,12 @@ proof fn hand_stays_in_flood(
   }
 }
 
-spec fn is_beside(cell: Cell, place: Place) -> Bool {
+spec fn is_beside(cell: Cell, place: FinePoint) -> Bool {
   (dx, dy) = (paces * point_of(cell).x - place.x, paces * point_of(cell).y - place.y)
   dx * dx + dy * dy <= 6 * 6 * paces * paces
 }
 
-proof fn nearest_cell_is_beside(hand: Cell, place: Place) {
+proof fn nearest_cell_is_beside(hand: Cell, place: FinePoint) {
   spec next = moved_hand(hand, place)
 
   require is_over_grid(place),

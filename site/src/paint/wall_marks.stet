@@ -8,32 +8,32 @@ import ../rules/wording { meters }
 import ./brush { Pen, Vector, chalk, ember, fill_circle, night, stroke, stroke_circle, write }
 import ./stones { begin_outline, paint_wall }
 
-pub data Held { wall: Segment, part: Part, is_refused: Bool }
+pub data WallInHand { wall: Segment, part: Part, is_refused: Bool }
 
-pub fn paint_hint(pen: Pen, wall: Segment) {
+pub fn paint_chalk(pen: Pen, wall: Segment) {
   begin_outline(pen, Stone { spine: wall, radius: wall_radius })
   pen.fill_style = chalk.css(opacity: 0.25)
   pen.fill()
   stroke(pen, chalk.css(), 3.0, [8.0, 9.0])
 }
 
-pub fn paint_held(pen: Pen, held: Held) {
-  if held.is_refused {
+pub fn paint_wall_in_hand(pen: Pen, in_hand: WallInHand) {
+  if in_hand.is_refused {
     pen.global_alpha = 0.75
-    paint_wall(pen, held.wall, ember)
+    paint_wall(pen, in_hand.wall, ember)
     pen.global_alpha = 1
   }
 
-  begin_outline(pen, Stone { spine: held.wall, radius: wall_radius + 1 })
+  begin_outline(pen, Stone { spine: in_hand.wall, radius: wall_radius + 1 })
   stroke(
     pen,
-    if held.is_refused { ember.css() } else { "white" },
-    if held.part == :whole { 5.0 } else { 2.5 },
+    if in_hand.is_refused { ember.css() } else { "white" },
+    if in_hand.part == :whole { 5.0 } else { 2.5 },
     [],
   )
-  paint_handle(pen, Vector.at(held.wall.from), held.part == :start)
-  paint_handle(pen, Vector.at(held.wall.to), held.part == :finish)
-  paint_cost(pen, held.wall)
+  paint_handle(pen, Vector.at(in_hand.wall.from), in_hand.part == :start)
+  paint_handle(pen, Vector.at(in_hand.wall.to), in_hand.part == :finish)
+  paint_cost(pen, in_hand.wall)
 }
 
 // A handle is smaller than the wall, so that it never hides the edge that the light grazes.

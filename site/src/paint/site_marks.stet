@@ -14,24 +14,24 @@ import ./brush {
 const blue = rgb(127.0, 212.0, 255.0)
 
 // `site` has what's in hand where the hand has it, even if it can't stay there.
-pub data Handles { site: Site, selected: Feature?, is_refused: Bool }
+pub data SiteInHand { site: Site, selected: Feature?, is_refused: Bool }
 
-pub fn paint_handles(pen: Pen, handles: Handles) {
-  paint_bounds(pen, handles.selected)
-  for feature in features(handles.site) {
-    if feature != handles.selected {
-      paint_handle(pen, feature, spot_of(handles.site, feature), blue.css())
+pub fn paint_site_in_hand(pen: Pen, in_hand: SiteInHand) {
+  paint_bounds(pen, in_hand.selected)
+  for feature in features(in_hand.site) {
+    if feature != in_hand.selected {
+      paint_feature(pen, feature, spot_of(in_hand.site, feature), blue.css())
     }
   }
 
-  feature = handles.selected else return
-  spot = spot_of(handles.site, feature)
-  color = if handles.is_refused { ember.css() } else { "white" }
-  if handles.is_refused {
+  feature = in_hand.selected else return
+  spot = spot_of(in_hand.site, feature)
+  color = if in_hand.is_refused { ember.css() } else { "white" }
+  if in_hand.is_refused {
     fill_circle(pen, Vector.at(spot.center), F64(spot.radius), ember.css(opacity: 0.6))
   }
 
-  paint_handle(pen, feature, spot, color)
+  paint_feature(pen, feature, spot, color)
   if feature is :round(_, _) {
     knob = Vector.at(knob_of(spot).center)
     rim = Vector.at(spot.center) + Vector { x: F64(spot.radius), y: 0.0 }
@@ -52,7 +52,7 @@ fn paint_bounds(pen: Pen, selected: Feature?) {
   stroke(pen, blue.css(opacity: 0.6), 2.0 * legibility(pen), [10.0, 14.0])
 }
 
-fn paint_handle(pen: Pen, feature: Feature, spot: Disc, color: Str) {
+fn paint_feature(pen: Pen, feature: Feature, spot: Disc, color: Str) {
   (center, size) = (Vector.at(spot.center), legibility(pen))
   if feature is :hill(_) {
     track = [level_y, level_y - highest].map(y => Vector { x: center.x, y: F64(y) })
