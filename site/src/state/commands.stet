@@ -3,6 +3,7 @@ import widgets/shortcuts
 import ../rules/chalk { is_all_built }
 import ../rules/mound { Glyph }
 import ../rules/snapping { grid }
+import ./builder
 import ./clock
 import ./game
 import ./hand
@@ -71,16 +72,15 @@ pub fn listed() -> List<shortcuts.Command<Command>> {
 }
 
 pub fn is_possible(command: Command) -> Bool {
-  if command.mode == if shaper.is_on { :building } else { :shaping } { return false }
-  is_holding = hand.selection is not none or shaper.selection is not none
-  is_hill = shaper.selection is some(:hill(_))
+  if command.mode == if hand.is_shaping { :building } else { :shaping } { return false }
+  has_selection = hand.selection is not none
+  is_hill = hand.selected_feature is some(:hill(_))
   match command {
-    :up | :down | :far_up | :far_down => is_holding
+    :up | :down | :far_up | :far_down => has_selection
     :left | :right | :far_left | :far_right | :remove | :remove_feature =>
-      is_holding and not is_hill
-    :narrow | :widen => shaper.selection is some(:round(_, _))
-    :let_go =>
-      is_holding or hand.is_dragging or hand.refusal is not none or shaper.refusal is not none
+      has_selection and not is_hill
+    :narrow | :widen => hand.selected_feature is some(:round(_, _))
+    :let_go => has_selection or hand.is_pressed or hand.refusal is not none
     :select_next | :clear => not game.layout.walls.is_empty()
     :build_chalk => not is_all_built(game.layout.walls, overlay.chalk)
     :undo => game.history.can_undo()
@@ -100,34 +100,30 @@ pub fn run(command: Command) {
   if takes_hold(command) { Window.focus("grip") }
 
   match command {
-    :add_wall => hand.add_wall()
-    :select_next => hand.select_next()
-    :left => nudge(-grid, 0)
-    :right => nudge(grid, 0)
-    :up => nudge(0, -grid)
-    :down => nudge(0, grid)
-    :far_left => nudge(-stride, 0)
-    :far_right => nudge(stride, 0)
-    :far_up => nudge(0, -stride)
-    :far_down => nudge(0, stride)
-    :remove => hand.remove_selected()
-    :let_go => hand.let_go_of_everything()
+    :add_wall => builder.add_wall()
+    :select_next => builder.select_next()
+    :left => hand.nudge(-grid, 0)
+    :right => hand.nudge(grid, 0)
+    :up => hand.nudge(0, -grid)
+    :down => hand.nudge(0, grid)
+    :far_left => hand.nudge(-stride, 0)
+    :far_right => hand.nudge(stride, 0)
+    :far_up => hand.nudge(0, -stride)
+    :far_down => hand.nudge(0, stride)
+    :remove => builder.remove_selected()
+    :let_go => hand.let_go()
     :undo => hand.undo_step()
     :redo => hand.redo_step()
-    :clear => hand.clear_walls()
-    :build_chalk => hand.build_chalk(overlay.chalk)
+    :clear => builder.clear_walls()
+    :build_chalk => builder.build_chalk(overlay.chalk)
     :previous_day => clock.step(-1)
     :next_day => clock.step(1)
     :play => clock.toggle_playing()
     :help => {
       hand.cancel_drag()
-      shaper.cancel_drag()
       @shows_help = true
     }
-    :shape => {
-      hand.let_go_of_everything()
-      shaper.switch(not shaper.is_on)
-    }
+    :shape => hand.switch(not hand.is_shaping)
     :start_again => hand.start_again()
     :next_feature => shaper.select_next()
     :last_feature => shaper.select_next(is_backward: true)
@@ -146,10 +142,6 @@ table takes_hold(command: Command) -> Bool {
   :add_wall or :select_next or :next_feature or :last_feature => true
   :add_boulder or :add_marsh or :add_spiral or :add_waves or :add_sun => true
   else => false
-}
-
-fn nudge(dx: Int, dy: Int) {
-  if shaper.is_on { shaper.nudge(dx, dy) } else { hand.nudge(dx, dy) }
 }
 
 pub fn close_help() { @shows_help = false }

@@ -24,6 +24,7 @@ pub live number = @puzzles.find_where(it => it.id == @puzzle.id) else panic("wha
 pub live puzzle = @session.puzzle
 pub live site = @session.site()
 pub live layout = @session.layout
+pub live design = @session.design()
 pub live is_untouched = @session.is_untouched()
 pub live history = @session.history
 
@@ -32,7 +33,7 @@ pub live is_outdated = progress.work_on(@puzzle.id).design() != @last_saved
 var last_saved = progress.work_on(@puzzle.id).design()
 
 // Part of this puzzle's record couldn't be read, or its saved site or walls broke a rule.
-pub live has_lost_work = progress.work_on(@puzzle.id).is_damaged or @session.design() != @last_saved
+pub live has_lost_work = progress.work_on(@puzzle.id).is_damaged or @design != @last_saved
 
 // It has the numbered mounds, then open ground, and then a friend's puzzle.
 fn row_with(gift: Puzzle?) -> List<Puzzle> {

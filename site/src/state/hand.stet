@@ -1,40 +1,62 @@
-// What the player is doing to the walls: what's selected, what's being dragged, and what was
-// refused.
+// What the player is doing on the plan: what's selected, what's being dragged, and what was
+// refused. It serves the walls and the site alike. The commands that only suit one of them are in
+// builder.stet and shaper.stet.
 import ../puzzles/gift { asking_for_light }
-import ../rules/geometry { Distance, Point, Segment }
-import ../rules/layout { Layout, Refusal }
+import ../puzzles/ground { Objection, layout_on }
+import ../rules/drag { Drag, Request, Target }
+import ../rules/feature_grip { feature_grip_at }
+import ../rules/geometry { Distance, Point }
+import ../rules/layout { Layout }
 import ../rules/light { survey }
-import ../rules/sketch { Change, proposed }
-import ../rules/snapping { snapped }
-import ../rules/starters { starter_walls }
-import ../rules/wall_grip { WallGrip, next_grip, wall_grip_at }
+import ../rules/shaping { Feature, moved }
+import ../rules/sketch { proposed }
+import ../rules/wall_grip { WallGrip, wall_grip_at }
 import ./game
-import ./shaper
 
-// `grip` is none for a new wall. `moved_to` is none until the pointer has gone far enough that the
-// press isn't a click.
-data Drag { grip: WallGrip?, pressed_at: Point, slack: Distance, moved_to: Point? = none }
+pub type Selection = wall(WallGrip) | feature(Feature)
 
-// The wall under the pointer, and the layout that letting go would make.
-pub data Draft { wall: Segment, outcome: Outcome }
-pub type Outcome = allowed(Layout) | refused(Refusal)
+// A run of nudges to one thing is one step for Undo, and so is a run of changes to its width.
+pub type Run = nudges | widths
 
+type Outcome = allowed(Layout) | refused(Objection)
+
+// The "Shape the mound" switch.
+pub var is_shaping = false
+
+pub var selection: Selection? = none
 var drag: Drag? = none
-var last_refusal: Refusal? = none
+var run: Run? = none
+var last_refusal: Objection? = none
 
-// A run of nudges to one part is one step for Undo.
-var is_nudging = false
+pub live selected_wall: WallGrip? = if @selection is some(:wall(grip)) { grip } else { none }
+pub live selected_feature: Feature? = if @selection is some(:feature(it)) { it } else { none }
+pub live is_pressed = @drag is not none
 
-pub var selection: WallGrip? = none
+// What letting go would ask for, and what would come of that.
+live draft = @drag?.request(game.site)
+live outcome = @draft.map(request => attempt(request))
+pub live has_draft = @draft is not none
+pub live is_draft_refused = @outcome is some(:refused(_))
+pub live refusal: Objection? = if @outcome is some(:refused(why)) { why } else { @last_refusal }
 
-pub live draft = draft_of(@drag, game.layout)
+// The site and the walls as the hand has them, even if they can't stay so.
+pub live site = if @draft is some(:shape(asked)) { asked } else { game.site }
 
-// A draft that's allowed is shown as if it were built, so that the ring answers as the hand moves.
-pub live shown = if @draft?.outcome is some(:allowed(layout)) {
-  layout
+pub live walls = if @draft is some(:build(change)) {
+  proposed(game.layout, change)
 } else {
-  shaper.preview else game.layout
+  game.layout.walls
 }
+
+// While a wall is being drawn, the hand has its far end.
+pub live new_end: WallGrip? = if @draft is some(:build(:draw(_, _))) {
+  WallGrip { wall: game.layout.walls.size, part: :finish }
+} else {
+  none
+}
+
+// A draft that's allowed is shown as if it were made, so that the ring answers as the hand moves.
+pub live shown = if @outcome is some(:allowed(layout)) { layout } else { game.layout }
 
 // On free ground the carvings are content with whatever they get.
 live asking = if game.puzzle.kind == :free {
@@ -45,125 +67,106 @@ live asking = if game.puzzle.kind == :free {
 
 pub live calendar = survey(@asking, @shown.walls)
 
-pub live refusal: Refusal? = if @draft?.outcome is some(:refused(why)) {
-  why
-} else {
-  @last_refusal
+pub fn switch(wants_shaping: Bool) {
+  let_go()
+  @is_shaping = wants_shaping
 }
 
-pub live is_dragging = @drag is not none
+// The switch decides what a press takes. All that follows goes by what it took.
+pub fn target_at(point: Point, reach: Distance) -> Target? {
+  if @is_shaping {
+    return :feature(try feature_grip_at(game.site, @selected_feature, point, reach))
+  }
+
+  grip = wall_grip_at(game.layout.walls, point, reach) else return :ground
+  :wall(grip)
+}
 
 pub fn press(point: Point, reach: Distance) {
-  let_go_of_everything()
-  @selection = wall_grip_at(game.layout.walls, point, reach)
-  @drag = Drag { grip: @selection, pressed_at: point, slack: reach / 3 }
-}
-
-pub fn move_to(point: Point) {
-  if edit @drag is some(held) {
-    is_click =
-      held.moved_to is none and point.squared_distance(held.pressed_at) <= held.slack * held.slack
-    if not is_click { held.moved_to = point }
+  found = target_at(point, reach)
+  let_go()
+  target = found else return
+  @drag = Drag(target, point, reach)
+  @selection = match target {
+    :ground => none
+    :wall(grip) => :wall(grip)
+    :feature(grip) => :feature(grip.feature)
   }
 }
 
+pub fn move_to(point: Point) {
+  if edit @drag is some(begun) { begun.move_to(point) }
+}
+
 pub fn release() {
-  held = @drag else return
+  (asked, drawn) = (copy @draft, @new_end)
   @drag = none
-  change = change_of(held) else return
-  new_end = WallGrip { wall: game.layout.walls.size, part: :finish }
-  if settle(change) { @selection = held.grip else new_end }
+  request = asked else return
+  if settle(request) and drawn is some(end) { @selection = :wall(end) }
 }
 
 pub fn cancel_drag() { @drag = none }
 
-// Anything else that changes the walls begins with this, since a grip names a wall by its place.
-pub fn let_go_of_everything() {
-  @drag = none
+// Walls and features are named by their places in a list, so whatever adds or removes one lets go.
+pub fn let_go() {
   @selection = none
+  @drag = none
+  @run = none
   @last_refusal = none
-  @is_nudging = false
-  shaper.let_go()
 }
 
-pub fn select_next() {
-  grip = next_grip(@selection, game.layout.walls.size)
-  let_go_of_everything()
-  @selection = grip
+pub fn select(chosen: Selection) {
+  let_go()
+  @selection = chosen
 }
 
 pub fn nudge(dx: Int, dy: Int) {
-  grip = @selection else return
-  if @is_dragging { return }
-  before = copy game.layout.walls
-  _ = settle(:pull(grip, dx, dy), is_same_step: @is_nudging)
-  if game.layout.walls != before { @is_nudging = true }
-}
-
-pub fn add_wall() {
-  let_go_of_everything()
-  place = game.layout.walls.size
-  for wall in starter_walls(game.layout) {
-    if settle(:add(wall)) {
-      @selection = WallGrip { wall: place, part: :whole }
-      return
-    }
-
-    // They all cost the same, and one that's further on could be refused for its ground instead.
-    if @last_refusal is some(:out_of_stone) { return }
+  match (@selection else return) {
+    :wall(grip) => go_on(:nudges, :build(:pull(grip, dx, dy)))
+    :feature(feature) => go_on(:nudges, :shape(moved(game.site, feature, dx, dy)))
   }
 }
 
-pub fn remove_selected() {
-  grip = @selection else return
-  let_go_of_everything()
-  _ = settle(:remove(grip.wall))
+// A request that changes nothing, such as one that's refused, neither begins a run nor ends one.
+pub fn go_on(kind: Run, request: Request) {
+  if @is_pressed { return }
+  before = copy game.design
+  _ = settle(request, is_same_step: @run == kind)
+  if game.design != before { @run = kind }
 }
 
-pub fn clear_walls() {
-  let_go_of_everything()
-  _ = settle(:clear)
+// Makes the change if it's allowed, or else remembers why it wasn't. Returns whether it was.
+pub fn settle(request: Request, is_same_step: Bool = false) -> Bool {
+  @last_refusal = none
+  match request {
+    :build(change) => game.make(change, is_same_step: is_same_step) catch why {
+      @last_refusal = :to_walls(why)
+    }
+    :shape(next) => game.shape(next, is_same_step: is_same_step) catch why { @last_refusal = why }
+  }
+
+  @last_refusal is none
 }
 
-pub fn build_chalk(marks: [Segment]) {
-  let_go_of_everything()
-  _ = settle(:build_chalk(marks))
+fn attempt(request: Request) -> Outcome {
+  match request {
+    :build(_) =>
+      :allowed(Layout(game.layout.mound, @walls) catch why { return :refused(:to_walls(why)) })
+    :shape(next) => :allowed(layout_on(next, @walls) catch why { return :refused(why) })
+  }
 }
 
 pub fn start_again() {
-  let_go_of_everything()
+  let_go()
   game.start_again()
 }
 
 pub fn undo_step() {
-  let_go_of_everything()
+  let_go()
   game.undo_step()
 }
 
 pub fn redo_step() {
-  let_go_of_everything()
+  let_go()
   game.redo_step()
-}
-
-// Builds what's allowed, or else remembers why it wasn't. Returns whether it was built.
-fn settle(change: Change, is_same_step: Bool = false) -> Bool {
-  @last_refusal = none
-  game.make(change, is_same_step: is_same_step) catch why { @last_refusal = why }
-  @last_refusal is none
-}
-
-fn change_of(held: Drag) -> Change? {
-  point = try held.moved_to
-  grip = held.grip else return :draw(held.pressed_at, point)
-  :pull(grip, snapped(point.x - held.pressed_at.x), snapped(point.y - held.pressed_at.y))
-}
-
-fn draft_of(maybe_held: Drag?, layout: Layout) -> Draft? {
-  held = try maybe_held
-  walls = proposed(layout, try change_of(held))
-  Draft { wall: walls[held.grip?.wall else layout.walls.size], outcome: attempt(layout, walls) }
-}
-
-fn attempt(layout: Layout, walls: [Segment]) -> Outcome {
-  :allowed(Layout(layout.mound, walls) catch why { return :refused(why) })
 }

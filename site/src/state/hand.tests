@@ -6,6 +6,7 @@ import ../helpers {
   tap_at, title, today, verdict,
 }
 import ../puzzles/puzzle { wall }
+import ../rules/geometry { Segment }
 
 with test_tabs
 

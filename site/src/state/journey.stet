@@ -7,7 +7,6 @@ import ./game
 import ./hand
 import ./overlay
 import ./place
-import ./shaper
 
 // The player has pressed something on this visit.
 var has_begun = false
@@ -20,8 +19,7 @@ pub fn visit(number: Size) {
 }
 
 fn go_to(puzzle: Puzzle) {
-  hand.let_go_of_everything()
-  shaper.switch(false)
+  hand.switch(false)
   overlay.reset()
   game.open(puzzle)
   place.mark_tab(game.puzzle.id)
@@ -69,6 +67,6 @@ task take_up_recovered_place {
 task follow_other_tabs {
   run while game.is_outdated
 
-  hand.let_go_of_everything()
+  hand.let_go()
   game.load_again()
 }

@@ -17,7 +17,7 @@ pub var hints: List<Segment> = []
 pub var walked = 0.0
 
 // A wall that's only pressed hasn't moved, so it leaves a true passage true.
-pub live is_won = game.puzzle.kind != :free and hand.calendar.is_solved and hand.draft is none
+pub live is_won = game.puzzle.kind != :free and hand.calendar.is_solved and not hand.has_draft
 
 // The marks that are showing. A true passage has no need of them.
 pub live chalk: List<Segment> = if @is_won { [] } else { @hints }

@@ -5,17 +5,14 @@ import ../paint/scene { Scene, paint }
 import ../paint/site_marks { SiteInHand }
 import ../paint/sky { foothills_y }
 import ../paint/wall_marks { WallInHand }
-import ../rules/feature_grip { feature_grip_at }
 import ../rules/geometry { Distance, Point }
 import ../rules/horizon { plan_height, plan_width }
-import ../rules/wall_grip { wall_grip_at }
 import ../rules/wording { measurements }
 import ../state/clock
 import ../state/game
 import ../state/hand
 import ../state/overlay
 import ../state/progress
-import ../state/shaper
 import ../state/stillness
 
 // Only the pointer that began a gesture can go on with it. It's measured against where the plan was
@@ -48,7 +45,7 @@ pub view Plan() {
     paint_on(document.element("canvas#plan"))
   }
 
-  <div class="plan" class.is-shaping={shaper.is_on}>
+  <div class="plan" class.is-shaping={hand.is_shaping}>
     <canvas
       id="plan"
       class="cursor-{@cursor.name}"
@@ -59,21 +56,19 @@ pub view Plan() {
       on.mount={watch(element)}
       on.pointerdown={press(event)}
       on.pointermove={follow(event)}
-      on.pointerup={if end_gesture(event) { release() }}
-      on.pointercancel={if end_gesture(event) { cancel() }}
+      on.pointerup={if end_gesture(event) { hand.release() }}
+      on.pointercancel={if end_gesture(event) { hand.cancel_drag() }}
     ></canvas>
     <div class="caption" role="status">
       if hand.refusal is some(why) {
-        <p class="refusal">{why.message}</p>
-      } else if shaper.refusal is some(why) {
         <p class="refusal">{why.message()}</p>
-      } else if shaper.selection is some(feature) {
-        <p class="shaping">{measurements(shaper.site_in_hand, feature) else ""}</p>
+      } else if hand.selected_feature is some(feature) {
+        <p class="shaping">{measurements(hand.site, feature) else ""}</p>
       } else if game.has_lost_work {
         <p class="loss">"Saved work on this mound was damaged, and was left out."</p>
       } else if progress.is_damaged {
         <p class="loss">"Your saved work was damaged, and what couldn't be read was left out."</p>
-      } else if shaper.is_on {
+      } else if hand.is_shaping {
         <p class="shaping">"Shaping. Drag anything that's ringed in blue."</p>
       } else if overlay.is_won {
         <p class="triumph">"Light on the chosen mornings, and on no others."</p>
@@ -104,25 +99,17 @@ fn measure(canvas: HTMLCanvasElement) {
 }
 
 fn wall_in_hand() -> WallInHand? {
-  if hand.draft is some(draft) {
-    return WallInHand {
-      wall: draft.wall,
-      part: hand.selection?.part else :finish,
-      is_refused: draft.outcome is :refused(_),
-    }
+  grip = try (hand.new_end else hand.selected_wall)
+  WallInHand {
+    wall: try hand.walls.get(grip.wall),
+    part: grip.part,
+    is_refused: hand.is_draft_refused,
   }
-
-  grip = try hand.selection
-  WallInHand { wall: try game.layout.walls.get(grip.wall), part: grip.part, is_refused: false }
 }
 
 fn site_in_hand() -> SiteInHand? {
-  if not shaper.is_on { return none }
-  SiteInHand {
-    site: shaper.site_in_hand,
-    selected: shaper.selection,
-    is_refused: shaper.is_draft_refused,
-  }
+  if not hand.is_shaping { return none }
+  SiteInHand { site: hand.site, selected: hand.selected_feature, is_refused: hand.is_draft_refused }
 }
 
 fn press(event: PointerEvent) {
@@ -137,7 +124,7 @@ fn press(event: PointerEvent) {
 
   // The ring and the row of mounds use the arrow keys too, and a finger leaves the focus on them.
   if document.active_element is some(focused) { focused.blur() }
-  if shaper.is_on { shaper.press(place, reach) } else { hand.press(place, reach) }
+  hand.press(place, reach)
 }
 
 // The browser also sends the canvas a touch that only lands near it.
@@ -150,17 +137,8 @@ fn follow(event: PointerEvent) {
     none => @cursor = cursor_at(event)
     some(begun) if begun.pointer != event.id => return
     some(begun) if begun.is_in_sky => move_sun(place_of(event, begun.frame))
-    some(begun) if shaper.is_on => shaper.move_to(place_of(event, begun.frame))
     some(begun) => hand.move_to(place_of(event, begun.frame))
   }
-}
-
-fn release() {
-  if shaper.is_on { shaper.release() } else { hand.release() }
-}
-
-fn cancel() {
-  if shaper.is_on { shaper.cancel_drag() } else { hand.cancel_drag() }
 }
 
 // Returns false if this isn't the pointer that began it.
@@ -176,14 +154,14 @@ fn move_sun(place: Point) {
 
 fn cursor_at(event: PointerEvent) -> Cursor {
   place = place_of(event, frame_of(event))
-  if not shaper.is_on {
-    if wall_grip_at(game.layout.walls, place, reach_of(event)) is not none { return :grab }
-  } else if feature_grip_at(game.site, shaper.selection, place, reach_of(event)) is some(hold) {
-    if hold.is_by_knob { return :widen }
-    return if hold.feature is :hill(_) { :raise } else { :grab }
+  match hand.target_at(place, reach_of(event)) {
+    some(:wall(_)) => :grab
+    some(:feature(grip)) if grip.is_by_knob => :widen
+    some(:feature(grip)) => if grip.feature is :hill(_) { :raise } else { :grab }
+    _ if F64(place.y) < foothills_y => :sun
+    some(:ground) => :draw
+    none => :idle
   }
-
-  if F64(place.y) < foothills_y { :sun } else if shaper.is_on { :idle } else { :draw }
 }
 
 // Where the plan is in the window.

@@ -3,15 +3,15 @@ import icons { Icon }
 import ../rules/site { glyphs }
 import ../rules/wording { glyph_name }
 import ../state/commands { Command, is_possible, putting_back, run }
-import ../state/shaper
+import ../state/hand
 
 pub view ShapingBar() {
   <div class="shaping">
-    <label class.on={shaper.is_on}>
-      <input type="checkbox" role="switch" checked={shaper.is_on} on.change={run(:shape)}/>
+    <label class.on={hand.is_shaping}>
+      <input type="checkbox" role="switch" checked={hand.is_shaping} on.change={run(:shape)}/>
       {Command.shape.label}
     </label>
-    if shaper.is_on {
+    if hand.is_shaping {
       <div class="additions" role="group" aria-label="Add to the site">
         <Addition command={:add_boulder} name="Boulder"/>
         <Addition command={:add_marsh} name="Marsh"/>

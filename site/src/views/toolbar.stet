@@ -5,19 +5,18 @@ import ../rules/wording { feature_name, meters }
 import ../state/commands { Command, is_possible, run }
 import ../state/game
 import ../state/hand
-import ../state/shaper
 
 pub view Toolbar() {
-  selector = if shaper.is_on { Command.next_feature } else { Command.select_next }
+  selector = if hand.is_shaping { Command.next_feature } else { Command.select_next }
 
   <div class="toolbar">
     <StoneGauge/>
     <div
       class="one"
       role="group"
-      aria-label={if shaper.is_on { "One feature" } else { "One wall" }}
+      aria-label={if hand.is_shaping { "One feature" } else { "One wall" }}
     >
-      if not shaper.is_on { <Tool command={:add_wall} icon={icons.plus}/> }
+      if not hand.is_shaping { <Tool command={:add_wall} icon={icons.plus}/> }
       <button
         id="grip"
         class="ghost small"
@@ -26,21 +25,21 @@ pub view Toolbar() {
         disabled={not is_possible(selector)}
         on.click={run(selector)}
       >
-        if shaper.is_on {
-          {shaper.selection.map(feature_name) else "Select a feature"}
+        if hand.is_shaping {
+          {hand.selected_feature.map(feature_name) else "Select a feature"}
         } else {
-          {grip_name(hand.selection)}
+          {grip_name(hand.selected_wall)}
         }
       </button>
       <Tool command={:left} icon={icons.arrow_left}/>
       <Tool command={:up} icon={icons.arrow_up}/>
       <Tool command={:down} icon={icons.arrow_down}/>
       <Tool command={:right} icon={icons.arrow_right}/>
-      if shaper.is_on {
+      if hand.is_shaping {
         <Tool command={:narrow} icon={icons.minimize_2}/>
         <Tool command={:widen} icon={icons.maximize_2}/>
       }
-      <Tool command={if shaper.is_on { :remove_feature } else { :remove }} icon={icons.trash_2}/>
+      <Tool command={if hand.is_shaping { :remove_feature } else { :remove }} icon={icons.trash_2}/>
     </div>
     <div role="group" aria-label="All walls">
       <Tool command={:undo} icon={icons.undo_2}/>
