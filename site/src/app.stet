@@ -3,8 +3,10 @@ import widgets/shortcuts
 import widgets/tabs
 import widgets/toasts
 import widgets/tooltips
+import ./state/arrival
 import ./state/commands
 import ./state/game
+import ./state/other_tabs
 import ./state/place
 import ./state/progress
 import ./state/stillness

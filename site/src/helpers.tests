@@ -43,6 +43,7 @@ pub fn refusals(tab: BrowserTab) -> List<Text> { tab.texts(css(".refusal")) }
 pub fn selection(tab: BrowserTab) -> Text { tab.texts(css("#grip"))[0] }
 pub fn stone_left(tab: BrowserTab) -> Text { tab.texts(css("#stone strong"))[0] }
 pub fn verdict(tab: BrowserTab) -> List<Text> { tab.texts(css(".verdict p > *")) }
+pub fn friends_in_row(tab: BrowserTab) -> Int { tab.count(css("[role=tab]")) - 9 }
 pub fn tallies(tab: BrowserTab) -> List<Text> { tab.texts(css(".tally")) }
 
 // On open ground, the mornings on which each carving is lit.

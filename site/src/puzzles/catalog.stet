@@ -1,4 +1,5 @@
 import ./first_mounds
+import ./ground { open_ground }
 import ./later_mounds
 import ./puzzle { Puzzle }
 
@@ -13,3 +14,10 @@ pub const puzzles: List<Puzzle> = [
   later_mounds.two_solstices(),
   later_mounds.three_sisters(),
 ]
+
+// The row has the numbered mounds, then open ground, and then a friend's puzzle.
+pub fn row_with(gift: Puzzle?) -> List<Puzzle> {
+  var row = puzzles + [open_ground]
+  if gift is some(received) { row.push(received) }
+  row
+}

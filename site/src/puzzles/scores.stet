@@ -21,7 +21,7 @@ Work is Json
 pub fn Work.design(self) -> Design { Design { site: @site, walls: @walls } }
 
 pub type Saved {
-  // Only early releases set this. It stands in until state/place.stet has saved its own.
+  // Only early releases set this. state/early_place.stet reads it.
   pub readonly last_open: Text = "",
   mounds: Map<Text, Work> = Map(),
   // The text as a whole couldn't be read, so records may be missing altogether.

@@ -6,8 +6,8 @@ import storage
 data Choice { id: Text? = none, at: Int = 0 }
 Choice is Json
 
-// `earlier` stands in until the first choice is saved.
-pub helper kept_choice(key: Str, earlier: Text?) {
+// Until the first choice is saved, it gives `default_id`.
+pub helper kept_choice(key: Str, default_id: Text?) {
   // A kill can take the latest choice from both of these. A moment after the next page opens, it's
   // put back in `lasting`, even over one that has been made since. Nothing is put back in `recent`.
   live lasting = storage.slot(key, Choice {}, area: :unsent)
@@ -23,7 +23,7 @@ pub helper kept_choice(key: Str, earlier: Text?) {
   live latest = if @is_overwritten {
     @recent.value
   } else {
-    @lasting.found else Choice { id: earlier }
+    @lasting.found else Choice { id: default_id }
   }
 
   var on_arrival = @latest
@@ -31,7 +31,11 @@ pub helper kept_choice(key: Str, earlier: Text?) {
   pub live id = @latest.id
 
   // The choice, if it was made before this page opened and has only come since.
-  pub live recovered = if @latest != @on_arrival and @latest.at < @arrived_at { @id } else { none }
+  pub live recovered_id = if @latest != @on_arrival and @latest.at < @arrived_at {
+    @id
+  } else {
+    none
+  }
 
   pub fn make(chosen: Str) {
     choice = Choice { id: chosen, at: max(Clock.now().ms(), @arrived_at) }

@@ -1,7 +1,6 @@
 // The puzzle that's open, its site and the walls that stand in it.
-import ../puzzles/catalog
-import ../puzzles/gift { gift_with_id }
-import ../puzzles/ground { Objection, open_ground }
+import ../puzzles/catalog { row_with }
+import ../puzzles/ground { Objection }
 import ../puzzles/puzzle { Puzzle }
 import ../puzzles/session { Session }
 import ../puzzles/shelf { Shelf }
@@ -9,17 +8,14 @@ import ../rules/layout { Refusal }
 import ../rules/site { Site }
 import ../rules/sketch { Change }
 import ./clock
-import ./place
+import ./opening
 import ./progress
 
-// The friend's puzzle that's asked for, or else the one whose link was followed last.
-var friend = gift_with_id(place.asked_for) else gift_with_id(place.friend)
-
-var session = saved_session(found_in(row_with(@friend), place.asked_for else place.last_open))
+var session = saved_session(opening.first_puzzle())
 var shelf = Shelf()
 
 // A friend's puzzle that's open keeps its place in the row until the player leaves it.
-pub live puzzles = row_with(if @puzzle.kind == :gift { @puzzle } else { @friend })
+pub live puzzles = row_with(if @puzzle.kind == :gift { @puzzle } else { opening.friends_puzzle })
 pub live number = @puzzles.find_where(it => it.id == @puzzle.id) else panic("what's open is listed")
 pub live puzzle = @session.puzzle
 pub live site = @session.site()
@@ -34,20 +30,6 @@ var last_saved = progress.work_on(@puzzle.id).design()
 
 // Part of this puzzle's record couldn't be read, or its saved site or walls broke a rule.
 pub live has_lost_work = progress.work_on(@puzzle.id).is_damaged or @design != @last_saved
-
-// It has the numbered mounds, then open ground, and then a friend's puzzle.
-fn row_with(gift: Puzzle?) -> List<Puzzle> {
-  var row = catalog.puzzles + [open_ground]
-  if gift is some(received) { row.push(received) }
-  row
-}
-
-pub fn list_friend(id: Str) { @friend = gift_with_id(id) }
-
-pub fn listed(id: Str) -> Puzzle { found_in(row_with(@friend), id) }
-
-// A puzzle that's no longer in the row gives way to the first mound.
-fn found_in(row: [Puzzle], id: Str) -> Puzzle { row.first_where(it => it.id == id) else row[0] }
 
 fn saved_session(chosen: Puzzle) -> Session {
   Session(chosen, progress.work_on(chosen.id).design())

@@ -6,16 +6,17 @@ import ../puzzles/scores { Saved, Work }
 import ../puzzles/session { Session }
 
 // Early releases saved here. It stands in until the first save, and is never written.
-live earlier = storage.slot("midwinter", Saved(), from_text: read_saved)
+live early_saved = storage.slot("midwinter", Saved(), from_text: read_saved)
 
 // In any other area, a browser that's killed can lose a minute of saves.
-live saved = storage.slot("midwinter", @earlier.value, from_text: read_saved, area: :unsent)
+live saved = storage.slot("midwinter", @early_saved.value, from_text: read_saved, area: :unsent)
 
 pub live latest = @saved.value
 
 // Work may be missing from any mound.
-pub live is_damaged =
-  @latest.is_damaged or @saved.is_unreadable or (@saved.found is none and @earlier.is_unreadable)
+pub live is_damaged = @latest.is_damaged
+  or @saved.is_unreadable
+  or (@saved.found is none and @early_saved.is_unreadable)
 
 pub fn work_on(id: Str) -> Work { @saved.value.work_on(id) }
 

@@ -1,24 +1,22 @@
 import random
-import test_tabs { BrowserTab, TabStorageArea, css, open_blank_tab, open_tab, wait }
-import ../helpers { drag, open_mound, stone_left, title, verdict }
+import test_tabs { BrowserTab, TabStorageArea, css, open_tab, wait }
+import ../helpers { drag, friends_in_row, open_mound, stone_left, title, verdict }
 
 with test_tabs
 
-const link = "/?walls=a600-900-800-900_1000-800-1200-900z"
+const new_link = "/?walls=a600-900-800-900_1000-800-1200-900z"
 const early_link = "/?walls=600-900-800-900"
-
-fn friends_in_row(tab: BrowserTab) -> Int { tab.count(css("[role=tab]")) - 9 }
 
 test "a friend's puzzle doesn't take over a reload, and stays in the row without its link" {
   set_time_limit(120s)
-  tab = open_tab(link)
+  tab = open_tab(new_link)
   open_mound(tab, 3)
   drag(tab, 200, 600, 300, 600)
   tab.reload()
   expect title(tab) == "The Long Day" and stone_left(tab) == "2.9 m" and friends_in_row(tab) == 1
   tab.visit("/")
   expect title(tab) == "The Long Day" and friends_in_row(tab) == 1
-  tab.visit(link)
+  tab.visit(new_link)
   expect title(tab) == "A Friend's Passage"
   tab.reload()
   expect title(tab) == "A Friend's Passage" and stone_left(tab) == "6.2 m"
@@ -26,13 +24,13 @@ test "a friend's puzzle doesn't take over a reload, and stays in the row without
 
 test "a newer link takes the older one's place, whose walls wait for its link" {
   set_time_limit(120s)
-  tab = open_tab(link)
+  tab = open_tab(new_link)
   drag(tab, 200, 600, 300, 600)
   expect stone_left(tab) == "4.9 m"
   tab.visit(early_link)
   expect friends_in_row(tab) == 1 and stone_left(tab) == "2.9 m"
   expect verdict(tab)[1] == "Use 2.3 m of stone or less to earn a star."
-  tab.visit(link)
+  tab.visit(new_link)
   expect stone_left(tab) == "4.9 m"
 }
 
@@ -57,7 +55,7 @@ test "however two tabs come to the page, it opens the right puzzle, and lists th
     match move {
       :follow => {
         last_opened = if dice.chance(0.5) { :sent } else { :early }
-        tabs[who].visit(if last_opened == :sent { link } else { early_link })
+        tabs[who].visit(if last_opened == :sent { new_link } else { early_link })
         last_followed = last_opened
         listed[who] = last_opened
         showing[who] = last_opened
@@ -78,7 +76,7 @@ test "however two tabs come to the page, it opens the right puzzle, and lists th
         listed[who] = if showing[who].seal == 10 { showing[who] } else { last_followed }
       }
       :visit | :follow_cut => {
-        cut = link.first_bytes(dice.between("/?walls=".size, link.size - 1))
+        cut = new_link.first_bytes(dice.between("/?walls=".size, new_link.size - 1))
         tabs[who].close()
         tabs[who] = open_tab(if move == :visit { "/" } else { cut })
         listed[who] = last_followed
@@ -98,7 +96,7 @@ test "however two tabs come to the page, it opens the right puzzle, and lists th
 
 test "a reload stays on a friend's puzzle, though another tab has followed a newer link" {
   set_time_limit(120s)
-  first = open_tab(link)
+  first = open_tab(new_link)
   _ = open_tab(early_link)
   wait(100ms)
   for _ in 0..3 {
@@ -112,8 +110,8 @@ test "a reload stays on a friend's puzzle, though another tab has followed a new
 test "every cut of a link gives the warning, and leaves the friend's puzzle that was open last" {
   set_time_limit(480s)
   tab = open_tab(early_link)
-  for size in "/?walls=".size..link.size {
-    tab.visit(link.first_bytes(size))
+  for size in "/?walls=".size..new_link.size {
+    tab.visit(new_link.first_bytes(size))
     expect tab.has_text(css(".toast"), "It may have been cut short.")
     expect friends_in_row(tab) == 1 and stone_left(tab) == "2.9 m"
   }
@@ -123,25 +121,17 @@ test "a reload stays on a friend's puzzle when the browser's storage is full" {
   set_time_limit(120s)
   tab = open_tab("/")
   tab.set_storage_full(true)
-  tab.visit(link)
+  tab.visit(new_link)
   tab.reload()
   expect stone_left(tab) == "6.2 m"
 }
 
 test "Back returns to the puzzle that was open before a link was followed" {
   set_time_limit(120s)
-  tab = open_tab(link)
+  tab = open_tab(new_link)
   tab.visit(early_link)
   tab.back()
   expect stone_left(tab) == "6.2 m"
-}
-
-test "progress that arrives before any puzzle is chosen opens on its own last mound" {
-  set_time_limit(120s)
-  tab = open_tab("/")
-  tab.store(:unsent, "midwinter", `{"last_open":"equal-night","mounds":{}}`)
-  tab.reload()
-  expect title(tab) == "Equal Night"
 }
 
 test "a reload stays on the first mound, though another tab has chosen the third" {
@@ -180,7 +170,7 @@ test "what a kill took comes back, but never in place of what the player has don
   killed = open_tab(first_address)
   (local, unsent) = (texts_in(killed, :local), texts_in(killed, :unsent))
   wait(1s)
-  killed.visit(link)
+  killed.visit(new_link)
   if lost_mound { open_mound(killed, 2) }
   kept = texts_in(killed, :unsent)
   rewind(killed, :local, local)
@@ -223,7 +213,7 @@ test "what a kill took comes back, but never in place of what the player has don
 }
 
 test "a link that's followed after a kill is kept, though the clock has been set back since" {
-  tab = open_tab(link)
+  tab = open_tab(new_link)
   for key in ["midwinter-opened", "midwinter-followed"] {
     tab.store(:unsent, key, `{"id":"gift-600-900-800-900","at":99999999999999}`)
   }
@@ -232,46 +222,11 @@ test "a link that's followed after a kill is kept, though the clock has been set
   expect known_by(tab) == "6.2 m" and known_by(open_tab("/")) == "6.2 m"
 }
 
-test "the place that an earlier release saved is read, even if it comes back after a kill" {
-  set_time_limit(120s)
-  tab = open_tab("/")
-  tab.store(
-    :unsent,
-    "midwinter-place",
-    `{"last_open":"equal-night","friend":"gift-600-900-800-900"}`,
-  )
-  wait(100ms)
-  expect title(tab) == "Equal Night" and friends_in_row(tab) == 1
-  tab.visit("/")
-  expect title(tab) == "Equal Night" and friends_in_row(tab) == 1
-  open_mound(tab, 3)
-  tab.visit("/")
-  expect title(tab) == "The Long Day" and friends_in_row(tab) == 1
-}
-
 test "a tab that nobody has touched doesn't follow another tab's choices" {
   set_time_limit(120s)
   idle = open_tab("/")
-  busy = open_tab(link)
+  busy = open_tab(new_link)
   open_mound(busy, 3)
   wait(100ms)
   expect title(idle) == "The Fallen Passage" and friends_in_row(idle) == 0
-}
-
-test "each release's place outranks the one before, whose text is never changed" {
-  set_time_limit(120s)
-  (first_text, second_text) =
-    (`{"last_open":"equal-night","mounds":{}}`, `{"last_open":"long-day"}`)
-  tab = open_blank_tab()
-  tab.store(:local, "midwinter", first_text)
-  tab.visit("/")
-  expect title(tab) == "Equal Night"
-  tab.store(:unsent, "midwinter-place", second_text, is_heard: false)
-  tab.visit("/")
-  expect title(tab) == "The Long Day"
-  open_mound(tab, 4)
-  tab.visit("/")
-  expect title(tab) == "The Mire"
-  expect tab.stored(:local, "midwinter") == first_text
-  expect tab.stored(:unsent, "midwinter-place") == second_text
 }
