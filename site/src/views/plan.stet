@@ -1,19 +1,16 @@
 // The canvas, and the pointer on it.
 import browser
 import page { Rect }
-import ../paint/scene { Scene, paint }
-import ../paint/site_marks { SiteInHand }
+import ../paint/scene { paint }
 import ../paint/sky { foothills_y }
-import ../paint/wall_marks { WallInHand }
 import ../rules/geometry { Distance, Point }
 import ../rules/horizon { plan_height, plan_width }
-import ../rules/wording { measurements }
 import ../state/clock
 import ../state/game
 import ../state/hand
-import ../state/overlay
-import ../state/progress
+import ../state/picture
 import ../state/stillness
+import ./caption { Caption }
 
 // Only the pointer that began a gesture can go on with it. It's measured against where the plan was
 // then, so that nothing but the pointer can turn a click into a drag.
@@ -26,20 +23,9 @@ var cursor = Cursor.draw
 // The canvas has as many pixels as the screen gives it, so that its lines are sharp.
 var pixels_across = 900
 
-live scene = Scene {
-  layout: hand.shown,
-  calendar: hand.calendar,
-  time: clock.time,
-  wall_in_hand: wall_in_hand(),
-  site_in_hand: site_in_hand(),
-  muted: overlay.muted,
-  chalk: overlay.chalk,
-  walked: overlay.walked,
-}
-
 pub view Plan() {
   task repaint {
-    restart on @scene, @pixels_across
+    restart on picture.scene, @pixels_across
 
     await next_draw()
     paint_on(document.element("canvas#plan"))
@@ -59,32 +45,12 @@ pub view Plan() {
       on.pointerup={if end_gesture(event) { hand.release() }}
       on.pointercancel={if end_gesture(event) { hand.cancel_drag() }}
     ></canvas>
-    <div class="caption" role="status">
-      if hand.refusal is some(why) {
-        <p class="refusal">{why.message()}</p>
-      } else if hand.selected_feature is some(feature) {
-        <p class="shaping">{measurements(hand.site, feature) else ""}</p>
-      } else if game.has_lost_work {
-        <p class="loss">"Saved work on this mound was damaged, and was left out."</p>
-      } else if progress.is_damaged {
-        <p class="loss">"Your saved work was damaged, and what couldn't be read was left out."</p>
-      } else if hand.is_shaping {
-        <p class="shaping">"Shaping. Drag anything that's ringed in blue."</p>
-      } else if overlay.is_won {
-        <p class="triumph">"Light on the chosen mornings, and on no others."</p>
-      } else if not overlay.hints.is_empty() {
-        <p>"The chalk shows where a wall could stand."</p>
-      } else if game.number == 0 and hand.shown.walls.is_empty() {
-        <p>"Drag on the ground to draw a wall. Block the red lines, and spare the gold."</p>
-      } else if game.puzzle.kind == :free {
-        <p>"Building. Drag on the ground to draw a wall."</p>
-      }
-    </div>
+    <Caption/>
   </div>
 }
 
 fn paint_on(canvas: HTMLCanvasElement) {
-  if canvas.get_context("2d") is some(pen) { paint(pen, @scene) }
+  if canvas.get_context("2d") is some(pen) { paint(pen, picture.scene) }
 }
 
 fn watch(canvas: HTMLCanvasElement) {
@@ -96,20 +62,6 @@ fn watch(canvas: HTMLCanvasElement) {
 
 fn measure(canvas: HTMLCanvasElement) {
   @pixels_across = (F64(canvas.client_width) * window.device_pixel_ratio).to_int_clamped(1, 2400)
-}
-
-fn wall_in_hand() -> WallInHand? {
-  grip = try (hand.new_end else hand.selected_wall)
-  WallInHand {
-    wall: try hand.walls.get(grip.wall),
-    part: grip.part,
-    is_refused: hand.is_draft_refused,
-  }
-}
-
-fn site_in_hand() -> SiteInHand? {
-  if not hand.is_shaping { return none }
-  SiteInHand { site: hand.site, selected: hand.selected_feature, is_refused: hand.is_draft_refused }
 }
 
 fn press(event: PointerEvent) {
