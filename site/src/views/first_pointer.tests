@@ -1,4 +1,3 @@
-// On the plan and on the ring, only the pointer that began a gesture can go on with it.
 import test_tabs { css, open_tab }
 import ../helpers { slide, stone_left, today, touch }
 

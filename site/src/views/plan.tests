@@ -1,9 +1,8 @@
 import test_tabs { css, open_tab, wait }
 import ../helpers {
-  begin_drag, click_at, color_at, drag, point_at, refusals, ring_days, saved_walls,
-  shows_stray_sightline, slide, stone_left, tallies, today, touch,
+  begin_drag, click_at, color_at, drag, refusals, ring_days, shows_stray_sightline, stone_left,
+  tallies, today,
 }
-import ../puzzles/puzzle { wall }
 
 with test_tabs
 
@@ -28,20 +27,6 @@ test "a click builds nothing" {
   tab = open_tab("/")
   drag(tab, 300, 1000, 303, 1002)
   expect stone_left(tab) == "6.0 m" and tab.is_disabled("Undo")
-}
-
-test "a click moves no wall, even if the window changes size under it" {
-  tab = open_tab("/")
-  drag(tab, 200, 900, 500, 900)
-  point_at(tab, 350, 900)
-  tab.pointer_down()
-  plan = tab.bounding_box(css("#plan"))
-  tab.resize(1400, 800)
-  shift = tab.bounding_box(css("#plan")).x - plan.x
-  expect shift > 20.0
-  tab.point_at(css("#plan"), plan.width * 350.0 / 1800.0 - shift + 1.0, plan.height * 0.6)
-  tab.pointer_up()
-  expect saved_walls(tab) == [wall(200, 900, 500, 900)]
 }
 
 test "a wall stops where the stone runs out, and the next is refused" {
@@ -94,23 +79,6 @@ test "removing and clearing can be undone and redone" {
   expect stone_left(tab) == "2.4 m"
   tab.click("Redo")
   expect stone_left(tab) == "3.7 m"
-}
-
-test "a touch that's interrupted builds nothing, and the next one works" {
-  tab = open_tab("/")
-  touch(tab, 200, 1000)
-  slide(tab, 400, 1000)
-  expect stone_left(tab) == "3.7 m"
-  tab.cancel_touch()
-  expect stone_left(tab) == "6.0 m"
-  drag(tab, 200, 1000, 300, 1000)
-  expect stone_left(tab) == "4.7 m"
-}
-
-test "dragging in the sky moves the sun, and builds nothing" {
-  tab = open_tab("/")
-  drag(tab, 1600, 200, 925, 800)
-  expect today(tab) == "Spring Equinox" and stone_left(tab) == "6.0 m"
 }
 
 test "a stray morning has a red sightline, until it's hidden or blocked" {

@@ -5,26 +5,13 @@ import ../paint/glyphs { outline }
 import ../rules/light { Calendar, Track }
 import ../rules/year { Day, Festival, day_after, day_name, year_length }
 import ../state/clock
-import ../state/stillness
+import ./first_pointer { first_pointer }
 
 const outer_radius = 162.0
 const degrees_a_day = 360.0 / F64(year_length)
 
 pub view Ring(calendar: Calendar) {
-  // Only the pointer that began to turn the ring can go on with it.
-  var turner: Int? = none
-
-  fn press(event: PointerEvent) {
-    is_second_pointer = @turner is some(first) and first != event.id
-    if event.button != 0 or is_second_pointer { return }
-    @turner = event.id
-    stillness.freeze_until_lifted(event.id)
-    turn_to(event)
-  }
-
-  fn lift(event: PointerEvent) {
-    if @turner == event.id { @turner = none }
-  }
+  live pointer = first_pointer()
 
   track_width = if calendar.tracks.size == 1 { 46.0 } else { 84.0 / F64(calendar.tracks.size) }
   inner_radius = outer_radius - track_width * F64(calendar.tracks.size)
@@ -39,10 +26,10 @@ pub view Ring(calendar: Calendar) {
     aria-valuemax={year_length}
     aria-valuenow={clock.day + 1}
     aria-valuetext={day_name(clock.day)}
-    on.pointerdown={press(event)}
-    on.pointermove={if @turner == event.id { turn_to(event) }}
-    on.pointerup={lift(event)}
-    on.pointercancel={lift(event)}
+    on.pointerdown={if @pointer.begins(event) { turn_to(event) }}
+    on.pointermove={if @pointer.owns(event) { turn_to(event) }}
+    on.pointerup={_ = @pointer.ends(event)}
+    on.pointercancel={_ = @pointer.ends(event)}
     on.keydown={turn_by_key(event)}
   >
     for festival in Festival.all { <FestivalLabel festival={festival}/> }
