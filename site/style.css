@@ -1,3 +1,5 @@
+/* The page's colors, and its three layouts: wide, one column and sideways. Each layout builds on the
+   one before. How a view looks inside is in the sheet beside it, in src/views. */
 @import "stet/look";
 
 @palette { color: #ffcd69; gray: cool }
@@ -10,11 +12,6 @@
   --shaping: #7fd4ff;
   --unlit: #232642;
   --night: #0d1024;
-  --panel-width: 400px;
-  --ring-size: clamp(260px, 100dvh - 470px, 400px);
-
-  /* The plan is as large as it can be with its toolbar still in the window. */
-  --plan-width: max(560px, (100dvh - 140px) * 1.2);
 }
 
 .page {
@@ -28,6 +25,22 @@
 
 html, body { background: var(--night) }
 h1, h2 { font-family: var(--font-heading); font-weight: 400; letter-spacing: 0 }
+h1 { margin: 0 auto 0 0; color: var(--gold); font-size: 1.5rem }
+.story h2 { margin: 0 0 4px; font-size: 1.35rem }
+.story p { margin: 0; color: #b9bbd0; font-size: 0.9rem; line-height: 1.45 }
+
+/* These are set by state/stillness.stet. */
+html:has(.page.with-bar) { overflow-y: scroll }
+html:has(.page.without-bar) { overflow-y: hidden }
+
+/* Wide: the plan and its bars on the left, and the story and the calendar on the right. */
+:root {
+  --panel-width: 400px;
+  --ring-size: clamp(260px, 100dvh - 470px, 400px);
+
+  /* The plan is as large as it can be with its toolbar still in the window. */
+  --plan-width: max(560px, (100dvh - 140px) * 1.2);
+}
 
 .page {
   max-width: calc(var(--plan-width) + var(--panel-width) + 68px);
@@ -35,10 +48,6 @@ h1, h2 { font-family: var(--font-heading); font-weight: 400; letter-spacing: 0 }
   padding: 0 20px 12px;
   background: none;
 }
-
-/* These are set by state/stillness.stet. */
-html:has(.page.with-bar) { overflow-y: scroll }
-html:has(.page.without-bar) { overflow-y: hidden }
 
 .page > header {
   container-type: inline-size;
@@ -49,8 +58,6 @@ html:has(.page.without-bar) { overflow-y: hidden }
   min-height: 60px;
 }
 
-h1 { margin: 0 auto 0 0; color: var(--gold); font-size: 1.5rem }
-
 .mound {
   display: grid;
   margin: 0;
@@ -59,6 +66,7 @@ h1 { margin: 0 auto 0 0; color: var(--gold); font-size: 1.5rem }
   gap: 8px 28px;
 }
 
+.story { grid-area: story }
 .site { grid-area: site }
 .plan { position: relative }
 .bars { container-type: inline-size }
@@ -68,37 +76,7 @@ h1 { margin: 0 auto 0 0; color: var(--gold); font-size: 1.5rem }
   .site.free { max-width: max(560px, var(--plan-width) - 30px) }
 }
 
-.story { grid-area: story }
-.story h2 { margin: 0 0 4px; font-size: 1.35rem }
-.story p { margin: 0; color: #b9bbd0; font-size: 0.9rem; line-height: 1.45 }
-
-.verdict {
-  display: flex;
-  align-items: center;
-  gap: 12px;
-  min-height: 64px;
-  padding: 8px 12px 8px 14px;
-  border: 1px solid transparent;
-  border-radius: 10px;
-  background: #171a33;
-  transition: background 0.5s, border-color 0.5s, box-shadow 0.5s;
-}
-
-.verdict p { flex: 1; display: grid; gap: 2px; margin: 0; line-height: 1.3 }
-.verdict strong { font: 1.05rem var(--font-heading) }
-.verdict small { color: #b9bbd0; font-size: 0.78rem }
-.verdict button { flex: none }
-
-/* Beside two buttons, the words about the star go underneath, so that Hint stays under the finger. */
-.verdict.chalked { display: grid; grid-template: minmax(46px, auto) auto / 1fr auto auto; gap: 2px 8px }
-.verdict.chalked p { grid-area: 1 / 1 / -1 / -1; grid-template: subgrid / subgrid; align-items: center }
-.verdict.chalked small { grid-area: 2 / 1 / -1 / -1 }
-.verdict.chalked button:first-of-type { grid-area: 1 / 2; padding-inline: 10px }
-.verdict.chalked button:last-of-type { grid-area: 1 / 3 }
-
-.verdict.won { border-color: var(--gold); background: #33270f; box-shadow: 0 0 28px rgb(255 180 70 / 0.25) }
-.verdict.won strong { color: var(--gold); font-size: 1.2rem }
-
+/* One column: a narrow window, or a touch screen that's short. */
 @media (max-width: 900px), (pointer: coarse) and (max-height: 560px) {
   :root { --ring-size: 340px }
   .page { padding: 6px 10px 16px }
@@ -110,17 +88,21 @@ h1 { margin: 0 auto 0 0; color: var(--gold); font-size: 1.5rem }
   .mound { grid-template: "story" "site" "almanac" / minmax(0, 1fr); gap: 12px }
 }
 
-/* A finger on the plan or the ring doesn't scroll, so neither may fill a touch screen. */
+/* In any layout, a finger on the plan or the ring doesn't scroll, so neither may fill a touch screen. */
 @media (pointer: coarse) {
   :root { --tallest: calc(100svh - 120px) }
   .plan { max-width: calc(var(--tallest) * 1.2); margin-inline: auto }
   #ring { max-width: var(--tallest) }
 }
 
-/* On a phone that's held sideways, the plan stays in view while the rest scrolls beside it. */
-@media (pointer: coarse) and (orientation: landscape) and (width >= 640px) and ((width <= 900px) or (height <= 560px)) {
-  /* There's room for the caption under the plan, and for an upright phone's page on its right. */
-  :root { --plan-width: min((100svh - 52px) * 1.2, 100vw - 356px) }
-  .page { max-width: none; padding-left: calc(var(--plan-width) + 26px) }
-  .plan { position: fixed; top: 8px; left: 10px; width: var(--plan-width); max-width: none }
+/* Sideways: on a phone that's held so, the plan stays in view while the rest scrolls beside it.
+   views/caption.css has this same test for such a phone, since sheets can't share one. */
+@media (pointer: coarse) and (orientation: landscape) and ((width <= 900px) or (height <= 560px)) {
+  /* A narrower one has no room for the two side by side, and keeps to one column. */
+  @media (width >= 640px) {
+    /* There's room for the caption under the plan, and for an upright phone's page on its right. */
+    :root { --plan-width: min((100svh - 52px) * 1.2, 100vw - 356px) }
+    .page { max-width: none; padding-left: calc(var(--plan-width) + 26px) }
+    .plan { position: fixed; top: 8px; left: 10px; width: var(--plan-width); max-width: none }
+  }
 }

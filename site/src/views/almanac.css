@@ -5,9 +5,9 @@
 .days strong { font: 1rem var(--font-heading) }
 .play { min-width: 8.6rem; margin-left: 6px }
 
-small { color: var(--muted-foreground) }
-ul { margin: 0; padding: 0; list-style: none }
-li { margin: 0 }
+.days small, .name small { color: var(--muted-foreground) }
+.legend, .carvings { margin: 0; padding: 0; list-style: none }
+.legend li, .carvings li { margin: 0 }
 
 .legend {
   display: flex;

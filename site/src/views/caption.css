@@ -24,8 +24,10 @@
 .caption.over-knobs { top: 4px }
 .caption.over-knobs p { padding-block: 2px; font-size: 0.8rem }
 
-/* A small sky has no room for words, so they go under the plan. */
-@media (max-width: 620px), (pointer: coarse) and (orientation: landscape) and ((width <= 900px) or (height <= 560px)) {
+/* A small sky has no room for words, so they go under the plan. It's small in a narrow window, and on
+   any phone that's held sideways. The test for that is the same as in style.css. */
+@media (max-width: 620px),
+  (pointer: coarse) and (orientation: landscape) and ((width <= 900px) or (height <= 560px)) {
   .caption { position: static; align-items: center; height: 44px }
   .caption p, .caption .triumph { padding: 3px 10px; font-size: 0.8rem; line-height: 1.2 }
 }

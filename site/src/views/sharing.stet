@@ -4,12 +4,13 @@ import icons { Icon }
 import widgets/dialog
 import ../puzzles/gift { code_of, gift_of }
 import ../state/game
+import ./verdict { VerdictBox }
 
 pub view Sharing() {
   var link: Text? = none
   live can_share = gift_of(game.site, game.layout) is not none
 
-  <div class="verdict">
+  <VerdictBox>
     <p>
       <strong>"Make it a puzzle."</strong>
       <small>
@@ -23,7 +24,7 @@ pub view Sharing() {
     <button class="primary" disabled={not @can_share} on.click={@link = link_to_puzzle()}>
       <Icon name={icons.send}/>"Share"
     </button>
-  </div>
+  </VerdictBox>
   if @link is some(link) { <LinkDialog link={link} on.close={@link = none}/> }
 }
 

@@ -12,7 +12,7 @@ import ../state/progress
 pub view Verdict() {
   has_chalk = not overlay.chalk.is_empty()
 
-  <div class="verdict" class.won={overlay.is_won} class.chalked={has_chalk}>
+  <VerdictBox is_won={overlay.is_won} has_chalk={has_chalk}>
     <p role="status">
       if overlay.is_won {
         <strong>"The passage is true."</strong>
@@ -42,7 +42,12 @@ pub view Verdict() {
         "Next mound"<Icon name={icons.arrow_right}/>
       </button>
     }
-  </div>
+  </VerdictBox>
+}
+
+// It holds a paragraph, and then buttons.
+pub view VerdictBox(children: view(), is_won: Bool = false, has_chalk: Bool = false) {
+  <div class="verdict" class.won={is_won} class.chalked={has_chalk}>children()</div>
 }
 
 fn about_the_star() -> Text {
