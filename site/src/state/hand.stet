@@ -67,6 +67,7 @@ live asking = if game.puzzle.kind == :free {
 
 pub live calendar = survey(@asking, @shown.walls)
 
+// This lets go too, whichever way the switch was.
 pub fn switch(wants_shaping: Bool) {
   let_go()
   @is_shaping = wants_shaping

@@ -1,9 +1,10 @@
-// The claims say what each Change does. These check that the page asks for the right one.
+// The claims say what each Change does. These check that a press, a drag or a nudge asks for the
+// right one. shaper.tests does the same for the site.
 import test_tabs { BrowserTab, css, open_tab }
 import ../helpers {
   ask_for_hints, begin_drag, caption, click_at, color_at, drag, draw, finger_drag, open_mound,
-  open_still, open_touch_screen, point_at, press_all, refusals, saved_walls, selection, stone_left,
-  tap_at, title, today, verdict,
+  open_still, open_touch_screen, point_at, press_all, refusals, ring_days, saved_walls, selection,
+  stone_left, tallies, tap_at, title, today, verdict,
 }
 import ../puzzles/puzzle { wall }
 import ../rules/geometry { Segment }
@@ -18,6 +19,28 @@ fn with_three_walls() -> BrowserTab {
   tab = open_tab("/")
   draw(tab, [first, middle, last])
   tab
+}
+
+test "a click builds nothing" {
+  tab = open_tab("/")
+  drag(tab, 300, 1000, 303, 1002)
+  expect stone_left(tab) == "6.0 m" and tab.is_disabled("Undo")
+}
+
+test "the ring answers while the wall is still in hand" {
+  tab = open_tab("/")
+  begin_drag(tab, 1070, 800, 1220, 800)
+  expect ring_days(tab, "missed") == [0, 1, 2, 3, 4, 44, 45, 46, 47]
+  expect stone_left(tab) == "4.2 m" and tab.is_disabled("Undo")
+}
+
+test "an end can be moved, and so can a whole wall" {
+  tab = open_tab("/")
+  drag(tab, 200, 800, 300, 800)
+  drag(tab, 300, 800, 350, 800)
+  expect stone_left(tab) == "4.2 m"
+  drag(tab, 275, 800, 1145, 800)
+  expect stone_left(tab) == "4.2 m" and ring_days(tab, "kept") == []
 }
 
 test "a drag moves the part that's held, and nothing else" {
@@ -36,6 +59,33 @@ test "a wall that's begun on the path round the field ends where it's let go" {
   drag(tab, 300, 1490, 300, 1200)
   drag(tab, 20, 900, 200, 900)
   expect saved_walls(tab) == [wall(300, 1400, 300, 1200), wall(100, 900, 200, 900)]
+}
+
+test "a wall stops where the stone runs out, and the next is refused" {
+  tab = open_tab("/")
+  drag(tab, 200, 500, 1500, 500)
+  expect stone_left(tab) == "0.0 m" and refusals(tab) == []
+  drag(tab, 200, 900, 300, 900)
+  expect refusals(tab) == ["There isn't enough stone for that."]
+}
+
+test "a wall that seals the chamber is refused, in the hand and when it's let go" {
+  tab = open_tab("/")
+  begin_drag(tab, 690, 1020, 1060, 1020)
+  expect refusals(tab) == ["The way in would be too tight. A gap of 75 cm is always enough."]
+  tab.pointer_up()
+  expect refusals(tab).size == 1 and stone_left(tab) == "6.0 m"
+  expect tallies(tab) == ["9 of 9 mornings lit, 16 stray"]
+  drag(tab, 200, 1000, 300, 1000)
+  expect refusals(tab) == []
+}
+
+test "a wall that's dropped on the floor goes back to where it was" {
+  tab = open_tab("/")
+  drag(tab, 1070, 800, 1220, 800)
+  drag(tab, 1145, 800, 720, 1220)
+  expect refusals(tab) == ["The chamber's floor has to be left clear."]
+  expect ring_days(tab, "kept") == []
 }
 
 test "each key moves the selected wall its own way, and Delete removes only that one" {
@@ -75,6 +125,14 @@ fn take_wall(tab: BrowserTab, way: Way) {
   }
 }
 
+test "after a wall is added by key, the arrows move it and not the row of mounds" {
+  tab = open_tab("/")
+  open_mound(tab, 2)
+  tab.press("w")
+  tab.press("right")
+  expect title(tab) == "Equal Night" and stone_left(tab) == "8.0 m"
+}
+
 test "however a wall is taken in hand, the arrows are its own, whatever had them before" {
   set_time_limit(120s)
   tab = open_tab("/")
@@ -95,6 +153,35 @@ test "a key doesn't nudge a wall that's being dragged" {
   tab.press("shift+right")
   tab.pointer_up()
   expect saved_walls(tab) == [first, wall(200, 950, 300, 950), last]
+}
+
+test "a key in the middle of a drag drops the wall that's in hand" {
+  tab = open_tab("/")
+  (key, left) = each(("escape", "4.7 m"), ("ctrl+z", "6.0 m"), ("delete", "6.0 m"))
+  drag(tab, 200, 900, 300, 900)
+  begin_drag(tab, 300, 900, 500, 900)
+  tab.press(key)
+  tab.pointer_up()
+  expect stone_left(tab) == left
+}
+
+test "a nudge can't close the way in" {
+  tab = open_tab("/")
+  drag(tab, 690, 1020, 910, 1020)
+  tab.press("shift+right")
+  tab.press("shift+right")
+  expect refusals(tab) == ["The way in would be too tight. A gap of 75 cm is always enough."]
+}
+
+test "a run of nudges is undone at once, and the wall stays" {
+  tab = open_tab("/")
+  drag(tab, 200, 900, 300, 900)
+  for _ in 0..4 { tab.press("right") }
+  expect stone_left(tab) == "4.5 m"
+  tab.press("ctrl+z")
+  expect stone_left(tab) == "4.7 m"
+  tab.press("ctrl+shift+z")
+  expect stone_left(tab) == "4.5 m"
 }
 
 test "nudges to two walls are undone one wall at a time, and a redo is saved" {
@@ -168,14 +255,6 @@ test "between two walls that touch, a mouse takes the nearer" {
   expect selection(tab) == "Wall 1"
   click_at(tab, 400, 925)
   expect selection(tab) == "Wall 2"
-}
-
-test "after a wall is added by key, the arrows move it and not the row of mounds" {
-  tab = open_tab("/")
-  open_mound(tab, 2)
-  tab.press("w")
-  tab.press("right")
-  expect title(tab) == "Equal Night" and stone_left(tab) == "8.0 m"
 }
 
 // Drags a meter to the right, and then lets go `offset` from where it began.

@@ -1,8 +1,5 @@
 import test_tabs { css, open_tab, wait }
-import ../helpers {
-  begin_drag, click_at, color_at, drag, refusals, ring_days, shows_stray_sightline, stone_left,
-  tallies, today,
-}
+import ../helpers { color_at, drag, shows_stray_sightline, stone_left, tallies, today }
 
 with test_tabs
 
@@ -14,71 +11,6 @@ test "a wall is drawn by dragging, and is paid for in stone" {
   expect tab.name_of(css("#plan")) == "Plan of the mound, with 1 wall"
   (heap, left) = (tab.bounding_box(css(".heap")), tab.bounding_box(css(".heap div")))
   expect (left.width / heap.width).is_near(2.7 / 6.0, 0.01)
-}
-
-test "the ring answers while the wall is still in hand" {
-  tab = open_tab("/")
-  begin_drag(tab, 1070, 800, 1220, 800)
-  expect ring_days(tab, "missed") == [0, 1, 2, 3, 4, 44, 45, 46, 47]
-  expect stone_left(tab) == "4.2 m" and tab.is_disabled("Undo")
-}
-
-test "a click builds nothing" {
-  tab = open_tab("/")
-  drag(tab, 300, 1000, 303, 1002)
-  expect stone_left(tab) == "6.0 m" and tab.is_disabled("Undo")
-}
-
-test "a wall stops where the stone runs out, and the next is refused" {
-  tab = open_tab("/")
-  drag(tab, 200, 500, 1500, 500)
-  expect stone_left(tab) == "0.0 m" and refusals(tab) == []
-  drag(tab, 200, 900, 300, 900)
-  expect refusals(tab) == ["There isn't enough stone for that."]
-}
-
-test "a wall that seals the chamber is refused, in the hand and when it's let go" {
-  tab = open_tab("/")
-  begin_drag(tab, 690, 1020, 1060, 1020)
-  expect refusals(tab) == ["The way in would be too tight. A gap of 75 cm is always enough."]
-  tab.pointer_up()
-  expect refusals(tab).size == 1 and stone_left(tab) == "6.0 m"
-  expect tallies(tab) == ["9 of 9 mornings lit, 16 stray"]
-  drag(tab, 200, 1000, 300, 1000)
-  expect refusals(tab) == []
-}
-
-test "an end can be moved, and so can a whole wall" {
-  tab = open_tab("/")
-  drag(tab, 200, 800, 300, 800)
-  drag(tab, 300, 800, 350, 800)
-  expect stone_left(tab) == "4.2 m"
-  drag(tab, 275, 800, 1145, 800)
-  expect stone_left(tab) == "4.2 m" and ring_days(tab, "kept") == []
-}
-
-test "a wall that's dropped on the floor goes back to where it was" {
-  tab = open_tab("/")
-  drag(tab, 1070, 800, 1220, 800)
-  drag(tab, 1145, 800, 720, 1220)
-  expect refusals(tab) == ["The chamber's floor has to be left clear."]
-  expect ring_days(tab, "kept") == []
-}
-
-test "removing and clearing can be undone and redone" {
-  tab = open_tab("/")
-  drag(tab, 200, 900, 300, 900)
-  drag(tab, 200, 1100, 400, 1100)
-  click_at(tab, 250, 900)
-  tab.click("Remove the wall")
-  expect stone_left(tab) == "3.7 m" and tab.is_disabled("Remove the wall")
-  tab.click("Clear all walls")
-  expect stone_left(tab) == "6.0 m"
-  tab.click("Undo")
-  tab.click("Undo")
-  expect stone_left(tab) == "2.4 m"
-  tab.click("Redo")
-  expect stone_left(tab) == "3.7 m"
 }
 
 test "a stray morning has a red sightline, until it's hidden or blocked" {

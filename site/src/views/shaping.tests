@@ -1,7 +1,6 @@
 import test_tabs { css, open_tab }
 import ../helpers {
-  caption, counts, drag, flip_switch, open_mound, open_still, press_all, refusals, stone_left,
-  title, today,
+  caption, counts, drag, flip_switch, open_mound, open_still, press_all, stone_left, title, today,
 }
 
 with test_tabs
@@ -83,32 +82,4 @@ test "while the switch is on, no key or button moves a wall" {
   press_all(tab, "w shift+right delete n shift+n down")
   expect tab.is_disabled("Clear all walls") and not tab.is_visible("Add a wall")
   expect stone_left(tab) == "21.7 m" and counts(tab) == [25, 22, 16]
-}
-
-test "a run of nudges is one step, a run of widths is another, and a refusal is none" {
-  set_time_limit(120s)
-  tab = open_still(:shaping)
-  press_all(tab, "b - - - - -")
-  expect refusals(tab) == ["A boulder has to be from 60 to 200 cm across."]
-  press_all(tab, "up up up")
-  for expected in ["60 cm across, at (900, 650)", "100 cm across, at (900, 650)"] {
-    press_all(tab, "ctrl+z n n n n n n n")
-    expect caption(tab) == "Boulder 4: {expected}"
-  }
-
-  tab.click("Undo")
-  expect tab.is_disabled("Undo") and tab.is_disabled("Start again")
-}
-
-test "there's room for 12 boulders and 8 marshes, and no more" {
-  set_time_limit(120s)
-  tab = open_still(:shaping)
-  for _ in 0..9 { tab.click("Add a boulder") }
-  expect caption(tab).starts_with("Boulder 12:")
-  tab.click("Add a boulder")
-  expect refusals(tab) == ["There can't be more than 12 boulders."]
-  for _ in 0..8 { tab.click("Add a marsh") }
-  expect caption(tab).starts_with("Marsh 8:")
-  tab.click("Add a marsh")
-  expect refusals(tab) == ["There can't be more than 8 marshes."] and stone_left(tab) == "24.0 m"
 }
